@@ -56,3 +56,8 @@ pub fn Body.give(self, direction: Vector, arm: Vector) -> F64 {
   leverage = arm.cross(direction)
   @inverse_mass + leverage * leverage * @inverse_inertia
 }
+
+// The nearest value to `value` that's within `limit` of zero.
+pub fn limited(value: F64, limit: F64) -> F64 {
+  if value > limit { limit } else if value < -limit { -limit } else { value }
+}

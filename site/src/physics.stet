@@ -1,0 +1,152 @@
+// Moves bodies on by one tick. They act on each other only through contacts, which push and rub but
+// never pull. Nothing here knows a basket from a head.
+import ./body { Body, Vector, gravity, limited }
+import ./touch { End, Touch }
+
+pub const tick: F64 = 1.0 / 240.0
+
+// Wicker is springy, which is why a tall tower sways. These are in N/m and N·s/m at each corner.
+const stiffness = 140000.0
+const damping = 2000.0
+const softness: F64 = 1.0 / (tick * (damping + tick * stiffness))
+const recovery_rate: F64 = stiffness / (damping + tick * stiffness)
+
+// Bodies that are deep in each other ease apart at this speed, and don't explode.
+const fastest_recovery = 1.0
+
+const passes = 8
+
+// The impulses at one end of a contact during one tick, into the surface and along it.
+pub data Impulse { press: F64 = 0.0, rub: F64 = 0.0 }
+
+pub data Contact { first: Size, second: Size, touch: Touch, impulses: [Impulse; 2] }
+
+pub fn Contact.involves(self, index: Size) -> Bool { @first == index or @second == index }
+
+// Returns this tick's contacts. Those of the tick before give the search a good first guess.
+pub fn step(edit bodies: List<Body>, earlier: [Contact]) -> List<Contact> {
+  claim bodies.size == old bodies.size
+
+  // A body that touches nothing flies as if it were alone, whatever the others do.
+  claim every index in 0..bodies.size {
+    if is_clear(old bodies, index) {
+      identical(bodies[index], moved(pulled_down((old bodies)[index])))
+    }
+  }
+
+  var contacts = find_contacts(bodies, earlier)
+  bodies = bodies.map(body => pulled_down(body))
+  resolve(edit bodies, edit contacts)
+  bodies = bodies.map(body => moved(body))
+  contacts
+}
+
+pub spec fn is_clear(bodies: [Body], index: Size) -> Bool {
+  every other in 0..bodies.size {
+    not meet(bodies, other, index) and not meet(bodies, index, other)
+  }
+}
+
+spec fn meet(bodies: [Body], first: Int, second: Int) -> Bool {
+  opaque
+  0 <= first < second < bodies.size and touch.between(bodies[first], bodies[second]) is not none
+}
+
+fn pulled_down(take body: Body) -> Body {
+  if body.inverse_mass > 0.0 { body.velocity.y -= gravity * tick }
+  body
+}
+
+fn moved(take body: Body) -> Body {
+  body.position += body.velocity * tick
+  body.angle += body.spin * tick
+  body
+}
+
+fn find_contacts(bodies: [Body], earlier: [Contact]) -> List<Contact> {
+  claim every contact in result { meet(bodies, contact.first, contact.second) }
+
+  var contacts = List<Contact>()
+  for second in 0..bodies.size {
+    for first in 0..second {
+      found = touch.between(bodies[first], bodies[second]) else continue
+      same = earlier.first_where(contact => contact.first == first and contact.second == second)
+      impulses = same?.impulses else [Impulse {}, Impulse {}]
+      contacts.push(Contact { first, second, touch: found, impulses })
+    }
+  }
+
+  contacts
+}
+
+// Corrects each contact's impulses in turn, several times over, so that they come to agree. Pass 0
+// only applies the first guess.
+fn resolve(edit bodies: List<Body>, edit contacts: List<Contact>) {
+  claim bodies.size == old bodies.size
+  claim every index in 0..bodies.size {
+    identical(bodies[index], (old bodies)[index])
+      or any contact in old contacts { contact.involves(index) }
+  }
+
+  for pass in 0..=passes {
+    for edit contact in contacts {
+      var first = bodies[contact.first], second = bodies[contact.second]
+      for side in 0..2 {
+        end = contact.touch.ends[side]
+        guess = contact.impulses[side]
+        if pass == 0 {
+          exchange(edit first, edit second, end.point, guess.along(contact.touch.normal))
+        } else {
+          contact.impulses[side] =
+            correct(edit first, edit second, contact.touch.normal, end, guess)
+        }
+      }
+
+      bodies[contact.first] = first
+      bodies[contact.second] = second
+    }
+  }
+}
+
+fn Impulse.along(self, normal: Vector) -> Vector { normal * @press + normal.perpendicular() * @rub }
+
+fn correct(
+  edit first: Body,
+  edit second: Body,
+  normal: Vector,
+  end: End,
+  guess: Impulse,
+) -> Impulse {
+  // Nothing is glued: a contact never pulls, and it rubs no harder than friction allows.
+  claim not (result.press < 0.0)
+  claim not (result.rub.abs() > min(old first.friction, old second.friction).abs() * result.press)
+
+  friction = min(first.friction, second.friction).abs()
+  allowance = if end.gap > 0.0 {
+    end.gap / tick
+  } else {
+    max(end.gap * recovery_rate, -fastest_recovery)
+  }
+
+  (parting, give) = motion_between(first, second, end.point, normal)
+  press = max(guess.press - (parting + allowance + softness * guess.press) / (give + softness), 0.0)
+  exchange(edit first, edit second, end.point, normal * (press - guess.press))
+
+  tangent = normal.perpendicular()
+  (sliding, sideways_give) = motion_between(first, second, end.point, tangent)
+  rub = limited(guess.rub - sliding / sideways_give, friction * press)
+  exchange(edit first, edit second, end.point, tangent * (rub - guess.rub))
+  Impulse { press, rub }
+}
+
+// How fast the second body moves past the first at `point`, and what a unit impulse would add.
+fn motion_between(first: Body, second: Body, point: Vector, direction: Vector) -> (F64, F64) {
+  (first_arm, second_arm) = (point - first.position, point - second.position)
+  speed = (second.velocity_at(second_arm) - first.velocity_at(first_arm)).dot(direction)
+  (speed, first.give(direction, first_arm) + second.give(direction, second_arm))
+}
+
+fn exchange(edit first: Body, edit second: Body, point: Vector, impulse: Vector) {
+  first.push(-impulse, point - first.position)
+  second.push(impulse, point - second.position)
+}
