@@ -1,0 +1,36 @@
+// A basket, what it's loaded with, and what it's sitting on.
+import ./body { Body, Shape, Vector, origin, rotated }
+import ./places { Footing, Support }
+
+pub const shape = Shape { half_base: 0.18, half_top: 0.24, half_height: 0.135 }
+
+pub table Load | label: Str | kilos: u8 {
+  bread        | "Bread"    | 4
+  melons       | "Melons"   | 8
+  feathers     | "Feathers" | 2
+}
+
+// The stretch of rim, head or ground that's under a basket, and how fast that's moving.
+pub data Seat { left: Vector = origin, right: Vector = origin, velocity: Vector = origin }
+
+pub fn Seat.middle(self) -> Vector { (@left + @right) / 2.0 }
+pub fn Seat.half_width(self) -> F64 { (@right.x - @left.x) / 2.0 }
+
+pub data Basket { load: Load, body: Body, on: Support = :air, seat: Seat = Seat {} }
+
+pub fn Basket.new(load: Load, position: Vector) -> Basket {
+  Basket { load, body: Body.loose(shape, position, F64(load.kilos)) }
+}
+
+// How far `point` is outside the box around the basket. It's negative inside.
+pub fn Basket.distance_to(self, point: Vector) -> F64 {
+  local = rotated(point - @body.position, -@body.angle)
+  max(local.x.abs() - shape.half_top, local.y.abs() - shape.half_height)
+}
+
+pub fn footings_of(baskets: [Basket]) -> List<Footing> {
+  baskets.map(basket => Footing {
+    on: basket.on,
+    height: (basket.body.position.y * 1000.0).to_int_clamped(0, 1_000_000),
+  })
+}

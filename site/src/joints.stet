@@ -1,0 +1,126 @@
+// How near each joint of the tower is to tipping. There's a joint under every stacked basket.
+import ./basket { Basket, Seat, footings_of }
+import ./body { Vector, gravity, origin }
+import ./places { bears_on, place_of }
+
+pub data Joint {
+  // The id of the basket that's just above the joint.
+  basket: Size,
+  seat: Seat,
+  // All the weight above the joint, and its center.
+  kilos: Int,
+  center: Vector,
+  // Where along x that center is heading. If this is past an end of the seat, the weight will
+  // topple unless the seat is moved under it.
+  heading: F64,
+  // How much farther the weight could lean, in hundredths of a degree.
+  spare: Int,
+}
+
+pub fn Joint.is_tipping(self) -> Bool { @spare < 0 }
+pub fn Joint.degrees(self) -> F64 { F64(@spare) / 100.0 }
+pub fn Joint.height(self) -> F64 { height_above(@seat, @center) }
+
+// The least height keeps a basket that's sliding over an edge from causing a division by zero.
+fn height_above(seat: Seat, center: Vector) -> F64 { max(center.y - seat.middle().y, 0.05) }
+
+pub fn all(baskets: [Basket]) -> List<Joint> {
+  claim every joint in result {
+    is_stacked(baskets, joint.basket) and identical(joint, under(baskets, joint.basket))
+  }
+
+  claim every id in 0..baskets.size {
+    if is_stacked(baskets, id) {
+      any joint in result { joint.basket == id }
+    }
+  }
+
+  footings = footings_of(baskets)
+  var found = List<Joint>()
+  for id in 0..baskets.size {
+    if place_of(footings, id) == :stacked { found.push(under(baskets, id)) }
+  }
+
+  found
+}
+
+pub fn weakest(baskets: [Basket]) -> Joint? {
+  claim if result is some(joint) {
+    is_stacked(baskets, joint.basket) and identical(joint, under(baskets, joint.basket))
+  }
+
+  claim every id in 0..baskets.size {
+    if is_stacked(baskets, id) {
+      result is some(joint) and joint.spare <= under(baskets, id).spare
+    }
+  }
+
+  // The porter never tends a safe joint while another is going over.
+  claim if all(baskets).any(joint => joint.is_tipping()) {
+    result is some(joint) and joint.is_tipping()
+  }
+
+  all(baskets).min_by(joint => joint.spare)
+}
+
+spec fn is_stacked(baskets: [Basket], id: Size) -> Bool {
+  id < baskets.size and place_of(footings_of(baskets), id) == :stacked
+}
+
+fn under(baskets: [Basket], id: Size) -> Joint {
+  require id < baskets.size
+  claim result.basket == id
+
+  judge(id, baskets[id].seat, resting_on(baskets, id).map(above => baskets[above]))
+}
+
+// The ids of a basket and of all those that weigh on it, each given once.
+fn resting_on(baskets: [Basket], id: Size) -> List<Size> {
+  claim every above in result { above < baskets.size }
+  claim every above in 0..baskets.size {
+    result.has(above) == bears_on(footings_of(baskets), above, id)
+  }
+
+  claim every at in 1..result.size { result[at - 1] < result[at] }
+
+  footings = footings_of(baskets)
+  var found = List<Size>()
+  for above in 0..baskets.size {
+    if bears_on(footings, above, id) { found.push(above) }
+  }
+
+  found
+}
+
+fn judge(id: Size, seat: Seat, pile: [Basket]) -> Joint {
+  claim result.basket == id
+  claim result.kilos == pile.sum(basket => Int(basket.load.kilos))
+
+  kilos = pile.sum(basket => Int(basket.load.kilos))
+  var center = origin
+  for basket in pile {
+    center += basket.body.position * (F64(basket.load.kilos) / F64(kilos))
+  }
+
+  height = height_above(seat, center)
+  heading = center.x + swing(seat, pile, F64(kilos) * height)
+  room = min(heading - seat.left.x, seat.right.x - heading)
+  spare = (room.atan2(height).to_degrees() * 100.0).floor().to_int_clamped(-9000, 9000)
+  Joint { basket: id, seat, kilos, center, heading, spare }
+}
+
+// How much farther the pile's motion will carry its center. The pile is taken for an upside-down
+// pendulum that stands on the seat, and `moment` is its mass times its height.
+fn swing(seat: Seat, pile: [Basket], moment: F64) -> F64 {
+  var momentum = 0.0, inertia = 0.0
+  for basket in pile {
+    (mass, own_inertia) = (F64(basket.load.kilos), 1.0 / basket.body.inverse_inertia)
+    arm = basket.body.position - seat.middle()
+    momentum += mass * arm.cross(basket.body.velocity - seat.velocity)
+      + own_inertia * basket.body.spin
+    inertia += mass * arm.length_squared() + own_inertia
+  }
+
+  falling_rate = (moment * gravity / inertia).sqrt()
+  -momentum / (moment * falling_rate)
+}
