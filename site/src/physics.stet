@@ -21,7 +21,19 @@ pub data Impulse { press: F64 = 0.0, rub: F64 = 0.0 }
 
 pub data Contact { first: Size, second: Size, touch: Touch, impulses: [Impulse; 2] }
 
-pub fn Contact.involves(self, index: Size) -> Bool { @first == index or @second == index }
+fn Contact.involves(self, index: Size) -> Bool { @first == index or @second == index }
+
+// The upward force on the second body, in newtons.
+pub fn Contact.lift(self) -> F64 {
+  @impulses.sum(impulse => impulse.along(@touch.normal).y) / tick
+}
+
+// The other body, if it's beneath this one. Nothing rests on a slope of over 60 degrees.
+pub fn Contact.body_under(self, index: Size) -> Size? {
+  if @second == index and @touch.normal.y > 0.5 { return @first }
+  if @first == index and @touch.normal.y < -0.5 { return @second }
+  none
+}
 
 // Returns this tick's contacts. Those of the tick before give the search a good first guess.
 pub fn step(edit bodies: List<Body>, earlier: [Contact]) -> List<Contact> {

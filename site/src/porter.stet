@@ -1,0 +1,72 @@
+// The porter's body, and the limits of what it can do. Of the world, this knows only the weight on
+// his head.
+import vectors { vec2 }
+import ./body { Body, Shape, limited }
+
+// This is the height of the pad on his head, when he stands up straight.
+pub const height = 1.66
+pub const pad = Shape { half_base: 0.13, half_top: 0.19, half_height: 0.04 }
+
+pub const top_speed = 3.5
+pub const deepest_crouch = 0.3
+pub const widest_lean = 0.12
+
+// Any harder than this, in m/s², and he would run out from under the baskets.
+const hardest_thrust = 6.0
+const fastest_lean = 1.0
+
+// His muscles take about this many seconds to do what he wants.
+const reaction_time = 0.04
+
+// His legs are a spring, which gives a little when a load lands.
+const sprung_kilos = 120.0
+const knee_stiffness = 70.0
+const knee_damping = 11.0
+
+// What he's trying to do: speed up to the right, lean further to the left, and sink to a depth.
+pub data Effort { thrust: F64 = 0.0, leaning: F64 = 0.0, crouch: F64 = 0.0 }
+Effort is vector
+
+pub data Porter {
+  x: F64 = 0.0,
+  speed: F64 = 0.0,
+  lean: F64 = 0.0,
+  crouch: F64 = 0.0,
+  sinking: F64 = 0.0,
+  effort: Effort = Effort {},
+}
+
+// The only part of him that the baskets can feel.
+pub fn Porter.head(self) -> Body {
+  Body {
+    shape: pad,
+    position: vec2(@x, height - pad.half_height - @crouch),
+    angle: @lean,
+    velocity: vec2(@speed, -@sinking),
+    spin: @effort.leaning,
+  }
+}
+
+// The porter a moment later. The burden is the force on his head, in newtons.
+pub fn Porter.after(self, seconds: F64, wanted: Effort, burden: F64) -> Porter {
+  effort = @effort + (@within_limits(wanted) - @effort) * (seconds / reaction_time)
+  sag = burden / sprung_kilos + knee_stiffness * (effort.crouch - @crouch) - knee_damping * @sinking
+  Porter {
+    x: @x + @speed * seconds,
+    speed: limited(@speed + effort.thrust * seconds, top_speed),
+    lean: @lean + @effort.leaning * seconds,
+    crouch: @crouch + @sinking * seconds,
+    sinking: @sinking + sag * seconds,
+    effort,
+  }
+}
+
+fn Porter.within_limits(self, wanted: Effort) -> Effort {
+  // He slows as he nears his widest lean, since a sudden stop would throw the tower.
+  (to_right, to_left) = (-widest_lean - @lean, widest_lean - @lean)
+  Effort {
+    thrust: limited(wanted.thrust, hardest_thrust),
+    leaning: limited(wanted.leaning.clamp(to_right * 6.0, to_left * 6.0), fastest_lean),
+    crouch: wanted.crouch.clamp(0.0, deepest_crouch),
+  }
+}
