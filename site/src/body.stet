@@ -61,3 +61,13 @@ pub fn Body.give(self, direction: Vector, arm: Vector) -> F64 {
 pub fn limited(value: F64, limit: F64) -> F64 {
   if value > limit { limit } else if value < -limit { -limit } else { value }
 }
+
+pub fn shortened(vector: Vector, longest: F64) -> Vector {
+  if vector.length() > longest { vector * (longest / vector.length()) } else { vector }
+}
+
+// Holds a body up, and urges it toward a velocity by no more than `hardest`, in m/s².
+pub fn Body.steer(edit self, wanted: Vector, hardest: F64, seconds: F64) {
+  @velocity += shortened(wanted - @velocity, hardest * seconds)
+  @velocity.y += gravity * seconds
+}

@@ -77,3 +77,9 @@ fn facing_stretch(side: Side, other: [Vector; 4]) -> [End; 2]? {
   if min(side.gap_to(near), side.gap_to(far)) > nearness { return none }
   [End { point: near, gap: side.gap_to(near) }, End { point: far, gap: side.gap_to(far) }]
 }
+
+// The gap that the first body would have to the second if it were solid, up to `nearness`.
+pub fn clearance(first: Body, second: Body) -> F64 {
+  touch = between(Body { ..first, is_solid: true }, second) else return nearness
+  min(touch.ends[0].gap, touch.ends[1].gap)
+}

@@ -2,16 +2,19 @@
 import vectors { vec2 }
 import ./basket { Basket, Load, Seat, footings_of }
 import ./body { Body, Shape }
+import ./finger { Direction, Finger, Strength }
 import ./physics { Contact, tick }
 import ./places { Place, Support }
 import ./porter { Effort, Porter }
+import ./touch
 
 pub const most_baskets = 11
 
 // The physics gets one list of bodies, in this order.
 const ground_index = 0
 const head_index = 1
-const first_basket_index = 2
+const finger_index = 2
+const first_basket_index = 3
 
 const ground = Body {
   shape: Shape { half_base: 10000.0, half_top: 10000.0, half_height: 10.0 },
@@ -21,6 +24,7 @@ const ground = Body {
 pub type Yard {
   pub readonly baskets: List<Basket> = [],
   pub readonly porter: Porter = Porter {},
+  pub readonly finger: Finger? = none,
   contacts: List<Contact> = [],
 }
   claim @baskets.size <= 11
@@ -49,9 +53,15 @@ fn Yard.add(edit self, take new: Basket) -> Size? {
 pub fn Yard.places(self) -> List<Place> { places.all_places(footings_of(@baskets)) }
 pub fn Yard.count(self, place: Place) -> Size { places.count_in(footings_of(@baskets), place) }
 
+pub fn Yard.prod(edit self, id: Size, direction: Direction, strength: Strength) {
+  target = @baskets.get(id) else return
+  @finger = Finger.prodding(target.body, direction, strength)
+}
+
 pub fn Yard.advance(edit self) {
   burden = @burden()
-  @move_baskets()
+  @steer_finger()
+  @move_bodies()
   @porter = @porter.after(tick, Effort {}, burden)
 }
 
@@ -59,15 +69,28 @@ fn Yard.burden(self) -> F64 {
   @contacts.filter(contact => contact.first == head_index).sum(contact => contact.lift())
 }
 
+// How far a body is from the nearest solid basket. It's negative if they overlap.
+fn clearance(one: Body, baskets: [Basket]) -> F64 {
+  baskets.map(other => touch.clearance(one, other.body)).min() else touch.nearness
+}
+
+fn Yard.steer_finger(edit self) {
+  var tip = @finger else return
+  tip.advance(tick, clearance(tip.body, @baskets))
+  @finger = if tip.is_gone() { none } else { tip }
+}
+
 fn Yard.bodies(self) -> List<Body> {
-  var bodies: List<Body> = [ground, @porter.head()]
+  fingertip = @finger?.body else Body { ..ground, is_solid: false }
+  var bodies: List<Body> = [ground, @porter.head(), fingertip]
   bodies.append(@baskets.map(one => one.body))
   bodies
 }
 
-fn Yard.move_baskets(edit self) {
+fn Yard.move_bodies(edit self) {
   var bodies = @bodies()
   @contacts = physics.step(edit bodies, @contacts)
+  if edit @finger is some(tip) { tip.body = bodies[finger_index] }
   for id in 0..@baskets.size {
     (on, seat) = footing(first_basket_index + id, bodies, @contacts)
     @baskets[id] = Basket {
@@ -104,6 +127,7 @@ fn support_at(index: Size) -> Support {
   match index {
     yard.ground_index => :ground
     yard.head_index => :head
+    yard.finger_index => :grip
     else => :basket(index - first_basket_index)
   }
 }

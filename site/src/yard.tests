@@ -36,3 +36,28 @@ test "what the porter does makes no difference to a basket in the air" {
   run(edit frantic, 0.5)
   expect calm.baskets == frantic.baskets
 }
+
+test "a prod slides a lone basket away from the finger, and a harder one slides it farther" {
+  direction = each(Direction.all)
+  var last_distance = 0.03
+  for strength in Strength.all {
+    var yard = Yard([])
+    _ = yard.add(Basket(:melons, vec2(2.0, 0.135)))
+    yard.prod(0, direction, strength)
+    run(edit yard, 1.0)
+    distance = (yard.baskets[0].body.position.x - 2.0) * direction.sign
+    expect distance > last_distance * 1.5
+    expect yard.finger is none
+    last_distance = distance
+  }
+}
+
+test "a prod that starts inside another basket flings nothing" {
+  var yard = Yard([])
+  for x in [2.0, 2.5] { _ = yard.add(Basket(:feathers, vec2(x, 0.135))) }
+  yard.prod(1, :right, :nudge)
+  for _ in 0..240 {
+    yard.advance()
+    expect yard.baskets.all(one => one.body.velocity.length() < 0.5)
+  }
+}
