@@ -3,9 +3,11 @@ import vectors { vec2 }
 import ./basket { Basket, Load, Seat, footings_of }
 import ./body { Body, Shape }
 import ./finger { Direction, Finger, Strength }
+import ./joints
 import ./physics { Contact, tick }
 import ./places { Place, Support }
 import ./porter { Effort, Porter }
+import ./reflex
 import ./touch
 
 pub const most_baskets = 11
@@ -25,6 +27,7 @@ pub type Yard {
   pub readonly baskets: List<Basket> = [],
   pub readonly porter: Porter = Porter {},
   pub readonly finger: Finger? = none,
+  pub is_porter_frozen: Bool = false,
   contacts: List<Contact> = [],
 }
   claim @baskets.size <= 11
@@ -59,10 +62,24 @@ pub fn Yard.prod(edit self, id: Size, direction: Direction, strength: Strength) 
 }
 
 pub fn Yard.advance(edit self) {
-  burden = @burden()
+  // The porter's every move is his answer to the weakest joint.
+  claim if not old @is_porter_frozen {
+    identical(
+      @porter,
+      old @porter.after(tick, reflex.respond(@porter, joints.weakest(@baskets)), @burden()),
+    )
+  }
+
+  wanted = if @is_porter_frozen {
+    reflex.stand_still(@porter)
+  } else {
+    reflex.respond(@porter, joints.weakest(@baskets))
+  }
+
+  moved_porter = @porter.after(tick, wanted, @burden())
   @steer_finger()
   @move_bodies()
-  @porter = @porter.after(tick, Effort {}, burden)
+  @porter = moved_porter
 }
 
 fn Yard.burden(self) -> F64 {

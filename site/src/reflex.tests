@@ -1,0 +1,38 @@
+import ./basket { Load }
+import ./finger { Direction }
+import ./helpers { mixed_loads, run, settled }
+
+test "the porter saves a tower that falls if he stands still" {
+  (direction, is_frozen) = (each(Direction.all), each(false, true))
+  var yard = settled(mixed_loads[..7])
+  yard.is_porter_frozen = is_frozen
+  yard.prod(3, direction, :shove)
+  run(edit yard, 6.0)
+  expect (yard.count(:stacked) == 7) == not is_frozen
+}
+
+test "he survives a nudge anywhere on a full tower" {
+  var yard = settled(mixed_loads)
+  yard.prod(each(0..11), :left, :nudge)
+  run(edit yard, 5.0)
+  expect yard.count(:stacked) == 11
+}
+
+test "he goes the way that the weight is going, leans against it, and bends his knees" {
+  direction = each(Direction.all)
+  var yard = settled(List.filled(7, Load.bread))
+  resting_crouch = yard.porter.crouch
+  yard.prod(3, direction, :shove)
+  run(edit yard, 0.4)
+  expect yard.porter.speed * direction.sign > 0.3
+  expect yard.porter.lean * direction.sign > 0.005
+  expect yard.porter.crouch > resting_crouch + 0.01
+}
+
+test "afterward he walks back and stands still" {
+  var yard = settled(mixed_loads[..each(3, 7, 11)])
+  yard.prod(2, :right, :shove)
+  run(edit yard, 25.0)
+  expect yard.count(:stacked) == yard.baskets.size
+  expect yard.porter.x.abs() < 1.0 and yard.porter.speed.abs() < 0.02
+}
