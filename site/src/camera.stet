@@ -1,0 +1,40 @@
+// Which part of the yard the window shows.
+import vectors { vec2 }
+import ./basket
+import ./body { Vector, limited }
+import ./porter
+
+// The window's size is in pixels. `x` is the middle of the view and `ceiling` its top, in meters.
+pub data Camera { width: F64, height: F64, x: F64 = 0.0, ceiling: F64 }
+
+// Leaves room for a tower of this many baskets, and for one more to be dropped on it.
+pub fn ceiling_for(baskets: Size) -> F64 {
+  porter.height + F64(max(baskets, 3)) * 2.0 * basket.shape.half_height + 0.7
+}
+
+// The controls lie over the ground. On a narrow screen they need more rows, and the heading lies
+// over the sky.
+fn Camera.margins(self) -> (F64, F64) {
+  if @height < 520.0 { (0.0, 76.0) } else if @width < 860.0 { (70.0, 204.0) } else { (0.0, 132.0) }
+}
+
+fn Camera.ground_line(self) -> F64 { @height - @margins().1 }
+
+pub fn Camera.pixels_per_meter(self) -> F64 { max(@ground_line() - @margins().0, 50.0) / @ceiling }
+
+// How many meters show on each side of the middle.
+pub fn Camera.half_span(self) -> F64 { @width / 2.0 / @pixels_per_meter() }
+
+pub fn Camera.to_screen(self, point: Vector) -> Vector {
+  vec2(@width / 2.0, @ground_line()) + vec2(point.x - @x, -point.y) * @pixels_per_meter()
+}
+
+pub fn Camera.to_yard(self, pixel: Vector) -> Vector {
+  vec2(@x, 0.0) + vec2(pixel.x - @width / 2.0, @ground_line() - pixel.y) / @pixels_per_meter()
+}
+
+// The view lags behind the porter, so that he's seen to run, but never lets him reach its edge.
+pub fn Camera.follow(edit self, x: F64, baskets: Size, seconds: F64) {
+  @x = x - limited((x - @x) * (1.0 - 0.3 * seconds), @half_span() * 0.45)
+  @ceiling += (ceiling_for(baskets) - @ceiling) * 3.0 * seconds
+}

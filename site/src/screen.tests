@@ -1,0 +1,24 @@
+// Helpers that read the picture back.
+import test_tabs { BrowserTab, css, open_tab }
+import vectors { vec2 }
+import ./body { Vector }
+
+pub fn open_page() -> BrowserTab {
+  tab = open_tab("/")
+  tab.set_frame_rate(20)
+  tab
+}
+
+// The numbers in an attribute such as "translate(1 2) rotate(3)" or "M 1 2 L 3 4".
+pub fn numbers(tab: BrowserTab, selector: Str, name: Str = "transform") -> List<F64> {
+  text = tab.attribute(css(selector), name) else panic("{selector} has no {name}")
+  text.replace("(", " ").replace(")", " ").words().list().filter_map(word => word.to_float())
+}
+
+// Where something is drawn, in centimeters to the right of the yard's middle and above the ground.
+pub fn spot(tab: BrowserTab, selector: Str) -> Vector {
+  found = numbers(tab, selector)
+  vec2(found[0], -found[1])
+}
+
+pub fn basket(id: Int) -> Text { ".basket[data-id='{id}']" }

@@ -1,0 +1,45 @@
+// The picture of the yard.
+import ./basket_view { Wicker }
+import ./body { origin }
+import ./drawing { placed }
+import ./play
+
+pub view Stage() {
+  live corner = play.lens.to_screen(origin)
+  live scale = play.lens.pixels_per_meter() / 100.0
+
+  <svg
+    class="stage"
+    viewBox="0 0 {play.lens.width} {play.lens.height}"
+    role="img"
+    aria-label="The porter and his baskets"
+  >
+    <g
+      class="world"
+      transform="translate({@corner.x.to_fixed(1)} {@corner.y.to_fixed(1)}) scale({@scale.to_fixed(4)})"
+    >
+      <rect class="ground" x="-100000" y="-20" width="200000" height="2000"/>
+      <Baskets/>
+    </g>
+  </svg>
+}
+
+view Baskets() {
+  live places = play.scene.places()
+
+  // A load sticks up over its rim, so each basket is drawn after those below it.
+  live order = List
+    .filled_by(play.scene.baskets.size, id => id)
+    .sorted_by(id => (play.scene.baskets[id].body.position.y * 10.0).to_int_clamped())
+
+  for id in @order {
+    basket = play.scene.baskets.get(id) else continue
+    <g
+      class="basket {basket.load.name} {@places[id].name}"
+      data-id={id}
+      transform={placed(basket.body.position, angle: basket.body.angle)}
+    >
+      <Wicker load={basket.load}/>
+    </g>
+  }
+}
