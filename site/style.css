@@ -55,3 +55,23 @@ svg { stroke-linecap: round; stroke-linejoin: round }
 .stripe { fill: none; stroke: #2f7a45; stroke-width: 2.2 }
 .feather { fill: #fff; stroke: #9fb4c8; stroke-width: 0.6 }
 .quill { fill: none; stroke: #9fb4c8; stroke-width: 0.7 }
+
+/* The porter */
+
+.porter { --skin: #d29468 }
+.skin { fill: var(--skin) }
+.skin-line { fill: none; stroke: var(--skin); stroke-width: 7.5 }
+.trouser { fill: none; stroke: light-dark(#2f4670, #5a7cbb); stroke-width: 16 }
+.shoe { fill: light-dark(#54301f, #b5763f) }
+.shirt { fill: #fffaf0 }
+.sleeve { stroke: #fffaf0; stroke-width: 12 }
+.vest { fill: #1f7a74 }
+.sash, .pad { fill: var(--red) }
+.twist { stroke: #f8dcb4; stroke-width: 1.6 }
+.hair { fill: #35231c }
+.brow { stroke: #35231c; stroke-width: 1.6 }
+.eye { fill: #fff }
+.cheek, .nose { fill: #c6724f }
+.mouth { fill: #6e2019 }
+.lips { fill: none; stroke: #6e2019; stroke-width: 1.1 }
+.shadow { fill: #3a1d0c; opacity: 0.18 }

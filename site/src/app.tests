@@ -14,3 +14,10 @@ test "the page opens on seven baskets, each on the rim of the last" {
     expect spot(tab, basket(id)).y.is_near(175.8 + 27.0 * F64(id), 0.6)
   }
 }
+
+test "the porter's head is drawn under the lowest basket" {
+  tab = open_page()
+  wait(2s)
+  offset = spot(tab, basket(0)) - spot(tab, ".head")
+  expect offset.x.abs() < 0.3 and offset.y.is_near(13.5 + 4.0, 0.3)
+}

@@ -21,6 +21,12 @@ pub fn Joint.is_tipping(self) -> Bool { @spare < 0 }
 pub fn Joint.degrees(self) -> F64 { F64(@spare) / 100.0 }
 pub fn Joint.height(self) -> F64 { height_above(@seat, @center) }
 
+// How far from the middle of the seat the weight is heading, to the right.
+pub fn Joint.stray(self) -> F64 { @heading - @seat.middle().x }
+
+// This runs from 0 when the weight is heading for the middle of the seat, to 1 at either end.
+pub fn Joint.peril(self) -> F64 { min(@stray().abs() / max(@seat.half_width(), 0.001), 1.0) }
+
 // The least height keeps a basket that's sliding over an edge from causing a division by zero.
 fn height_above(seat: Seat, center: Vector) -> F64 { max(center.y - seat.middle().y, 0.05) }
 

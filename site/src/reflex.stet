@@ -35,6 +35,5 @@ pub fn stand_still(man: Porter) -> Effort {
 
 // How far beyond the comfortable part of the seat the weight is heading.
 fn overshoot(joint: Joint) -> F64 {
-  stray = joint.heading - joint.seat.middle().x
-  stray - limited(stray, joint.seat.half_width() * comfortable_share)
+  joint.stray() - limited(joint.stray(), joint.seat.half_width() * comfortable_share)
 }

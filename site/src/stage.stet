@@ -1,8 +1,10 @@
 // The picture of the yard.
+import vectors { vec2 }
 import ./basket_view { Wicker }
 import ./body { origin }
 import ./drawing { placed }
 import ./play
+import ./porter_view { Man }
 
 pub view Stage() {
   live corner = play.lens.to_screen(origin)
@@ -19,9 +21,29 @@ pub view Stage() {
       transform="translate({@corner.x.to_fixed(1)} {@corner.y.to_fixed(1)}) scale({@scale.to_fixed(4)})"
     >
       <rect class="ground" x="-100000" y="-20" width="200000" height="2000"/>
+      <Shadows/>
+      <Man
+        man={play.scene.porter}
+        limbs={play.limbs}
+        gaze={(play.weakest?.stray() else 0.0) * 10.0}
+        is_glum={play.scene.count(:grounded) > play.scene.count(:stacked)}
+      />
       <Baskets/>
     </g>
   </svg>
+}
+
+view Shadows() {
+  <ellipse class="shadow" rx="46" ry="6" transform={placed(vec2(play.scene.porter.x, 0.0))}/>
+  for id, basket in play.scene.baskets key id {
+    size = max(1.0 - basket.body.position.y / 1.6, 0.0).round_to(2)
+    <ellipse
+      class="shadow"
+      rx={size * 32.0}
+      ry={size * 5.0}
+      transform={placed(vec2(basket.body.position.x, 0.0))}
+    />
+  }
 }
 
 view Baskets() {
