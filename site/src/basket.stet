@@ -1,5 +1,6 @@
 // A basket, what it's loaded with, and what it's sitting on.
-import ./body { Body, Shape, Vector, origin, rotated }
+import math { pi, tau }
+import ./body { Body, Shape, Vector, limited, origin, rotated, shortened }
 import ./places { Footing, Support }
 
 pub const shape = Shape { half_base: 0.18, half_top: 0.24, half_height: 0.135 }
@@ -26,6 +27,15 @@ pub fn Basket.new(load: Load, position: Vector) -> Basket {
 pub fn Basket.distance_to(self, point: Vector) -> F64 {
   local = rotated(point - @body.position, -@body.angle)
   max(local.x.abs() - shape.half_top, local.y.abs() - shape.half_height)
+}
+
+// Its angle from upright, however many times it has rolled over.
+pub fn Basket.tilt(self) -> F64 { (@body.angle + pi).floor_mod(tau) - pi }
+
+// Pulls a held basket toward a goal that may be moving, and turns it upright.
+pub fn Basket.draw_toward(edit self, goal: Vector, goal_velocity: Vector, seconds: F64) {
+  @body.steer(goal_velocity + shortened((goal - @body.position) * 16.0, 12.0), 140.0, seconds)
+  @body.spin += limited(-14.0 * @tilt() - @body.spin, 400.0 * seconds)
 }
 
 pub fn footings_of(baskets: [Basket]) -> List<Footing> {

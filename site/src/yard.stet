@@ -1,7 +1,9 @@
 // The porter, the baskets and the ground, moved on together a tick at a time.
 import vectors { vec2 }
 import ./basket { Basket, Load, Seat, footings_of }
-import ./body { Body, Shape }
+import ./body { Body }
+import ./bearing
+import ./hoist { Hoist, Order, drop_point, has_arrived, loft_height }
 import ./finger { Direction, Finger, Strength }
 import ./joints
 import ./physics { Contact, tick }
@@ -12,21 +14,11 @@ import ./touch
 
 pub const most_baskets = 11
 
-// The physics gets one list of bodies, in this order.
-const ground_index = 0
-const head_index = 1
-const finger_index = 2
-const first_basket_index = 3
-
-const ground = Body {
-  shape: Shape { half_base: 10000.0, half_top: 10000.0, half_height: 10.0 },
-  position: vec2(0.0, -10.0),
-}
-
 pub type Yard {
   pub readonly baskets: List<Basket> = [],
   pub readonly porter: Porter = Porter {},
   pub readonly finger: Finger? = none,
+  pub readonly hoist: Hoist = Hoist {},
   pub is_porter_frozen: Bool = false,
   contacts: List<Contact> = [],
 }
@@ -56,6 +48,33 @@ fn Yard.add(edit self, take new: Basket) -> Size? {
 pub fn Yard.places(self) -> List<Place> { places.all_places(footings_of(@baskets)) }
 pub fn Yard.count(self, place: Place) -> Size { places.count_in(footings_of(@baskets), place) }
 
+// The ids of the baskets that are in a place.
+fn Yard.ids_in(self, place: Place) -> List<Size> {
+  found = @places()
+  List.filled_by(found.size, id => Size(id)).filter(id => found[id] == place)
+}
+
+// The ids of the stacked baskets, from the bottom up.
+pub fn Yard.tower(self) -> List<Size> {
+  @ids_in(:stacked).sorted_by(id => @baskets[id].body.position.y)
+}
+
+// How many more baskets can be loaded, allowing for those that are on order.
+pub fn Yard.room(self) -> Int { most_baskets - @baskets.size - @hoist.fresh_orders() }
+
+pub fn Yard.order(edit self, load: Load) {
+  if @room() > 0 { @hoist.orders.push(:fresh(load)) }
+}
+
+// The grounded baskets that the hoist hasn't been asked to fetch.
+pub fn Yard.strays(self) -> List<Size> {
+  @ids_in(:grounded).filter(id => not @hoist.orders.has(:fetch(id)))
+}
+
+pub fn Yard.restack(edit self) {
+  for id in @strays() { @hoist.orders.push(:fetch(id)) }
+}
+
 pub fn Yard.prod(edit self, id: Size, direction: Direction, strength: Strength) {
   target = @baskets.get(id) else return
   @finger = Finger.prodding(target.body, direction, strength)
@@ -78,13 +97,12 @@ pub fn Yard.advance(edit self) {
 
   moved_porter = @porter.after(tick, wanted, @burden())
   @steer_finger()
+  @work_hoist()
   @move_bodies()
   @porter = moved_porter
 }
 
-fn Yard.burden(self) -> F64 {
-  @contacts.filter(contact => contact.first == head_index).sum(contact => contact.lift())
-}
+fn Yard.burden(self) -> F64 { bearing.weight_on_head(@contacts) }
 
 // How far a body is from the nearest solid basket. It's negative if they overlap.
 fn clearance(one: Body, baskets: [Basket]) -> F64 {
@@ -97,54 +115,48 @@ fn Yard.steer_finger(edit self) {
   @finger = if tip.is_gone() { none } else { tip }
 }
 
-fn Yard.bodies(self) -> List<Body> {
-  fingertip = @finger?.body else Body { ..ground, is_solid: false }
-  var bodies: List<Body> = [ground, @porter.head(), fingertip]
-  bodies.append(@baskets.map(one => one.body))
-  bodies
-}
-
 fn Yard.move_bodies(edit self) {
-  var bodies = @bodies()
+  var bodies = bearing.line_up(@porter.head(), @finger?.body, @baskets)
   @contacts = physics.step(edit bodies, @contacts)
-  if edit @finger is some(tip) { tip.body = bodies[finger_index] }
+  if edit @finger is some(tip) { tip.body = bodies[bearing.finger_index] }
   for id in 0..@baskets.size {
-    (on, seat) = footing(first_basket_index + id, bodies, @contacts)
-    @baskets[id] = Basket {
-      load: @baskets[id].load,
-      body: bodies[first_basket_index + id],
-      on,
-      seat,
+    index = bearing.first_basket_index + id
+    (on, seat) = if @is_gripped(id) {
+      (Support.grip, Seat {})
+    } else {
+      bearing.footing(index, bodies, @contacts)
     }
+
+    @baskets[id] = Basket { load: @baskets[id].load, body: bodies[index], on, seat }
   }
 }
 
-// Of the things that a body could be said to rest on, this picks the one most nearly under it.
-fn footing(index: Size, bodies: [Body], contacts: [Contact]) -> (Support, Seat) {
-  var best = (Support.air, Seat {}), least_overhang = F64.infinity()
-  for contact in contacts {
-    below = contact.body_under(index) else continue
-    seat = seat_on(bodies[below], contact)
-    overhang = (bodies[index].position.x - seat.middle().x).abs() - seat.half_width()
-    if overhang < least_overhang {
-      (best, least_overhang) = ((support_at(below), seat), overhang)
-    }
+fn Yard.is_gripped(self, id: Size) -> Bool { @hoist.slung == id }
+
+fn Yard.work_hoist(edit self) {
+  id = @hoist.slung else {
+    @hoist.wind_up(tick)
+    if @hoist.is_wound_up() and not @hoist.orders.is_empty() { @sling(@hoist.orders.remove(0)) }
+    return
   }
 
-  best
-}
-
-fn seat_on(below: Body, contact: Contact) -> Seat {
-  (one, other) = (contact.touch.ends[0].point, contact.touch.ends[1].point)
-  (left, right) = if one.x < other.x { (one, other) } else { (other, one) }
-  Seat { left, right, velocity: below.velocity_at((left + right) / 2.0 - below.position) }
-}
-
-fn support_at(index: Size) -> Support {
-  match index {
-    yard.ground_index => :ground
-    yard.head_index => :head
-    yard.finger_index => :grip
-    else => :basket(index - first_basket_index)
+  summit = @tower().last().map(top => @baskets[top].body) else @porter.head()
+  goal = drop_point(summit, @porter.head())
+  @hoist.hook = @baskets[id].body.position
+  if has_arrived(@baskets[id], goal) and clearance(@baskets[id].body, @baskets) > 0.0 {
+    @baskets[id].body.is_solid = true
+    @hoist.slung = none
+  } else {
+    @baskets[id].draw_toward(goal, summit.velocity, tick)
   }
+}
+
+// A basket on the rope passes in front of the tower, so it can't knock that over on its way up.
+fn Yard.sling(edit self, order: Order) {
+  @hoist.slung = match order {
+    :fresh(load) => @add(Basket(load, vec2(@porter.x, loft_height)))
+    :fetch(id) => if @places().get(id) == Place.grounded { id } else { none }
+  }
+
+  if @hoist.slung is some(id) { @baskets[id].body.is_solid = false }
 }

@@ -1,0 +1,41 @@
+// The rope that brings baskets to the top of the tower, one at a time, and drops them there.
+import vectors { vec2 }
+import ./body { Body, Vector, limited }
+import ./basket { Basket, Load }
+
+// This is above anything that the window shows.
+pub const loft_height = 7.0
+
+// How far a basket falls once it's let go.
+const drop_height = 0.08
+
+pub type Order = fresh(Load) | fetch(Size)
+
+pub data Hoist {
+  orders: List<Order> = [],
+  // The id of the basket that's on the rope.
+  slung: Size? = none,
+  hook: Vector = vec2(0.0, loft_height),
+}
+
+pub fn Hoist.fresh_orders(self) -> Size { @orders.count(order => order is :fresh(_)) }
+
+pub fn Hoist.wind_up(edit self, seconds: F64) {
+  @hook.y = min(@hook.y + 22.0 * seconds, loft_height)
+}
+
+pub fn Hoist.is_wound_up(self) -> Bool { @hook.y >= loft_height }
+
+// Where to let go over `summit`, the highest thing that the porter carries. It errs toward his
+// head, which straightens a crooked tower.
+pub fn drop_point(summit: Body, head: Body) -> Vector {
+  var top = summit.position.y
+  for corner in summit.corners() { top = max(top, corner.y) }
+
+  x = summit.position.x + limited(head.position.x - summit.position.x, 0.03)
+  vec2(x, top + basket.shape.half_height + drop_height)
+}
+
+pub fn has_arrived(cargo: Basket, goal: Vector) -> Bool {
+  (cargo.body.position - goal).length() < 0.015 and cargo.tilt().abs() < 0.02
+}
