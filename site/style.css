@@ -10,6 +10,7 @@
   --sky-low: light-dark(#fdeccb, #6d4a66);
   --ground: light-dark(#e3bf8f, #4a3a48);
   --ink: light-dark(#3d2a22, #f7e9d7);
+  --paper: light-dark(#fffaf0, #2a2334);
   --red: #c4472f;
 }
 
@@ -75,3 +76,30 @@ svg { stroke-linecap: round; stroke-linejoin: round }
 .mouth { fill: #6e2019 }
 .lips { fill: none; stroke: #6e2019; stroke-width: 1.1 }
 .shadow { fill: #3a1d0c; opacity: 0.18 }
+
+/* The finger and the hoist */
+
+.glove { fill: #fffdf8; stroke: #54301f; stroke-width: 1 }
+.cuff { fill: var(--red); stroke: #54301f; stroke-width: 1 }
+.rope { fill: none; stroke: light-dark(#7d5a36, #cfae80); stroke-width: 1.6 }
+
+/* The controls */
+
+.dock {
+  position: absolute;
+  inset: auto 0 1.1rem;
+  width: fit-content;
+  margin: auto;
+  display: flex;
+  justify-content: center;
+  gap: 0.5rem 1.5rem;
+  padding: 0.55rem 1rem 0.55rem 0.55rem;
+  border-radius: 18px;
+  background: var(--paper);
+  box-shadow: 0 6px 24px #3a1d0c38;
+}
+
+.dock > div { display: flex; align-items: center; gap: 0.4rem }
+.load { display: grid; justify-items: center; gap: 0; height: auto; padding: 0.3rem 0.6rem; font-size: 0.85rem }
+.load svg { width: 58px; height: 34px }
+.load small { font-weight: 400 }

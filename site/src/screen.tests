@@ -22,3 +22,11 @@ pub fn spot(tab: BrowserTab, selector: Str) -> Vector {
 }
 
 pub fn basket(id: Int) -> Text { ".basket[data-id='{id}']" }
+
+// The loads of the baskets, in the order that they were added.
+pub fn loads(tab: BrowserTab) -> List<Text> {
+  List.filled_by(tab.count(css(".basket")), id => {
+    classes = tab.attribute(css(basket(id)), "class") else panic("a basket has classes")
+    Text(classes.words().list()[1])
+  })
+}

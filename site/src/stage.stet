@@ -1,8 +1,9 @@
 // The picture of the yard.
 import vectors { vec2 }
 import ./basket_view { Wicker }
-import ./body { origin }
+import ./body { Vector, origin }
 import ./drawing { placed }
+import ./finger { Direction }
 import ./play
 import ./porter_view { Man }
 
@@ -28,7 +29,16 @@ pub view Stage() {
         gaze={(play.weakest?.stray() else 0.0) * 10.0}
         is_glum={play.scene.count(:grounded) > play.scene.count(:stacked)}
       />
+      <Rope/>
       <Baskets/>
+      if play.scene.finger is some(tip) {
+        <g
+          class="finger"
+          opacity={if tip.stage == :leaving { max(1.0 - tip.age * 4.0, 0.0) } else { 1.0 }}
+        >
+          <Glove tip={tip.body.position} direction={tip.direction}/>
+        </g>
+      }
     </g>
   </svg>
 }
@@ -64,4 +74,23 @@ view Baskets() {
       <Wicker load={basket.load}/>
     </g>
   }
+}
+
+view Rope() {
+  <path
+    class="rope"
+    d="M-22 -12L0 -48L22 -12M0 -48V-1000"
+    transform={placed(play.scene.hoist.hook)}
+  />
+}
+
+view Glove(tip: Vector, direction: Direction) {
+  <g transform="{placed(tip)} scale({direction.sign} 1)">
+    <path
+      class="glove"
+      d="M-42 -2Q-35 -9 -27 -9Q-20 -8 -21 -3H-0.5A3 3 0 0 1 -0.5 3H-17Q-12 6 -17 8.5Q-13 12 -18.5 13.5Q-16 18 -23 18Q-36 19 -42 13Z"
+    />
+    <path class="glove" d="M-17 3H-24M-17 8.5H-24M-18.5 13.5H-24"/>
+    <rect class="cuff" x="-50" y="-5" width="9" height="21" rx="2"/>
+  </g>
 }

@@ -75,6 +75,11 @@ pub fn Yard.restack(edit self) {
   for id in @strays() { @hoist.orders.push(:fetch(id)) }
 }
 
+// Takes away all the baskets, including any that are on order.
+pub fn Yard.clear(edit self) {
+  self = Yard { porter: @porter, is_porter_frozen: @is_porter_frozen }
+}
+
 pub fn Yard.prod(edit self, id: Size, direction: Direction, strength: Strength) {
   target = @baskets.get(id) else return
   @finger = Finger.prodding(target.body, direction, strength)

@@ -1,0 +1,67 @@
+// The buttons along the bottom of the window.
+import icons { Icon }
+import ./basket { Load }
+import ./basket_view { Wicker }
+import ./finger { Strength }
+import ./play
+
+pub view Dock() {
+  <div class="dock">
+    <div class="loads" role="group" aria-label="Load a basket">
+      for load in Load.all { <LoadButton load={load}/> }
+    </div>
+    <Prodding/>
+    <div class="tidying">
+      <button
+        class.primary={play.has_strays}
+        disabled={not play.has_strays}
+        on.click={play.restack()}
+      >
+        <Icon name={icons.layers}/>"Restack"
+      </button>
+      <button disabled={play.scene.baskets.is_empty()} on.click={play.clear()}>
+        <Icon name={icons.eraser}/>"Clear"
+      </button>
+    </div>
+  </div>
+}
+
+view LoadButton(load: Load) {
+  <button
+    class="load {load.name}"
+    aria-label="Add {load.name}"
+    disabled={play.scene.room() == 0}
+    on.click={play.order(load)}
+  >
+    <svg viewBox="-34 -25 68 40" aria-hidden="true"><Wicker load={load}/></svg>
+    <span>"{load.label} " <small>"{load.kilos} kg"</small></span>
+  </button>
+}
+
+view Prodding() {
+  <div class="prodding" role="group" aria-label="Prod the tower">
+    <button
+      class="icon"
+      aria-label="Prod to the left"
+      disabled={play.aimed_at is none}
+      on.click={play.prod(:left)}
+    >
+      <Icon name={icons.arrow_left}/>
+    </button>
+    <div class="segmented">
+      for choice in Strength.all {
+        <button aria-pressed={choice == play.strength} on.click={play.choose_strength(choice)}>
+          {choice.label}
+        </button>
+      }
+    </div>
+    <button
+      class="icon"
+      aria-label="Prod to the right"
+      disabled={play.aimed_at is none}
+      on.click={play.prod(:right)}
+    >
+      <Icon name={icons.arrow_right}/>
+    </button>
+  </div>
+}
