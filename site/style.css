@@ -36,6 +36,8 @@ h1 { margin: 0; font-size: 2.1rem; line-height: 1.1; color: inherit }
 
 .stage { display: block; width: 100%; height: 100%; touch-action: none; user-select: none }
 svg { stroke-linecap: round; stroke-linejoin: round }
+.basket { cursor: pointer }
+.carrying, .carrying .basket { cursor: grabbing }
 .ground { fill: var(--ground) }
 
 /* Baskets */
@@ -100,6 +102,6 @@ svg { stroke-linecap: round; stroke-linejoin: round }
 }
 
 .dock > div { display: flex; align-items: center; gap: 0.4rem }
-.load { display: grid; justify-items: center; gap: 0; height: auto; padding: 0.3rem 0.6rem; font-size: 0.85rem }
+.load { display: grid; justify-items: center; gap: 0; height: auto; padding: 0.3rem 0.6rem; font-size: 0.85rem; touch-action: none }
 .load svg { width: 58px; height: 34px }
 .load small { font-weight: 400 }

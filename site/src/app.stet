@@ -1,9 +1,10 @@
 // Eleven Baskets High: a porter who keeps a tower of loose baskets on his head.
 import ./controls { Dock }
+import ./play
 import ./stage { Stage }
 
 view Page() {
-  <main>
+  <main on.pointerup={play.pointer_up(event)} on.pointercancel={play.cancel_press()}>
     <Stage/>
     <header><h1>"Eleven Baskets High"</h1></header>
     <Dock/>

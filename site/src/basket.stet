@@ -1,5 +1,6 @@
 // A basket, what it's loaded with, and what it's sitting on.
 import math { pi, tau }
+import vectors { vec2 }
 import ./body { Body, Shape, Vector, limited, origin, rotated, shortened }
 import ./places { Footing, Support }
 
@@ -23,10 +24,10 @@ pub fn Basket.new(load: Load, position: Vector) -> Basket {
   Basket { load, body: Body.loose(shape, position, F64(load.kilos)) }
 }
 
-// How far `point` is outside the box around the basket. It's negative inside.
+// How far `point` is outside the box around the basket. It's zero inside.
 pub fn Basket.distance_to(self, point: Vector) -> F64 {
   local = rotated(point - @body.position, -@body.angle)
-  max(local.x.abs() - shape.half_top, local.y.abs() - shape.half_height)
+  (local.abs() - vec2(shape.half_top, shape.half_height)).max(origin).length()
 }
 
 // Its angle from upright, however many times it has rolled over.

@@ -26,12 +26,15 @@ pub view Dock() {
   </div>
 }
 
+// The button stays enabled while the last basket is dragged from it, so that it hears the drop.
 view LoadButton(load: Load) {
   <button
     class="load {load.name}"
     aria-label="Add {load.name}"
-    disabled={play.scene.room() == 0}
-    on.click={play.order(load)}
+    disabled={play.scene.room() == 0 and play.press?.offer != load}
+    on.pointerdown={play.pointer_down(event, offer: load)}
+    on.pointermove={play.pointer_move(event)}
+    on.click={play.click_load(load, event)}
   >
     <svg viewBox="-34 -25 68 40" aria-hidden="true"><Wicker load={load}/></svg>
     <span>"{load.label} " <small>"{load.kilos} kg"</small></span>

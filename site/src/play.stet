@@ -1,8 +1,11 @@
 // The page's state, and the clock that moves it on.
+import vectors { vec2 }
 import ./basket { Load }
+import ./body { Vector }
 import ./camera { Camera, ceiling_for }
 import ./figure { Figure }
 import ./finger { Direction, Strength }
+import ./gesture { Gesture }
 import ./joints
 import ./physics { tick }
 import ./yard { Yard }
@@ -14,6 +17,12 @@ pub var lens = Camera { width: 1280.0, height: 800.0, ceiling: ceiling_for(first
 pub var limbs = Figure()
 pub var strength = Strength.shove
 
+// What the pointer that's down is doing. Any other pointers are ignored until it's lifted.
+pub var press: Gesture? = none
+
+// The browser sends a click even after a drag from a button, and that mustn't load another basket.
+var was_dragged = false
+
 pub live weakest = joints.weakest(@scene.baskets)
 pub live tower = @scene.tower()
 pub live has_strays = not @scene.strays().is_empty()
@@ -22,12 +31,54 @@ pub live has_strays = not @scene.strays().is_empty()
 pub live aimed_at: Size? = @tower.get(@tower.size / 2)
 
 pub fn order(load: Load) { @scene.order(load) }
+
+pub fn click_load(load: Load, event: PointerEvent) {
+  is_from_keyboard = event.click_count == 0
+  if is_from_keyboard or not @was_dragged { order(load) }
+}
+
 pub fn restack() { @scene.restack() }
 pub fn clear() { @scene.clear() }
 pub fn choose_strength(choice: Strength) { @strength = choice }
 
 pub fn prod(direction: Direction) {
   if @aimed_at is some(id) { @scene.prod(id, direction, @strength) }
+}
+
+fn pixel_of(event: PointerEvent) -> Vector { vec2(event.client_x, event.client_y) }
+
+// `offer` is the load whose button was pressed, or none for a press in the yard.
+pub fn pointer_down(event: PointerEvent, offer: Load? = none) {
+  if event.button != 0 or @press is not none { return }
+  @press = Gesture(event.id, pixel_of(event), offer, @scene, @lens)
+  @was_dragged = false
+}
+
+pub fn pointer_move(event: PointerEvent) {
+  if edit @press is some(press) and press.pointer == event.id {
+    press.move_to(pixel_of(event))
+    @was_dragged = press.is_drag
+  }
+}
+
+pub fn pointer_up(event: PointerEvent) {
+  if @press is some(press) and press.pointer == event.id {
+    press.finish(edit @scene, @lens, @strength)
+    @press = none
+  }
+}
+
+pub fn cancel_press() {
+  @scene.let_go()
+  @press = none
+}
+
+// A button that's released in another window is never reported.
+task let_go_on_blur {
+  loop {
+    await Window.wait_for(["blur"])
+    cancel_press()
+  }
 }
 
 task animate {
@@ -39,6 +90,7 @@ task animate {
     seconds = min(now - last_frame, 100.0) / 1000.0
     last_frame = now
     owed += seconds
+    if edit @press is some(press) { press.act(edit @scene, @lens) }
     watched = @weakest
     while owed >= tick / 2.0 {
       @scene.advance()

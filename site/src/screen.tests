@@ -30,3 +30,14 @@ pub fn loads(tab: BrowserTab) -> List<Text> {
     Text(classes.words().list()[1])
   })
 }
+
+// The pixel of the window that shows a place, which is given as `spot` gives it.
+pub fn pixel(tab: BrowserTab, place: Vector) -> Vector {
+  world = numbers(tab, ".world")
+  vec2(world[0] + place.x * world[2], world[1] - place.y * world[2])
+}
+
+pub fn point_to(tab: BrowserTab, place: Vector) {
+  target = pixel(tab, place)
+  tab.point_at(css(".stage"), target.x, target.y)
+}

@@ -14,8 +14,11 @@ pub view Stage() {
   <svg
     class="stage"
     viewBox="0 0 {play.lens.width} {play.lens.height}"
+    class.carrying={play.scene.hand is not none}
     role="img"
     aria-label="The porter and his baskets"
+    on.pointerdown={play.pointer_down(event)}
+    on.pointermove={play.pointer_move(event)}
   >
     <g
       class="world"

@@ -1,7 +1,7 @@
 // The porter, the baskets and the ground, moved on together a tick at a time.
 import vectors { vec2 }
 import ./basket { Basket, Load, Seat, footings_of }
-import ./body { Body }
+import ./body { Body, Vector, origin }
 import ./bearing
 import ./hoist { Hoist, Order, drop_point, has_arrived, loft_height }
 import ./finger { Direction, Finger, Strength }
@@ -14,15 +14,21 @@ import ./touch
 
 pub const most_baskets = 11
 
+// The basket that's in the person's hand, and where they want it.
+pub data Hold { id: Size, goal: Vector }
+
 pub type Yard {
   pub readonly baskets: List<Basket> = [],
   pub readonly porter: Porter = Porter {},
   pub readonly finger: Finger? = none,
+  pub readonly hand: Hold? = none,
   pub readonly hoist: Hoist = Hoist {},
   pub is_porter_frozen: Bool = false,
   contacts: List<Contact> = [],
 }
   claim @baskets.size <= 11
+  // The hand and the rope never both have the same basket.
+  claim if @hand is some(hold) { hold.id < @baskets.size and @hoist.slung != hold.id }
 
 // A yard in which the porter already carries these loads, from the bottom up.
 pub fn Yard.new(loads: [Load]) -> Yard {
@@ -85,6 +91,43 @@ pub fn Yard.prod(edit self, id: Size, direction: Direction, strength: Strength) 
   @finger = Finger.prodding(target.body, direction, strength)
 }
 
+// The nearest basket, if it's within `reach` of the point. One that's on the rope doesn't count.
+pub fn Yard.basket_near(self, point: Vector, reach: F64) -> Size? {
+  var nearest: Size? = none, least = reach
+  for id, one in @baskets {
+    if one.body.is_solid and one.distance_to(point) <= least {
+      (nearest, least) = (id, one.distance_to(point))
+    }
+  }
+
+  nearest
+}
+
+pub fn Yard.pick_up(edit self, id: Size) {
+  if id < @baskets.size and @hoist.slung != id {
+    @hand = Hold { id, goal: @baskets[id].body.position }
+  }
+}
+
+// Puts a new basket in the person's hand. It returns false if there are too many, or if something
+// is in the way.
+pub fn Yard.pick_up_new(edit self, load: Load, point: Vector) -> Bool {
+  new = Basket(load, above_ground(point))
+  if @room() <= 0 or clearance(new.body, @baskets) <= 0.0 { return false }
+  if touch.clearance(new.body, @porter.head()) <= 0.0 { return false }
+  id = @add(new) else return false
+  @pick_up(id)
+  true
+}
+
+pub fn Yard.move_hand(edit self, point: Vector) {
+  if edit @hand is some(hold) { hold.goal = above_ground(point) }
+}
+
+pub fn Yard.let_go(edit self) { @hand = none }
+
+fn above_ground(point: Vector) -> Vector { vec2(point.x, max(point.y, basket.shape.half_height)) }
+
 pub fn Yard.advance(edit self) {
   // The porter's every move is his answer to the weakest joint.
   claim if not old @is_porter_frozen {
@@ -103,6 +146,7 @@ pub fn Yard.advance(edit self) {
   moved_porter = @porter.after(tick, wanted, @burden())
   @steer_finger()
   @work_hoist()
+  if @hand is some(hold) { @baskets[hold.id].draw_toward(hold.goal, origin, tick) }
   @move_bodies()
   @porter = moved_porter
 }
@@ -136,7 +180,7 @@ fn Yard.move_bodies(edit self) {
   }
 }
 
-fn Yard.is_gripped(self, id: Size) -> Bool { @hoist.slung == id }
+fn Yard.is_gripped(self, id: Size) -> Bool { @hoist.slung == id or @hand?.id == id }
 
 fn Yard.work_hoist(edit self) {
   id = @hoist.slung else {
@@ -160,7 +204,8 @@ fn Yard.work_hoist(edit self) {
 fn Yard.sling(edit self, order: Order) {
   @hoist.slung = match order {
     :fresh(load) => @add(Basket(load, vec2(@porter.x, loft_height)))
-    :fetch(id) => if @places().get(id) == Place.grounded { id } else { none }
+    :fetch(id) if @places().get(id) == Place.grounded and not @is_gripped(id) => id
+    :fetch(_) => none
   }
 
   if @hoist.slung is some(id) { @baskets[id].body.is_solid = false }

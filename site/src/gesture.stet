@@ -1,0 +1,68 @@
+// What one press of the pointer means. A tap prods, and a drag carries a basket.
+import ./basket { Load }
+import ./body { Vector }
+import ./camera { Camera }
+import ./finger { Direction, Strength }
+import ./yard { Yard }
+
+// A press that wanders fewer pixels than this is still a tap.
+const tap_slack = 8.0
+
+// A tap prods a basket from up to this many meters away.
+const tap_reach = 0.7
+
+pub type Gesture {
+  pub readonly pointer: Int,
+  // The load whose button was pressed, if it began on one.
+  pub readonly offer: Load?,
+  // The basket that it began on.
+  pressed: Size?,
+  start: Vector,
+  pixel: Vector,
+  pub readonly is_drag: Bool = false,
+  is_carrying: Bool = false,
+}
+
+pub fn Gesture.new(
+  pointer: Int,
+  pixel: Vector,
+  offer: Load?,
+  scene: Yard,
+  lens: Camera,
+) -> Gesture {
+  pressed = if offer is none { scene.basket_near(lens.to_yard(pixel), 0.0) } else { none }
+  Gesture { pointer, offer, pressed, start: pixel, pixel }
+}
+
+pub fn Gesture.move_to(edit self, pixel: Vector) {
+  @pixel = pixel
+  if (pixel - @start).length() > tap_slack { @is_drag = true }
+}
+
+// This runs on every frame, since the view can move under a pointer that's still.
+pub fn Gesture.act(edit self, edit scene: Yard, lens: Camera) {
+  if not @is_drag { return }
+
+  point = lens.to_yard(@pixel)
+  if @is_carrying {
+    scene.move_hand(point)
+  } else if @offer is some(load) {
+    @is_carrying = scene.pick_up_new(load, point)
+  } else if @pressed is some(id) {
+    scene.pick_up(id)
+    @is_carrying = true
+  }
+}
+
+pub fn Gesture.finish(self, edit scene: Yard, lens: Camera, strength: Strength) {
+  scene.let_go()
+  if @is_drag or @offer is not none { return }
+  (id, direction) = tap_target(scene, lens.to_yard(@pixel)) else return
+  scene.prod(id, direction, strength)
+}
+
+// The basket that a tap here would prod, and which way. That's away from the tap.
+pub fn tap_target(scene: Yard, point: Vector) -> (Size, Direction)? {
+  id = try scene.basket_near(point, tap_reach)
+  (id, if point.x < scene.baskets[id].body.position.x { Direction.right } else { Direction.left })
+}

@@ -1,0 +1,80 @@
+import test_tabs { BrowserTab, css, wait }
+import ./screen { basket, loads, open_page, pixel, point_to, spot }
+
+with test_tabs
+
+fn drag_to(tab: BrowserTab, place: Vector) {
+  point_to(tab, place)
+  wait(700ms)
+}
+
+fn lift(tab: BrowserTab, id: Int, place: Vector) {
+  point_to(tab, spot(tab, basket(id)))
+  tab.pointer_down()
+  drag_to(tab, place)
+}
+
+test "a tap beside or on a basket prods that one, away from the tap" {
+  x = each(-60.0, 12.0)
+  tab = open_page()
+  wait(1s)
+  point_to(tab, spot(tab, basket(4)) + vec2(x, 5.0))
+  tab.pointer_down()
+  tab.pointer_up()
+  expect spot(tab, ".finger > g").y.is_near(spot(tab, basket(4)).y, 1.0)
+  wait(1s)
+  expect spot(tab, basket(4)).x * x.sign() < -10.0
+}
+
+test "a basket can be lifted off, dropped on the ground, and put back" {
+  tab = open_page()
+  lift(tab, 6, vec2(0.0, 390.0))
+  drag_to(tab, vec2(150.0, 390.0))
+  expect tab.count(css("{basket(6)}.held")) == 1
+  expect (spot(tab, basket(6)) - vec2(150.0, 390.0)).length() < 2.0
+  tab.pointer_up()
+  wait(300ms)
+  expect tab.count(css("{basket(6)}.falling")) == 1 and tab.count(css(".finger")) == 0
+  wait(2s)
+  expect tab.count(css("{basket(6)}.grounded")) == 1
+
+  lift(tab, 6, vec2(150.0, 360.0))
+  drag_to(tab, vec2(5.0, 360.0))
+  tab.pointer_up()
+  wait(2s)
+  expect tab.count(css(".basket.stacked")) == 7
+}
+
+test "lifting a basket lifts those that rest on it" {
+  tab = open_page()
+  lift(tab, 4, spot(tab, basket(4)) + vec2(0.0, 12.0))
+  expect tab.count(css(".basket.held")) == 3 and tab.count(css(".basket.stacked")) == 4
+}
+
+test "dragging from a button loads just one basket, even if it's the eleventh" {
+  extra = each(0, 3)
+  tab = open_page()
+  for _ in 0..extra { tab.click("Add bread") }
+
+  tab.hover("Add melons")
+  tab.pointer_down()
+  drag_to(tab, vec2(-150.0, 100.0))
+  tab.pointer_up()
+  wait(4s)
+  expect loads(tab).size == 8 + extra and tab.count(css(".basket.melons.grounded")) == 1
+  expect tab.is_disabled("Add melons") == (extra == 3)
+}
+
+test "a second finger is ignored, and an interrupted touch drops the basket" {
+  tab = open_page()
+  (start, end) = (pixel(tab, spot(tab, basket(6))), pixel(tab, vec2(120.0, 400.0)))
+  tab.finger_down(css(".stage"), start.x, start.y)
+  tab.finger_move(css(".stage"), end.x, end.y)
+  tab.finger_down(css(".stage"), 300.0, 400.0, finger: 2)
+  tab.finger_up(finger: 2)
+  wait(1s)
+  expect tab.count(css(".basket.held")) == 1
+  tab.cancel_touch()
+  wait(2s)
+  expect tab.count(css(".basket.held")) == 0 and tab.count(css(".basket.grounded")) == 1
+}
