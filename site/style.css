@@ -82,6 +82,7 @@ svg { stroke-linecap: round; stroke-linejoin: round }
 /* The finger and the hoist */
 
 .glove { fill: #fffdf8; stroke: #54301f; stroke-width: 1 }
+.preview { opacity: 0.55 }
 .cuff { fill: var(--red); stroke: #54301f; stroke-width: 1 }
 .rope { fill: none; stroke: light-dark(#7d5a36, #cfae80); stroke-width: 1.6 }
 

@@ -1,12 +1,14 @@
-// What one press of the pointer means. A tap prods, and a drag carries a basket.
+// What one press of the pointer means. A tap prods. A drag carries the basket that it began on, or
+// else pushes with the finger.
 import ./basket { Load }
 import ./body { Vector }
 import ./camera { Camera }
 import ./finger { Direction, Strength }
 import ./yard { Yard }
 
-// A press that wanders fewer pixels than this is still a tap.
+// A press that wanders fewer pixels than this is still a tap, or a click of its button.
 const tap_slack = 8.0
+const click_slack = 40.0
 
 // A tap prods a basket from up to this many meters away.
 const tap_reach = 0.7
@@ -36,11 +38,12 @@ pub fn Gesture.new(
 
 pub fn Gesture.move_to(edit self, pixel: Vector) {
   @pixel = pixel
-  if (pixel - @start).length() > tap_slack { @is_drag = true }
+  slack = if @offer is none { tap_slack } else { click_slack }
+  if (pixel - @start).length() > slack { @is_drag = true }
 }
 
 // This runs on every frame, since the view can move under a pointer that's still.
-pub fn Gesture.act(edit self, edit scene: Yard, lens: Camera) {
+pub fn Gesture.act(edit self, edit scene: Yard, lens: Camera, strength: Strength) {
   if not @is_drag { return }
 
   point = lens.to_yard(@pixel)
@@ -51,7 +54,20 @@ pub fn Gesture.act(edit self, edit scene: Yard, lens: Camera) {
   } else if @pressed is some(id) {
     scene.pick_up(id)
     @is_carrying = true
+  } else {
+    @push(edit scene, lens, strength)
   }
+}
+
+// The finger sets out from where the press began, so that a quick swipe can't skip over the tower.
+fn Gesture.push(self, edit scene: Yard, lens: Camera, strength: Strength) {
+  tip = match scene.finger {
+    some(guided) if guided.stage is :following(_) => guided.body.position
+    else => lens.to_yard(@start)
+  }
+
+  direction = tap_target(scene, tip)?.1 else away_from(tip, scene.porter.x)
+  scene.guide_finger(tip, lens.to_yard(@pixel), direction, strength)
 }
 
 pub fn Gesture.finish(self, edit scene: Yard, lens: Camera, strength: Strength) {
@@ -64,5 +80,9 @@ pub fn Gesture.finish(self, edit scene: Yard, lens: Camera, strength: Strength) 
 // The basket that a tap here would prod, and which way. That's away from the tap.
 pub fn tap_target(scene: Yard, point: Vector) -> (Size, Direction)? {
   id = try scene.basket_near(point, tap_reach)
-  (id, if point.x < scene.baskets[id].body.position.x { Direction.right } else { Direction.left })
+  (id, away_from(point, scene.baskets[id].body.position.x))
+}
+
+fn away_from(point: Vector, x: F64) -> Direction {
+  if point.x < x { :right } else { :left }
 }

@@ -5,7 +5,7 @@ import ./body { Vector }
 import ./camera { Camera, ceiling_for }
 import ./figure { Figure }
 import ./finger { Direction, Strength }
-import ./gesture { Gesture }
+import ./gesture { Gesture, tap_target }
 import ./joints
 import ./physics { tick }
 import ./yard { Yard }
@@ -22,6 +22,15 @@ pub var press: Gesture? = none
 
 // The browser sends a click even after a drag from a button, and that mustn't load another basket.
 var was_dragged = false
+
+// Where the mouse is resting over the yard, and what a click there would prod.
+var hovered: Vector? = none
+
+pub live preview = if @press is none and @scene.finger is none and @hovered is some(pixel) {
+  tap_target(@scene, @lens.to_yard(pixel))
+} else {
+  none
+}
 
 pub live weakest = joints.weakest(@scene.baskets)
 pub live tower = @scene.tower()
@@ -61,6 +70,12 @@ pub fn pointer_move(event: PointerEvent) {
   }
 }
 
+pub fn hover(event: PointerEvent) {
+  @hovered = if event.touch { none } else { pixel_of(event) }
+}
+
+pub fn stop_hovering() { @hovered = none }
+
 pub fn pointer_up(event: PointerEvent) {
   if @press is some(press) and press.pointer == event.id {
     press.finish(edit @scene, @lens, @strength)
@@ -90,7 +105,7 @@ task animate {
     seconds = min(now - last_frame, 100.0) / 1000.0
     last_frame = now
     owed += seconds
-    if edit @press is some(press) { press.act(edit @scene, @lens) }
+    if edit @press is some(press) { press.act(edit @scene, @lens, @strength) }
     watched = @weakest
     while owed >= tick / 2.0 {
       @scene.advance()

@@ -78,3 +78,25 @@ test "a second finger is ignored, and an interrupted touch drops the basket" {
   wait(2s)
   expect tab.count(css(".basket.held")) == 0 and tab.count(css(".basket.grounded")) == 1
 }
+
+test "hovering shows where a click would prod, but touches nothing" {
+  tab = open_page()
+  wait(1s)
+  point_to(tab, spot(tab, basket(2)) + vec2(50.0, 0.0))
+  wait(1s)
+  expect (spot(tab, ".preview > g") - spot(tab, basket(2)) - vec2(42.0, 0.0)).length() < 0.5
+  expect spot(tab, basket(2)).x.abs() < 0.5
+  point_to(tab, vec2(250.0, 100.0))
+  expect tab.count(css(".preview")) == 0
+}
+
+test "a drag through the air pushes the tower along, until it's let go" {
+  tab = open_page()
+  point_to(tab, vec2(-80.0, 260.0))
+  tab.pointer_down()
+  drag_to(tab, vec2(60.0, 260.0))
+  expect spot(tab, ".head").x > 10.0 and tab.count(css(".basket.held")) == 0
+  tab.pointer_up()
+  wait(3s)
+  expect tab.count(css(".finger")) == 0 and tab.count(css(".basket.stacked")) == 7
+}

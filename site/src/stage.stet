@@ -3,7 +3,7 @@ import vectors { vec2 }
 import ./basket_view { Wicker }
 import ./body { Vector, origin }
 import ./drawing { placed }
-import ./finger { Direction }
+import ./finger { Direction, run_up }
 import ./play
 import ./porter_view { Man }
 
@@ -18,7 +18,11 @@ pub view Stage() {
     role="img"
     aria-label="The porter and his baskets"
     on.pointerdown={play.pointer_down(event)}
-    on.pointermove={play.pointer_move(event)}
+    on.pointermove={
+      play.hover(event)
+      play.pointer_move(event)
+    }
+    on.pointerleave={play.stop_hovering()}
   >
     <g
       class="world"
@@ -34,6 +38,14 @@ pub view Stage() {
       />
       <Rope/>
       <Baskets/>
+      if play.preview is some((id, direction)) and play.scene.baskets.get(id) is some(target) {
+        <g class="preview">
+          <Glove
+            tip={target.body.position - vec2(direction.sign * run_up, 0.0)}
+            direction={direction}
+          />
+        </g>
+      }
       if play.scene.finger is some(tip) {
         <g
           class="finger"

@@ -91,6 +91,22 @@ pub fn Yard.prod(edit self, id: Size, direction: Direction, strength: Strength) 
   @finger = Finger.prodding(target.body, direction, strength)
 }
 
+// Leads the finger toward `to`. If it isn't being guided yet, it appears at `from`.
+pub fn Yard.guide_finger(
+  edit self,
+  from: Vector,
+  to: Vector,
+  direction: Direction,
+  strength: Strength,
+) {
+  goal = above_ground(to)
+  if edit @finger is some(tip) and tip.stage is :following(_) {
+    (tip.stage, tip.direction) = (:following(goal), direction)
+  } else {
+    @finger = Finger.guided(above_ground(from), direction, strength)
+  }
+}
+
 // The nearest basket, if it's within `reach` of the point. One that's on the rope doesn't count.
 pub fn Yard.basket_near(self, point: Vector, reach: F64) -> Size? {
   var nearest: Size? = none, least = reach
@@ -124,7 +140,10 @@ pub fn Yard.move_hand(edit self, point: Vector) {
   if edit @hand is some(hold) { hold.goal = above_ground(point) }
 }
 
-pub fn Yard.let_go(edit self) { @hand = none }
+pub fn Yard.let_go(edit self) {
+  @hand = none
+  if edit @finger is some(tip) and tip.stage is :following(_) { tip.withdraw() }
+}
 
 fn above_ground(point: Vector) -> Vector { vec2(point.x, max(point.y, basket.shape.half_height)) }
 
