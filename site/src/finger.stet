@@ -4,9 +4,9 @@ import ./body { Body, Shape, Vector, shortened }
 import ./touch
 
 pub table Strength | label: Str | speed: F64 {
-  nudge            | "Nudge"    | 0.3
-  shove            | "Shove"    | 0.55
-  wallop           | "Wallop"   | 1.3
+  nudge            | "Nudge"    | 0.4
+  shove            | "Shove"    | 0.8
+  wallop           | "Wallop"   | 1.35
 }
 
 pub table Direction | sign: F64 {

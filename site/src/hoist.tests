@@ -32,8 +32,9 @@ test "a wreck is put back together, even if that's asked for twice" {
   expect scene.count(:grounded) > 5
   scene.is_porter_frozen = false
   scene.restack()
+  first_orders = copy scene.hoist.orders
   scene.restack()
-  expect scene.hoist.orders.size == scene.count(:grounded)
+  expect scene.hoist.orders == first_orders
   run(edit scene, 14.0)
   expect scene.count(:stacked) == 11
 }

@@ -4,36 +4,34 @@ import ./body { gravity, limited }
 import ./joints { Joint }
 import ./porter { Effort, Porter }
 
-// He isn't alarmed while the weight is heading for this much of the seat.
-const comfortable_share = 0.7
-
 // When he can, he strolls back to the middle of the yard, gently enough not to upset the tower.
 const stroll_speed = 0.6
-const stroll_thrust = 0.6
+const stroll_thrust = 0.8
 
+// The weights in these sums came from a search over thousands of random towers and prods.
 pub fn respond(man: Porter, weakest: Joint?) -> Effort {
-  stroll = limited((limited(-man.x * 0.4, stroll_speed) - man.speed) * 1.2, stroll_thrust)
+  stroll = limited((limited(-man.x * 0.5, stroll_speed) - man.speed) * 1.1, stroll_thrust)
   joint = weakest else return Effort { thrust: stroll, leaning: -man.lean }
 
-  // To speed up or slow down, he first needs the weight to lean that way.
-  height = joint.height()
-  offset = joint.center.x - joint.seat.middle().x - height * stroll / gravity
+  // These say where the weight is, how much farther it's going, and how far that is past the edge.
+  // To stroll off or slow down, he first needs the weight to lean that way.
+  offset = joint.center.x - joint.seat.middle().x - 0.6 * joint.height() * stroll / gravity
   swing = joint.heading - joint.center.x
-  danger = overshoot(joint)
+  overshoot = joint.stray() - limited(joint.stray(), joint.seat.half_width())
 
-  // A taller pile falls more slowly, and needs a gentler answer.
+  // A short pile falls faster, and needs a sharper answer.
+  haste = 1.0 / joint.height().sqrt()
+  rebound = if swing * offset < 0.0 { swing.abs() } else { 0.0 }
   Effort {
-    thrust: stroll + (8.0 * offset + 15.0 * swing + 10.0 * danger) / height.sqrt(),
-    leaning: (offset + swing) / height.sqrt() - 0.5 * man.lean,
-    crouch: 1.2 * danger.abs(),
+    // He runs to get under the weight.
+    thrust: stroll + 6.5 * offset + (26.0 * swing + 18.0 * overshoot) * haste,
+    // He leans with a swing, to keep the joint closed, and then against what's left of it.
+    leaning: (0.9 * (offset - swing) - 1.1 * overshoot) * haste - man.lean,
+    // He runs low, and bends his knees to cushion the weight as it rocks back.
+    crouch: 0.16 * man.speed.abs() + 2.0 * rebound,
   }
 }
 
 pub fn stand_still(man: Porter) -> Effort {
   Effort { thrust: -4.0 * man.speed, leaning: -man.lean }
-}
-
-// How far beyond the comfortable part of the seat the weight is heading.
-fn overshoot(joint: Joint) -> F64 {
-  joint.stray() - limited(joint.stray(), joint.seat.half_width() * comfortable_share)
 }

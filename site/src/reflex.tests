@@ -18,14 +18,14 @@ test "he survives a nudge anywhere on a full tower" {
   expect yard.count(:stacked) == 11
 }
 
-test "he goes the way that the weight is going, leans against it, and bends his knees" {
+test "he goes the way that the weight is going, leans with its swing, and bends his knees" {
   direction = each(Direction.all)
   var yard = settled(List.filled(7, Load.bread))
   resting_crouch = yard.porter.crouch
   yard.prod(3, direction, :shove)
   run(edit yard, 0.4)
   expect yard.porter.speed * direction.sign > 0.3
-  expect yard.porter.lean * direction.sign > 0.005
+  expect yard.porter.lean * direction.sign < -0.005
   expect yard.porter.crouch > resting_crouch + 0.01
 }
 
@@ -35,4 +35,20 @@ test "afterward he walks back and stands still" {
   run(edit yard, 25.0)
   expect yard.count(:stacked) == yard.baskets.size
   expect yard.porter.x.abs() < 1.0 and yard.porter.speed.abs() < 0.02
+}
+
+test "he saves at least nine shoves in ten, on any height of tower" {
+  var tries = 0, saves = 0
+  for height in 2..=11 {
+    still = settled(mixed_loads[..height])
+    for id in 0..height {
+      var yard = copy still
+      yard.prod(id, :right, :shove)
+      run(edit yard, 4.0)
+      tries += 1
+      if yard.count(:stacked) == height { saves += 1 }
+    }
+  }
+
+  expect saves * 10 >= tries * 9
 }

@@ -72,9 +72,15 @@ pub fn Yard.order(edit self, load: Load) {
   if @room() > 0 { @hoist.orders.push(:fresh(load)) }
 }
 
-// The grounded baskets that the hoist hasn't been asked to fetch.
+// The baskets that have gone over. Any that are lying on the tower come first, since nothing would
+// stand on top of those.
+fn Yard.spilled(self) -> List<Size> {
+  @tower().filter(id => @baskets[id].tilt().abs() > 0.3) + @ids_in(:grounded)
+}
+
+// The spilled baskets that the hoist hasn't been asked to fetch.
 pub fn Yard.strays(self) -> List<Size> {
-  @ids_in(:grounded).filter(id => not @hoist.orders.has(:fetch(id)))
+  @spilled().filter(id => not @hoist.orders.has(:fetch(id)))
 }
 
 pub fn Yard.restack(edit self) {
@@ -223,7 +229,7 @@ fn Yard.work_hoist(edit self) {
 fn Yard.sling(edit self, order: Order) {
   @hoist.slung = match order {
     :fresh(load) => @add(Basket(load, vec2(@porter.x, loft_height)))
-    :fetch(id) if @places().get(id) == Place.grounded and not @is_gripped(id) => id
+    :fetch(id) if (@spilled() + @ids_in(:falling)).has(id) and not @is_gripped(id) => id
     :fetch(_) => none
   }
 

@@ -61,3 +61,15 @@ test "a prod that starts inside another basket flings nothing" {
     expect yard.baskets.all(one => one.body.velocity.length() < 0.5)
   }
 }
+
+test "restacking first rights a basket that's lying on the porter's head" {
+  var yard = Yard([])
+  for position in [vec2(2.0, 0.2), vec2(0.0, 1.88)] { _ = yard.add(Basket(:bread, position)) }
+
+  yard.baskets[1].body.angle = 1.35
+  run(edit yard, 2.0)
+  expect yard.tower() == [1] and yard.strays() == [1, 0]
+  yard.restack()
+  run(edit yard, 4.0)
+  expect yard.tower() == [1, 0] and yard.strays().is_empty()
+}
