@@ -106,3 +106,39 @@ svg { stroke-linecap: round; stroke-linejoin: round }
 .load { display: grid; justify-items: center; gap: 0; height: auto; padding: 0.3rem 0.6rem; font-size: 0.85rem; touch-action: none }
 .load svg { width: 58px; height: 34px }
 .load small { font-weight: 400 }
+
+/* The readouts */
+
+.weakest { color: var(--ink); pointer-events: none }
+.weakest.tipping { color: light-dark(#c22b12, #ff8b6e) }
+.level { stroke: currentColor; stroke-width: 0.9; stroke-dasharray: 3 2.5; opacity: 0.6 }
+.tipping .level { stroke-width: 1.4; opacity: 1 }
+.plumb { stroke: #fff; stroke-width: 1; opacity: 0.75 }
+.center, .landing { fill: #fff; stroke: #3d2a22; stroke-width: 0.9 }
+.tipping .landing { fill: currentColor }
+.weakest text { fill: currentColor; font-size: 12.5px; font-variant-numeric: tabular-nums }
+.verdict { font-weight: 700 }
+
+.panel {
+  position: absolute;
+  top: 1.5rem;
+  right: 1.5rem;
+  width: 17rem;
+  padding: 0.8rem 1rem;
+  border-radius: 14px;
+  font-size: 0.8rem;
+  font-variant-numeric: tabular-nums;
+  background: color-mix(in srgb, var(--paper) 78%, transparent);
+  pointer-events: none;
+}
+
+.panel :is(dl, dt, dd) { margin: 0; color: inherit; font-size: inherit; font-weight: 400 }
+.tally { display: flex; justify-content: space-between; gap: 0.6rem }
+.tally > div { display: flex; flex-direction: column-reverse; align-items: center }
+.tally > .zero { opacity: 0.6 }
+.panel .tally dd { font: 700 1.6rem / 1.1 var(--font-heading) }
+.panel .gauges { display: grid; gap: 0.25rem; margin-top: 0.6rem; padding-top: 0.6rem; border-top: 1px solid #8883 }
+.gauges > div { grid-column: 1 / -1; display: grid; grid-template-columns: 4.6rem 1fr 3.4rem; align-items: center }
+.bar { height: 6px; border-radius: 3px; background: #8883; overflow: hidden }
+.bar span { display: block; height: 100%; background: #27918a }
+.reading { text-align: right }

@@ -6,6 +6,7 @@ import ./drawing { placed }
 import ./finger { Direction, run_up }
 import ./play
 import ./porter_view { Man }
+import ./readouts { WeakestJoint }
 
 pub view Stage() {
   live corner = play.lens.to_screen(origin)
@@ -38,6 +39,7 @@ pub view Stage() {
       />
       <Rope/>
       <Baskets/>
+      if play.weakest is some(joint) { <WeakestJoint joint={joint}/> }
       if play.preview is some((id, direction)) and play.scene.baskets.get(id) is some(target) {
         <g class="preview">
           <Glove

@@ -1,0 +1,72 @@
+import test_tabs { css, wait }
+import ./screen { basket, numbers, open_page, point_to, spot }
+
+with test_tabs
+
+test "the line starts at the porter's head, and is judged from all 32 kg" {
+  tab = open_page()
+  wait(2s)
+
+  // The center is 84 / 32 baskets above the lowest one's, which is 84.4 cm above the head.
+  expect tab.texts(css(".weakest text")) == ["12° to spare", "32 kg above"]
+  joint_height = -numbers(tab, ".level", name: "d")[1]
+  expect joint_height.is_near(spot(tab, basket(0)).y - 13.5, 0.3)
+  expect spot(tab, ".center").y.is_near(joint_height + 84.4, 0.5)
+  expect tab.texts(css(".reading")) == ["0.0°", "4 cm", "0.0 m/s"]
+}
+
+test "the line moves up to a basket that's put right on the edge" {
+  tab = open_page()
+  point_to(tab, spot(tab, basket(6)))
+  tab.pointer_down()
+  for place in [vec2(0.0, 360.0), vec2(22.0, 360.0), vec2(22.0, 338.5)] {
+    point_to(tab, place)
+    wait(1s)
+  }
+
+  tab.pointer_up()
+  wait(500ms)
+  expect tab.texts(css(".weakest text"))[1] == "2 kg above"
+  expect (-numbers(tab, ".level", name: "d")[1]).is_near(spot(tab, basket(6)).y - 13.5, 2.0)
+}
+
+test "in a shove, the marker runs ahead of the weight, and the gauges follow the porter" {
+  tab = open_page()
+  wait(1s)
+  tab.click("Prod to the left")
+  wait(300ms)
+  expect spot(tab, ".landing").x < spot(tab, ".center").x - 3.0
+
+  readings =
+    tab.texts(css(".reading")).filter_map(text => text.replace("°", "").cut(' ').0.to_float())
+  head = spot(tab, ".head")
+  expect readings[0].is_near(numbers(tab, ".head")[2].abs(), 0.11)
+  expect readings[1].is_near(162.0 - head.y, 0.6)
+  wait(50ms)
+  expect readings[2].is_near((head.x - spot(tab, ".head").x) / 5.0, 0.2)
+}
+
+test "the tally always agrees with the picture, and accounts for every basket" {
+  tab = open_page()
+  tab.click("Wallop")
+  var seen = Set<Text>()
+  for frame in 0..80 {
+    if frame == 0 { tab.click("Prod to the left") }
+    if frame == 5 { tab.click("Prod to the right") }
+    if frame == 60 { tab.click("Restack") }
+    wait(100ms)
+    drawn = Place.all.map(place => tab.count(css(".basket.{place.name}")))
+    expect tab.texts(css(".tally dd")) == drawn.map(count => "{count}")
+    expect drawn.sum() == 7
+    for label in tab.texts(css(".tally > :not(.zero) dt")) { seen.add(label) }
+  }
+
+  expect seen.size == 4
+}
+
+test "there's no line when there's no tower" {
+  tab = open_page()
+  expect tab.count(css(".weakest")) == 1
+  tab.click("Clear")
+  expect tab.count(css(".weakest")) == 0 and tab.texts(css(".tally dd")) == ["0", "0", "0", "0"]
+}
