@@ -103,6 +103,8 @@ svg { stroke-linecap: round; stroke-linejoin: round }
 }
 
 .dock > div { display: flex; align-items: center; gap: 0.4rem }
+.dock > div > button:not(.primary), .dock .segmented { background-color: light-dark(#b9854524, #ffffff14) }
+.dock > div > button:not(.primary):enabled:hover { background-color: light-dark(#b9854545, #ffffff2a) }
 .load { display: grid; justify-items: center; gap: 0; height: auto; padding: 0.3rem 0.6rem; font-size: 0.85rem; touch-action: none }
 .load svg { width: 58px; height: 34px }
 .load small { font-weight: 400 }
@@ -142,3 +144,39 @@ svg { stroke-linecap: round; stroke-linejoin: round }
 .bar { height: 6px; border-radius: 3px; background: #8883; overflow: hidden }
 .bar span { display: block; height: 100%; background: #27918a }
 .reading { text-align: right }
+
+/* The market. Its colors are mixed with the haze, so that the tower stands out. */
+
+.layer { --haze: light-dark(#fbe9cb, #3b3152); --clarity: 45% }
+.sun { fill: light-dark(#fffbe9, #f6e7c4) }
+.halo { fill: light-dark(#fffbe966, #f6e7c41c) }
+.cloud { fill: light-dark(#ffffff99, #ffffff14) }
+.hill { fill: light-dark(#cbd6b8, #3d365a) }
+.hill.far { fill: light-dark(#d3dfcb, #473d62) }
+.house { fill: color-mix(in srgb, var(--tint) var(--clarity), var(--haze)) }
+.tint-0 { --tint: #f3cf9b }
+.tint-1 { --tint: #f09f88 }
+.tint-2 { --tint: #f2bd55 }
+.tint-3 { --tint: #9cc4c4 }
+.tint-4 { --tint: #dfaeb2 }
+.roof { fill: color-mix(in srgb, #c9643f var(--clarity), var(--haze)) }
+.window { fill: light-dark(#7d5a4630, #17132855) }
+.window.lit { fill: light-dark(#7d5a4630, #ffcf7a99) }
+.wall { fill: light-dark(#d8b38a, #3d3040) }
+.coping { stroke: light-dark(#efd6ae, #584556); stroke-width: 5 }
+.cobbles { stroke: light-dark(#d6af7d, #554353); stroke-dasharray: 16 14 9 71 20 43 7 15 13 96 }
+.stall { --cloth: #d2573c; --clarity: 72% }
+.greengrocer { --cloth: #3f8f78 }
+.post, .planks { stroke: color-mix(in srgb, #7d4f2c var(--clarity), var(--haze)) }
+.backcloth { fill: light-dark(#a98b78, #2c2438) }
+.post { stroke-width: 4 }
+.counter { fill: color-mix(in srgb, #a9703e var(--clarity), var(--haze)) }
+.wares { fill: color-mix(in srgb, #5c9f4c var(--clarity), var(--haze)); stroke: #2f6f4555 }
+.long-loaf { stroke: color-mix(in srgb, #d17a2a var(--clarity), var(--haze)); stroke-width: 9.5 }
+.awning { fill: color-mix(in srgb, var(--cloth) var(--clarity), var(--haze)) }
+.awning.pale { --cloth: #fffdf6 }
+
+@media (prefers-color-scheme: dark) {
+  .layer { --clarity: 20% }
+  .stall { --clarity: 48% }
+}

@@ -41,6 +41,7 @@ view Arm(arm: Limb) {
 }
 
 view Torso() {
+  <path class="trouser" d="M-8 2H8"/>
   <path class="skin-line" d="M0 -46V-56"/>
   <path
     class="shirt"

@@ -7,6 +7,7 @@ import ./finger { Direction, run_up }
 import ./play
 import ./porter_view { Man }
 import ./readouts { WeakestJoint }
+import ./scenery { Scenery }
 
 pub view Stage() {
   live corner = play.lens.to_screen(origin)
@@ -29,7 +30,7 @@ pub view Stage() {
       class="world"
       transform="translate({@corner.x.to_fixed(1)} {@corner.y.to_fixed(1)}) scale({@scale.to_fixed(4)})"
     >
-      <rect class="ground" x="-100000" y="-20" width="200000" height="2000"/>
+      <Scenery/>
       <Shadows/>
       <Man
         man={play.scene.porter}
