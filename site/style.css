@@ -180,3 +180,16 @@ svg { stroke-linecap: round; stroke-linejoin: round }
   .layer { --clarity: 20% }
   .stall { --clarity: 48% }
 }
+.saves { margin: 0.6rem 0 0; padding-top: 0.5rem; border-top: 1px solid #8883; text-align: center; font-weight: 600 }
+
+.speech { position: absolute; pointer-events: none }
+
+.speech p {
+  margin: 0 0 0 0.5rem;
+  padding: 0.4rem 0.8rem;
+  border-radius: 16px 4px 16px 16px;
+  font: italic 600 1.05rem / 1.2 var(--font-heading);
+  color: #3d2a22;
+  background: #fffdf8;
+  box-shadow: 0 2px 8px #3a1d0c30;
+}

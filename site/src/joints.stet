@@ -21,6 +21,9 @@ pub fn Joint.is_tipping(self) -> Bool { @spare < 0 }
 pub fn Joint.degrees(self) -> F64 { F64(@spare) / 100.0 }
 pub fn Joint.height(self) -> F64 { height_above(@seat, @center) }
 
+// How much farther to the right the weight is going.
+pub fn Joint.swing(self) -> F64 { @heading - @center.x }
+
 // How far from the middle of the seat the weight is heading, to the right.
 pub fn Joint.stray(self) -> F64 { @heading - @seat.middle().x }
 
@@ -109,7 +112,7 @@ fn judge(id: Size, seat: Seat, pile: [Basket]) -> Joint {
   }
 
   height = height_above(seat, center)
-  heading = center.x + swing(seat, pile, F64(kilos) * height)
+  heading = center.x + predict_swing(seat, pile, F64(kilos) * height)
   room = min(heading - seat.left.x, seat.right.x - heading)
   spare = (room.atan2(height).to_degrees() * 100.0).floor().to_int_clamped(-9000, 9000)
   Joint { basket: id, seat, kilos, center, heading, spare }
@@ -117,7 +120,7 @@ fn judge(id: Size, seat: Seat, pile: [Basket]) -> Joint {
 
 // How much farther the pile's motion will carry its center. The pile is taken for an upside-down
 // pendulum that stands on the seat, and `moment` is its mass times its height.
-fn swing(seat: Seat, pile: [Basket], moment: F64) -> F64 {
+fn predict_swing(seat: Seat, pile: [Basket], moment: F64) -> F64 {
   var momentum = 0.0, inertia = 0.0
   for basket in pile {
     (mass, own_inertia) = (F64(basket.load.kilos), 1.0 / basket.body.inverse_inertia)

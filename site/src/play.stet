@@ -7,6 +7,7 @@ import ./figure { Figure }
 import ./finger { Direction, Strength }
 import ./gesture { Gesture, tap_target }
 import ./joints
+import ./patter { Patter }
 import ./physics { tick }
 import ./yard { Yard }
 
@@ -15,6 +16,7 @@ const first_loads: List<Load> = [:melons, :bread, :feathers, :bread, :melons, :b
 pub var scene = Yard(first_loads)
 pub var lens = Camera { width: 1280.0, height: 800.0, ceiling: ceiling_for(first_loads.size) }
 pub var limbs = Figure()
+pub var talk = Patter()
 pub var strength = Strength.shove
 
 // What the pointer that's down is doing. Any other pointers are ignored until it's lifted.
@@ -47,8 +49,13 @@ pub fn click_load(load: Load, event: PointerEvent) {
 }
 
 pub fn restack() { @scene.restack() }
-pub fn clear() { @scene.clear() }
 pub fn choose_strength(choice: Strength) { @strength = choice }
+
+pub fn clear() {
+  cancel_press()
+  @scene.clear()
+  @talk = Patter.after_clearing()
+}
 
 pub fn prod(direction: Direction) {
   if @aimed_at is some(id) { @scene.prod(id, direction, @strength) }
@@ -113,6 +120,7 @@ task animate {
       owed -= tick
     }
 
+    @talk.follow(@scene, @weakest, seconds)
     @lens.follow(@scene.porter.x, @scene.baskets.size, seconds)
   }
 }

@@ -58,6 +58,7 @@ pub view Panel() {
         reading="{@man.speed.abs().to_fixed(1)} m/s"
       />
     </dl>
+    <p class="saves">"{play.talk.saves.with_noun("save", "saves")} in a row"</p>
   </aside>
 }
 
@@ -66,5 +67,18 @@ view Gauge(label: Str, share: F64, reading: Str) {
     <dt>{label}</dt>
     <dd class="bar"><span style.width="{(share * 100.0).to_int_clamped(0, 100)}%"></span></dd>
     <dd class="reading">{reading}</dd>
+  </div>
+}
+
+pub view Speech() {
+  live corner = play.lens.to_screen(play.scene.porter.head().position - vec2(0.24, 0.06))
+
+  <div
+    class="speech"
+    role="status"
+    style.right="{(play.lens.width - @corner.x).round()}px"
+    style.top="{@corner.y.round()}px"
+  >
+    if play.talk.line() is some(line) { <p>{line}</p> }
   </div>
 }

@@ -70,3 +70,13 @@ test "there's no line when there's no tower" {
   tab.click("Clear")
   expect tab.count(css(".weakest")) == 0 and tab.texts(css(".tally dd")) == ["0", "0", "0", "0"]
 }
+
+test "the porter invites a prod, and counts his save until the yard is cleared" {
+  tab = open_page()
+  expect tab.texts(css(".speech, .saves")) == ["Go on. Give it a prod.", "0 saves in a row"]
+  tab.click("Prod to the right")
+  wait(3s)
+  expect tab.texts(css(".speech, .saves")) == ["Ha! Not a crumb.", "1 save in a row"]
+  tab.click("Clear")
+  expect tab.texts(css(".speech, .saves")) == ["Load me up, then.", "0 saves in a row"]
+}

@@ -16,7 +16,7 @@ pub fn respond(man: Porter, weakest: Joint?) -> Effort {
   // These say where the weight is, how much farther it's going, and how far that is past the edge.
   // To stroll off or slow down, he first needs the weight to lean that way.
   offset = joint.center.x - joint.seat.middle().x - 0.6 * joint.height() * stroll / gravity
-  swing = joint.heading - joint.center.x
+  swing = joint.swing()
   overshoot = joint.stray() - limited(joint.stray(), joint.seat.half_width())
 
   // A short pile falls faster, and needs a sharper answer.

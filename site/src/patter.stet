@@ -1,0 +1,90 @@
+// What the porter says, and his count of the wobbles that he has saved.
+import ./basket { Load }
+import ./joints { Joint }
+import ./yard { Yard }
+
+// A wobble begins when the weight swings this many meters, and ends once it has been nearly still
+// for a moment.
+const wobbling_swing = 0.05
+const still_swing = 0.02
+const settling_seconds = 0.5
+
+const speaking_seconds = 2.2
+
+const cries: List<Text> = ["Whoa!", "Steady, steady…", "No no no no!", "Come back here!", "Hup!"]
+
+const boasts: List<Text> = [
+  "Ha! Not a crumb.",
+  "Is that all you have?",
+  "I meant to do that.",
+  "Look, no hands.",
+  "My aunt prods harder.",
+  "Thirty years of practice.",
+  "Don't you have work to do?",
+]
+
+table lament(load: Load) -> Str {
+  :bread    => "That was fresh today…"
+  :melons   => "Not the melons!"
+  :feathers => "It's only feathers."
+}
+
+pub type Patter {
+  pub readonly saves: Int = 0,
+  words: Text = "Go on. Give it a prod.",
+  seconds_left: F64 = 8.0,
+  // The baskets that he's answerable for: they've been stacked, and nobody has lifted them off.
+  entrusted: Set<Int> = Set(),
+  is_wobbling: Bool = false,
+  has_spilled: Bool = false,
+  still_seconds: F64 = 0.0,
+}
+
+pub fn Patter.new() -> Patter { Patter {} }
+pub fn Patter.after_clearing() -> Patter { Patter { words: "Load me up, then." } }
+
+pub fn Patter.line(self) -> Text? {
+  if @seconds_left > 0.0 { @words } else { none }
+}
+
+fn Patter.say(edit self, words: Str) { (@words, @seconds_left) = (Text(words), speaking_seconds) }
+
+pub fn Patter.follow(edit self, scene: Yard, weakest: Joint?, seconds: F64) {
+  @seconds_left -= seconds
+  @mind_baskets(scene)
+
+  swing = (weakest?.swing() else 0.0).abs()
+  is_still = swing < still_swing and scene.count(:falling) == 0
+  @still_seconds = if is_still { @still_seconds + seconds } else { 0.0 }
+  if swing > wobbling_swing and not @is_wobbling {
+    @is_wobbling = true
+    @say(if scene.is_porter_frozen { "I can't move!" } else { cries[@saves.floor_mod(cries.size)] })
+  } else if @still_seconds > settling_seconds {
+    @settle(weakest is not none and not scene.is_porter_frozen)
+  }
+}
+
+fn Patter.mind_baskets(edit self, scene: Yard) {
+  for id, place in scene.places() {
+    if place == :stacked and not @entrusted.has(id) {
+      @entrusted.add(id)
+      if @entrusted.size == yard.most_baskets { @say("Eleven baskets high!") }
+    }
+
+    if place == :grounded and @entrusted.has(id) and not @has_spilled {
+      (@saves, @has_spilled, @is_wobbling) = (0, true, true)
+      @say(lament(scene.baskets[id].load))
+    }
+
+    if place is :held | :grounded { @entrusted.swap_remove(id) }
+  }
+}
+
+fn Patter.settle(edit self, deserves_credit: Bool) {
+  if @is_wobbling and not @has_spilled and deserves_credit {
+    @say(boasts[@saves.floor_mod(boasts.size)])
+    @saves += 1
+  }
+
+  (@is_wobbling, @has_spilled) = (false, false)
+}

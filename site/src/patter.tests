@@ -1,0 +1,43 @@
+import vectors { vec2 }
+import ./helpers { mixed_loads, run, settled }
+
+// Returns what he says in that time.
+fn listen(edit patter: Patter, edit scene: Yard, seconds: Int) -> List<Text> {
+  var said = List<Text>()
+  for _ in 0..seconds * 20 {
+    before = patter.line()
+    run(edit scene, 0.05)
+    patter.follow(scene, joints.weakest(scene.baskets), 0.05)
+    if patter.line() is some(line) and before != line { said.push(line) }
+  }
+
+  said
+}
+
+test "each wobble that he saves counts once, and a spill starts the count again" {
+  var patter = Patter(), scene = settled(List.filled(7, Load.melons))
+  scene.prod(3, :left, :shove)
+  expect listen(edit patter, edit scene, 8) == ["Whoa!", "Ha! Not a crumb."]
+  expect patter.saves == 1
+
+  scene.is_porter_frozen = true
+  scene.prod(3, :left, :wallop)
+  expect listen(edit patter, edit scene, 8) == ["I can't move!", "Not the melons!"]
+  expect patter.saves == 0
+}
+
+test "loading is no save, and a basket that someone else drops is no spill" {
+  var patter = Patter(), scene = Yard([])
+  for load in mixed_loads { scene.order(load) }
+
+  expect listen(edit patter, edit scene, 12) == ["Eleven baskets high!"]
+  scene.pick_up(10)
+  for x in [0.0, 2.0] {
+    scene.move_hand(vec2(x, 5.0))
+    expect listen(edit patter, edit scene, 1).is_empty()
+  }
+
+  scene.let_go()
+  expect listen(edit patter, edit scene, 3).is_empty()
+  expect scene.count(:grounded) == 1 and patter.saves == 0
+}
