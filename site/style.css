@@ -31,6 +31,11 @@ main > header {
 }
 
 h1 { margin: 0; font-size: 2.1rem; line-height: 1.1; color: inherit }
+main > header p { margin: 0.4rem 0 0.7rem; max-width: 19rem; font-size: 0.9rem; line-height: 1.4 }
+
+.switches { display: flex; gap: 0.4rem }
+.switches button { pointer-events: auto; color: inherit; font-weight: 700; background: color-mix(in srgb, var(--paper) 78%, transparent) }
+.switches [aria-pressed="true"] { color: #fff; background: #1f7a74 }
 
 /* The yard */
 
@@ -62,6 +67,7 @@ svg { stroke-linecap: round; stroke-linejoin: round }
 /* The porter */
 
 .porter { --skin: #d29468 }
+.frozen .porter { --skin: #a9cfe0 }
 .skin { fill: var(--skin) }
 .skin-line { fill: none; stroke: var(--skin); stroke-width: 7.5 }
 .trouser { fill: none; stroke: light-dark(#2f4670, #5a7cbb); stroke-width: 16 }
@@ -74,7 +80,7 @@ svg { stroke-linecap: round; stroke-linejoin: round }
 .hair { fill: #35231c }
 .brow { stroke: #35231c; stroke-width: 1.6 }
 .eye { fill: #fff }
-.cheek, .nose { fill: #c6724f }
+.cheek, .nose { fill: color-mix(in srgb, var(--skin) 60%, #b43f2a) }
 .mouth { fill: #6e2019 }
 .lips { fill: none; stroke: #6e2019; stroke-width: 1.1 }
 .shadow { fill: #3a1d0c; opacity: 0.18 }
@@ -83,6 +89,7 @@ svg { stroke-linecap: round; stroke-linejoin: round }
 
 .glove { fill: #fffdf8; stroke: #54301f; stroke-width: 1 }
 .preview { opacity: 0.55 }
+.aim { fill: none; stroke: var(--ink); stroke-width: 1.6 }
 .cuff { fill: var(--red); stroke: #54301f; stroke-width: 1 }
 .rope { fill: none; stroke: light-dark(#7d5a36, #cfae80); stroke-width: 1.6 }
 
@@ -193,3 +200,9 @@ svg { stroke-linecap: round; stroke-linejoin: round }
   background: #fffdf8;
   box-shadow: 0 2px 8px #3a1d0c30;
 }
+
+/* The help */
+
+.help { width: min(38rem, 100vw - 2rem); max-width: none }
+.help h2 { outline: none }
+.help p { margin-block: 0.6rem }

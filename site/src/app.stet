@@ -1,15 +1,26 @@
 // Eleven Baskets High: a porter who keeps a tower of loose baskets on his head.
+import widgets/shortcuts
+import widgets/tooltips { Tooltips }
+import ./commands
 import ./controls { Dock }
+import ./heading { Heading }
 import ./play
 import ./readouts { Panel, Speech }
 import ./stage { Stage }
 
+var keys = shortcuts.Listener()
+
 view Page() {
-  <main on.pointerup={play.pointer_up(event)} on.pointercancel={play.cancel_press()}>
+  <main
+    on.keydown={if @keys.press(event, commands.all) is some(deed) { commands.run(deed) }}
+    on.pointerup={play.pointer_up(event)}
+    on.pointercancel={play.cancel_press()}
+  >
     <Stage/>
-    <header><h1>"Eleven Baskets High"</h1></header>
     <Speech/>
+    <Heading/>
     <Panel/>
     <Dock/>
+    <Tooltips/>
   </main>
 }

@@ -18,6 +18,7 @@ pub var lens = Camera { width: 1280.0, height: 800.0, ceiling: ceiling_for(first
 pub var limbs = Figure()
 pub var talk = Patter()
 pub var strength = Strength.shove
+pub var is_slow = false
 
 // What the pointer that's down is doing. Any other pointers are ignored until it's lifted.
 pub var press: Gesture? = none
@@ -38,8 +39,10 @@ pub live weakest = joints.weakest(@scene.baskets)
 pub live tower = @scene.tower()
 pub live has_strays = not @scene.strays().is_empty()
 
-// The basket that the buttons prod.
-pub live aimed_at: Size? = @tower.get(@tower.size / 2)
+// The buttons and the arrow keys prod the middle of the tower, until another level is chosen.
+pub var chosen_level: Int? = none
+live aimed_level = min(@chosen_level else (@tower.size / 2), @tower.size - 1)
+pub live aimed_at: Size? = @tower.get(@aimed_level)
 
 pub fn order(load: Load) { @scene.order(load) }
 
@@ -49,6 +52,9 @@ pub fn click_load(load: Load, event: PointerEvent) {
 }
 
 pub fn restack() { @scene.restack() }
+pub fn toggle_slow_motion() { @is_slow = not @is_slow }
+pub fn toggle_freeze() { @scene.is_porter_frozen = not @scene.is_porter_frozen }
+pub fn shift_aim(change: Int) { @chosen_level = max(@aimed_level + change, 0) }
 pub fn choose_strength(choice: Strength) { @strength = choice }
 
 pub fn clear() {
@@ -109,7 +115,7 @@ task animate {
     now = await Window.next_frame()
 
     // A hidden tab gets no frames, so a long gap counts as a short one.
-    seconds = min(now - last_frame, 100.0) / 1000.0
+    seconds = min(now - last_frame, 100.0) / 1000.0 * (if @is_slow { 0.25 } else { 1.0 })
     last_frame = now
     owed += seconds
     if edit @press is some(press) { press.act(edit @scene, @lens, @strength) }

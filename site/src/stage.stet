@@ -16,6 +16,7 @@ pub view Stage() {
   <svg
     class="stage"
     viewBox="0 0 {play.lens.width} {play.lens.height}"
+    class.frozen={play.scene.is_porter_frozen}
     class.carrying={play.scene.hand is not none}
     role="img"
     aria-label="The porter and his baskets"
@@ -41,6 +42,13 @@ pub view Stage() {
       <Rope/>
       <Baskets/>
       if play.weakest is some(joint) { <WeakestJoint joint={joint}/> }
+      if play.chosen_level is not none and play.aimed_at is some(id) {
+        <path
+          class="aim"
+          d="M-38 -5l5 5l-5 5M38 -5l-5 5l5 5"
+          transform={placed(play.scene.baskets[id].body.position)}
+        />
+      }
       if play.preview is some((id, direction)) and play.scene.baskets.get(id) is some(target) {
         <g class="preview">
           <Glove

@@ -1,0 +1,58 @@
+import test_tabs { css, role, wait }
+import ./screen { basket, loads, open_page, spot }
+
+with test_tabs
+
+test "the keys load baskets and choose a strength" {
+  tab = open_page()
+  for key in ["f", "b", "m", "1"] { tab.press(key) }
+
+  wait(3s)
+  expect loads(tab)[7..] == ["feathers", "bread", "melons"]
+  expect tab.texts(css(".segmented [aria-pressed=true]")) == ["Nudge"]
+}
+
+test "the aim stops at each end of the tower, and an arrow prods where it shows" {
+  (key, back, id) = each(("up", "down", 5), ("down", "up", 1))
+  tab = open_page()
+  wait(1s)
+  for _ in 0..9 { tab.press(key) }
+
+  tab.press(back)
+  expect spot(tab, ".aim") == spot(tab, basket(id))
+  tab.press("right")
+  offset = spot(tab, basket(id)) - spot(tab, ".finger > g")
+  expect offset.x > 24.0 and offset.y.abs() < 1.0
+}
+
+test "a frozen porter stays put, and loses the tower to a shove" {
+  tab = open_page()
+  tab.click("Freeze the porter")
+  tab.press("left")
+  wait(5s)
+  expect spot(tab, ".head").x.abs() < 0.1 and tab.count(css(".basket.grounded")) > 0
+  tab.press("z")
+  expect tab.attribute("Freeze the porter", "aria-pressed") == "false"
+}
+
+test "slow motion plays the same shove at a quarter of the speed" {
+  tab = open_page()
+  tab.press("right")
+  wait(600ms)
+  usual = spot(tab, ".head").x
+  tab.reload()
+  tab.click("Slow motion")
+  tab.press("right")
+  wait(2250ms)
+  expect usual > 20.0 and spot(tab, ".head").x.is_near(usual, 4.0)
+}
+
+test "keys do nothing behind the help" {
+  tab = open_page()
+  tab.click("Help")
+  expect tab.has_text(role(:dialog), "Aim higher")
+  tab.press("b")
+  tab.press("escape")
+  wait(1s)
+  expect tab.count(role(:dialog)) == 0 and loads(tab).size == 7
+}
