@@ -61,7 +61,9 @@ svg { stroke-linecap: round; stroke-linejoin: round }
 .score { stroke: #fbe3b0; stroke-width: 1.5 }
 .melon { fill: #7dbb55; stroke: #2f6f45; stroke-width: 0.8 }
 .stripe { fill: none; stroke: #2f7a45; stroke-width: 2.2 }
-.feather { fill: #fff; stroke: #9fb4c8; stroke-width: 0.6 }
+.feather, .scrap.feathers { fill: #fff; stroke: #9fb4c8; stroke-width: 0.6 }
+.scrap.bread { fill: #b96a24 }
+.scrap.melons { fill: #d8483e }
 .quill { fill: none; stroke: #9fb4c8; stroke-width: 0.7 }
 
 /* The porter */

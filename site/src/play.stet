@@ -9,6 +9,7 @@ import ./gesture { Gesture, tap_target }
 import ./joints
 import ./patter { Patter }
 import ./physics { tick }
+import ./scraps { Litter, knocks_between }
 import ./yard { Yard }
 
 const first_loads: List<Load> = [:melons, :bread, :feathers, :bread, :melons, :bread, :feathers]
@@ -17,6 +18,7 @@ pub var scene = Yard(first_loads)
 pub var lens = Camera { width: 1280.0, height: 800.0, ceiling: ceiling_for(first_loads.size) }
 pub var limbs = Figure()
 pub var talk = Patter()
+pub var litter = Litter {}
 pub var strength = Strength.shove
 pub var is_slow = false
 
@@ -115,20 +117,27 @@ task animate {
     now = await Window.next_frame()
 
     // A hidden tab gets no frames, so a long gap counts as a short one.
-    seconds = min(now - last_frame, 100.0) / 1000.0 * (if @is_slow { 0.25 } else { 1.0 })
+    owed += min(now - last_frame, 100.0) / 1000.0 * (if @is_slow { 0.25 } else { 1.0 })
     last_frame = now
-    owed += seconds
-    if edit @press is some(press) { press.act(edit @scene, @lens, @strength) }
-    watched = @weakest
-    while owed >= tick / 2.0 {
-      @scene.advance()
-      @limbs.follow(@scene.porter, watched, tick)
-      owed -= tick
-    }
-
-    @talk.follow(@scene, @weakest, seconds)
-    @lens.follow(@scene.porter.x, @scene.baskets.size, seconds)
+    ticks = (owed / tick).round().to_int_clamped()
+    owed -= F64(ticks) * tick
+    if ticks > 0 { advance(ticks) }
   }
+}
+
+fn advance(ticks: Int) {
+  (before, watched) = (@scene.baskets, @weakest)
+  if edit @press is some(press) { press.act(edit @scene, @lens, @strength) }
+  for _ in 0..ticks {
+    @scene.advance()
+    @limbs.follow(@scene.porter, watched, tick)
+  }
+
+  seconds = F64(ticks) * tick
+  @talk.follow(@scene, @weakest, seconds)
+  @lens.follow(@scene.porter.x, @scene.baskets.size, seconds)
+  @litter.drift(seconds)
+  for knock in knocks_between(before, @scene.baskets) { @litter.shake_out(knock) }
 }
 
 task fit_window {

@@ -1,5 +1,6 @@
 // The picture of the yard.
 import vectors { vec2 }
+import ./basket { Load }
 import ./basket_view { Wicker }
 import ./body { Vector, origin }
 import ./drawing { placed }
@@ -41,6 +42,7 @@ pub view Stage() {
       />
       <Rope/>
       <Baskets/>
+      <Scraps/>
       if play.weakest is some(joint) { <WeakestJoint joint={joint}/> }
       if play.chosen_level is not none and play.aimed_at is some(id) {
         <path
@@ -99,6 +101,23 @@ view Baskets() {
     >
       <Wicker load={basket.load}/>
     </g>
+  }
+}
+
+table outline(load: Load) -> Str {
+  :bread    => "M-2 -1l3 -1l1.5 2.5l-3 1.5Z"
+  :melons   => "M-2.5 0Q2.5 -3 2.5 0Q2.5 3 -2.5 0Z"
+  :feathers => "M-7 0Q0 -5 8 -1Q1 5 -7 0Z"
+}
+
+view Scraps() {
+  for scrap in play.litter.scraps {
+    <path
+      class="scrap {scrap.load.name}"
+      d={outline(scrap.load)}
+      opacity={scrap.opacity().round_to(1)}
+      transform={placed(scrap.position, angle: scrap.angle)}
+    />
   }
 }
 
