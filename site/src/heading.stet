@@ -4,6 +4,7 @@ import widgets/dialog { Dialog }
 import widgets/shortcuts
 import ./commands
 import ./play
+import ./sound
 
 pub view Heading() {
   var shows_help = false
@@ -21,6 +22,9 @@ pub view Heading() {
         on.flip={play.toggle_freeze()}
       >
         <Icon name={icons.snowflake}/>
+      </Switch>
+      <Switch label="Sound" is_on={sound.is_on} on.flip={sound.toggle()}>
+        <Icon name={if sound.is_on { icons.volume_2 } else { icons.volume_x }}/>
       </Switch>
       <button class="icon" aria-label="Help" data-tip="Help" on.click={@shows_help = true}>
         "?"

@@ -10,6 +10,7 @@ import ./joints
 import ./patter { Patter }
 import ./physics { tick }
 import ./scraps { Litter, knocks_between }
+import ./sound
 import ./yard { Yard }
 
 const first_loads: List<Load> = [:melons, :bread, :feathers, :bread, :melons, :bread, :feathers]
@@ -137,7 +138,10 @@ fn advance(ticks: Int) {
   @talk.follow(@scene, @weakest, seconds)
   @lens.follow(@scene.porter.x, @scene.baskets.size, seconds)
   @litter.drift(seconds)
-  for knock in knocks_between(before, @scene.baskets) { @litter.shake_out(knock) }
+  for knock in knocks_between(before, @scene.baskets) {
+    @litter.shake_out(knock)
+    sound.thump(knock)
+  }
 }
 
 task fit_window {
