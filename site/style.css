@@ -205,6 +205,46 @@ svg { stroke-linecap: round; stroke-linejoin: round }
 
 /* The help */
 
-.help { width: min(38rem, 100vw - 2rem); max-width: none }
+.help { width: min(38rem, 100vw - 2rem); max-width: none; background: var(--paper) }
 .help h2 { outline: none }
-.help p { margin-block: 0.6rem }
+.help p { margin-block: 0.6rem; color: inherit }
+
+@media (width >= 640px) {
+  .help .shortcuts { display: block; columns: 2; column-gap: 2rem }
+}
+
+/* Small screens. camera.stet leaves room for the controls at these same sizes. */
+
+@media (width < 940px), (height < 520px) {
+  main > header { top: 0.5rem; left: 0.75rem }
+  main > header p, .panel .gauges { display: none }
+  h1 { font-size: clamp(1rem, 5vw, 1.4rem) }
+  .switches { gap: 0.25rem }
+  .speech p { font-size: 0.9rem }
+  .dock { bottom: 0.5rem; gap: 0.4rem 0.75rem; padding: 0.45rem }
+  .dock button { font-size: 0.8rem }
+  .tidying svg { display: none }
+}
+
+@media (width < 940px) and (height >= 520px) {
+  main > header { right: 0.5rem; max-width: none; display: flex; align-items: center; justify-content: space-between }
+  .panel { inset: 3.4rem 0.75rem auto; width: auto; padding: 0; font-size: 0.75rem; background: none }
+  .tally { justify-content: start; gap: 0.9rem }
+  .tally > div { flex-direction: row-reverse; align-items: baseline; gap: 0.25rem }
+  .panel .tally dd { font-size: 1rem }
+  .saves { margin: 0; padding: 0; border: 0; text-align: left }
+  .dock { width: min(100% - 1rem, 26rem); flex-wrap: wrap; gap: 0.4rem }
+  .loads, .load, .dock .segmented, .dock .segmented button { flex: 1 1 0; min-width: 0 }
+  .load { align-self: stretch; padding-inline: 0; justify-content: center }
+  .load small { display: block }
+  .dock > .tidying { flex-direction: column; align-items: stretch }
+  .prodding { order: 1; width: 100% }
+}
+
+@media (height < 520px) {
+  .switches { margin-top: 0.4rem }
+  .panel { top: 0.5rem; right: 0.5rem; width: 13.5rem; padding: 0.4rem 0.6rem; font-size: 0.7rem }
+  .load span { display: none }
+  .load { padding-inline: 0.2rem }
+  .load svg { width: 40px; height: 26px }
+}

@@ -1,4 +1,4 @@
-import test_tabs { css, wait }
+import test_tabs { css, open_blank_tab, wait }
 import ./screen { basket, open_page, spot }
 
 with test_tabs
@@ -20,4 +20,26 @@ test "the porter's head is drawn under the lowest basket" {
   wait(2s)
   offset = spot(tab, basket(0)) - spot(tab, ".head")
   expect offset.x.abs() < 0.3 and offset.y.is_near(13.5 + 4.0, 0.3)
+}
+
+test "a full tower, the porter and the controls fit without overlapping" {
+  set_time_limit(180s)
+  (width, height) = each((340, 620), (390, 800), (667, 375), (860, 600), (940, 600))
+  tab = open_blank_tab()
+  tab.add_touch_screen()
+  tab.resize(width, height)
+  tab.visit("/")
+  tab.set_frame_rate(10)
+  for _ in 0..4 { tab.tap("Add bread") }
+
+  wait(4s)
+  expect tab.count(css(".basket.stacked")) == 11
+  controls = tab.bounding_boxes(css("button, h1, .tally > div"))
+  pictures = tab.bounding_boxes(css(".basket, .porter"))
+  for box in controls + pictures {
+    expect box.x >= 0.0 and box.x + box.width <= F64(width)
+    expect box.y >= 0.0 and box.y + box.height <= F64(height)
+  }
+
+  expect not controls.any(control => pictures.any(picture => picture.overlaps(control)))
 }

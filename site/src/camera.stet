@@ -15,7 +15,7 @@ pub fn ceiling_for(baskets: Size) -> F64 {
 // The controls lie over the ground. On a narrow screen they need more rows, and the heading lies
 // over the sky.
 fn Camera.margins(self) -> (F64, F64) {
-  if @height < 520.0 { (0.0, 76.0) } else if @width < 860.0 { (70.0, 204.0) } else { (0.0, 132.0) }
+  if @height < 520.0 { (0.0, 76.0) } else if @width < 940.0 { (60.0, 184.0) } else { (0.0, 132.0) }
 }
 
 fn Camera.ground_line(self) -> F64 { @height - @margins().1 }
