@@ -10,8 +10,9 @@ const stroll_thrust = 0.8
 
 // The weights in these sums came from a search over thousands of random towers and prods.
 pub fn respond(man: Porter, weakest: Joint?) -> Effort {
-  stroll = limited((limited(-man.x * 0.5, stroll_speed) - man.speed) * 1.1, stroll_thrust)
-  joint = weakest else return Effort { thrust: stroll, leaning: -man.lean }
+  homeward = limited(-man.x * 0.5, stroll_speed) - man.speed
+  joint = weakest else return Effort { thrust: 3.0 * homeward, leaning: -man.lean }
+  stroll = limited(1.1 * homeward, stroll_thrust)
 
   // These say where the weight is, how much farther it's going, and how far that is past the edge.
   // To stroll off or slow down, he first needs the weight to lean that way.

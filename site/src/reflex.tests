@@ -52,3 +52,10 @@ test "he saves at least nine shoves in ten, on any height of tower" {
 
   expect saves * 10 >= tries * 9
 }
+
+test "once everything has fallen, he pulls up within a couple of strides" {
+  var man = Porter { speed: porter.top_speed }
+  while man.speed > 0.0 { man = man.after(0.004, respond(man, none), 0.0) }
+
+  expect man.x < 1.5
+}
