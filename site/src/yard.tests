@@ -73,3 +73,56 @@ test "restacking first rights a basket that's lying on the porter's head" {
   run(edit yard, 4.0)
   expect yard.tower() == [1, 0] and yard.strays().is_empty()
 }
+
+type Mischief =
+  | order(Load)
+  | prod(u8, Direction, Strength)
+  | carry(u8, i8, u8)
+  | bring(Load, i8, u8)
+  | swipe(i8, u8, Strength)
+  | let_go
+  | restack
+  | freeze
+
+fn somewhere(yard: Yard, x: i8, y: u8) -> Vector {
+  vec2(yard.porter.x + F64(x) / 60.0, F64(y) / 40.0 - 1.0)
+}
+
+fn commit(edit yard: Yard, mischief: Mischief) {
+  match mischief {
+    :order(load) => yard.order(load)
+    :prod(id, direction, strength) => yard.prod(id % 12, direction, strength)
+    :carry(id, x, y) => {
+      yard.pick_up(id % 12)
+      yard.move_hand(somewhere(yard, x, y))
+    }
+    :bring(load, x, y) => _ = yard.pick_up_new(load, somewhere(yard, x, y))
+    :swipe(x, y, strength) =>
+      yard.guide_finger(somewhere(yard, 0, y), somewhere(yard, x, y), :left, strength)
+    :let_go => yard.let_go()
+    :restack => yard.restack()
+    :freeze => yard.is_porter_frozen = not yard.is_porter_frozen
+  }
+}
+
+test "after any mischief, every basket comes to rest on the porter or on the ground" (
+  deeds: [Mischief; 12],
+) {
+  set_time_limit(300s)
+  var yard = Yard(mixed_loads[..8])
+  for mischief in deeds {
+    commit(edit yard, mischief)
+    run(edit yard, 0.4)
+    expect yard.room() >= 0
+    expect yard.baskets.all(one => one.body.position.y > 0.0 and one.body.velocity.length() < 30.0)
+  }
+
+  yard.let_go()
+  run(edit yard, 3.0)
+  var seconds = 0
+  while yard.count(:held) + yard.count(:falling) + yard.hoist.orders.size > 0 {
+    run(edit yard, 1.0)
+    seconds += 1
+    expect seconds < 30
+  }
+}
