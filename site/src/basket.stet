@@ -2,7 +2,7 @@
 import math { pi, tau }
 import vectors { vec2 }
 import ./body { Body, Shape, Vector, limited, origin, rotated, shortened }
-import ./places { Footing, Support }
+import ./places { Footing }
 
 pub const shape = Shape { half_base: 0.18, half_top: 0.24, half_height: 0.135 }
 
@@ -18,7 +18,12 @@ pub data Seat { left: Vector = origin, right: Vector = origin, velocity: Vector 
 pub fn Seat.middle(self) -> Vector { (@left + @right) / 2.0 }
 pub fn Seat.half_width(self) -> F64 { (@right.x - @left.x) / 2.0 }
 
-pub data Basket { load: Load, body: Body, on: Support = :air, seat: Seat = Seat {} }
+pub data Basket {
+  load: Load,
+  body: Body,
+  footing: Footing = Footing { on: :air, level: 0 },
+  seat: Seat = Seat {},
+}
 
 pub fn Basket.new(load: Load, position: Vector) -> Basket {
   Basket { load, body: Body.loose(shape, position, F64(load.kilos)) }
@@ -39,9 +44,4 @@ pub fn Basket.draw_toward(edit self, goal: Vector, goal_velocity: Vector, second
   @body.spin += limited(-14.0 * @tilt() - @body.spin, 400.0 * seconds)
 }
 
-pub fn footings_of(baskets: [Basket]) -> List<Footing> {
-  baskets.map(basket => Footing {
-    on: basket.on,
-    height: (basket.body.position.y * 1000.0).to_int_clamped(0, 1_000_000),
-  })
-}
+pub fn footings_of(baskets: [Basket]) -> List<Footing> { baskets.map(basket => basket.footing) }

@@ -3,7 +3,7 @@ import vectors { vec2 }
 import ./basket { Basket, Seat }
 import ./body { Body, Shape }
 import ./physics { Contact }
-import ./places { Support }
+import ./places { Footing, Support }
 
 // The physics gets one list of bodies, in this order.
 const ground_index = 0
@@ -29,19 +29,48 @@ pub fn weight_on_head(contacts: [Contact]) -> F64 {
   contacts.sum(contact => if contact.first == head_index { contact.lift() } else { 0.0 })
 }
 
-// Of the things that a body could be said to rest on, this picks the one most nearly under it.
-pub fn footing(index: Size, bodies: [Body], contacts: [Contact]) -> (Support, Seat) {
-  var best = (Support.air, Seat {}), least_overhang = F64.infinity()
+// Something that a basket could be said to rest on. The lower the doubt, the better it's placed.
+data Prop { above: Size, below: Size, seat: Seat, doubt: F64 }
+
+// Says what each basket rests on. Piles are built up from the ground, the head and the baskets that
+// are gripped, always by the least doubtful prop, and whatever is left over is in the air.
+pub fn footings(bodies: [Body], contacts: [Contact], gripped: [Size]) -> List<(Footing, Seat)> {
+  var found = List<(Footing, Seat)?>()
+  for index in 0..bodies.size {
+    is_root = index < first_basket_index or gripped.has(index - first_basket_index)
+    found.push(if is_root { (Footing { on: :grip, level: 0 }, Seat {}) } else { none })
+  }
+
+  props = props_in(bodies, contacts).sorted_by(prop => prop.doubt)
+  while props.first_where(one => found[one.above] is none and found[one.below] is not none)
+      is some(prop) {
+    level = if prop.below < first_basket_index {
+      0
+    } else {
+      (found[prop.below]?.0.level else 0) + 1
+    }
+
+    found[prop.above] = (Footing { on: support_at(prop.below), level }, prop.seat)
+  }
+
+  found[first_basket_index..].map(one => one else (Footing { on: :air, level: 0 }, Seat {}))
+}
+
+fn props_in(bodies: [Body], contacts: [Contact]) -> List<Prop> {
+  var props = List<Prop>()
   for contact in contacts {
-    below = contact.body_under(index) else continue
+    (above, below) = contact.upper_and_lower()
     seat = seat_on(bodies[below], contact)
-    overhang = (bodies[index].position.x - seat.middle().x).abs() - seat.half_width()
-    if overhang < least_overhang {
-      (best, least_overhang) = ((support_at(below), seat), overhang)
+    if not contact.is_steep() {
+      overhang = (bodies[above].position.x - seat.middle().x).abs() - seat.half_width()
+      props.push(Prop { above, below, seat, doubt: overhang })
+    } else if contact.lift() != 0.0 and (bodies[above].velocity - seat.velocity).length() < 0.1 {
+      // A basket that's wedged between others hangs by friction, with nothing under it.
+      props.push(Prop { above, below, seat, doubt: 1.0 })
     }
   }
 
-  best
+  props
 }
 
 fn seat_on(below: Body, contact: Contact) -> Seat {

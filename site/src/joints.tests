@@ -8,7 +8,7 @@ fn tower(layers: [(Load, F64)]) -> List<Basket> {
     y = F64(level) * 0.27
     baskets.push(Basket {
       ..Basket(load, vec2(x, y + 0.135)),
-      on: if level == 0 { :head } else { :basket(level - 1) },
+      footing: places.Footing { on: if level == 0 { :head } else { :basket(level - 1) }, level },
       seat: Seat {
         left: vec2(max(x - 0.18, rim - 0.24), y),
         right: vec2(min(x + 0.18, rim + 0.24), y),
@@ -61,7 +61,7 @@ test "a tower that moves along with its seat is as safe as a still one" {
 
 test "a basket that's held or falling has no joint, and adds no weight" {
   var baskets = tower([(:bread, 0.0), (:melons, 0.0)])
-  baskets[1].on = each(places.Support.grip, places.Support.air)
+  baskets[1].footing.on = each(places.Support.grip, places.Support.air)
   expect all(baskets).map(joint => joint.kilos) == [4]
   expect weakest([]) is none
 }

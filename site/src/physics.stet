@@ -28,11 +28,13 @@ pub fn Contact.lift(self) -> F64 {
   @impulses.sum(impulse => impulse.along(@touch.normal).y) / tick
 }
 
-// The other body, if it's beneath this one. Nothing rests on a slope of over 60 degrees.
-pub fn Contact.body_under(self, index: Size) -> Size? {
-  if @second == index and @touch.normal.y > 0.5 { return @first }
-  if @first == index and @touch.normal.y < -0.5 { return @second }
-  none
+// Whether the bodies meet at a slope of over 60 degrees.
+pub fn Contact.is_steep(self) -> Bool { @touch.normal.y.abs() < 0.5 }
+
+// Where bodies meet side by side, the upper one is the one that's being held up.
+pub fn Contact.upper_and_lower(self) -> (Size, Size) {
+  upward = if @is_steep() { @lift() } else { @touch.normal.y }
+  if upward > 0.0 { (@second, @first) } else { (@first, @second) }
 }
 
 // Returns this tick's contacts. Those of the tick before give the search a good first guess.

@@ -11,8 +11,8 @@ pub table Place | label: Str {
 // What takes a basket's weight. A basket's id is its position in the list of footings.
 pub type Support = head | grip | ground | air | basket(Size)
 
-// The height is in millimeters.
-pub data Footing { on: Support, height: Size }
+// The level is 0 at the bottom of a pile, and counts up from there.
+pub data Footing { on: Support, level: Size }
 
 // The basket that this one rests on. That has to be a lower one, so two baskets that are wedged
 // together can't hold each other up.
@@ -20,12 +20,12 @@ fn beneath(footings: [Footing], id: Size) -> Size? {
   require id < footings.size
 
   :basket(other) = footings[id].on else return none
-  if other < footings.size and footings[other].height < footings[id].height { other } else { none }
+  if other < footings.size and footings[other].level < footings[id].level { other } else { none }
 }
 
 pub fn place_of(footings: [Footing], id: Size) -> Place {
   require id < footings.size
-  decreases footings[id].height
+  decreases footings[id].level
 
   if beneath(footings, id) is some(other) { return place_of(footings, other) }
   match footings[id].on {
@@ -39,7 +39,7 @@ pub fn place_of(footings: [Footing], id: Size) -> Place {
 // Whether the weight of `id` goes down through the base of `lower`, as its own does.
 pub fn bears_on(footings: [Footing], id: Size, lower: Size) -> Bool {
   require id < footings.size
-  decreases footings[id].height
+  decreases footings[id].level
 
   if id == lower { return true }
   other = beneath(footings, id) else return false
@@ -70,7 +70,7 @@ pub proof fn every_basket_is_counted_once(footings: [Footing]) {
 pub proof fn a_pile_shares_its_place(footings: [Footing], id: Size, lower: Size) {
   require id < footings.size, lower < footings.size
   claim if bears_on(footings, id, lower) { place_of(footings, id) == place_of(footings, lower) }
-  decreases footings[id].height
+  decreases footings[id].level
 
   if beneath(footings, id) is some(other) { a_pile_shares_its_place(footings, other, lower) }
 }
@@ -80,7 +80,7 @@ pub proof fn stacked_means_carried(footings: [Footing], id: Size) {
   require id < footings.size
   claim (place_of(footings, id) == :stacked)
     == any base in 0..footings.size { footings[base].on == :head and bears_on(footings, id, base) }
-  decreases footings[id].height
+  decreases footings[id].level
 
   if beneath(footings, id) is some(other) { stacked_means_carried(footings, other) }
 }

@@ -26,7 +26,7 @@ pub fn knocks_between(before: [Basket], after: [Basket]) -> List<Knock> {
   var knocks = List<Knock>()
   for id in 0..min(before.size, after.size) {
     speed = (after[id].body.velocity - before[id].body.velocity).length()
-    if speed > softest_knock and after[id].on is not :air | :grip {
+    if speed > softest_knock and after[id].footing.on is not :air | :grip {
       knocks.push(Knock { load: after[id].load, position: after[id].body.position, speed })
     }
   }

@@ -1,14 +1,14 @@
 // The porter, the baskets and the ground, moved on together a tick at a time.
 import vectors { vec2 }
-import ./basket { Basket, Load, Seat, footings_of }
+import ./basket { Basket, Load, footings_of }
 import ./body { Body, Vector, origin }
 import ./bearing
 import ./hoist { Hoist, Order, drop_point, has_arrived, loft_height }
 import ./finger { Direction, Finger, Strength }
 import ./joints
 import ./physics { Contact, tick }
-import ./places { Place, Support }
-import ./porter { Effort, Porter }
+import ./places { Place }
+import ./porter { Porter }
 import ./reflex
 import ./touch
 
@@ -193,19 +193,19 @@ fn Yard.move_bodies(edit self) {
   var bodies = bearing.line_up(@porter.head(), @finger?.body, @baskets)
   @contacts = physics.step(edit bodies, @contacts)
   if edit @finger is some(tip) { tip.body = bodies[bearing.finger_index] }
+  footings = bearing.footings(bodies, @contacts, @gripped())
   for id in 0..@baskets.size {
-    index = bearing.first_basket_index + id
-    (on, seat) = if @is_gripped(id) {
-      (Support.grip, Seat {})
-    } else {
-      bearing.footing(index, bodies, @contacts)
+    (footing, seat) = footings[id]
+    @baskets[id] = Basket {
+      ..@baskets[id],
+      body: bodies[bearing.first_basket_index + id],
+      footing,
+      seat,
     }
-
-    @baskets[id] = Basket { load: @baskets[id].load, body: bodies[index], on, seat }
   }
 }
 
-fn Yard.is_gripped(self, id: Size) -> Bool { @hoist.slung == id or @hand?.id == id }
+fn Yard.gripped(self) -> List<Size> { [@hoist.slung, @hand?.id].filter_map(id => id) }
 
 fn Yard.work_hoist(edit self) {
   id = @hoist.slung else {
@@ -229,7 +229,7 @@ fn Yard.work_hoist(edit self) {
 fn Yard.sling(edit self, order: Order) {
   @hoist.slung = match order {
     :fresh(load) => @add(Basket(load, vec2(@porter.x, loft_height)))
-    :fetch(id) if (@spilled() + @ids_in(:falling)).has(id) and not @is_gripped(id) => id
+    :fetch(id) if (@spilled() + @ids_in(:falling)).has(id) and @hand?.id != id => id
     :fetch(_) => none
   }
 

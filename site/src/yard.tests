@@ -126,3 +126,14 @@ test "after any mischief, every basket comes to rest on the porter or on the gro
     expect seconds < 30
   }
 }
+
+test "no basket in a wreck is left falling, even if it's wedged between others" {
+  variation = each(0..66)
+  var yard = settled(mixed_loads)
+  yard.is_porter_frozen = variation % 2 == 0
+  yard.prod(variation % 11, :right, :wallop)
+  run(edit yard, 0.3 + F64(variation) / 900.0)
+  yard.prod(variation % 7, :left, :wallop)
+  run(edit yard, 8.0)
+  expect yard.count(:falling) == 0
+}
