@@ -1,7 +1,7 @@
 // What one press of the pointer means. A tap prods. A drag carries the basket that it began on, or
 // else pushes with the finger.
 import ./basket { Load }
-import ./body { Vector }
+import ./body { Vector, origin }
 import ./camera { Camera }
 import ./finger { Direction, Strength }
 import ./yard { Yard }
@@ -19,6 +19,8 @@ pub type Gesture {
   pub readonly offer: Load?,
   // The basket that it began on.
   pressed: Size?,
+  // From the pointer to the middle of that basket, so that it doesn't jump when it's picked up.
+  grip: Vector,
   start: Vector,
   pixel: Vector,
   pub readonly is_drag: Bool = false,
@@ -33,7 +35,8 @@ pub fn Gesture.new(
   lens: Camera,
 ) -> Gesture {
   pressed = if offer is none { scene.basket_near(lens.to_yard(pixel), 0.0) } else { none }
-  Gesture { pointer, offer, pressed, start: pixel, pixel }
+  grip = pressed.map(id => scene.baskets[id].body.position - lens.to_yard(pixel)) else origin
+  Gesture { pointer, offer, pressed, grip, start: pixel, pixel }
 }
 
 pub fn Gesture.move_to(edit self, pixel: Vector) {
@@ -48,7 +51,7 @@ pub fn Gesture.act(edit self, edit scene: Yard, lens: Camera, strength: Strength
 
   point = lens.to_yard(@pixel)
   if @is_carrying {
-    scene.move_hand(point)
+    scene.move_hand(point + @grip)
   } else if @offer is some(load) {
     @is_carrying = scene.pick_up_new(load, point)
   } else if @pressed is some(id) {

@@ -79,6 +79,7 @@ spec fn is_stacked(baskets: [Basket], id: Size) -> Bool {
 fn under(baskets: [Basket], id: Size) -> Joint {
   require id < baskets.size
   claim result.basket == id
+  claim result.kilos == resting_on(baskets, id).sum(above => Int(baskets[above].load.kilos))
 
   judge(id, baskets[id].seat, resting_on(baskets, id).map(above => baskets[above]))
 }

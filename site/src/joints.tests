@@ -65,3 +65,12 @@ test "a basket that's held or falling has no joint, and adds no weight" {
   expect all(baskets).map(joint => joint.kilos) == [4]
   expect weakest([]) is none
 }
+
+test "a sliding basket is heading as far as its speed would carry a pendulum" {
+  var baskets = tower([(:melons, 0.0)])
+  baskets[0].body.velocity.x = 1.0
+
+  // For each kilogram, its inertia about the seat is 0.039, so it falls at a rate of 5.827 a
+  // second.
+  expect all(baskets)[0].heading.is_near(1.0 / 5.827, 0.0001)
+}

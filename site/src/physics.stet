@@ -43,9 +43,7 @@ pub fn step(edit bodies: List<Body>, earlier: [Contact]) -> List<Contact> {
 
   // A body that touches nothing flies as if it were alone, whatever the others do.
   claim every index in 0..bodies.size {
-    if is_clear(old bodies, index) {
-      identical(bodies[index], moved(pulled_down((old bodies)[index])))
-    }
+    if is_clear(old bodies, index) { identical(bodies[index], flown((old bodies)[index])) }
   }
 
   var contacts = find_contacts(bodies, earlier)
@@ -60,6 +58,8 @@ pub spec fn is_clear(bodies: [Body], index: Size) -> Bool {
     not meet(bodies, other, index) and not meet(bodies, index, other)
   }
 }
+
+pub spec fn flown(body: Body) -> Body { moved(pulled_down(body)) }
 
 spec fn meet(bodies: [Body], first: Int, second: Int) -> Bool {
   opaque

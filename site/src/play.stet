@@ -75,6 +75,7 @@ fn pixel_of(event: PointerEvent) -> Vector { vec2(event.client_x, event.client_y
 // `offer` is the load whose button was pressed, or none for a press in the yard.
 pub fn pointer_down(event: PointerEvent, offer: Load? = none) {
   if event.button != 0 or @press is not none { return }
+  if offer is not none and @scene.room() == 0 { return }
   @press = Gesture(event.id, pixel_of(event), offer, @scene, @lens)
   @was_dragged = false
 }

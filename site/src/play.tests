@@ -100,3 +100,11 @@ test "a drag through the air pushes the tower along, until it's let go" {
   wait(3s)
   expect tab.count(css(".finger")) == 0 and tab.count(css(".basket.stacked")) == 7
 }
+
+test "a basket that's picked up by its edge goes straight up" {
+  tab = open_page()
+  point_to(tab, spot(tab, basket(6)) + vec2(18.0, 0.0))
+  tab.pointer_down()
+  drag_to(tab, vec2(18.0, 390.0))
+  expect (spot(tab, basket(6)) - vec2(0.0, 390.0)).length() < 2.0
+}

@@ -54,6 +54,11 @@ fn Yard.add(edit self, take new: Basket) -> Size? {
 pub fn Yard.places(self) -> List<Place> { places.all_places(footings_of(@baskets)) }
 pub fn Yard.count(self, place: Place) -> Size { places.count_in(footings_of(@baskets), place) }
 
+pub proof fn the_tally_adds_up(yard: Yard) {
+  claim yard.count(:stacked) + yard.count(:held) + yard.count(:falling) + yard.count(:grounded)
+    == yard.baskets.size
+}
+
 // The ids of the baskets that are in a place.
 fn Yard.ids_in(self, place: Place) -> List<Size> {
   found = @places()
@@ -154,6 +159,10 @@ pub fn Yard.let_go(edit self) {
 fn above_ground(point: Vector) -> Vector { vec2(point.x, max(point.y, basket.shape.half_height)) }
 
 pub fn Yard.advance(edit self) {
+  // No basket ever vanishes, or changes its load.
+  claim @baskets.size >= old @baskets.size
+  claim every id, one in old @baskets { @baskets[id].load == one.load }
+
   // The porter's every move is his answer to the weakest joint.
   claim if not old @is_porter_frozen {
     identical(
@@ -190,6 +199,15 @@ fn Yard.steer_finger(edit self) {
 }
 
 fn Yard.move_bodies(edit self) {
+  // Whatever the porter does, a basket that isn't in contact with anything flies freely.
+  spec before = old bearing.line_up(@porter.head(), @finger?.body, @baskets)
+  claim @baskets.size == old @baskets.size
+  claim every id, one in old @baskets {
+    if physics.is_clear(before, bearing.first_basket_index + id) {
+      identical(@baskets[id].body, physics.flown(one.body))
+    }
+  }
+
   var bodies = bearing.line_up(@porter.head(), @finger?.body, @baskets)
   @contacts = physics.step(edit bodies, @contacts)
   if edit @finger is some(tip) { tip.body = bodies[bearing.finger_index] }
