@@ -43,3 +43,8 @@ test "a full tower, the porter and the controls fit without overlapping" {
 
   expect not controls.any(control => pictures.any(picture => picture.overlaps(control)))
 }
+
+test "the page stands up to random use" {
+  set_time_limit(180s)
+  open_page().run_random_steps(30)
+}

@@ -80,3 +80,18 @@ test "the porter invites a prod, and counts his save until the yard is cleared" 
   tab.click("Clear")
   expect tab.texts(css(".speech, .saves")) == ["Load me up, then.", "0 saves in a row"]
 }
+
+test "a tower that's going over is marked as tipping, and is drawn leaning that way" {
+  tab = open_page()
+  tab.click("Freeze the porter")
+  wait(1s)
+  expect tab.count(css(".tipping")) == 0
+  tab.click("Prod to the right")
+  wait(600ms)
+  expect tab.texts(css(".tipping .verdict")) == ["Tipping!"]
+
+  // The top two baskets are still together, so each is turned as far as the line between them is.
+  rise = spot(tab, basket(6)) - spot(tab, basket(5))
+  degrees = rise.x.atan2(rise.y).to_degrees()
+  expect degrees > 5.0 and numbers(tab, basket(6))[2].is_near(degrees, 2.0)
+}
