@@ -41,9 +41,10 @@ That's the joint whose weight could lean the fewest degrees more, allowing for i
 
 - Proved: in each step of the physics, a basket that's in contact with nothing moves by its own
   momentum and gravity, whatever he does. The impulse that's worked out for a contact never pulls,
-  and never rubs harder than friction allows.
-- Only tested: finding the contacts, and that baskets slide, rock and fall as real ones would. The
-  proof counts a gap of under 3 cm as contact, though the physics pushes only as the gap closes.
+  and never rubs harder than friction allows. The proof counts a gap of under 3 cm as contact,
+  though the physics pushes only as the gap closes.
+- Only tested: finding the contacts, that he does nothing to a basket between those steps, and that
+  bodies slide, rock and fall as the textbook says.
 
 Only the pad on his head is solid, so fallen baskets pass in front of his body. The rope is your
 tool and not his: it aims for the top of the tower, and its basket touches nothing until it's let go.

@@ -1,10 +1,10 @@
 // The porter, the baskets and the ground, moved on together a tick at a time.
 import vectors { vec2 }
 import ./basket { Basket, Load, footings_of }
-import ./body { Body, Vector, origin }
 import ./bearing
-import ./hoist { Hoist, Order, drop_point, has_arrived, loft_height }
+import ./body { Body, Vector, origin }
 import ./finger { Direction, Finger, Strength }
+import ./hoist { Hoist, Order, drop_point, has_arrived, loft_height }
 import ./joints
 import ./physics { Contact, tick }
 import ./places { Place }
