@@ -157,7 +157,7 @@ svg { stroke-linecap: round; stroke-linejoin: round }
 /* The market. Its colors are mixed with the haze, so that the tower stands out. */
 
 .layer { --haze: light-dark(#fbe9cb, #3b3152); --clarity: 45% }
-.sun { fill: light-dark(#fffbe9, #f6e7c4) }
+.sun { fill: light-dark(#fffbe9, #f6e7c466) }
 .halo { fill: light-dark(#fffbe966, #f6e7c41c) }
 .cloud { fill: light-dark(#ffffff99, #ffffff14) }
 .hill { fill: light-dark(#cbd6b8, #3d365a) }

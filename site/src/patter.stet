@@ -41,7 +41,10 @@ pub type Patter {
 }
 
 pub fn Patter.new() -> Patter { Patter {} }
-pub fn Patter.after_clearing() -> Patter { Patter { words: "Load me up, then." } }
+
+pub fn Patter.after_clearing() -> Patter {
+  Patter { words: "Load me up, then.", seconds_left: speaking_seconds }
+}
 
 pub fn Patter.line(self) -> Text? {
   if @seconds_left > 0.0 { @words } else { none }

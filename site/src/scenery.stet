@@ -4,8 +4,8 @@ import ./play
 pub view Scenery() {
   <Layer pace={0.05} spacing={4000.0}>
     view tile(_) {
-      <circle class="halo" cx="-235" cy="-275" r="62"/>
-      <circle class="sun" cx="-235" cy="-275" r="40"/>
+      <circle class="halo" cx="-118" cy="-228" r="50"/>
+      <circle class="sun" cx="-118" cy="-228" r="32"/>
     }
   </Layer>
   <Layer pace={0.12} spacing={390.0}>
