@@ -1,6 +1,7 @@
 // Moves bodies on by one tick. They act on each other only through contacts, which push and rub but
 // never pull. Nothing here knows a basket from a head.
 import ./body { Body, Vector, gravity, limited }
+import ./laws
 import ./touch { End, Touch }
 
 pub const tick: F64 = 1.0 / 240.0
@@ -21,8 +22,6 @@ pub data Impulse { press: F64 = 0.0, rub: F64 = 0.0 }
 
 pub data Contact { first: Size, second: Size, touch: Touch, impulses: [Impulse; 2] }
 
-fn Contact.involves(self, index: Size) -> Bool { @first == index or @second == index }
-
 // The upward force on the second body, in newtons.
 pub fn Contact.lift(self) -> F64 {
   @impulses.sum(impulse => impulse.along(@touch.normal).y) / tick
@@ -41,29 +40,25 @@ pub fn Contact.upper_and_lower(self) -> (Size, Size) {
 pub fn step(edit bodies: List<Body>, earlier: [Contact]) -> List<Contact> {
   claim bodies.size == old bodies.size
 
+  // Each body is given just the impulses that are returned, and those are within the limits.
+  claim every index, start in old bodies {
+    identical(bodies[index], laws.after_tick(start, index, result))
+  }
+
+  claim every contact in result { laws.is_real(contact, old bodies) }
+  claim every contact in result { laws.is_unglued(contact, old bodies) }
+
   // A body that touches nothing flies as if it were alone, whatever the others do.
-  claim every index in 0..bodies.size {
-    if is_clear(old bodies, index) { identical(bodies[index], flown((old bodies)[index])) }
+  claim every index, start in old bodies {
+    if laws.is_clear(old bodies, index) { identical(bodies[index], laws.flown(start)) }
   }
 
   var contacts = find_contacts(bodies, earlier)
   bodies = bodies.map(body => pulled_down(body))
-  resolve(edit bodies, edit contacts)
+  solve(edit contacts, bodies)
+  apply(contacts, edit bodies)
   bodies = bodies.map(body => moved(body))
   contacts
-}
-
-pub spec fn is_clear(bodies: [Body], index: Size) -> Bool {
-  every other in 0..bodies.size {
-    not meet(bodies, other, index) and not meet(bodies, index, other)
-  }
-}
-
-pub spec fn flown(body: Body) -> Body { moved(pulled_down(body)) }
-
-spec fn meet(bodies: [Body], first: Int, second: Int) -> Bool {
-  opaque
-  0 <= first < second < bodies.size and touch.between(bodies[first], bodies[second]) is not none
 }
 
 fn pulled_down(take body: Body) -> Body {
@@ -78,7 +73,7 @@ fn moved(take body: Body) -> Body {
 }
 
 fn find_contacts(bodies: [Body], earlier: [Contact]) -> List<Contact> {
-  claim every contact in result { meet(bodies, contact.first, contact.second) }
+  claim every contact in result { laws.is_real(contact, bodies) }
 
   var contacts = List<Contact>()
   for second in 0..bodies.size {
@@ -93,32 +88,65 @@ fn find_contacts(bodies: [Body], earlier: [Contact]) -> List<Contact> {
   contacts
 }
 
-// Corrects each contact's impulses in turn, several times over, so that they come to agree. Pass 0
-// only applies the first guess.
-fn resolve(edit bodies: List<Body>, edit contacts: List<Contact>) {
-  claim bodies.size == old bodies.size
-  claim every index in 0..bodies.size {
-    identical(bodies[index], (old bodies)[index])
-      or any contact in old contacts { contact.involves(index) }
+// Corrects each contact's impulses in turn, several times over, so that they come to agree. It
+// tries them on a copy of the bodies, since a first guess or a correction may well pull.
+fn solve(edit contacts: List<Contact>, bodies: List<Body>) {
+  proved require every contact in contacts { contact.first < contact.second < bodies.size }
+  claim contacts.size == old contacts.size
+  claim every at, contact in contacts {
+    identical(contact, Contact { ..(old contacts)[at], impulses: contact.impulses })
   }
 
-  for pass in 0..=passes {
-    for edit contact in contacts {
-      var first = bodies[contact.first], second = bodies[contact.second]
-      for side in 0..2 {
-        end = contact.touch.ends[side]
-        guess = contact.impulses[side]
-        if pass == 0 {
-          exchange(edit first, edit second, end.point, guess.along(contact.touch.normal))
-        } else {
-          contact.impulses[side] =
-            correct(edit first, edit second, contact.touch.normal, end, guess)
-        }
+  claim every contact in contacts { laws.is_unglued(contact, bodies) }
+
+  var trial = copy bodies
+  apply(contacts, edit trial)
+  for pass in 0..passes {
+    invariant trial.size == bodies.size and contacts.size == old contacts.size
+    invariant every index, one in bodies { identical(trial[index].friction, one.friction) }
+    invariant every at, one in contacts {
+      identical(one, Contact { ..(old contacts)[at], impulses: one.impulses })
+    }
+
+    invariant pass == 0 or every one in contacts { laws.is_unglued(one, bodies) }
+
+    for done, edit contact in contacts {
+      invariant trial.size == bodies.size and contacts.size == old contacts.size
+      invariant every index, one in bodies { identical(trial[index].friction, one.friction) }
+      invariant every at, one in contacts {
+        identical(one, Contact { ..(old contacts)[at], impulses: one.impulses })
       }
 
-      bodies[contact.first] = first
-      bodies[contact.second] = second
+      invariant every at in 0..done { laws.is_unglued(contacts[at], bodies) }
+
+      var first = trial[contact.first], second = trial[contact.second]
+      (normal, ends) = (contact.touch.normal, contact.touch.ends)
+      contact.impulses[0] = correct(edit first, edit second, normal, ends[0], contact.impulses[0])
+      contact.impulses[1] = correct(edit first, edit second, normal, ends[1], contact.impulses[1])
+      trial[contact.first] = first
+      trial[contact.second] = second
     }
+  }
+}
+
+fn apply(contacts: [Contact], edit bodies: List<Body>) {
+  claim bodies.size == old bodies.size
+  claim every index, start in old bodies {
+    identical(bodies[index], laws.pushed_by_all(start, index, contacts))
+  }
+
+  for at, contact in contacts {
+    invariant bodies.size == old bodies.size
+    invariant every index, start in old bodies {
+      identical(bodies[index], laws.pushed_by_all(start, index, contacts[..at]))
+    }
+
+    var first = bodies[contact.first], second = bodies[contact.second]
+    (normal, ends) = (contact.touch.normal, contact.touch.ends)
+    exchange(edit first, edit second, ends[0].point, contact.impulses[0].along(normal))
+    exchange(edit first, edit second, ends[1].point, contact.impulses[1].along(normal))
+    bodies[contact.first] = first
+    bodies[contact.second] = second
   }
 }
 

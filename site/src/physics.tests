@@ -66,3 +66,59 @@ test "a floor that drops away doesn't pull its load after it" {
   _ = step(edit bodies, settled)
   expect (bodies[1].velocity - vec2(0.0, -gravity * tick)).length() < 0.0001
 }
+
+test "a floor that rushes past just under a body doesn't push it, whatever it did a tick ago" {
+  var bodies: List<Body> = [plank(), standing(flat)]
+  settled = run(edit bodies, 240)
+  bodies[0].velocity.x = 3.0
+  bodies[1].position.y += each(0.002, 0.01, 0.029)
+  expect step(edit bodies, settled).size == 1
+  expect bodies[1].velocity.x.abs() < 1e-6 and bodies[1].velocity.y.is_near(-gravity * tick, 1e-6)
+}
+
+test "a floor that's snatched away drags its load at μg, by the slicker of the two" {
+  (floor_friction, load_friction) = each((0.9, 0.3), (0.3, 0.9))
+  var bodies: List<Body> = [
+    Body { ..plank(), friction: floor_friction },
+    Body { ..standing(flat), friction: load_friction },
+  ]
+  _ = run(edit bodies, 240)
+  bodies[0].velocity.x = 10.0
+  _ = run(edit bodies, 240)
+  expect bodies[1].velocity.x.is_near(0.3 * 9.81, 0.01)
+}
+
+data Totals { momentum: Vector = body.origin, turning: F64 = 0.0, energy: F64 = 0.0 }
+
+// These are as seen by someone who has been falling along with the bodies for this many ticks.
+fn totals(bodies: [Body], ticks: F64) -> Totals {
+  var sum = Totals {}
+  for one in bodies {
+    (mass, inertia) = (1.0 / one.inverse_mass, 1.0 / one.inverse_inertia)
+    velocity = one.velocity + vec2(0.0, gravity * tick * ticks)
+    position = one.position + vec2(0.0, gravity * tick * tick * ticks * (ticks + 1.0) / 2.0)
+    sum.momentum += velocity * mass
+    sum.turning += mass * position.cross(velocity) + inertia * one.spin
+    sum.energy += (mass * velocity.length_squared() + inertia * one.spin * one.spin) / 2.0
+  }
+
+  sum
+}
+
+test "a crash in midair keeps its momentum, and makes no energy" (height: i8, turn: u8, spin: i8) {
+  thrown = Body {
+    ..Body.loose(flat, vec2(-0.6, F64(height) / 400.0), 8.0),
+    angle: F64(turn) / 40.0,
+    velocity: vec2(2.0, 0.0),
+    spin: F64(spin) / 30.0,
+  }
+
+  var bodies: List<Body> = [thrown, Body.loose(tall, vec2(0.0, 0.0), 2.0)]
+  start = totals(bodies, 0.0)
+  _ = run(edit bodies, 120)
+  end = totals(bodies, 120.0)
+  expect bodies[1].velocity.x > 0.1
+  expect (end.momentum - start.momentum).length() < 1e-9
+    and end.turning.is_near(start.turning, 1e-9)
+  expect end.energy < start.energy
+}

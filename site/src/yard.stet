@@ -6,6 +6,7 @@ import ./body { Body, Vector, origin }
 import ./finger { Direction, Finger, Strength }
 import ./hoist { Hoist, Order, drop_point, has_arrived, loft_height }
 import ./joints
+import ./laws
 import ./physics { Contact, tick }
 import ./places { Place }
 import ./porter { Porter }
@@ -203,8 +204,8 @@ fn Yard.move_bodies(edit self) {
   spec before = old bearing.line_up(@porter.head(), @finger?.body, @baskets)
   claim @baskets.size == old @baskets.size
   claim every id, one in old @baskets {
-    if physics.is_clear(before, bearing.first_basket_index + id) {
-      identical(@baskets[id].body, physics.flown(one.body))
+    if laws.is_clear(before, bearing.first_basket_index + id) {
+      identical(@baskets[id].body, laws.flown(one.body))
     }
   }
 
