@@ -17,6 +17,16 @@ const ground = Body {
 }
 
 pub fn line_up(head: Body, fingertip: Body?, baskets: [Basket]) -> List<Body> {
+  claim result.size == first_basket_index + baskets.size
+  claim identical(result[ground_index], ground) and identical(result[head_index], head)
+  claim if fingertip is some(tip) {
+    identical(result[finger_index], tip)
+  } else {
+    not result[finger_index].is_solid
+  }
+
+  claim every id, one in baskets { identical(result[first_basket_index + id], one.body) }
+
   // An absent finger keeps its place, so that the contacts' numbers last from tick to tick.
   var bodies: List<Body> = [ground, head, fingertip else Body { ..ground, is_solid: false }]
   for one in baskets { bodies.push(one.body) }

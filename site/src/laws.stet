@@ -63,10 +63,40 @@ pub spec fn involves(contact: Contact, index: Int) -> Bool {
   contact.first == index or contact.second == index
 }
 
-// The contact is where two of these bodies touch.
+// The contact is where two of these bodies touch, and both are solid.
 pub spec fn is_real(contact: Contact, bodies: [Body]) -> Bool {
   contact.first < contact.second < bodies.size
+    and bodies[contact.first].is_solid
+    and bodies[contact.second].is_solid
     and identical(touch.between(bodies[contact.first], bodies[contact.second]), some(contact.touch))
+}
+
+// The same, but going only by the bodies' outlines, and not by whether they're solid yet.
+pub spec fn joins_outlines(contact: Contact, bodies: [Body]) -> Bool {
+  contact.first < contact.second < bodies.size
+    and identical(
+      touch.between(outline(bodies[contact.first]), outline(bodies[contact.second])),
+      some(contact.touch),
+    )
+}
+
+pub spec fn outline(one: Body) -> Body {
+  Body { shape: one.shape, position: one.position, angle: one.angle, friction: one.friction }
+}
+
+// Every body that's solid now was there before, with the same outline.
+pub spec fn keeps_outlines(now: [Body], before: [Body]) -> Bool {
+  every index, one in now {
+    if one.is_solid {
+      index < before.size and identical(outline(one), outline(before[index]))
+    }
+  }
+}
+
+// Changing a body's speed doesn't change what it touches, or how hard that may rub it.
+pub proof fn contacts_go_by_outlines(contact: Contact, now: [Body], before: [Body]) {
+  require keeps_outlines(now, before), is_real(contact, now), is_unglued(contact, now)
+  claim joins_outlines(contact, before) and is_unglued(contact, before)
 }
 
 // Nothing is glued: neither end of the contact pulls, or rubs harder than friction allows.

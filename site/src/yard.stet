@@ -30,6 +30,9 @@ pub type Yard {
   claim @baskets.size <= 11
   // The hand and the rope never both have the same basket.
   claim if @hand is some(hold) { hold.id < @baskets.size and @hoist.slung != hold.id }
+  // Every basket is solid, apart from the one on the rope.
+  claim every id, one in @baskets { one.body.is_solid == (@hoist.slung != id) }
+  claim if @hoist.slung is some(id) { id < @baskets.size }
 
 // A yard in which the porter already carries these loads, from the bottom up.
 pub fn Yard.new(loads: [Load]) -> Yard {
@@ -45,6 +48,7 @@ pub fn Yard.new(loads: [Load]) -> Yard {
 
 // Returns the new basket's id, or none if there are too many.
 fn Yard.add(edit self, take new: Basket) -> Size? {
+  proved require new.body.is_solid
   claim (result is none) == (old @baskets.size == 11)
 
   if @baskets.size >= most_baskets { return none }
@@ -172,6 +176,25 @@ pub fn Yard.advance(edit self) {
     )
   }
 
+  // Unless it's on the rope, a basket is moved by gravity, its contacts and the person's hand
+  // alone.
+  claim every id, one in old @baskets {
+    @hoist.slung == id
+      or identical(
+        @baskets[id].body,
+        laws.after_tick(handled(one, id, old @hand), bearing.first_basket_index + id, @contacts),
+      )
+  }
+
+  // Those contacts are where things touched as the tick began, and they only push and rub.
+  claim every contact in @contacts { laws.joins_outlines(contact, old @bodies()) }
+  claim every contact in @contacts { laws.is_unglued(contact, old @bodies()) }
+
+  // The rope follows the porter about, so its basket mustn't pass that on to any other.
+  claim if @hoist.slung is some(id) {
+    every contact in @contacts { not laws.involves(contact, bearing.first_basket_index + id) }
+  }
+
   wanted = if @is_porter_frozen {
     reflex.stand_still(@porter)
   } else {
@@ -179,13 +202,43 @@ pub fn Yard.advance(edit self) {
   }
 
   moved_porter = @porter.after(tick, wanted, @burden())
-  @steer_finger()
-  @work_hoist()
-  if @hand is some(hold) { @baskets[hold.id].draw_toward(hold.goal, origin, tick) }
+  @work_tools()
+  spec steered = @bodies()
   @move_bodies()
+  prove every contact in @contacts {
+    laws.joins_outlines(contact, old @bodies()) and laws.is_unglued(contact, old @bodies())
+  } by {
+    laws.contacts_go_by_outlines(contact, steered, old @bodies())
+  }
+
   @porter = moved_porter
 }
 
+// The finger, the rope and the hand.
+fn Yard.work_tools(edit self) {
+  claim laws.keeps_outlines(@bodies(), old @bodies())
+
+  @steer_finger()
+  @work_hoist()
+  if @hand is some(hold) { @baskets[hold.id].draw_toward(hold.goal, origin, tick) }
+}
+
+// A basket's body once it's off the rope, and has been tugged by the hand if it's in that.
+spec fn handled(one: Basket, id: Int, hand: Hold?) -> Body {
+  if hand is some(hold) and hold.id == id {
+    tugged(one, hold.goal)
+  } else {
+    Body { ..one.body, is_solid: true }
+  }
+}
+
+fn tugged(one: Basket, goal: Vector) -> Body {
+  var held = copy one
+  held.draw_toward(goal, origin, tick)
+  held.body
+}
+
+fn Yard.bodies(self) -> List<Body> { bearing.line_up(@porter.head(), @finger?.body, @baskets) }
 fn Yard.burden(self) -> F64 { bearing.weight_on_head(@contacts) }
 
 // How far a body is from the nearest solid basket. It's negative if they overlap.
@@ -201,7 +254,7 @@ fn Yard.steer_finger(edit self) {
 
 fn Yard.move_bodies(edit self) {
   // Whatever the porter does, a basket that isn't in contact with anything flies freely.
-  spec before = old bearing.line_up(@porter.head(), @finger?.body, @baskets)
+  spec before = old @bodies()
   claim @baskets.size == old @baskets.size
   claim every id, one in old @baskets {
     if laws.is_clear(before, bearing.first_basket_index + id) {
@@ -209,7 +262,11 @@ fn Yard.move_bodies(edit self) {
     }
   }
 
-  var bodies = bearing.line_up(@porter.head(), @finger?.body, @baskets)
+  claim every contact in @contacts {
+    laws.is_real(contact, before) and laws.is_unglued(contact, before)
+  }
+
+  var bodies = @bodies()
   @contacts = physics.step(edit bodies, @contacts)
   if edit @finger is some(tip) { tip.body = bodies[bearing.finger_index] }
   footings = bearing.footings(bodies, @contacts, @gripped())
@@ -246,6 +303,8 @@ fn Yard.work_hoist(edit self) {
 
 // A basket on the rope passes in front of the tower, so it can't knock that over on its way up.
 fn Yard.sling(edit self, order: Order) {
+  proved require @hoist.slung is none
+
   @hoist.slung = match order {
     :fresh(load) => @add(Basket(load, vec2(@porter.x, loft_height)))
     :fetch(id) if (@spilled() + @ids_in(:falling)).has(id) and @hand?.id != id => id

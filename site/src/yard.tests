@@ -37,6 +37,32 @@ test "what the porter does makes no difference to a basket in the air" {
   expect calm.baskets == frantic.baskets
 }
 
+test "what the porter does makes no difference to a pile that's toppling on the ground" {
+  var calm = Yard(mixed_loads[..5])
+  for level in 0..4 {
+    _ = calm.add(Basket(:bread, vec2(0.15 * F64(level), 0.14 + 0.28 * F64(level))))
+  }
+
+  var busy = copy calm
+  busy.prod(3, :right, :shove)
+  run(edit calm, 1.5)
+  run(edit busy, 1.5)
+  expect busy.porter.x > calm.porter.x + 0.2 and calm.baskets[8].body.position.y < 0.6
+  expect calm.baskets[5..] == busy.baskets[5..]
+}
+
+test "with no friction to pass it on, his run leaves the upper baskets where they were" {
+  var yard = settled([:bread, :melons, :feathers])
+  yard.baskets[1].body.friction = 0.0
+  for _ in 0..24 {
+    yard.porter = Porter { ..yard.porter, speed: 0.1, lean: 0.0, effort: porter.Effort {} }
+    yard.advance()
+  }
+
+  expect yard.count(:stacked) == 3 and yard.baskets[0].body.velocity.x.is_near(0.1, 0.005)
+  expect yard.baskets[1..].all(one => one.body.velocity.x.abs() < 0.002)
+}
+
 test "a prod slides a lone basket away from the finger, and a harder one slides it farther" {
   direction = each(Direction.all)
   var last_distance = 0.03
