@@ -1,4 +1,6 @@
+import vectors { vec2 }
 import ./basket { Load }
+import ./body { Body, Vector }
 import ./physics
 import ./yard { Yard }
 
@@ -15,4 +17,42 @@ pub fn settled(loads: [Load]) -> Yard {
   var scene = Yard(loads)
   run(edit scene, 1.5)
   scene
+}
+
+// The shortest way from one body to the other, or 0 if they overlap. This is the slow model that
+// touch.stet is checked against, so it shares none of that code.
+pub fn distance(one: Body, other: Body) -> F64 {
+  min(distance_from(edges(one), edges(other)), distance_from(edges(other), edges(one)))
+}
+
+type Edge = (Vector, Vector)
+
+fn edges(one: Body) -> List<Edge> {
+  (base, top, height) = (one.shape.half_base, one.shape.half_top, one.shape.half_height)
+  (cos, sin) = (one.angle.cos(), one.angle.sin())
+  corners = [(-base, -height), (base, -height), (top, height), (-top, height)].map(
+    ((x, y)) => one.position + vec2(x * cos - y * sin, x * sin + y * cos)
+  )
+  List.filled_by(4, at => (corners[at], corners[(at + 1) % 4]))
+}
+
+fn is_left_of(edge: Edge, point: Vector) -> Bool { (edge.1 - edge.0).cross(point - edge.0) > 0.0 }
+
+fn straddles(one: Edge, other: Edge) -> Bool {
+  is_left_of(other, one.0) != is_left_of(other, one.1)
+}
+
+fn distance_from(these: [Edge], those: [Edge]) -> F64 {
+  var least = F64.infinity()
+  for edge in these {
+    corner = edge.0
+    if those.all(other => is_left_of(other, corner)) { return 0.0 }
+    if those.any(other => straddles(edge, other) and straddles(other, edge)) { return 0.0 }
+    for (from, to) in those {
+      share = ((corner - from).dot(to - from) / (to - from).length_squared()).clamp(0.0, 1.0)
+      least = min(least, (corner - from.mix(to, share)).length())
+    }
+  }
+
+  least
 }

@@ -14,6 +14,12 @@ pub data Touch { normal: Vector, ends: [End; 2] }
 data Side { from: Vector, to: Vector, outward: Vector }
 
 pub fn between(first: Body, second: Body) -> Touch? {
+  claim if result is some(touch) {
+    first.is_solid
+      and second.is_solid
+      and not (touch.ends[0].gap > 0.03 and touch.ends[1].gap > 0.03)
+  }
+
   reach = first.shape.reach() + second.shape.reach() + nearness
   if not first.is_solid or not second.is_solid { return none }
   if (first.position - second.position).length_squared() > reach * reach { return none }

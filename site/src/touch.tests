@@ -1,5 +1,8 @@
 import vectors { vec2 }
+import ./basket
 import ./body { Shape }
+import ./helpers { distance }
+import ./porter
 
 fn crate(x: F64, y: F64, angle: F64 = 0.0) -> Body {
   Body {
@@ -40,4 +43,36 @@ test "bodies touch whenever a corner of one has just entered the other" (turn: u
   position = vec2(F64(along) / 280.0, 0.495) - lowest
   touch = between(crate(0.0, 0.0), Body { ..tilted, position }) else panic("they're apart")
   expect min(touch.ends[0].gap, touch.ends[1].gap).is_near(-0.005, 0.0001)
+}
+
+test "a basket touches just what a slow measurement says that it does" (
+  x: i8,
+  y: i8,
+  turn: u8,
+  other_turn: u8,
+  is_head: Bool,
+) {
+  one = Body {
+    shape: if is_head { porter.pad } else { basket.shape },
+    position: vec2(0.0, 0.0),
+    angle: F64(turn) / 40.0,
+  }
+
+  for step in 0..20 {
+    position = vec2(F64(x) + 0.5, F64(y)).normalize_or_zero() * F64(step) * 0.031
+    other = Body { shape: basket.shape, position, angle: F64(other_turn) / 40.0 }
+    apart = distance(one, other)
+    touch = between(one, other) else {
+      expect apart > 0.0
+      continue
+    }
+
+    expect apart <= 0.03 + 1e-9 and touch.normal.length().is_near(1.0, 1e-9)
+
+    // A gap that's too small would let bodies push across the air.
+    expect apart == 0.0 or touch.ends.all(end => end.gap >= apart - 1e-9)
+
+    // A normal that points the wrong way would turn a push into a pull.
+    expect distance(one, Body { ..other, position: position + touch.normal * 0.01 }) >= apart
+  }
 }
