@@ -1,7 +1,7 @@
 // Hands the yard's bodies to the physics, and reads from its contacts what bears on what.
 import vectors { vec2 }
 import ./basket { Basket, Seat }
-import ./body { Body, Shape }
+import ./body { Body, Shape, Vector }
 import ./physics { Contact }
 import ./places { Footing, Support }
 
@@ -45,8 +45,25 @@ data Prop { above: Size, below: Size, seat: Seat, doubt: F64 }
 // Says what each basket rests on. Piles are built up from the ground, the head and the baskets that
 // are gripped, always by the least doubtful prop, and whatever is left over is in the air.
 pub fn footings(bodies: [Body], contacts: [Contact], gripped: [Size]) -> List<(Footing, Seat)> {
+  claim result.size == bodies.size - first_basket_index
+  claim every id, one in result {
+    if gripped.has(id) { one.0.on == :grip } else { is_borne_out(id, one.0.on, one.1, contacts) }
+  }
+
+  claim places.is_sound(result.map(one => one.0))
+  claim only_the_unsupported_fall(result.map(one => one.0), contacts)
+
   var found = List<(Footing, Seat)?>()
   for index in 0..bodies.size {
+    invariant found.size == index
+    invariant every at, one in found {
+      if at < first_basket_index or gripped.has(at - first_basket_index) {
+        one?.0.on == Support.grip
+      } else {
+        one is none
+      }
+    }
+
     is_root = index < first_basket_index or gripped.has(index - first_basket_index)
     found.push(if is_root { (Footing { on: :grip, level: 0 }, Seat {}) } else { none })
   }
@@ -54,6 +71,23 @@ pub fn footings(bodies: [Body], contacts: [Contact], gripped: [Size]) -> List<(F
   props = props_in(bodies, contacts).sorted_by(prop => prop.doubt)
   while props.first_where(one => found[one.above] is none and found[one.below] is not none)
       is some(prop) {
+    invariant found.size == bodies.size
+    invariant every at, one in found {
+      if at < first_basket_index or gripped.has(at - first_basket_index) {
+        one?.0.on == Support.grip
+      } else if one is some((footing, seat)) {
+        footing.on != :air and is_borne_out(at - first_basket_index, footing.on, seat, contacts)
+      }
+    }
+
+    invariant every one in found {
+      if one is some((footing, _)) and footing.on is :basket(other) {
+        first_basket_index + other < found.size
+          and found[first_basket_index + other] is some((lower, _))
+          and lower.level < footing.level
+      }
+    }
+
     level = if prop.below < first_basket_index {
       0
     } else {
@@ -66,7 +100,65 @@ pub fn footings(bodies: [Body], contacts: [Contact], gripped: [Size]) -> List<(F
   found[first_basket_index..].map(one => one else (Footing { on: :air, level: 0 }, Seat {}))
 }
 
+// Basket `id` is in contact with what it's said to rest on.
+pub spec fn is_borne_out(id: Int, on: Support, seat: Seat, contacts: [Contact]) -> Bool {
+  above = first_basket_index + id
+  match on {
+    :ground => is_seated(above, ground_index, seat, contacts)
+    :head => is_seated(above, head_index, seat, contacts)
+    :grip => is_seated(above, finger_index, seat, contacts)
+    :basket(other) => is_seated(above, first_basket_index + other, seat, contacts)
+    :air => true
+  }
+}
+
+// The two bodies have a contact that isn't the wrong way up, and the seat is that contact's
+// stretch.
+spec fn is_seated(above: Int, below: Int, seat: Seat, contacts: [Contact]) -> Bool {
+  opaque
+  any contact in contacts {
+    (contact.first == above and contact.second == below
+        or contact.first == below and contact.second == above)
+      and not lies_on(contact, below, above)
+      and spans(seat, contact.touch.ends[0].point, contact.touch.ends[1].point)
+  }
+}
+
+spec fn spans(seat: Seat, one: Vector, other: Vector) -> Bool {
+  not (seat.left.x > seat.right.x)
+    and (identical((seat.left, seat.right), (one, other))
+      or identical((seat.left, seat.right), (other, one)))
+}
+
+// One body lies on the other, at a slope of up to 60 degrees.
+spec fn lies_on(contact: Contact, above: Int, below: Int) -> Bool {
+  (contact.first == below and contact.second == above and contact.touch.normal.y >= 0.5)
+    or (contact.first == above and contact.second == below and contact.touch.normal.y <= -0.5)
+}
+
+// If a basket is said to be in the air, then so is anything that it lies on.
+pub spec fn only_the_unsupported_fall(all: [Footing], contacts: [Contact]) -> Bool {
+  every contact in contacts {
+    every (above, below) in [(contact.first, contact.second), (contact.second, contact.first)] {
+      if lies_on(contact, above, below) and is_in_air(all, above) { is_in_air(all, below) }
+    }
+  }
+}
+
+spec fn is_in_air(all: [Footing], index: Int) -> Bool {
+  0 <= index - first_basket_index < all.size and all[index - first_basket_index].on == :air
+}
+
 fn props_in(bodies: [Body], contacts: [Contact]) -> List<Prop> {
+  claim every prop in result { is_seated(prop.above, prop.below, prop.seat, contacts) }
+  claim every contact in contacts {
+    every (above, below) in [(contact.first, contact.second), (contact.second, contact.first)] {
+      if lies_on(contact, above, below) {
+        any prop in result { prop.above == above and prop.below == below }
+      }
+    }
+  }
+
   var props = List<Prop>()
   for contact in contacts {
     (above, below) = contact.upper_and_lower()

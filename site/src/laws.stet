@@ -119,6 +119,18 @@ pub spec fn is_allowed(impulse: Impulse, one_friction: F64, other_friction: F64)
     and not (impulse.rub.abs() > min(one_friction, other_friction).abs() * impulse.press)
 }
 
+// There's a contact for each pair that meet, among the first `count` bodies.
+pub spec fn are_all_found(contacts: [Contact], bodies: [Body], count: Int) -> Bool {
+  every second in 0..count {
+    every first in 0..second { is_found(contacts, bodies, first, second) }
+  }
+}
+
+pub spec fn is_found(contacts: [Contact], bodies: [Body], first: Int, second: Int) -> Bool {
+  not meet(bodies, first, second)
+    or any contact in contacts { contact.first == first and contact.second == second }
+}
+
 pub spec fn is_clear(bodies: [Body], index: Int) -> Bool {
   every other in 0..bodies.size {
     not meet(bodies, other, index) and not meet(bodies, index, other)

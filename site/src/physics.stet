@@ -21,6 +21,7 @@ const passes = 8
 pub data Impulse { press: F64 = 0.0, rub: F64 = 0.0 }
 
 pub data Contact { first: Size, second: Size, touch: Touch, impulses: [Impulse; 2] }
+  where first < second
 
 // The upward force on the second body, in newtons.
 pub fn Contact.lift(self) -> F64 {
@@ -48,6 +49,9 @@ pub fn step(edit bodies: List<Body>, earlier: [Contact]) -> List<Contact> {
   claim every contact in result { laws.is_real(contact, old bodies) }
   claim every contact in result { laws.is_unglued(contact, old bodies) }
 
+  // No two bodies that touch are left out.
+  claim laws.are_all_found(result, old bodies, bodies.size)
+
   // A body that touches nothing flies as if it were alone, whatever the others do.
   claim every index, start in old bodies {
     if laws.is_clear(old bodies, index) { identical(bodies[index], laws.flown(start)) }
@@ -74,10 +78,16 @@ fn moved(take body: Body) -> Body {
 
 fn find_contacts(bodies: [Body], earlier: [Contact]) -> List<Contact> {
   claim every contact in result { laws.is_real(contact, bodies) }
+  claim laws.are_all_found(result, bodies, bodies.size)
 
   var contacts = List<Contact>()
   for second in 0..bodies.size {
+    invariant laws.are_all_found(contacts, bodies, second)
+
     for first in 0..second {
+      invariant laws.are_all_found(contacts, bodies, second)
+      invariant every tried in 0..first { laws.is_found(contacts, bodies, tried, second) }
+
       found = touch.between(bodies[first], bodies[second]) else continue
       same = earlier.first_where(contact => contact.first == first and contact.second == second)
       impulses = same?.impulses else [Impulse {}, Impulse {}]

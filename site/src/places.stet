@@ -84,3 +84,35 @@ pub proof fn stacked_means_carried(footings: [Footing], id: Size) {
 
   if beneath(footings, id) is some(other) { stacked_means_carried(footings, other) }
 }
+
+// Any basket that another rests on is a lower one, and rests on something itself.
+pub spec fn is_sound(footings: [Footing]) -> Bool {
+  every footing in footings {
+    if footing.on is :basket(other) {
+      other < footings.size and footings[other].level < footing.level and footings[other].on != :air
+    }
+  }
+}
+
+pub proof fn a_place_is_that_of_the_support(footings: [Footing], id: Size) {
+  require id < footings.size, is_sound(footings)
+  claim place_of(footings, id) == match footings[id].on {
+    :head => Place.stacked
+    :grip => Place.held
+    :air => Place.falling
+    :ground => Place.grounded
+    :basket(other) => place_of(footings, other)
+  }
+
+  claim (place_of(footings, id) == :falling) == (footings[id].on == :air)
+  decreases footings[id].level
+
+  if beneath(footings, id) is some(other) { a_place_is_that_of_the_support(footings, other) }
+}
+
+// A basket's weight goes down through all of the pile beneath it, and through nothing else.
+pub proof fn weight_goes_all_the_way_down(footings: [Footing], id: Size, lower: Size) {
+  require id < footings.size, is_sound(footings)
+  claim bears_on(footings, id, lower)
+    == (id == lower or footings[id].on is :basket(other) and bears_on(footings, other, lower))
+}
