@@ -65,7 +65,7 @@ pub fn footings(bodies: [Body], contacts: [Contact], gripped: [Size]) -> List<(F
     }
 
     is_root = index < first_basket_index or gripped.has(index - first_basket_index)
-    found.push(if is_root { (Footing { on: :grip, level: 0 }, Seat {}) } else { none })
+    found.push(if is_root { (places.in_grip, Seat {}) } else { none })
   }
 
   props = props_in(bodies, contacts).sorted_by(prop => prop.doubt)

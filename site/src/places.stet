@@ -14,6 +14,8 @@ pub type Support = head | grip | ground | air | basket(Size)
 // The level is 0 at the bottom of a pile, and counts up from there.
 pub data Footing { on: Support, level: Size }
 
+pub const in_grip = Footing { on: :grip, level: 0 }
+
 // The basket that this one rests on. That has to be a lower one, so two baskets that are wedged
 // together can't hold each other up.
 fn beneath(footings: [Footing], id: Size) -> Size? {
@@ -94,20 +96,12 @@ pub spec fn is_sound(footings: [Footing]) -> Bool {
   }
 }
 
-pub proof fn a_place_is_that_of_the_support(footings: [Footing], id: Size) {
+pub proof fn only_the_airborne_fall(footings: [Footing], id: Size) {
   require id < footings.size, is_sound(footings)
-  claim place_of(footings, id) == match footings[id].on {
-    :head => Place.stacked
-    :grip => Place.held
-    :air => Place.falling
-    :ground => Place.grounded
-    :basket(other) => place_of(footings, other)
-  }
-
   claim (place_of(footings, id) == :falling) == (footings[id].on == :air)
   decreases footings[id].level
 
-  if beneath(footings, id) is some(other) { a_place_is_that_of_the_support(footings, other) }
+  if beneath(footings, id) is some(other) { only_the_airborne_fall(footings, other) }
 }
 
 // A basket's weight goes down through all of the pile beneath it, and through nothing else.

@@ -33,6 +33,15 @@ pub type Yard {
   // Every basket is solid, apart from the one on the rope.
   claim every id, one in @baskets { one.body.is_solid == (@hoist.slung != id) }
   claim if @hoist.slung is some(id) { id < @baskets.size }
+  // A gripped basket is held.
+  claim every id, one in @baskets {
+    if @hoist.slung == id or @hand?.id == id { one.footing.on == :grip }
+  }
+  // Any other is in contact with what it's said to rest on.
+  claim every id, one in @baskets {
+    one.footing.on == :grip or bearing.is_borne_out(id, one.footing.on, one.seat, @contacts)
+  }
+  claim places.is_sound(footings_of(@baskets))
 
 // A yard in which the porter already carries these loads, from the bottom up.
 pub fn Yard.new(loads: [Load]) -> Yard {
@@ -48,7 +57,7 @@ pub fn Yard.new(loads: [Load]) -> Yard {
 
 // Returns the new basket's id, or none if there are too many.
 fn Yard.add(edit self, take new: Basket) -> Size? {
-  proved require new.body.is_solid
+  proved require new.body.is_solid and new.footing.on == :air
   claim (result is none) == (old @baskets.size == 11)
 
   if @baskets.size >= most_baskets { return none }
@@ -62,6 +71,27 @@ pub fn Yard.count(self, place: Place) -> Size { places.count_in(footings_of(@bas
 pub proof fn the_tally_adds_up(yard: Yard) {
   claim yard.count(:stacked) + yard.count(:held) + yard.count(:falling) + yard.count(:grounded)
     == yard.baskets.size
+  claim every place: Place {
+    yard.count(place) == yard.places().count(found => found == place)
+  }
+}
+
+// The places that the page shows are those of the footings, which the Yard's claims tie to the
+// world.
+pub proof fn each_place_is_earned(yard: Yard, id: Size) {
+  require id < yard.baskets.size
+  claim if yard.hoist.slung == id or yard.hand?.id == id { yard.places()[id] == :held }
+  claim yard.places()[id] == match yard.baskets[id].footing.on {
+    :head => Place.stacked
+    :grip => Place.held
+    :air => Place.falling
+    :ground => Place.grounded
+    :basket(other) => yard.places()[other]
+  }
+
+  claim (yard.places()[id] == :falling) == (yard.baskets[id].footing.on == :air)
+
+  places.only_the_airborne_fall(footings_of(yard.baskets), id)
 }
 
 // The ids of the baskets that are in a place.
@@ -138,6 +168,7 @@ pub fn Yard.basket_near(self, point: Vector, reach: F64) -> Size? {
 pub fn Yard.pick_up(edit self, id: Size) {
   if id < @baskets.size and @hoist.slung != id {
     @hand = Hold { id, goal: @baskets[id].body.position }
+    @baskets[id].footing = places.in_grip
   }
 }
 
@@ -195,6 +226,9 @@ pub fn Yard.advance(edit self) {
     every contact in @contacts { not laws.involves(contact, bearing.first_basket_index + id) }
   }
 
+  // No basket is held or falling without a reason.
+  claim @has_fresh_footings()
+
   wanted = if @is_porter_frozen {
     reflex.stand_still(@porter)
   } else {
@@ -212,6 +246,16 @@ pub fn Yard.advance(edit self) {
   }
 
   @porter = moved_porter
+}
+
+// This says more than the Yard's claims, since a basket that's let go is held until the next tick.
+spec fn Yard.has_fresh_footings(self) -> Bool {
+  bearing.only_the_unsupported_fall(footings_of(@baskets), @contacts)
+    and every id, one in @baskets {
+      @hoist.slung == id
+        or @hand?.id == id
+        or bearing.is_borne_out(id, one.footing.on, one.seat, @contacts)
+    }
 }
 
 // The finger, the rope and the hand.
@@ -266,10 +310,14 @@ fn Yard.move_bodies(edit self) {
     laws.is_real(contact, before) and laws.is_unglued(contact, before)
   }
 
+  claim laws.are_all_found(@contacts, before, before.size)
+  claim @has_fresh_footings()
+
   var bodies = @bodies()
-  @contacts = physics.step(edit bodies, @contacts)
+  contacts = physics.step(edit bodies, @contacts)
   if edit @finger is some(tip) { tip.body = bodies[bearing.finger_index] }
-  footings = bearing.footings(bodies, @contacts, @gripped())
+  footings = bearing.footings(bodies, contacts, @gripped())
+  @contacts = contacts
   for id in 0..@baskets.size {
     (footing, seat) = footings[id]
     @baskets[id] = Basket {
@@ -311,5 +359,8 @@ fn Yard.sling(edit self, order: Order) {
     :fetch(_) => none
   }
 
-  if @hoist.slung is some(id) { @baskets[id].body.is_solid = false }
+  if @hoist.slung is some(id) {
+    @baskets[id].body.is_solid = false
+    @baskets[id].footing = places.in_grip
+  }
 }

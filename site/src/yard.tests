@@ -22,6 +22,16 @@ test "a dropped basket falls, and then is stacked or grounded" {
   expect yard.places() == [place]
 }
 
+test "a basket is held as soon as it's picked up, and the porter stops allowing for it" {
+  var yard = settled([:melons, :bread, :feathers])
+  yard.pick_up(1)
+  expect yard.places() == [:stacked, :held, :held]
+  expect joints.weakest(yard.baskets)?.kilos == 8
+  yard.let_go()
+  yard.advance()
+  expect yard.count(:stacked) == 3
+}
+
 test "the porter's knees give under the weight" {
   yard = settled([:melons, :melons, :bread])
   expect yard.burden().is_near(196.2, 0.5)
