@@ -109,6 +109,8 @@ pub fn Yard.tower(self) -> List<Size> {
 pub fn Yard.room(self) -> Int { most_baskets - @baskets.size - @hoist.fresh_orders() }
 
 pub fn Yard.order(edit self, load: Load) {
+  claim identical(@baskets, old @baskets)
+
   if @room() > 0 { @hoist.orders.push(:fresh(load)) }
 }
 
@@ -124,6 +126,8 @@ pub fn Yard.strays(self) -> List<Size> {
 }
 
 pub fn Yard.restack(edit self) {
+  claim identical(@baskets, old @baskets)
+
   for id in @strays() { @hoist.orders.push(:fetch(id)) }
 }
 
@@ -133,6 +137,8 @@ pub fn Yard.clear(edit self) {
 }
 
 pub fn Yard.prod(edit self, id: Size, direction: Direction, strength: Strength) {
+  claim identical(@baskets, old @baskets)
+
   target = @baskets.get(id) else return
   @finger = Finger.prodding(target.body, direction, strength)
 }
@@ -145,6 +151,8 @@ pub fn Yard.guide_finger(
   direction: Direction,
   strength: Strength,
 ) {
+  claim identical(@baskets, old @baskets)
+
   goal = above_ground(to)
   if edit @finger is some(tip) and tip.stage is :following(_) {
     (tip.stage, tip.direction) = (:following(goal), direction)
@@ -166,6 +174,10 @@ pub fn Yard.basket_near(self, point: Vector, reach: F64) -> Size? {
 }
 
 pub fn Yard.pick_up(edit self, id: Size) {
+  claim if id < @baskets.size and @hoist.slung != id { @hand?.id == id }
+  claim @baskets.size == old @baskets.size
+  claim every other, one in old @baskets { identical(@baskets[other].body, one.body) }
+
   if id < @baskets.size and @hoist.slung != id {
     @hand = Hold { id, goal: @baskets[id].body.position }
     @baskets[id].footing = places.in_grip
@@ -175,6 +187,10 @@ pub fn Yard.pick_up(edit self, id: Size) {
 // Puts a new basket in the person's hand. It returns false if there are too many, or if something
 // is in the way.
 pub fn Yard.pick_up_new(edit self, load: Load, point: Vector) -> Bool {
+  claim @baskets.size == old @baskets.size + (if result { 1 } else { 0 })
+  claim if result { @hand?.id == old @baskets.size }
+  claim every other, one in old @baskets { identical(@baskets[other].body, one.body) }
+
   new = Basket(load, above_ground(point))
   if @room() <= 0 or clearance(new.body, @baskets) <= 0.0 { return false }
   if touch.clearance(new.body, @porter.head()) <= 0.0 { return false }
@@ -184,10 +200,14 @@ pub fn Yard.pick_up_new(edit self, load: Load, point: Vector) -> Bool {
 }
 
 pub fn Yard.move_hand(edit self, point: Vector) {
+  claim identical(@baskets, old @baskets)
+
   if edit @hand is some(hold) { hold.goal = above_ground(point) }
 }
 
 pub fn Yard.let_go(edit self) {
+  claim identical(@baskets, old @baskets)
+
   @hand = none
   if edit @finger is some(tip) and tip.stage is :following(_) { tip.withdraw() }
 }
@@ -261,6 +281,11 @@ spec fn Yard.has_fresh_footings(self) -> Bool {
 // The finger, the rope and the hand.
 fn Yard.work_tools(edit self) {
   claim laws.keeps_outlines(@bodies(), old @bodies())
+  claim @baskets.size >= old @baskets.size
+  claim every id, one in old @baskets { @baskets[id].load == one.load }
+  claim every id, one in old @baskets {
+    @hoist.slung == id or identical(@baskets[id].body, handled(one, id, old @hand))
+  }
 
   @steer_finger()
   @work_hoist()
@@ -297,9 +322,17 @@ fn Yard.steer_finger(edit self) {
 }
 
 fn Yard.move_bodies(edit self) {
-  // Whatever the porter does, a basket that isn't in contact with anything flies freely.
   spec before = old @bodies()
   claim @baskets.size == old @baskets.size
+  claim every id, one in old @baskets { @baskets[id].load == one.load }
+  claim every id, one in old @baskets {
+    identical(
+      @baskets[id].body,
+      laws.after_tick(one.body, bearing.first_basket_index + id, @contacts),
+    )
+  }
+
+  // Whatever the porter does, a basket that isn't in contact with anything flies freely.
   claim every id, one in old @baskets {
     if laws.is_clear(before, bearing.first_basket_index + id) {
       identical(@baskets[id].body, laws.flown(one.body))
