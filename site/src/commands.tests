@@ -43,8 +43,8 @@ test "slow motion plays the same shove at a quarter of the speed" {
   tab.reload()
   tab.click("Slow motion")
   tab.press("right")
-  wait(2250ms)
-  expect usual > 20.0 and spot(tab, ".head").x.is_near(usual, 4.0)
+  wait(2400ms)
+  expect usual > 20.0 and spot(tab, ".head").x.is_near(usual, 0.1)
 }
 
 test "keys do nothing behind the help" {

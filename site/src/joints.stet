@@ -2,6 +2,7 @@
 import ./basket { Basket, Seat, footings_of }
 import ./body { Vector, gravity, origin }
 import ./places { bears_on, place_of }
+import ./tipping
 
 pub data Joint {
   // The id of the basket that's just above the joint.
@@ -64,6 +65,15 @@ pub fn weakest(baskets: [Basket]) -> Joint? {
     }
   }
 
+  // The spare that it's chosen by is worked out from every basket that's above the joint.
+  claim every id in 0..baskets.size {
+    if is_stacked(baskets, id) {
+      result is some(joint)
+        and joint.basket < baskets.size
+        and spare_under(baskets, joint.basket) <= spare_under(baskets, id)
+    }
+  }
+
   // The porter never tends a safe joint while another is going over.
   claim if all(baskets).any(joint => joint.is_tipping()) {
     result is some(joint) and joint.is_tipping()
@@ -76,10 +86,24 @@ spec fn is_stacked(baskets: [Basket], id: Size) -> Bool {
   id < baskets.size and place_of(footings_of(baskets), id) == :stacked
 }
 
+spec fn spare_under(baskets: [Basket], id: Size) -> Int {
+  require id < baskets.size
+
+  tipping.spare(baskets[id].seat, pile_on(baskets, id))
+}
+
+spec fn pile_on(baskets: [Basket], id: Size) -> [Basket] {
+  resting_on(baskets, id).map(above => baskets[above])
+}
+
 fn under(baskets: [Basket], id: Size) -> Joint {
   require id < baskets.size
   claim result.basket == id
   claim result.kilos == resting_on(baskets, id).sum(above => Int(baskets[above].load.kilos))
+  claim identical(result.seat, baskets[id].seat)
+  claim identical(result.center, tipping.center(pile_on(baskets, id)))
+  claim identical(result.heading, tipping.heading(baskets[id].seat, pile_on(baskets, id)))
+  claim result.spare == spare_under(baskets, id)
 
   judge(id, baskets[id].seat, resting_on(baskets, id).map(above => baskets[above]))
 }
@@ -105,6 +129,9 @@ fn resting_on(baskets: [Basket], id: Size) -> List<Size> {
 fn judge(id: Size, seat: Seat, pile: [Basket]) -> Joint {
   claim result.basket == id
   claim result.kilos == pile.sum(basket => Int(basket.load.kilos))
+  claim identical(result.center, tipping.center(pile))
+  claim identical(result.heading, tipping.heading(seat, pile))
+  claim result.spare == tipping.spare(seat, pile)
 
   kilos = pile.sum(basket => Int(basket.load.kilos))
   var center = origin
@@ -113,17 +140,22 @@ fn judge(id: Size, seat: Seat, pile: [Basket]) -> Joint {
   }
 
   height = height_above(seat, center)
-  heading = center.x + predict_swing(seat, pile, F64(kilos) * height)
+  heading = center.x + predict_swing(seat, pile, F64(kilos), height)
   room = min(heading - seat.left.x, seat.right.x - heading)
   spare = (room.atan2(height).to_degrees() * 100.0).floor().to_int_clamped(-9000, 9000)
   Joint { basket: id, seat, kilos, center, heading, spare }
 }
 
 // How much farther the pile's motion will carry its center. The pile is taken for an upside-down
-// pendulum that stands on the seat, and `moment` is its mass times its height.
-fn predict_swing(seat: Seat, pile: [Basket], moment: F64) -> F64 {
+// pendulum that stands on the seat, with its center `height` above that.
+fn predict_swing(seat: Seat, pile: [Basket], pile_mass: F64, height: F64) -> F64 {
+  claim identical(result, tipping.swing(seat, pile, pile_mass, height))
+
   var momentum = 0.0, inertia = 0.0
-  for basket in pile {
+  for at, basket in pile {
+    invariant identical(momentum, tipping.angular_momentum(seat, pile[..at]))
+    invariant identical(inertia, tipping.inertia(seat, pile[..at]))
+
     (mass, own_inertia) = (F64(basket.load.kilos), 1.0 / basket.body.inverse_inertia)
     arm = basket.body.position - seat.middle()
     momentum += mass * arm.cross(basket.body.velocity - seat.velocity)
@@ -131,6 +163,7 @@ fn predict_swing(seat: Seat, pile: [Basket], moment: F64) -> F64 {
     inertia += mass * arm.length_squared() + own_inertia
   }
 
-  falling_rate = (moment * gravity / inertia).sqrt()
-  -momentum / (moment * falling_rate)
+  (turning_rate, falling_rate) =
+    (momentum / inertia, (pile_mass * gravity * height / inertia).sqrt())
+  -turning_rate * height / falling_rate
 }

@@ -5,8 +5,8 @@ import ./yard { Yard }
 
 // A wobble begins when the weight swings this many meters, and ends once it has been nearly still
 // for a moment.
-const wobbling_swing = 0.05
-const still_swing = 0.02
+const wobbling_swing = 0.036
+const still_swing = 0.014
 const settling_seconds = 0.5
 
 const speaking_seconds = 2.2

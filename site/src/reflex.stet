@@ -17,8 +17,9 @@ pub fn respond(man: Porter, weakest: Joint?) -> Effort {
   // These say where the weight is, how much farther it's going, and how far that is past the edge.
   // To stroll off or slow down, he first needs the weight to lean that way.
   offset = joint.center.x - joint.seat.middle().x - 0.6 * joint.height() * stroll / gravity
-  swing = joint.swing()
-  overshoot = joint.stray() - limited(joint.stray(), joint.seat.half_width())
+  swing = joint.swing() * unwieldiness(joint.height())
+  stray = joint.center.x + swing - joint.seat.middle().x
+  overshoot = stray - limited(stray, joint.seat.half_width())
 
   // A short pile falls faster, and needs a sharper answer.
   haste = 1.0 / joint.height().sqrt()
@@ -32,6 +33,10 @@ pub fn respond(man: Porter, weakest: Joint?) -> Effort {
     crouch: 0.16 * man.speed.abs() + 2.0 * rebound,
   }
 }
+
+// How much harder a pile is to turn than if all its weight were at its center, `height` up. He
+// answers a swing as if it were that much larger.
+fn unwieldiness(height: F64) -> F64 { 4.0 / 3.0 + 0.0147 / (height * height) }
 
 pub fn stand_still(man: Porter) -> Effort {
   Effort { thrust: -4.0 * man.speed, leaning: -man.lean }
