@@ -1,4 +1,4 @@
-import ./helpers { mixed_loads, run, settled }
+import ./helpers { distance, mixed_loads, run, settled }
 
 test "eleven baskets of anything stay where they are" {
   var yard = Yard(List.filled(11, each(Load.all)))
@@ -161,6 +161,55 @@ test "after any mischief, every basket comes to rest on the porter or on the gro
     seconds += 1
     expect seconds < 30
   }
+}
+
+// Checks one tick against the world itself, and uses none of the contacts that the yard found.
+fn audit_tick(edit yard: Yard) {
+  start = copy yard
+  yard.advance()
+  found = yard.places()
+  for id, one in start.baskets {
+    if yard.hand?.id == id or yard.hoist.slung == id {
+      expect found[id] == :held
+      continue
+    }
+
+    gap = match yard.baskets[id].footing.on {
+      :head => distance(one.body, start.porter.head())
+      :ground => one.body.corners().map(corner => corner.y).min() else panic("it has corners")
+      :grip => distance(one.body, start.finger?.body else panic("nothing grips it"))
+      :basket(other) => distance(one.body, start.baskets[other].body)
+      :air => {
+        expect one.body.corners().all(corner => corner.y > 0.0)
+        continue
+      }
+    }
+
+    expect gap <= 0.03 + 1e-9
+  }
+}
+
+test "all through any mischief, each basket is within 3 cm of what it's said to rest on" (
+  deeds: [Mischief; 6],
+) {
+  set_time_limit(300s)
+  var yard = Yard(mixed_loads[..5])
+  for mischief in deeds {
+    commit(edit yard, mischief)
+    for _ in 0..80 { audit_tick(edit yard) }
+  }
+}
+
+test "he goes after a top basket that's tipping, though the tower as a whole leans the other way" {
+  side = each(-1.0, 1.0)
+  var yard = Yard([])
+  for level, (load, x) in [(Load.melons, 0.0), (Load.melons, -0.15), (Load.feathers, 0.1)] {
+    _ = yard.add(Basket(load, vec2(side * x, 1.795 + 0.27 * F64(level))))
+  }
+
+  run(edit yard, 0.02)
+  expect joints.all(yard.baskets)[0].stray() * side < -0.03
+  expect joints.weakest(yard.baskets)?.basket == 2 and yard.porter.speed * side > 0.0
 }
 
 test "no basket in a wreck is left falling, even if it's wedged between others" {
