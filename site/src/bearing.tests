@@ -1,6 +1,8 @@
+import math
 import ./basket { Load }
 import ./finger { Finger }
 import ./porter { Porter }
+import ./touch
 
 // A basket whose base is at this height. The top of the porter's head is at 1.66.
 fn standing(x: F64, base: F64) -> Basket { Basket(Load.bread, vec2(x, base + 0.135)) }
@@ -41,6 +43,13 @@ test "a basket that's falling past the tower doesn't rest on it, even as it scra
   var passing = standing(0.47, 1.6)
   passing.body.velocity = each(vec2(0.0, 0.0), vec2(-2.0, -3.0))
   expect supports(survey([standing(0.0, 1.66), passing])) == [:head, :air]
+}
+
+test "a basket that's let go just beside another isn't wedged, since nothing holds it up" {
+  var beside = standing(2.445, 0.05)
+  beside.body.angle = math.pi
+  expect touch.between(standing(2.0, 0.0).body, beside.body) is not none
+  expect supports(survey([standing(2.0, 0.0), beside])) == [:ground, :air]
 }
 
 test "a basket that lies across two rests on the one that's under its middle" {

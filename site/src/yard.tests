@@ -38,6 +38,12 @@ test "the porter's knees give under the weight" {
   expect yard.porter.crouch.is_near(0.0234, 0.0005)
 }
 
+test "the weight that he judges by is the weight that presses on his head" {
+  yard = settled(List.filled(3, each(Load.all)))
+  joint = joints.all(yard.baskets)[0]
+  expect yard.burden().is_near(F64(joint.kilos) * 9.81, 0.5)
+}
+
 test "what the porter does makes no difference to a basket in the air" {
   var calm = Yard([])
   _ = calm.add(Basket(:bread, vec2(0.0, 4.0)))
