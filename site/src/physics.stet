@@ -85,7 +85,6 @@ fn find_contacts(bodies: [Body], earlier: [Contact]) -> List<Contact> {
     invariant laws.are_all_found(contacts, bodies, second)
 
     for first in 0..second {
-      invariant laws.are_all_found(contacts, bodies, second)
       invariant every tried in 0..first { laws.is_found(contacts, bodies, tried, second) }
 
       found = touch.between(bodies[first], bodies[second]) else continue
@@ -146,7 +145,6 @@ fn apply(contacts: [Contact], edit bodies: List<Body>) {
   }
 
   for at, contact in contacts {
-    invariant bodies.size == old bodies.size
     invariant every index, start in old bodies {
       identical(bodies[index], laws.pushed_by_all(start, index, contacts[..at]))
     }

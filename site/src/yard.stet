@@ -259,6 +259,8 @@ pub fn Yard.advance(edit self) {
   @work_tools()
   spec steered = @bodies()
   @move_bodies()
+
+  // The tools changed only speeds, so these are contacts between the outlines that it began with.
   prove every contact in @contacts {
     laws.joins_outlines(contact, old @bodies()) and laws.is_unglued(contact, old @bodies())
   } by {
