@@ -50,6 +50,7 @@ test "a basket that's let go just beside another isn't wedged, since nothing hol
   beside.body.angle = math.pi
   expect touch.between(standing(2.0, 0.0).body, beside.body) is not none
   expect supports(survey([standing(2.0, 0.0), beside])) == [:ground, :air]
+  expect supports(survey([beside, standing(2.0, 0.0)])) == [:air, :ground]
 }
 
 test "a basket that lies across two rests on the one that's under its middle" {
