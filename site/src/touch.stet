@@ -30,13 +30,18 @@ pub fn between(first: Body, second: Body) -> Touch? {
   (second_side, second_gap) = clearest_side(second_corners, first_corners)
   if second_gap > nearness { return none }
 
-  // The first body wins a near tie, so that the choice doesn't flicker between level faces.
-  if second_gap > first_gap + 0.001 {
-    ends = try facing_stretch(second_side, first_corners)
-    Touch { normal: -second_side.outward, ends: [ends[1], ends[0]] }
-  } else {
-    Touch { normal: first_side.outward, ends: try facing_stretch(first_side, second_corners) }
+  // The first body wins a near tie, so that the choice doesn't flicker between level faces. But
+  // where two corners meet, its side may have nothing opposite it.
+  if second_gap <= first_gap + 0.001 {
+    if facing_stretch(first_side, second_corners) is some(ends) {
+      return Touch { normal: first_side.outward, ends }
+    }
+
+    if second_gap < first_gap { return none }
   }
+
+  ends = try facing_stretch(second_side, first_corners)
+  Touch { normal: -second_side.outward, ends: [ends[1], ends[0]] }
 }
 
 fn side_of(corners: [Vector; 4], index: Size) -> Side {

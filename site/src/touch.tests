@@ -76,3 +76,18 @@ test "a basket touches just what a slow measurement says that it does" (
     expect distance(one, Body { ..other, position: position + touch.normal * 0.01 }) >= apart
   }
 }
+
+test "baskets touch when two corners overlap, though their sides nearly tie" {
+  one = Body { shape: basket.shape, position: vec2(0.0, 0.0), angle: 0.125 }
+  other = Body {
+    shape: basket.shape,
+    position: vec2(0.6, 0.8) * 0.031 * F64(each(0..20)),
+    angle: 3.85,
+  }
+
+  expect distance(one, other) > 0.0 or between(one, other) is not none
+
+  upright = Body { ..one, angle: 0.0 }
+  expect between(upright, Body { ..one, position: vec2(-0.136813, -0.352337), angle: 2.407863 })
+    is not none
+}
