@@ -21,33 +21,49 @@ It's a web page of HTML and SVG, written in Stet. Stet's pages are experimental.
 
 ## The rules
 
+Time moves in ticks of 1/240 s. Two things are *in contact* if they face each other across 3 cm or
+less as a tick begins. The proofs take `touch.between`'s word for that. Its geometry is only tested,
+against a slow measurement.
+
 **Every basket is in exactly one place: stacked, held, falling or grounded.** A basket's place is
-that of whatever it rests on, so those that ride on a held basket are held too.
+that of whatever it rests on, so those that ride on a held basket, or on your finger, are held too.
+One that you let go is held until the next tick.
 
 - Proved: the four counts add up to the number of baskets, which is never over eleven. No basket
-  vanishes as time passes. A basket is stacked exactly when the pile that it's in stands on his
-  head. Your hand and the rope never grip the same one.
-- Only tested: working out from the contacts what each basket rests on.
+  vanishes as time passes. Your hand and the rope never grip the same one.
+- Proved: a gripped basket is held. After each tick, any other that isn't falling is in contact with
+  what it's said to rest on. It's stacked exactly when that chain ends on his head, and grounded
+  when it ends on the ground. A basket isn't falling if it lies, at a slope of up to 60°, on
+  something that isn't.
+- Only tested: which support is chosen when there are several, and when a basket counts as wedged.
 
 **The porter answers the joint that's nearest to tipping, judged from all the weight above it.**
-That's the joint whose weight could lean the fewest degrees more, allowing for its swing.
+That's the joint whose weight could lean the fewest degrees more, allowing for its swing. A basket
+that lies across two others counts wholly on the one that's under its middle.
 
-- Proved: there's a joint under every stacked basket and no other, and its weight is that of all
-  the baskets that bear on it. Unless you freeze him, each of his moves is his answer to the joint
-  with the least to spare. If any joint is judged to be tipping, so is the one that he answers.
-- Only tested: the sums for a joint's center, swing and angle, and that his answers save towers.
+- Proved: there's a joint under every stacked basket and no other, and it spans that basket's
+  contact with its support. Its weight, center, swing and degrees to spare follow the formulas in
+  tipping.stet, from the load, position, speed and spin of every basket that bears on it.
+- Proved: unless you freeze him, each of his moves is his answer to the joint with the least to
+  spare. If any joint is judged to be tipping, so is the one that he answers.
+- Only tested: that those formulas foretell a fall, the speed that's found for a joint's support,
+  and that his answers go the right way and save towers. The formulas take a pile for one rigid
+  pendulum, so they're an estimate when it slides or bends.
 
 **He influences the baskets only through contact, and they rest by friction alone.**
 
-- Proved: in each step of the physics, a basket that's in contact with nothing moves by its own
-  momentum and gravity, whatever he does. The impulse that's worked out for a contact never pulls,
-  and never rubs harder than friction allows. The proof counts a gap of under 3 cm as contact,
-  though the physics pushes only as the gap closes.
-- Only tested: finding the contacts, that he does nothing to a basket between those steps, and that
-  bodies slide, rock and fall as the textbook says.
+- Proved, of a whole tick: every basket that isn't on the rope, stacked or not, moves by exactly its
+  own momentum, gravity and its contacts' impulses, and your hand's tug if it's in your hand. Those
+  impulses never pull, and never rub harder than friction allows. Between ticks, ordering, prodding,
+  picking up and letting go move no basket.
+- Only tested: how large an impulse is within those limits. That includes that a contact pushes only
+  as its gap closes, that a pile on the ground is the same whatever he does, and that bodies slide,
+  rock and collide as the textbook says. It's also only tested that his head moves at the speed
+  that the baskets feel, and that the numbers stay finite, since a NaN would pass those limits.
 
 Only the pad on his head is solid, so fallen baskets pass in front of his body. The rope is your
-tool and not his: it aims for the top of the tower, and its basket touches nothing until it's let go.
+tool and not his. It aims for the top of the tower, so its basket does follow him about, but that
+one is proved to touch nothing until it's let go.
 
 The controls, gestures, drawing and layout are only tested, in a simulated browser and in Chromium.
 The tests check that sound can be switched on, and not how it sounds.
@@ -60,6 +76,7 @@ It's all in site/src. The rules have no vars or views.
 |-|-|
 | Physics | body, touch, physics |
 | The rules | places, bearing, basket, joints, reflex, porter, finger, hoist, and yard, which joins them |
+| What the claims compare them with, which never runs | laws, tipping |
 | Presentation | camera, gesture, figure, patter, scraps, drawing |
 | State | play, commands, sound |
 | Views | app, stage, scenery, basket_view, porter_view, readouts, controls, heading |
