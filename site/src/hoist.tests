@@ -38,3 +38,15 @@ test "a wreck is put back together, even if that's asked for twice" {
   run(edit scene, 14.0)
   expect scene.count(:stacked) == 11
 }
+
+test "the rope waits for a finger that's in its way" {
+  var scene = settled(List.filled(5, Load.bread))
+  in_the_way = vec2(0.12, 3.14)
+  scene.guide_finger(in_the_way, in_the_way, :left, :nudge)
+  scene.order(:feathers)
+  run(edit scene, 4.0)
+  expect scene.count(:stacked) == 5 and scene.hoist.slung == 5
+  scene.let_go()
+  run(edit scene, 2.0)
+  expect scene.count(:stacked) == 6
+}
