@@ -228,3 +228,39 @@ test "no basket in a wreck is left falling, even if it's wedged between others" 
   run(edit yard, 8.0)
   expect yard.count(:falling) == 0
 }
+
+// Checks each body that has turned solid since `before`, at the place where it did so.
+fn audit_arrivals(before: [Body], yard: Yard) {
+  now = yard.bodies()
+  for index, one in now {
+    if not one.is_solid or before.get(index)?.is_solid == true { continue }
+
+    // Body 0 is the ground, which a new basket may be standing on.
+    for other in 1..now.size {
+      if other == index or not now[other].is_solid { continue }
+      expect distance(before.get(index) else one, before.get(other) else now[other]) > 0.0
+    }
+  }
+}
+
+type Arrival = by_rope | by_hand | finger
+
+test "nothing turns solid while it's inside something else" (arrivals: [(Arrival, i8, i8); 3]) {
+  var yard = Yard([])
+  for (arrival, x, y) in arrivals {
+    // They all crowd around his head.
+    point = vec2(F64(x) / 400.0, 1.8 + F64(y) / 400.0)
+    var before = yard.bodies()
+    match arrival {
+      :by_rope => yard.order(:bread)
+      :by_hand => _ = yard.pick_up_new(:bread, point)
+      :finger => yard.guide_finger(point, point, :left, :nudge)
+    }
+
+    for _ in 0..200 {
+      audit_arrivals(before, yard)
+      before = yard.bodies()
+      yard.advance()
+    }
+  }
+}
