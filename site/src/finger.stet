@@ -56,7 +56,7 @@ fn fingertip(position: Vector) -> Body {
 pub fn Finger.withdraw(edit self) { (@stage, @age) = (:leaving, 0.0) }
 pub fn Finger.is_gone(self) -> Bool { @stage == :leaving and @age > stage_seconds }
 
-// `clearance` is how far the tip is from the nearest basket.
+// `clearance` is how far the tip is from the nearest basket, or the porter's head.
 pub fn Finger.advance(edit self, seconds: F64, clearance: F64) {
   @age += seconds
   if @stage == :reaching and clearance < 0.01 and @body.is_solid {

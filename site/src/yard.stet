@@ -192,8 +192,7 @@ pub fn Yard.pick_up_new(edit self, load: Load, point: Vector) -> Bool {
   claim every other, one in old @baskets { identical(@baskets[other].body, one.body) }
 
   new = Basket(load, above_ground(point))
-  if @room() <= 0 or clearance(new.body, @baskets) <= 0.0 { return false }
-  if touch.clearance(new.body, @porter.head()) <= 0.0 { return false }
+  if @room() <= 0 or not @has_space_for(new.body) { return false }
   id = @add(new) else return false
   @pick_up(id)
   true
@@ -312,14 +311,23 @@ fn tugged(one: Basket, goal: Vector) -> Body {
 fn Yard.bodies(self) -> List<Body> { bearing.line_up(@porter.head(), @finger?.body, @baskets) }
 fn Yard.burden(self) -> F64 { bearing.weight_on_head(@contacts) }
 
-// How far a body is from the nearest solid basket. It's negative if they overlap.
-fn clearance(one: Body, baskets: [Basket]) -> F64 {
-  baskets.map(other => touch.clearance(one, other.body)).min() else touch.nearness
+// How far a body is from his head or the nearest solid basket. It's negative if they overlap.
+fn Yard.clearance(self, one: Body) -> F64 {
+  var least = touch.clearance(one, @porter.head())
+  for other in @baskets { least = min(least, touch.clearance(one, other.body)) }
+
+  least
+}
+
+// A basket that turned solid with something inside it would be flung aside.
+fn Yard.has_space_for(self, newcomer: Body) -> Bool {
+  if @finger is some(tip) and touch.clearance(newcomer, tip.body) <= 0.0 { return false }
+  @clearance(newcomer) > 0.0
 }
 
 fn Yard.steer_finger(edit self) {
   var tip = @finger else return
-  tip.advance(tick, clearance(tip.body, @baskets))
+  tip.advance(tick, @clearance(tip.body))
   @finger = if tip.is_gone() { none } else { tip }
 }
 
@@ -376,7 +384,7 @@ fn Yard.work_hoist(edit self) {
   summit = @tower().last().map(top => @baskets[top].body) else @porter.head()
   goal = drop_point(summit, @porter.head())
   @hoist.hook = @baskets[id].body.position
-  if has_arrived(@baskets[id], goal) and clearance(@baskets[id].body, @baskets) > 0.0 {
+  if has_arrived(@baskets[id], goal) and @has_space_for(@baskets[id].body) {
     @baskets[id].body.is_solid = true
     @hoist.slung = none
   } else {
