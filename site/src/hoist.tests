@@ -50,3 +50,15 @@ test "the rope waits for a finger that's in its way" {
   run(edit scene, 2.0)
   expect scene.count(:stacked) == 6
 }
+
+test "Restack takes nothing out of a tower that he's busy saving" {
+  var scene = settled(mixed_loads[..6])
+  scene.prod(1, :right, :wallop)
+  for _ in 0..100 {
+    scene.restack()
+    run(edit scene, 0.05)
+    expect scene.hoist.slung is none
+  }
+
+  expect scene.count(:stacked) == 6
+}
