@@ -62,3 +62,20 @@ test "Restack takes nothing out of a tower that he's busy saving" {
 
   expect scene.count(:stacked) == 6
 }
+
+test "nothing is a stray in a wobble that leaves every basket standing on his head" (
+  loads: [Load; 11],
+  height: u8,
+  level: u8,
+) {
+  size = height % 11 + 1
+  var scene = Yard(loads[..size]), had_strays = false
+  scene.prod(level % size, :right, :wallop)
+  for _ in 0..100 {
+    run(edit scene, 0.05)
+    if not scene.strays().is_empty() { had_strays = true }
+    if scene.count(:grounded) > 0 { return }
+  }
+
+  expect not had_strays or scene.baskets.any(one => one.body.angle.abs() > 0.3)
+}
