@@ -38,6 +38,11 @@ pub fn Basket.distance_to(self, point: Vector) -> F64 {
 // Its angle from upright, however many times it has rolled over.
 pub fn Basket.tilt(self) -> F64 { (@body.angle + pi).floor_mod(tau) - pi }
 
+// Whether it has rolled past the corner of its base, beyond which it can't rock back.
+pub fn Basket.is_overturned(self) -> Bool {
+  @tilt().abs() > shape.half_base.atan2(shape.half_height)
+}
+
 // Pulls a held basket toward a goal that may be moving, and turns it upright.
 pub fn Basket.draw_toward(edit self, goal: Vector, goal_velocity: Vector, seconds: F64) {
   @body.steer(goal_velocity + shortened((goal - @body.position) * 16.0, 12.0), 140.0, seconds)

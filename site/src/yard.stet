@@ -114,10 +114,12 @@ pub fn Yard.order(edit self, load: Load) {
   if @room() > 0 { @hoist.orders.push(:fresh(load)) }
 }
 
-// The baskets that have gone over. Any that are lying on the tower come first, since nothing would
-// stand on top of those.
+// The baskets that have gone over. One that's lying on the tower comes first, along with those
+// above it, since nothing would stand on top of them.
 fn Yard.spilled(self) -> List<Size> {
-  @tower().filter(id => @baskets[id].tilt().abs() > 0.3) + @ids_in(:grounded)
+  tower = @tower()
+  standing = tower.find_where(id => @baskets[id].is_overturned()) else tower.size
+  tower[standing..] + @ids_in(:grounded)
 }
 
 // The spilled baskets that the hoist hasn't been asked to fetch.
