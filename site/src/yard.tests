@@ -32,6 +32,22 @@ test "a basket is held as soon as it's picked up, and the porter stops allowing 
   expect yard.count(:stacked) == 3
 }
 
+test "a finger that's just under an overhang, and not touching it, holds nothing" {
+  var yard = Yard([])
+  yard.is_porter_frozen = true
+
+  // The melons on top keep the feathers from going over the edge.
+  for level, (load, x) in [(Load.melons, -0.1), (Load.feathers, 0.18), (Load.melons, 0.04)] {
+    _ = yard.add(Basket(load, vec2(x, 1.795 + 0.27 * F64(level))))
+  }
+
+  run(edit yard, 3.0)
+  underneath = yard.baskets[1].body.position + vec2(0.02, -0.18)
+  yard.guide_finger(underneath, underneath, :left, :nudge)
+  run(edit yard, 0.5)
+  expect yard.count(:stacked) == 3 and joints.weakest(yard.baskets)?.basket == 1
+}
+
 test "the porter's knees give under the weight" {
   yard = settled([:melons, :melons, :bread])
   expect yard.burden().is_near(196.2, 0.5)
