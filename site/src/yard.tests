@@ -245,6 +245,36 @@ test "no basket in a wreck is left falling, even if it's wedged between others" 
   expect yard.count(:falling) == 0
 }
 
+// The force between two bodies in the last tick, in newtons.
+fn force_between(yard: Yard, one: Int, other: Int) -> F64 {
+  yard.contacts
+    .filter(contact => (contact.first, contact.second) == (min(one, other), max(one, other)))
+    .sum(contact => contact.impulses.sum(impulse => impulse.press) / tick)
+}
+
+test "in any heap that's at rest, each basket presses on what it's said to rest on" (
+  drops: [(Load, i8, u8); 4],
+) {
+  set_time_limit(300s)
+  var yard = Yard([])
+  for level, (load, x, turn) in drops {
+    _ = yard.add(Basket(load, vec2(3.0 + F64(x) / 400.0, 0.3 + 0.56 * F64(level))))
+    yard.baskets[level].body.angle = F64(turn) / 40.0
+  }
+
+  run(edit yard, 4.0)
+  if yard.baskets.any(one => one.body.velocity.length() > 0.001) { return }
+  for id, one in yard.baskets {
+    below = match one.footing.on {
+      :ground => 0
+      :basket(other) => bearing.first_basket_index + other
+      else => panic("it's at rest, far from him")
+    }
+
+    expect force_between(yard, bearing.first_basket_index + id, below) > 0.0
+  }
+}
+
 // Checks each body that has turned solid since `before`, at the place where it did so.
 fn audit_arrivals(before: [Body], yard: Yard) {
   now = yard.bodies()
