@@ -40,10 +40,11 @@ pub fn weight_on_head(contacts: [Contact]) -> F64 {
 }
 
 // Something that a basket could be said to rest on. The lower the doubt, the better it's placed.
-data Prop { above: Size, below: Size, seat: Seat, doubt: F64 }
+data Prop { above: Size, below: Size, seat: Seat, is_pressed: Bool, doubt: F64 }
 
 // Says what each basket rests on. Piles are built up from the ground, the head and the baskets that
-// are gripped, always by the least doubtful prop, and whatever is left over is in the air.
+// are gripped, always by the least doubtful prop, and whatever is left over is in the air. A prop
+// that bears nothing is the last resort, which keeps a basket in its pile through a small bounce.
 pub fn footings(bodies: [Body], contacts: [Contact], gripped: [Size]) -> List<(Footing, Seat)> {
   claim result.size == bodies.size - first_basket_index
   claim every id, one in result {
@@ -68,7 +69,7 @@ pub fn footings(bodies: [Body], contacts: [Contact], gripped: [Size]) -> List<(F
     found.push(if is_root { (places.in_grip, Seat {}) } else { none })
   }
 
-  props = props_in(bodies, contacts).sorted_by(prop => prop.doubt)
+  props = props_in(bodies, contacts).sorted_by(prop => (not prop.is_pressed, prop.doubt))
   while props.first_where(one => found[one.above] is none and found[one.below] is not none)
       is some(prop) {
     invariant found.size == bodies.size
@@ -165,10 +166,10 @@ fn props_in(bodies: [Body], contacts: [Contact]) -> List<Prop> {
     seat = seat_on(bodies[below], contact)
     if not contact.is_steep() {
       overhang = (bodies[above].position.x - seat.middle().x).abs() - seat.half_width()
-      props.push(Prop { above, below, seat, doubt: overhang })
+      props.push(Prop { above, below, seat, is_pressed: contact.is_pressed(), doubt: overhang })
     } else if contact.lift() != 0.0 and (bodies[above].velocity - seat.velocity).length() < 0.1 {
       // A basket that's wedged between others hangs by friction, with nothing under it.
-      props.push(Prop { above, below, seat, doubt: 1.0 })
+      props.push(Prop { above, below, seat, is_pressed: true, doubt: 1.0 })
     }
   }
 

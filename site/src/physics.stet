@@ -28,6 +28,9 @@ pub fn Contact.lift(self) -> F64 {
   @impulses.sum(impulse => impulse.along(@touch.normal).y) / tick
 }
 
+// Whether the bodies push on each other, and aren't just near.
+pub fn Contact.is_pressed(self) -> Bool { @impulses.any(impulse => impulse.press > 0.0) }
+
 // Whether the bodies meet at a slope of over 60 degrees.
 pub fn Contact.is_steep(self) -> Bool { @touch.normal.y.abs() < 0.5 }
 
