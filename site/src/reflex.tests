@@ -1,6 +1,8 @@
+import vectors { vec2 }
 import ./basket { Load }
 import ./finger { Direction }
 import ./helpers { mixed_loads, run, settled }
+import ./yard { Yard }
 
 test "the porter saves a tower that falls if he stands still" {
   (direction, is_frozen) = (each(Direction.all), each(false, true))
@@ -35,6 +37,20 @@ test "afterward he walks back and stands still" {
   run(edit yard, 25.0)
   expect yard.count(:stacked) == yard.baskets.size
   expect yard.porter.x.abs() < 1.0 and yard.porter.speed.abs() < 0.02
+}
+
+// A straight tower, with one more basket set down on it `x` meters off center.
+fn lopsided(loads: [Load], top: Load, x: F64) -> Yard {
+  var scene = settled(loads)
+  expect scene.pick_up_new(top, scene.baskets[loads.size - 1].body.position + vec2(x, 0.28))
+  scene.let_go()
+  scene
+}
+
+test "he doesn't run off for good with melons that overhang" {
+  var scene = lopsided([:feathers], :melons, 0.2)
+  run(edit scene, 60.0)
+  expect scene.count(:stacked) == 2 and scene.porter.speed.abs() < 0.1
 }
 
 test "he saves at least nine shoves in ten, on any height of tower" {
