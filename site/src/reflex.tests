@@ -53,6 +53,19 @@ test "he doesn't run off for good with melons that overhang" {
   expect scene.count(:stacked) == 2 and scene.porter.speed.abs() < 0.1
 }
 
+test "he keeps any short tower that stands by itself, and stays in the yard with it" (
+  base: Load,
+  top: Load,
+  is_taller: Bool,
+  x: i8,
+) {
+  set_time_limit(300s)
+  var scene = lopsided(List.filled(if is_taller { 2 } else { 1 }, base), top, F64(x) / 560.0)
+  run(edit scene, 30.0)
+  expect scene.count(:stacked) == scene.baskets.size
+  expect scene.porter.x.abs() < 5.0 and scene.porter.speed.abs() < stroll_speed
+}
+
 test "he saves at least nine shoves in ten, on any height of tower" {
   var tries = 0, saves = 0
   for height in 2..=11 {
