@@ -24,9 +24,12 @@ pub fn respond(man: Porter, weakest: Joint?) -> Effort {
   // A short pile falls faster, and needs a sharper answer.
   haste = 1.0 / joint.height().sqrt()
   rebound = if swing * offset < 0.0 { swing.abs() } else { 0.0 }
+
+  // Running can't center a weight that's still, so he chases that less hard than he strolls home.
+  chase = limited(6.5 * offset, 0.75 * stroll_thrust + 26.0 * swing.abs())
   Effort {
     // He runs to get under the weight.
-    thrust: stroll + 6.5 * offset + (26.0 * swing + 18.0 * overshoot) * haste,
+    thrust: stroll + chase + (26.0 * swing + 18.0 * overshoot) * haste,
     // He leans with a swing, to keep the joint closed, and then against what's left of it.
     leaning: (0.9 * (offset - swing) - 1.1 * overshoot) * haste - man.lean,
     // He runs low, and bends his knees to cushion the weight as it rocks back.
