@@ -22,6 +22,13 @@ test "a dropped basket falls, and then is stacked or grounded" {
   expect yard.places() == [place]
 }
 
+test "there's still ground after he has run for an hour" {
+  var yard = Yard { porter: Porter { x: porter.top_speed * 3600.0 } }
+  _ = yard.add(Basket(:bread, vec2(yard.porter.x + 1.0, 1.0)))
+  run(edit yard, 2.0)
+  expect yard.places() == [:grounded]
+}
+
 test "a basket is held as soon as it's picked up, and the porter stops allowing for it" {
   var yard = settled([:melons, :bread, :feathers])
   yard.pick_up(1)
