@@ -29,6 +29,15 @@ test "there's still ground after he has run for an hour" {
   expect yard.places() == [:grounded]
 }
 
+test "a basket lands the same anywhere that he could run to in a year" (way: i16, turn: u8) {
+  far = F64(way) / 32768.0 * porter.top_speed * 365.0 * 86400.0
+  var yard = Yard { porter: Porter { x: far } }
+  _ = yard.add(Basket(:bread, vec2(far, 0.5)))
+  yard.baskets[0].body.angle = F64(turn) / 400.0
+  run(edit yard, 2.0)
+  expect yard.places() == [:grounded] and yard.baskets[0].body.position.y.is_near(0.135, 0.001)
+}
+
 test "a basket is held as soon as it's picked up, and the porter stops allowing for it" {
   var yard = settled([:melons, :bread, :feathers])
   yard.pick_up(1)
