@@ -11,8 +11,9 @@ const head_index = 1
 pub const finger_index = 2
 pub const first_basket_index = 3
 
+// It would take him nine years to run to the end of this.
 const ground = Body {
-  shape: Shape { half_base: 10000.0, half_top: 10000.0, half_height: 10.0 },
+  shape: Shape { half_base: 1e9, half_top: 1e9, half_height: 10.0 },
   position: vec2(0.0, -10.0),
 }
 
