@@ -79,6 +79,25 @@ test "a second finger is ignored, and an interrupted touch drops the basket" {
   expect tab.count(css(".basket.held")) == 0 and tab.count(css(".basket.grounded")) == 1
 }
 
+test "a touch that's canceled doesn't drop the basket that the mouse is carrying" {
+  tab = open_page()
+  lift(tab, 6, vec2(120.0, 400.0))
+  tab.finger_down(css(".stage"), 300.0, 400.0)
+  tab.cancel_touch()
+  wait(1s)
+  expect tab.count(css(".basket.held")) == 1
+}
+
+test "an arrow key doesn't send a dragged finger back to where it began" {
+  tab = open_page()
+  point_to(tab, vec2(-200.0, 260.0))
+  tab.pointer_down()
+  drag_to(tab, vec2(-60.0, 260.0))
+  tab.press("right")
+  wait(50ms)
+  expect spot(tab, ".finger > g").x.is_near(-60.0, 1.0)
+}
+
 test "hovering shows where a click would prod, but touches nothing" {
   tab = open_page()
   wait(1s)
