@@ -1,4 +1,5 @@
 import test_tabs { BrowserTab, css, wait }
+import ./commands
 import ./screen { basket, loads, open_page, pixel, point_to, spot }
 
 with test_tabs
@@ -96,6 +97,28 @@ test "an arrow key doesn't send a dragged finger back to where it began" {
   tab.press("right")
   wait(50ms)
   expect spot(tab, ".finger > g").x.is_near(-60.0, 1.0)
+}
+
+test "no key, and no other pointer, takes anything out from under a drag" {
+  set_time_limit(180s)
+  (start, dragged) = each((vec2(0.0, 338.0), basket(6)), (vec2(-200.0, 260.0), Text(".finger > g")))
+  tab = open_page()
+  wait(1s)
+  point_to(tab, start)
+  tab.pointer_down()
+  drag_to(tab, vec2(-120.0, 390.0))
+  pointer = pixel(tab, spot(tab, dragged))
+  for command in commands.all {
+    tab.finger_down(css(".stage"), 900.0, 400.0)
+    tab.finger_up()
+    tab.finger_down(css(".stage"), 900.0, 400.0)
+    tab.cancel_touch()
+    tab.press(command.keys)
+    wait(100ms)
+
+    // It lags by a few pixels while the view zooms out for a new basket.
+    expect (pixel(tab, spot(tab, dragged)) - pointer).length() < 20.0
+  }
 }
 
 test "hovering shows where a click would prod, but touches nothing" {
