@@ -14,7 +14,7 @@ view Page() {
   <main
     on.keydown={if @keys.press(event, commands.all) is some(deed) { commands.run(deed) }}
     on.pointerup={play.pointer_up(event)}
-    on.pointercancel={play.cancel_press()}
+    on.pointercancel={play.pointer_cancel(event)}
   >
     <Stage/>
     <Speech/>

@@ -100,7 +100,11 @@ pub fn pointer_up(event: PointerEvent) {
   }
 }
 
-pub fn cancel_press() {
+pub fn pointer_cancel(event: PointerEvent) {
+  if @press?.pointer == event.id { cancel_press() }
+}
+
+fn cancel_press() {
   @scene.let_go()
   @press = none
 }

@@ -138,9 +138,11 @@ pub fn Yard.clear(edit self) {
   self = Yard { porter: @porter, is_porter_frozen: @is_porter_frozen }
 }
 
+// There's only one finger, so this does nothing while that's being guided.
 pub fn Yard.prod(edit self, id: Size, direction: Direction, strength: Strength) {
   claim identical(@baskets, old @baskets)
 
+  if @finger is some(tip) and tip.stage is :following(_) { return }
   target = @baskets.get(id) else return
   @finger = Finger.prodding(target.body, direction, strength)
 }
