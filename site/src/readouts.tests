@@ -95,3 +95,16 @@ test "a tower that's going over is marked as tipping, and is drawn leaning that 
   degrees = rise.x.atan2(rise.y).to_degrees()
   expect degrees > 5.0 and numbers(tab, basket(6))[2].is_near(degrees, 2.0)
 }
+
+test "on a phone, the words by the line stay in view when he runs to the right" {
+  tab = open_page()
+  tab.resize(390, 800)
+  tab.click("Clear")
+  for _ in 0..3 { tab.press("b") }
+
+  wait(4s)
+  tab.press("right")
+  wait(1500ms)
+  box = tab.bounding_box(css(".verdict"))
+  expect box.x + box.width <= 390.0
+}
