@@ -108,3 +108,21 @@ test "on a phone, the words by the line stay in view when he runs to the right" 
   box = tab.bounding_box(css(".verdict"))
   expect box.x + box.width <= 390.0
 }
+
+test "on the narrowest screen, all that's written in the yard stays in view as he runs" {
+  set_time_limit(180s)
+  tab = open_page()
+  tab.resize(340, 800)
+  tab.click("Clear")
+  for _ in 0..3 { tab.press("m") }
+
+  wait(4s)
+  key = each("left", "right")
+  for moment in 0..16 {
+    if moment % 4 == 0 { tab.press(key) }
+    wait(250ms)
+    for box in tab.bounding_boxes(css(".weakest text, .speech p")) {
+      expect box.x >= 0.0 and box.x + box.width <= 340.0
+    }
+  }
+}
