@@ -6,6 +6,9 @@ import ./places { Place }
 import ./play
 import ./porter { deepest_crouch, top_speed, widest_lean }
 
+// This is in pixels.
+const room_for_words = 100.0
+
 // A faint line runs through the joint. Another runs from the center of the weight above it to where
 // that's heading.
 pub view WeakestJoint(joint: Joint) {
@@ -16,12 +19,16 @@ pub view WeakestJoint(joint: Joint) {
   // The words stay the same size on the screen, however far the view is zoomed out.
   live text_scale = (100.0 / play.lens.pixels_per_meter()).round_to(2)
 
+  // They're at the end of the line, unless the window would cut them off there.
+  live rightmost = play.lens.to_yard(vec2(play.lens.width - room_for_words, 0.0)).x
+  live label = vec2(min(@middle.x + @reach.x, @rightmost), @middle.y)
+
   <g class="weakest" class.tipping={joint.is_tipping()}>
     <path class="level" d={line_through([@middle - @reach, @middle + @reach])}/>
     <path class="plumb" d={line_through([joint.center, @landing])}/>
     <circle class="center" r="3" transform={placed(joint.center)}/>
     <path class="landing" d="M0 0l-3.5 -6h7Z" transform={placed(@landing)}/>
-    <g transform="{placed(@middle + @reach)} scale({@text_scale})">
+    <g transform="{placed(@label)} scale({@text_scale})">
       <text class="verdict" x="8" y="-2">
         if joint.is_tipping() { "Tipping!" } else { "{joint.degrees().to_fixed(0)}° to spare" }
       </text>
@@ -76,7 +83,7 @@ pub view Speech() {
   <div
     class="speech"
     role="status"
-    style.right="{(play.lens.width - @corner.x).round()}px"
+    style.right="{(play.lens.width - max(@corner.x, room_for_words)).round()}px"
     style.top="{@corner.y.round()}px"
   >
     if play.talk.line() is some(line) { <p>{line}</p> }
