@@ -25,6 +25,22 @@ test "the aim stops at each end of the tower, and an arrow prods where it shows"
   expect offset.x > 24.0 and offset.y.abs() < 1.0
 }
 
+test "the keys can lift one basket off, and set it down off center" {
+  tab = open_page()
+  wait(1s)
+  for key in ["up", "up", "up", "c", "up", "up"] { tab.press(key) }
+
+  wait(500ms)
+  expect tab.count(css("{basket(6)}.held")) == 1
+  for _ in 0..3 { tab.press("right") }
+
+  wait(500ms)
+  tab.press("c")
+  wait(2s)
+  expect tab.count(css(".basket.stacked")) == 7
+  expect (spot(tab, basket(6)).x - spot(tab, basket(5)).x).is_near(12.0, 1.0)
+}
+
 test "a frozen porter stays put, and loses the tower to a shove" {
   tab = open_page()
   tab.click("Freeze the porter")
@@ -45,6 +61,13 @@ test "slow motion plays the same shove at a quarter of the speed" {
   tab.press("right")
   wait(2400ms)
   expect usual > 20.0 and spot(tab, ".head").x.is_near(usual, 0.1)
+}
+
+test "the help lists the keys in a window that's narrow or zoomed in" {
+  tab = open_page()
+  tab.resize(600, 500)
+  tab.click("Help")
+  expect tab.is_visible("Aim higher")
 }
 
 test "keys do nothing behind the help" {
