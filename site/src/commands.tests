@@ -1,5 +1,5 @@
 import test_tabs { css, role, wait }
-import ./screen { basket, loads, open_page, spot }
+import ./screen { basket, loads, open_page, pixel, spot }
 
 with test_tabs
 
@@ -41,6 +41,20 @@ test "the keys can lift one basket off, and set it down off center" {
   expect (spot(tab, basket(6)).x - spot(tab, basket(5)).x).is_near(12.0, 1.0)
 }
 
+test "the keys can carry a basket to each edge of the window, as a mouse can, but not out of it" {
+  set_time_limit(120s)
+  key = each("left", "right", "up")
+  tab = open_page()
+  for first in ["up", "up", "up", "c", "up", "up"] { tab.press(first) }
+
+  wait(500ms)
+  for _ in 0..120 { tab.press(key) }
+
+  wait(1s)
+  at = pixel(tab, spot(tab, basket(6)))
+  expect -5.0 < min(min(at.x, 1280.0 - at.x), at.y) < 20.0
+}
+
 test "a frozen porter stays put, and loses the tower to a shove" {
   tab = open_page()
   tab.click("Freeze the porter")
@@ -63,11 +77,11 @@ test "slow motion plays the same shove at a quarter of the speed" {
   expect usual > 20.0 and spot(tab, ".head").x.is_near(usual, 0.1)
 }
 
-test "the help lists the keys in a window that's narrow or zoomed in" {
+test "the help lists all the keys, even in a window that's narrow or zoomed in" {
   tab = open_page()
-  tab.resize(600, 500)
+  tab.resize(each(340, 600, 1280), 500)
   tab.click("Help")
-  expect tab.is_visible("Aim higher")
+  expect all.all(command => tab.has_text(role(:dialog), command.label))
 }
 
 test "keys do nothing behind the help" {
