@@ -15,7 +15,8 @@ It's a web page of HTML and SVG, written in Stet. Stet's pages are experimental.
 - **Prod.** Tap one side of a basket, or press in the air and drag your finger into the tower. He
   usually saves a nudge or a shove, and a wallop is anyone's guess. The arrow keys aim and prod too.
 - **Load.** Press Bread, Melons or Feathers, and a rope drops a basket on top. To place one
-  yourself, drag it from its button, the tower or the ground. Restack fetches the spilled ones.
+  yourself, drag it from its button, the tower or the ground. Or press C to pick up the one that
+  you're aiming at, carry it with the arrow keys, and press C again. Restack fetches the spilled ones.
 - **Watch.** The dashed line is the weakest joint. The dot is the center of the weight above it,
   and the arrow is where that's heading. Try slow motion, or freeze him to see how much he helps.
 

@@ -213,6 +213,11 @@ svg { stroke-linecap: round; stroke-linejoin: round }
   .help .shortcuts { display: block; columns: 2; column-gap: 2rem }
 }
 
+/* A phone has no use for the keys, and their list would push Close out of view. */
+@media (width < 640px) and (pointer: coarse) {
+  .help .shortcuts { display: none }
+}
+
 /* Small screens. camera.stet leaves room for the controls at these same sizes. */
 
 @media (width < 940px), (height < 520px) {

@@ -56,14 +56,15 @@ view Help(on.close) {
     <p>
       <strong>"Load. "</strong>
       "Press bread, melons or feathers, and a rope drops a basket on top. "
-      "To place one yourself, drag it from its button, the tower or the ground."
+      "To place one yourself, drag it from its button, the tower or the ground. "
+      "Or press C to pick up the one that you're aiming at, and carry it with the arrow keys."
     </p>
     <p>
       <strong>"Watch. "</strong>
       "The dashed line is the joint that's nearest to tipping, which is the one that the porter answers. "
       "The dot is the center of all the weight above it, and the arrow is where that's heading."
     </p>
-    <shortcuts.Sheet class="wide-only" commands={commands.all}/>
+    <shortcuts.Sheet commands={commands.all}/>
     <footer><button class="primary" on.click={on.close()}>"Close"</button></footer>
   </Dialog>
 }

@@ -15,6 +15,9 @@ import ./yard { Yard }
 
 const first_loads: List<Load> = [:melons, :bread, :feathers, :bread, :melons, :bread, :feathers]
 
+// How far an arrow key carries a basket, in meters.
+const key_step = 0.04
+
 pub var scene = Yard(first_loads)
 pub var lens = Camera { width: 1280.0, height: 800.0, ceiling: ceiling_for(first_loads.size) }
 pub var limbs = Figure()
@@ -47,6 +50,8 @@ pub var chosen_level: Int? = none
 live aimed_level = min(@chosen_level else (@tower.size / 2), @tower.size - 1)
 pub live aimed_at: Size? = @tower.get(@aimed_level)
 
+pub live keys_are_carrying = @scene.hand is not none and @press is none
+
 pub fn order(load: Load) { @scene.order(load) }
 
 pub fn click_load(load: Load, event: PointerEvent) {
@@ -68,6 +73,21 @@ pub fn clear() {
 
 pub fn prod(direction: Direction) {
   if @aimed_at is some(id) { @scene.prod(id, direction, @strength) }
+}
+
+pub fn toggle_carrying() {
+  if @keys_are_carrying {
+    @scene.let_go()
+  } else if @press is none and @aimed_at is some(id) {
+    @scene.pick_up(id)
+  }
+}
+
+pub fn shift_hand(direction: Vector) {
+  hold = @scene.hand else return
+  pixel = @lens.to_screen(hold.goal + direction * key_step)
+  in_window = pixel.max(vec2(0.0, 0.0)).min(vec2(@lens.width, @lens.height))
+  @scene.move_hand(@lens.to_yard(in_window))
 }
 
 fn pixel_of(event: PointerEvent) -> Vector { vec2(event.client_x, event.client_y) }
