@@ -17,6 +17,9 @@ test "the line starts at the porter's head, and is judged from all 32 kg" {
 
 test "the line moves up to a basket that's put right on the edge" {
   tab = open_page()
+
+  // His answer would set the tower rocking, and the line would then come and go.
+  tab.click("Freeze the porter")
   point_to(tab, spot(tab, basket(6)))
   tab.pointer_down()
   for place in [vec2(0.0, 360.0), vec2(22.0, 360.0), vec2(22.0, 338.5)] {
@@ -25,9 +28,11 @@ test "the line moves up to a basket that's put right on the edge" {
   }
 
   tab.pointer_up()
-  wait(500ms)
-  expect tab.texts(css(".weakest text"))[1] == "2 kg above"
-  expect (-numbers(tab, ".level", name: "d")[1]).is_near(spot(tab, basket(6)).y - 13.5, 2.0)
+  for _ in 0..4 {
+    wait(500ms)
+    expect tab.texts(css(".weakest text"))[1] == "2 kg above"
+    expect (-numbers(tab, ".level", name: "d")[1]).is_near(spot(tab, basket(6)).y - 13.5, 2.0)
+  }
 }
 
 test "in a shove, the marker runs ahead of the weight, and the gauges follow the porter" {
