@@ -29,6 +29,12 @@ pub fn Basket.new(load: Load, position: Vector) -> Basket {
   Basket { load, body: Body.loose(shape, position, F64(load.kilos)) }
 }
 
+pub spec fn Basket.is_true_to_load(self) -> Bool {
+  identical(@body.inverse_mass, 1.0 / F64(@load.kilos))
+    and @body.friction <= 0.9
+    and @body.friction >= 0.0
+}
+
 // How far `point` is outside the box around the basket. It's zero inside.
 pub fn Basket.distance_to(self, point: Vector) -> F64 {
   local = rotated(point - @body.position, -@body.angle)

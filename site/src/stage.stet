@@ -44,7 +44,9 @@ pub view Stage() {
       <Baskets/>
       <Scraps/>
       if play.weakest is some(joint) { <WeakestJoint joint={joint}/> }
-      if play.chosen_level is not none and not play.keys_are_carrying and play.aimed_at is some(id) {
+      if play.chosen_level is not none
+          and not play.keys_are_carrying
+          and play.aimed_at is some(id) {
         <path
           class="aim"
           d="M-38 -5l5 5l-5 5M38 -5l-5 5l5 5"

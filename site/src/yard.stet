@@ -33,6 +33,8 @@ pub type Yard {
   // Every basket is solid, apart from the one on the rope.
   claim every id, one in @baskets { one.body.is_solid == (@hoist.slung != id) }
   claim if @hoist.slung is some(id) { id < @baskets.size }
+  // A basket is as heavy as the porter takes its load to be, and no stickier than wicker.
+  claim every one in @baskets { one.is_true_to_load() }
   // A gripped basket is held.
   claim every id, one in @baskets {
     if @hoist.slung == id or @hand?.id == id { one.footing.on == :grip }
@@ -57,7 +59,7 @@ pub fn Yard.new(loads: [Load]) -> Yard {
 
 // Returns the new basket's id, or none if there are too many.
 fn Yard.add(edit self, take new: Basket) -> Size? {
-  proved require new.body.is_solid and new.footing.on == :air
+  proved require new.body.is_solid and new.footing.on == :air and new.is_true_to_load()
   claim (result is none) == (old @baskets.size == 11)
 
   if @baskets.size >= most_baskets { return none }
@@ -209,6 +211,7 @@ pub fn Yard.move_hand(edit self, point: Vector) {
 }
 
 pub fn Yard.let_go(edit self) {
+  claim @hand is none
   claim identical(@baskets, old @baskets)
 
   @hand = none
@@ -243,6 +246,16 @@ pub fn Yard.advance(edit self) {
   // Those contacts are where things touched as the tick began, and they only push and rub.
   claim every contact in @contacts { laws.joins_outlines(contact, old @bodies()) }
   claim every contact in @contacts { laws.is_unglued(contact, old @bodies()) }
+
+  // The rope takes only the basket that's next on order, and none appears unless it's ordered.
+  spec next_order = old @hoist.orders.first()
+  claim every id in 0..old @baskets.size {
+    if @hoist.slung == id { old @hoist.slung == id or next_order == Order.fetch(id) }
+  }
+
+  claim every id in old @baskets.size..@baskets.size {
+    @hoist.slung == id and next_order == Order.fresh(@baskets[id].load)
+  }
 
   // The rope follows the porter about, so its basket mustn't pass that on to any other.
   claim if @hoist.slung is some(id) {
