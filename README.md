@@ -10,6 +10,24 @@ It's a web page of HTML and SVG, written in Stet. Stet's pages are experimental.
     stet test           # some of the tests need Chromium
     stet prove
 
+## Questions for the owner
+
+The spec doesn't settle these. Each says what happens today, and then the alternative.
+
+- **May the rope follow him?** It aims for the top of the tower, so its basket goes where he goes,
+  without contact, and is let go at his speed. A fixed rope would miss him whenever he had moved.
+- **Should a basket that lies across two share its weight between them?** It counts wholly on one.
+  Melons that bridge two baskets of feathers can then read "Tipping!" while they stand still. Sharing
+  would need joints that are judged from the contacts' forces.
+- **Is a basket stacked while it bounces less than 3 cm?** It is, though it touches nothing for a
+  moment. Otherwise it would be falling, and he would stop tending it.
+- **Should your hand lift any weight?** Its strength goes with the basket that it grips, so feathers
+  under seven melons stay where they are. All eight count as held, and he doesn't tend them, though
+  his head bears half of their weight. It could be stronger, or they could stay stacked until lifted.
+- **Should he give up a basket that he can't settle?** One that's within 2 cm of the edge of a tall
+  tower can rock for as long as he chases it, and he then runs on. Making him stop may lose it.
+- **Should a tower outlast a reload, or Clear?** Nothing is saved, and Clear can't be undone.
+
 ## Using it
 
 - **Prod.** Tap one side of a basket, or press in the air and drag your finger into the tower. He
@@ -31,12 +49,14 @@ that of whatever it rests on, so those that ride on a held basket, or on your fi
 One that you let go is held until the next tick.
 
 - Proved: the four counts add up to the number of baskets, which is never over eleven. No basket
-  vanishes as time passes. Your hand and the rope never grip the same one.
+  vanishes as time passes, or appears unless it's on order. Your hand and the rope never grip the
+  same one.
 - Proved: a gripped basket is held. After each tick, any other that isn't falling is in contact with
   what it's said to rest on. It's stacked exactly when that chain ends on his head, and grounded
   when it ends on the ground. A basket isn't falling if it lies, at a slope of up to 60°, on
   something that isn't.
 - Only tested: which support is chosen when there are several, and when a basket counts as wedged.
+  One that it presses on comes before one that's only near.
 
 **The porter answers the joint that's nearest to tipping, judged from all the weight above it.**
 That's the joint whose weight could lean the fewest degrees more, allowing for its swing. A basket
@@ -44,7 +64,8 @@ that lies across two others counts wholly on the one that's under its middle.
 
 - Proved: there's a joint under every stacked basket and no other, and it spans that basket's
   contact with its support. Its weight, center, swing and degrees to spare follow the formulas in
-  tipping.stet, from the load, position, speed and spin of every basket that bears on it.
+  tipping.stet, from the load, position, speed and spin of every basket that bears on it. A load's
+  weight is the mass that the physics moves.
 - Proved: unless you freeze him, each of his moves is his answer to the joint with the least to
   spare. If any joint is judged to be tipping, so is the one that he answers.
 - Only tested: that those formulas foretell a fall, the speed that's found for a joint's support,
@@ -55,16 +76,19 @@ that lies across two others counts wholly on the one that's under its middle.
 
 - Proved, of a whole tick: every basket that isn't on the rope, stacked or not, moves by exactly its
   own momentum, gravity and its contacts' impulses, and your hand's tug if it's in your hand. Those
-  impulses never pull, and never rub harder than friction allows. Between ticks, ordering, prodding,
-  picking up and letting go move no basket.
+  impulses never pull, and never rub harder than a friction of 0.9 allows. Between ticks, ordering,
+  prodding, picking up and letting go move no basket.
+- Proved: the rope takes only the basket that's next on order. It's only tested that Restack orders
+  just the spilled ones, and that nothing turns solid inside anything else.
 - Only tested: how large an impulse is within those limits. That includes that a contact pushes only
   as its gap closes, that a pile on the ground is the same whatever he does, and that bodies slide,
   rock and collide as the textbook says. It's also only tested that his head moves at the speed
   that the baskets feel, and that the numbers stay finite, since a NaN would pass those limits.
 
 Only the pad on his head is solid, so fallen baskets pass in front of his body. The rope is your
-tool and not his. It aims for the top of the tower, so its basket does follow him about, but that
-one is proved to touch nothing until it's let go.
+tool and not his. Its basket is proved to touch nothing until it's let go, and it waits for anything
+that's in its way. A basket on the tower counts as spilled once it, or one below it, has rolled too
+far to rock back.
 
 The controls, gestures, drawing and layout are only tested, in a simulated browser and in Chromium.
 The tests check that sound can be switched on, and not how it sounds.
