@@ -76,6 +76,23 @@ test "the weight that he judges by is the weight that presses on his head" {
   expect yard.burden().is_near(F64(joint.kilos) * 9.81, 0.5)
 }
 
+// The joints after one more tick, with the porter and all the baskets going that much faster.
+fn joints_at_speed(take yard: Yard, velocity: Vector) -> List<joints.Joint> {
+  yard.porter.speed += velocity.x
+  yard.porter.sinking -= velocity.y
+  for edit one in yard.baskets { one.body.velocity += velocity }
+
+  yard.advance()
+  joints.all(yard.baskets)
+}
+
+test "a basket that's 1 cm inside the edge isn't tipping, even at a sprint" {
+  var yard = Yard { is_porter_frozen: true }
+  _ = yard.add(Basket(:bread, vec2(0.18, 1.795)))
+  run(edit yard, 2.0)
+  expect not joints_at_speed(yard, vec2(each(0.0, porter.top_speed), 0.0))[0].is_tipping()
+}
+
 test "what the porter does makes no difference to a basket in the air" {
   var calm = Yard([])
   _ = calm.add(Basket(:bread, vec2(0.0, 4.0)))
