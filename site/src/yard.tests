@@ -93,6 +93,26 @@ test "a basket that's 1 cm inside the edge isn't tipping, even at a sprint" {
   expect not joints_at_speed(yard, vec2(each(0.0, porter.top_speed), 0.0))[0].is_tipping()
 }
 
+test "a wobbling tower is judged the same, however fast he and it are going together" (
+  loads: [Load; 5],
+  level: u8,
+  moment: u8,
+  x: i8,
+  y: i8,
+) {
+  var yard = Yard(loads)
+  yard.prod(level % 5, :right, :shove)
+  run(edit yard, F64(moment) / 240.0)
+  yard.finger = none
+  still = joints_at_speed(yard, origin)
+  moving = joints_at_speed(yard, vec2(F64(x) / 40.0, F64(y) / 128.0))
+  expect moving.map(joint => joint.basket) == still.map(joint => joint.basket)
+  for at, joint in moving {
+    expect joint.stray().is_near(still[at].stray(), 1e-6)
+    expect joint.height().is_near(still[at].height(), 1e-6)
+  }
+}
+
 test "what the porter does makes no difference to a basket in the air" {
   var calm = Yard([])
   _ = calm.add(Basket(:bread, vec2(0.0, 4.0)))
