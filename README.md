@@ -63,7 +63,7 @@ That's the joint whose weight could lean the fewest degrees more, allowing for i
 that lies across two others counts wholly on the one that's under its middle.
 
 - Proved: there's a joint under every stacked basket and no other, and it spans that basket's
-  contact with its support. Its weight, center, swing and degrees to spare follow the formulas in
+  contact with its support, as that has moved by the tick's end. Its weight, center, swing and degrees to spare follow the formulas in
   tipping.stet, from the load, position, speed and spin of every basket that bears on it. A load's
   weight is the mass that the physics moves.
 - Proved: unless you freeze him, each of his moves is his answer to the joint with the least to

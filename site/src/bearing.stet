@@ -2,7 +2,7 @@
 import vectors { vec2 }
 import ./basket { Basket, Seat }
 import ./body { Body, Shape, Vector }
-import ./physics { Contact }
+import ./physics { Contact, tick }
 import ./places { Footing, Support }
 
 // The physics gets one list of bodies, in this order.
@@ -115,7 +115,7 @@ pub spec fn is_borne_out(id: Int, on: Support, seat: Seat, contacts: [Contact]) 
 }
 
 // The two bodies have a contact that isn't the wrong way up, and the seat is that contact's
-// stretch.
+// stretch, carried on to the end of the tick.
 spec fn is_seated(above: Int, below: Int, seat: Seat, contacts: [Contact]) -> Bool {
   opaque
   any contact in contacts {
@@ -126,7 +126,8 @@ spec fn is_seated(above: Int, below: Int, seat: Seat, contacts: [Contact]) -> Bo
   }
 }
 
-spec fn spans(seat: Seat, one: Vector, other: Vector) -> Bool {
+spec fn spans(seat: Seat, one_end: Vector, other_end: Vector) -> Bool {
+  (one, other) = (one_end + seat.velocity * tick, other_end + seat.velocity * tick)
   not (seat.left.x > seat.right.x)
     and (identical((seat.left, seat.right), (one, other))
       or identical((seat.left, seat.right), (other, one)))
@@ -177,10 +178,14 @@ fn props_in(bodies: [Body], contacts: [Contact]) -> List<Prop> {
   props
 }
 
+// The contact was found as the tick began, and the bodies have moved since.
 fn seat_on(below: Body, contact: Contact) -> Seat {
-  (one, other) = (contact.touch.ends[0].point, contact.touch.ends[1].point)
+  ends = contact.touch.ends
+  arm = (ends[0].point + ends[1].point) / 2.0 - (below.position - below.velocity * tick)
+  velocity = below.velocity_at(arm)
+  (one, other) = (ends[0].point + velocity * tick, ends[1].point + velocity * tick)
   (left, right) = if one.x < other.x { (one, other) } else { (other, one) }
-  Seat { left, right, velocity: below.velocity_at((left + right) / 2.0 - below.position) }
+  Seat { left, right, velocity }
 }
 
 fn support_at(index: Size) -> Support {

@@ -7,15 +7,15 @@ import ./touch
 // A basket whose base is at this height. The top of the porter's head is at 1.66.
 fn standing(x: F64, base: F64) -> Basket { Basket(Load.bread, vec2(x, base + 0.135)) }
 
-// What the baskets rest on, going by where they are now.
+// What the baskets rest on, one tick from now.
 fn survey(
   baskets: [Basket],
   fingertip: Body? = none,
   gripped: [Size] = [],
 ) -> List<(Footing, Seat)> {
-  bodies = line_up(Porter {}.head(), fingertip, baskets)
-  var moved = copy bodies
-  footings(bodies, physics.step(edit moved, []), gripped)
+  var bodies = line_up(Porter {}.head(), fingertip, baskets)
+  contacts = physics.step(edit bodies, [])
+  footings(bodies, contacts, gripped)
 }
 
 fn supports(found: [(Footing, Seat)]) -> List<Support> { found.map(one => one.0.on) }
@@ -65,10 +65,14 @@ test "a basket that's balanced on the finger is gripped by it" {
 }
 
 test "a seat is the part of the rim that's under the base, and moves as that part does" {
-  var lower = standing(0.0, 1.66)
+  var lower = standing(0.0, 0.66)
   (lower.body.velocity.x, lower.body.spin) = (1.0, 2.0)
-  seat = survey([lower, standing(0.1, 1.93)])[1].1
-  expect (seat.left - vec2(-0.08, 1.93)).length() < 1e-9
-  expect (seat.right - vec2(0.24, 1.93)).length() < 1e-9
-  expect (seat.velocity - vec2(1.0 - 2.0 * 0.135, 2.0 * 0.08)).length() < 1e-9
+
+  // No push can change its motion, so that's the same after the tick.
+  (lower.body.inverse_mass, lower.body.inverse_inertia) = (0.0, 0.0)
+  seat = survey([lower, standing(0.1, 0.93)], gripped: [0])[1].1
+  velocity = vec2(1.0 - 2.0 * 0.135, 2.0 * 0.08)
+  expect (seat.left - vec2(-0.08, 0.93) - velocity / 240.0).length() < 1e-9
+  expect (seat.right - vec2(0.24, 0.93) - velocity / 240.0).length() < 1e-9
+  expect (seat.velocity - velocity).length() < 1e-9
 }
