@@ -66,6 +66,19 @@ test "he keeps any short tower that stands by itself, and stays in the yard with
   expect scene.porter.x.abs() < 5.0 and scene.porter.speed.abs() < stroll_speed
 }
 
+test "he doesn't drop a tower that barely stands, just to get home" {
+  (middle, top) = (each(0.21, 0.23), each(0.32, 0.34, 0.36))
+  side = each(-1.0, 1.0)
+  var scene = Yard([])
+  for level, x in [0.09, middle, top] {
+    expect scene.pick_up_new(:melons, vec2(side * x, 1.8 + 0.275 * F64(level)))
+  }
+
+  scene.let_go()
+  run(edit scene, 60.0)
+  expect scene.count(:stacked) == 3
+}
+
 test "he saves at least nine shoves in ten, on any height of tower" {
   var tries = 0, saves = 0
   for height in 2..=11 {
