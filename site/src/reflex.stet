@@ -25,8 +25,13 @@ pub fn respond(man: Porter, weakest: Joint?) -> Effort {
   haste = 1.0 / joint.height().sqrt()
   rebound = if swing * offset < 0.0 { swing.abs() } else { 0.0 }
 
-  // Running can't center a weight that's still, so he chases that less hard than he strolls home.
-  chase = limited(6.5 * offset, 0.75 * stroll_thrust + 26.0 * swing.abs())
+  // Running can't center a weight that's still, so he chases that less hard than he strolls home,
+  // unless it's so near the edge that slowing down would tip it.
+  var chase = 6.5 * offset
+  if joint.degrees() >= 2.0 {
+    chase = limited(chase, 0.75 * stroll_thrust + 26.0 * swing.abs())
+  }
+
   Effort {
     // He runs to get under the weight.
     thrust: stroll + chase + (26.0 * swing + 18.0 * overshoot) * haste,
