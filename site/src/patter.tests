@@ -41,3 +41,14 @@ test "loading is no save, and a basket that someone else drops is no spill" {
   expect listen(edit patter, edit scene, 3).is_empty()
   expect scene.count(:grounded) == 1 and patter.saves == 0
 }
+
+test "he doesn't boast of eleven while the tower is coming down" {
+  var patter = Patter(), scene = Yard(mixed_loads[..10])
+  scene.prod(2, :right, :wallop)
+  scene.order(:bread)
+  for _ in 0..100 {
+    run(edit scene, 0.025)
+    patter.follow(scene, joints.weakest(scene.baskets), 0.025)
+    expect patter.line() != "Eleven baskets high!"
+  }
+}
