@@ -52,3 +52,20 @@ test "he doesn't boast of eleven while the tower is coming down" {
     expect patter.line() != "Eleven baskets high!"
   }
 }
+
+test "he calls it eleven high only while eleven are stacked, however late he's walloped" (
+  level: u8,
+  delay: u8,
+) {
+  var patter = Patter(), scene = Yard(mixed_loads[..10])
+  scene.prod(level % 10, :right, :wallop)
+  for frame in 0..100 {
+    if frame == delay % 40 { scene.order(:bread) }
+    before = patter.line()
+    run(edit scene, 0.025)
+    patter.follow(scene, joints.weakest(scene.baskets), 0.025)
+    if patter.line() != before and patter.line() == "Eleven baskets high!" {
+      expect scene.count(:stacked) == 11
+    }
+  }
+}
