@@ -71,7 +71,7 @@ fn Patter.mind_baskets(edit self, scene: Yard) {
   for id, place in scene.places() {
     if place == :stacked and not @entrusted.has(id) {
       @entrusted.add(id)
-      if @entrusted.size == yard.most_baskets { @say("Eleven baskets high!") }
+      if scene.count(:stacked) == yard.most_baskets { @say("Eleven baskets high!") }
     }
 
     if place == :grounded and @entrusted.has(id) and not @has_spilled {
