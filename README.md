@@ -24,8 +24,8 @@ The spec doesn't settle these. Each says what happens today, and then the altern
 - **Should your hand lift any weight?** Its strength goes with the basket that it grips, so feathers
   under seven melons stay where they are. All eight count as held, and he doesn't tend them, though
   his head bears half of their weight. It could be stronger, or they could stay stacked until lifted.
-- **Should he give up a basket that he can't settle?** One that's within 2 cm of the edge of a tall
-  tower can rock for as long as he chases it, and he then runs on. Making him stop may lose it.
+- **Should he give up a tower that he can't settle?** If it has under 2° to spare, or a basket on its
+  edge keeps rocking, he may run on with it for good. Making him stop loses many such towers.
 - **Should a tower outlast a reload, or Clear?** Nothing is saved, and Clear can't be undone.
 
 ## Using it
@@ -63,9 +63,9 @@ That's the joint whose weight could lean the fewest degrees more, allowing for i
 that lies across two others counts wholly on the one that's under its middle.
 
 - Proved: there's a joint under every stacked basket and no other, and it spans that basket's
-  contact with its support, as that has moved by the tick's end. Its weight, center, swing and degrees to spare follow the formulas in
-  tipping.stet, from the load, position, speed and spin of every basket that bears on it. A load's
-  weight is the mass that the physics moves.
+  contact with its support, carried on to the tick's end. Its weight, center, swing and degrees to
+  spare follow the formulas in tipping.stet, from the load, position, speed and spin of every basket
+  that bears on it. A load's weight is the mass that the physics moves.
 - Proved: unless you freeze him, each of his moves is his answer to the joint with the least to
   spare. If any joint is judged to be tipping, so is the one that he answers.
 - Only tested: that those formulas foretell a fall, the speed that's found for a joint's support,
