@@ -185,6 +185,26 @@ test "restacking first rights a basket that's lying on the porter's head" {
   expect yard.tower() == [1, 0] and yard.strays().is_empty()
 }
 
+// Drops baskets on his head at these angles, and then restacks whatever comes of that.
+fn restacked(angles: [F64]) -> Yard {
+  var yard = Yard([])
+  for id, angle in angles {
+    summit = yard.tower().last().map(top => yard.baskets[top].body) else yard.porter.head()
+    _ = yard.add(Basket(:bread, drop_point(summit, yard.porter.head()) + vec2(0.0, 0.06)))
+    yard.baskets[id].body.angle = angle
+    run(edit yard, 3.0)
+  }
+
+  yard.restack()
+  run(edit yard, 10.0)
+  yard
+}
+
+test "restacking rights two baskets that are lying one on the other" {
+  yard = restacked([0.0, -1.35, 1.8])
+  expect yard.count(:stacked) == 3 and yard.strays().is_empty()
+}
+
 type Mischief =
   | order(Load)
   | prod(u8, Direction, Strength)
