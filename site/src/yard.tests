@@ -205,6 +205,12 @@ test "restacking rights two baskets that are lying one on the other" {
   expect yard.count(:stacked) == 3 and yard.strays().is_empty()
 }
 
+test "one restacking rights any three baskets, whichever way up each was dropped" {
+  ways_up = [0.0, 1.35, 1.8, 3.14, -1.8, -1.35]
+  yard = restacked([each(ways_up), each(ways_up), each(ways_up)])
+  expect yard.count(:stacked) == 3 and yard.strays().is_empty()
+}
+
 type Mischief =
   | order(Load)
   | prod(u8, Direction, Strength)
