@@ -88,7 +88,7 @@ that lies across two others counts wholly on the one that's under its middle.
 Only the pad on his head is solid, so fallen baskets pass in front of his body. The rope is your
 tool and not his. Its basket is proved to touch nothing until it's let go, and it waits for anything
 that's in its way. A basket on the tower counts as spilled once it, or one below it, has rolled too
-far to rock back.
+far to rock back. Restack takes all of those off before it puts any back.
 
 The controls, gestures, drawing and layout are only tested, in a simulated browser and in Chromium.
 The tests check that sound can be switched on, and not how it sounds.

@@ -36,6 +36,9 @@ pub fn drop_point(summit: Body, head: Body) -> Vector {
   vec2(x, top + basket.shape.half_height + drop_height)
 }
 
+// Where to let go of a basket so that it misses the tower.
+pub fn beside(head: Body) -> Vector { head.position + vec2(1.0, 0.0) }
+
 pub fn has_arrived(cargo: Basket, goal: Vector) -> Bool {
   (cargo.body.position - goal).length() < 0.015 and cargo.tilt().abs() < 0.02
 }

@@ -116,12 +116,14 @@ pub fn Yard.order(edit self, load: Load) {
   if @room() > 0 { @hoist.orders.push(:fresh(load)) }
 }
 
-// The baskets that have gone over. One that's lying on the tower comes first, along with those
-// above it, since nothing would stand on top of them.
-fn Yard.spilled(self) -> List<Size> {
+// The baskets that have gone over. Any on the tower come first, since nothing would stand on those.
+fn Yard.spilled(self) -> List<Size> { @ruin() + @ids_in(:grounded) }
+
+// The ids in the tower, from its top down to the lowest basket that's overturned.
+fn Yard.ruin(self) -> List<Size> {
   tower = @tower()
   standing = tower.find_where(id => @baskets[id].is_overturned()) else tower.size
-  tower[standing..] + @ids_in(:grounded)
+  tower[standing..].reversed()
 }
 
 // The spilled baskets that the hoist hasn't been asked to fetch.
@@ -399,11 +401,15 @@ fn Yard.work_hoist(edit self) {
   }
 
   summit = @tower().last().map(top => @baskets[top].body) else @porter.head()
-  goal = drop_point(summit, @porter.head())
+
+  // While there's more to take off the tower, this basket is dropped beside him and fetched later.
+  is_too_soon = @ruin().any(other => @hoist.orders.has(:fetch(other)))
+  goal = if is_too_soon { hoist.beside(@porter.head()) } else { drop_point(summit, @porter.head()) }
   @hoist.hook = @baskets[id].body.position
   if has_arrived(@baskets[id], goal) and @has_space_for(@baskets[id].body) {
     @baskets[id].body.is_solid = true
     @hoist.slung = none
+    if is_too_soon { @hoist.orders.push(:fetch(id)) }
   } else {
     @baskets[id].draw_toward(goal, summit.velocity, tick)
   }

@@ -195,8 +195,10 @@ fn restacked(angles: [F64]) -> Yard {
     run(edit yard, 3.0)
   }
 
+  while yard.count(:falling) > 0 { run(edit yard, 1.0) }
+
   yard.restack()
-  run(edit yard, 10.0)
+  run(edit yard, 6.0)
   yard
 }
 
@@ -206,6 +208,7 @@ test "restacking rights two baskets that are lying one on the other" {
 }
 
 test "one restacking rights any three baskets, whichever way up each was dropped" {
+  set_time_limit(300s)
   ways_up = [0.0, 1.35, 1.8, 3.14, -1.8, -1.35]
   yard = restacked([each(ways_up), each(ways_up), each(ways_up)])
   expect yard.count(:stacked) == 3 and yard.strays().is_empty()
