@@ -363,10 +363,16 @@ fn audit_arrivals(before: [Body], yard: Yard) {
   for index, one in now {
     if not one.is_solid or before.get(index)?.is_solid == true { continue }
 
+    // A body that exactly touches another isn't inside it, so this is a nanometer smaller.
+    var inner = copy (before.get(index) else one)
+    inner.shape.half_base -= 1e-9
+    inner.shape.half_top -= 1e-9
+    inner.shape.half_height -= 1e-9
+
     // Body 0 is the ground, which a new basket may be standing on.
     for other in 1..now.size {
       if other == index or not now[other].is_solid { continue }
-      expect distance(before.get(index) else one, before.get(other) else now[other]) > 0.0
+      expect distance(inner, before.get(other) else now[other]) > 0.0
     }
   }
 }
