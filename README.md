@@ -48,9 +48,9 @@ against a slow measurement.
 that of whatever it rests on, so those that ride on a held basket, or on your finger, are held too.
 One that you let go is held until the next tick.
 
-- Proved: the four counts add up to the number of baskets, which is never over eleven. No basket
-  vanishes as time passes, or appears unless it's on order. Your hand and the rope never grip the
-  same one.
+- Proved: the four counts add up to the number of baskets, which is never over eleven. As time
+  passes, no basket vanishes, and none appears unless it's on order. Your hand and the rope never
+  grip the same one.
 - Proved: a gripped basket is held. After each tick, any other that isn't falling is in contact with
   what it's said to rest on. It's stacked exactly when that chain ends on his head, and grounded
   when it ends on the ground. A basket isn't falling if it lies, at a slope of up to 60°, on
@@ -76,8 +76,8 @@ that lies across two others counts wholly on the one that's under its middle.
 
 - Proved, of a whole tick: every basket that isn't on the rope, stacked or not, moves by exactly its
   own momentum, gravity and its contacts' impulses, and your hand's tug if it's in your hand. Those
-  impulses never pull, and never rub harder than a friction of 0.9 allows. Between ticks, ordering,
-  prodding, picking up and letting go move no basket.
+  impulses never pull, and never rub harder than friction allows. A basket's friction is at most
+  0.9. Between ticks, ordering, prodding, picking up and letting go move no basket.
 - Proved: the rope takes only the basket that's next on order. It's only tested that Restack orders
   just the spilled ones, and that nothing turns solid inside anything else.
 - Only tested: how large an impulse is within those limits. That includes that a contact pushes only
