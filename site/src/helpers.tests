@@ -19,6 +19,16 @@ pub fn settled(loads: [Load]) -> Yard {
   scene
 }
 
+pub const opening_loads: List<Load> = [
+  :melons, :bread, :feathers, :bread, :melons, :bread, :feathers,
+]
+
+pub fn after_two_seconds(loads: [Load]) -> Yard {
+  var scene = Yard(loads)
+  run(edit scene, 2.0)
+  scene
+}
+
 // The shortest way from one body to the other, or 0 if they overlap. This is the slow model that
 // touch.stet is checked against, so it shares none of that code.
 pub fn distance(one: Body, other: Body) -> F64 {

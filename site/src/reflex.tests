@@ -1,7 +1,8 @@
+import random
 import vectors { vec2 }
 import ./basket { Load }
-import ./finger { Direction }
-import ./helpers { mixed_loads, run, settled }
+import ./finger { Direction, Strength }
+import ./helpers { after_two_seconds, mixed_loads, run, settled }
 import ./yard { Yard }
 
 test "the porter saves a tower that falls if he stands still" {
@@ -93,6 +94,22 @@ test "he saves at least nine shoves in ten, on any height of tower" {
   }
 
   expect saves * 10 >= tries * 9
+}
+
+test "of 300 straight towers, he saves nearly all from a nudge or a shove, and most from a wallop" {
+  set_time_limit(600s)
+  (strength, fewest) = each((Strength.nudge, 299), (Strength.shove, 298), (Strength.wallop, 200))
+  var saves = 0
+  for seed in 0..300 {
+    var dice = random.new(seed)
+    height = 1 + dice.below(11)
+    var yard = after_two_seconds(List.filled_by(height, _ => Load.all[dice.below(3)]))
+    yard.prod(dice.below(height), Direction.all[dice.below(2)], strength)
+    run(edit yard, 8.0)
+    if yard.count(:stacked) == height { saves += 1 }
+  }
+
+  expect saves >= fewest
 }
 
 test "once everything has fallen, he pulls up within a couple of strides" {
