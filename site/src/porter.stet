@@ -2,6 +2,7 @@
 // his head.
 import vectors { vec2 }
 import ./body { Body, Shape, limited }
+import ./physics { tick }
 
 // This is the height of the pad on his head, when he stands up straight.
 pub const height = 1.66
@@ -47,16 +48,16 @@ pub fn Porter.head(self) -> Body {
   }
 }
 
-// The porter a moment later. The burden is the force on his head, in newtons.
-pub fn Porter.after(self, seconds: F64, wanted: Effort, burden: F64) -> Porter {
-  effort = @effort + (@within_limits(wanted) - @effort) * (seconds / reaction_time)
+// The porter a tick later. The burden is the force on his head, in newtons.
+pub fn Porter.after(self, wanted: Effort, burden: F64) -> Porter {
+  effort = @effort + (@within_limits(wanted) - @effort) * (tick / reaction_time)
   sag = burden / sprung_kilos + knee_stiffness * (effort.crouch - @crouch) - knee_damping * @sinking
   Porter {
-    x: @x + @speed * seconds,
-    speed: limited(@speed + effort.thrust * seconds, top_speed),
-    lean: @lean + @effort.leaning * seconds,
-    crouch: @crouch + @sinking * seconds,
-    sinking: @sinking + sag * seconds,
+    x: @x + @speed * tick,
+    speed: limited(@speed + effort.thrust * tick, top_speed),
+    lean: @lean + @effort.leaning * tick,
+    crouch: @crouch + @sinking * tick,
+    sinking: @sinking + sag * tick,
     effort,
   }
 }

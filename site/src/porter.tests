@@ -5,9 +5,9 @@ test "his head moves at just the speed that the baskets feel" (wishes: [(i8, i8,
     wanted = Effort { thrust: F64(thrust), leaning: F64(leaning), crouch: F64(crouch) } * 0.1
     for _ in 0..50 {
       head = man.head()
-      man = man.after(0.004, wanted, 300.0)
-      expect (man.head().position - head.position - head.velocity * 0.004).length() < 1e-12
-      expect man.head().angle.is_near(head.angle + head.spin * 0.004, 1e-12)
+      man = man.after(wanted, 300.0)
+      expect (man.head().position - head.position - head.velocity * tick).length() < 1e-12
+      expect man.head().angle.is_near(head.angle + head.spin * tick, 1e-12)
     }
   }
 }

@@ -114,7 +114,7 @@ test "of 300 straight towers, he saves nearly all from a nudge or a shove, and m
 
 test "once everything has fallen, he pulls up within a couple of strides" {
   var man = Porter { speed: porter.top_speed }
-  while man.speed > 0.0 { man = man.after(0.004, respond(man, none), 0.0) }
+  while man.speed > 0.0 { man = man.after(respond(man, none), 0.0) }
 
   expect man.x < 1.5
 }

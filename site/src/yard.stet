@@ -231,7 +231,7 @@ pub fn Yard.advance(edit self) {
   claim if not old @is_porter_frozen {
     identical(
       @porter,
-      old @porter.after(tick, reflex.respond(@porter, joints.weakest(@baskets)), @burden()),
+      old @porter.after(reflex.respond(@porter, joints.weakest(@baskets)), @burden()),
     )
   }
 
@@ -273,7 +273,7 @@ pub fn Yard.advance(edit self) {
     reflex.respond(@porter, joints.weakest(@baskets))
   }
 
-  moved_porter = @porter.after(tick, wanted, @burden())
+  moved_porter = @porter.after(wanted, @burden())
   @work_tools()
   spec steered = @bodies()
   @move_bodies()
