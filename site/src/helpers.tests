@@ -29,6 +29,25 @@ pub fn after_two_seconds(loads: [Load]) -> Yard {
   scene
 }
 
+// The opening tower, just as its bottom basket is shoved for the sixth time. He can't settle it.
+pub fn shoved_six_times() -> Yard {
+  var scene = after_two_seconds(opening_loads)
+  for shove in 0..6 {
+    if shove > 0 { run(edit scene, 3.0) }
+    scene.prod(0, :right, :shove)
+  }
+
+  scene
+}
+
+// A tower whose top basket has just been let go over the rim, where it goes on rocking.
+pub fn rocking_tower() -> Yard {
+  var scene = after_two_seconds([:bread, :melons, :bread, :melons])
+  expect scene.pick_up_new(:bread, vec2(scene.porter.x + 0.23, 2.91))
+  scene.let_go()
+  scene
+}
+
 // The shortest way from one body to the other, or 0 if they overlap. This is the slow model that
 // touch.stet is checked against, so it shares none of that code.
 pub fn distance(one: Body, other: Body) -> F64 {

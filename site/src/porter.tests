@@ -1,3 +1,5 @@
+import ./helpers { rocking_tower, run, shoved_six_times }
+
 // A pad that reported a speed that it didn't have would drag the baskets like a conveyor belt.
 test "his head moves at just the speed that the baskets feel" (wishes: [(i8, i8, u8); 4]) {
   var man = Porter {}
@@ -9,5 +11,20 @@ test "his head moves at just the speed that the baskets feel" (wishes: [(i8, i8,
       expect (man.head().position - head.position - head.velocity * tick).length() < 1e-12
       expect man.head().angle.is_near(head.angle + head.spin * tick, 1e-12)
     }
+  }
+}
+
+test "he gives up a tower that has been shoved six times" {
+  var scene = shoved_six_times()
+  run(edit scene, 35.0)
+  expect scene.porter.speed.abs() < 0.02
+}
+
+test "he doesn't run on and on under a basket that keeps rocking" {
+  var scene = rocking_tower(), run_ticks = 0
+  for _ in 0..120 * 240 {
+    scene.advance()
+    run_ticks = if scene.porter.speed.abs() > 0.8 { run_ticks + 1 } else { 0 }
+    expect run_ticks <= 15 * 240
   }
 }
