@@ -71,3 +71,17 @@ fn Porter.within_limits(self, wanted: Effort) -> Effort {
     crouch: wanted.crouch.clamp(0.0, deepest_crouch),
   }
 }
+
+// `moments` has him at each tick of a run, and `causes` has what he wanted and bore at each.
+spec fn is_one_run(moments: [Porter], causes: [(Effort, F64)]) -> Bool {
+  causes.size == moments.size
+    and (every man in moments { man.speed.abs() > 0.8 })
+    and every at in 1..moments.size {
+      identical(moments[at], moments[at - 1].after(causes[at].0, causes[at].1))
+    }
+}
+
+pub proof fn no_run_lasts_over_15_seconds(moments: [Porter], causes: [(Effort, F64)]) {
+  require is_one_run(moments, causes)
+  claim moments.size <= 15 * 240
+}

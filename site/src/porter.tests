@@ -28,3 +28,26 @@ test "he doesn't run on and on under a basket that keeps rocking" {
     expect run_ticks <= 15 * 240
   }
 }
+
+test "whatever he wants, he stops within 5 s of running for 10, and only then is he held back" (
+  is_leftward: Bool,
+  wishes: [(i8, u8); 8],
+) {
+  side = if is_leftward { -1.0 } else { 1.0 }
+  var man = Porter {}, run_ticks = 0, ticks_to_stop: Int? = none
+  for (thrust, time) in wishes {
+    for _ in 0..480 + 10 * Int(time) {
+      speed = man.speed
+      man = man.after(Effort { thrust: side * (0.5 + F64(thrust) / 16.0) }, 300.0)
+      if ticks_to_stop is some(left) {
+        expect left > 0
+        ticks_to_stop = if man.speed == 0.0 { none } else { left - 1 }
+      } else {
+        expect man.speed == (speed + man.effort.thrust * tick).clamp(-3.5, 3.5)
+      }
+
+      run_ticks = if man.speed.abs() > 0.8 { run_ticks + 1 } else { 0 }
+      if run_ticks == 10 * 240 { ticks_to_stop = 5 * 240 }
+    }
+  }
+}

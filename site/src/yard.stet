@@ -111,7 +111,7 @@ pub fn Yard.tower(self) -> List<Size> {
 pub fn Yard.room(self) -> Int { most_baskets - @baskets.size - @hoist.fresh_orders() }
 
 pub fn Yard.order(edit self, load: Load) {
-  claim identical(@baskets, old @baskets)
+  claim identical(@baskets, old @baskets) and identical(@porter, old @porter)
 
   if @room() > 0 { @hoist.orders.push(:fresh(load)) }
 }
@@ -132,19 +132,21 @@ pub fn Yard.strays(self) -> List<Size> {
 }
 
 pub fn Yard.restack(edit self) {
-  claim identical(@baskets, old @baskets)
+  claim identical(@baskets, old @baskets) and identical(@porter, old @porter)
 
   for id in @strays() { @hoist.orders.push(:fetch(id)) }
 }
 
 // Takes away all the baskets, including any that are on order.
 pub fn Yard.clear(edit self) {
+  claim identical(@porter, old @porter)
+
   self = Yard { porter: @porter, is_porter_frozen: @is_porter_frozen }
 }
 
 // There's only one finger, so this does nothing while that's being guided.
 pub fn Yard.prod(edit self, id: Size, direction: Direction, strength: Strength) {
-  claim identical(@baskets, old @baskets)
+  claim identical(@baskets, old @baskets) and identical(@porter, old @porter)
 
   if @finger is some(tip) and tip.stage is :following(_) { return }
   target = @baskets.get(id) else return
@@ -159,7 +161,7 @@ pub fn Yard.guide_finger(
   direction: Direction,
   strength: Strength,
 ) {
-  claim identical(@baskets, old @baskets)
+  claim identical(@baskets, old @baskets) and identical(@porter, old @porter)
 
   goal = above_ground(to)
   if edit @finger is some(tip) and tip.stage is :following(_) {
@@ -185,6 +187,7 @@ pub fn Yard.pick_up(edit self, id: Size) {
   claim if id < @baskets.size and @hoist.slung != id { @hand?.id == id }
   claim @baskets.size == old @baskets.size
   claim every other, one in old @baskets { identical(@baskets[other].body, one.body) }
+  claim identical(@porter, old @porter)
 
   if id < @baskets.size and @hoist.slung != id {
     @hand = Hold { id, goal: @baskets[id].body.position }
@@ -198,6 +201,7 @@ pub fn Yard.pick_up_new(edit self, load: Load, point: Vector) -> Bool {
   claim @baskets.size == old @baskets.size + (if result { 1 } else { 0 })
   claim if result { @hand?.id == old @baskets.size }
   claim every other, one in old @baskets { identical(@baskets[other].body, one.body) }
+  claim identical(@porter, old @porter)
 
   new = Basket(load, above_ground(point))
   if @room() <= 0 or not @has_space_for(new.body) { return false }
@@ -207,14 +211,14 @@ pub fn Yard.pick_up_new(edit self, load: Load, point: Vector) -> Bool {
 }
 
 pub fn Yard.move_hand(edit self, point: Vector) {
-  claim identical(@baskets, old @baskets)
+  claim identical(@baskets, old @baskets) and identical(@porter, old @porter)
 
   if edit @hand is some(hold) { hold.goal = above_ground(point) }
 }
 
 pub fn Yard.let_go(edit self) {
   claim @hand is none
-  claim identical(@baskets, old @baskets)
+  claim identical(@baskets, old @baskets) and identical(@porter, old @porter)
 
   @hand = none
   if edit @finger is some(tip) and tip.stage is :following(_) { tip.withdraw() }
@@ -233,6 +237,11 @@ pub fn Yard.advance(edit self) {
       @porter,
       old @porter.after(reflex.respond(@porter, joints.weakest(@baskets)), @burden()),
     )
+  }
+
+  // The limits of his body hold while he's frozen, too.
+  claim if old @is_porter_frozen {
+    identical(@porter, old @porter.after(reflex.stand_still(@porter), @burden()))
   }
 
   // Unless it's on the rope, a basket is moved by gravity, its contacts and the person's hand

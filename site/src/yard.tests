@@ -1,4 +1,4 @@
-import ./helpers { distance, mixed_loads, run, settled }
+import ./helpers { distance, mixed_loads, rocking_tower, run, settled }
 
 test "eleven baskets of anything stay where they are" {
   var yard = Yard(List.filled(11, each(Load.all)))
@@ -264,6 +264,27 @@ test "after any mischief, every basket comes to rest on the porter or on the gro
     run(edit yard, 1.0)
     seconds += 1
     expect seconds < 30
+  }
+}
+
+test "once he has run for 10 s, he stops within 5 more, through any mischief or a Clear" (
+  deeds: [Mischief; 10],
+  cleared_at: u8,
+) {
+  set_time_limit(300s)
+  var yard = rocking_tower(), run_ticks = 0
+  while run_ticks < 10 * 240 {
+    yard.advance()
+    run_ticks = if yard.porter.speed.abs() > 0.8 { run_ticks + 1 } else { 0 }
+  }
+
+  var ticks = 0
+  while yard.porter.speed != 0.0 {
+    if ticks % 24 == 0 { commit(edit yard, deeds[ticks / 24 % 10]) }
+    if ticks == 400 - 2 * Int(cleared_at) { yard.clear() }
+    yard.advance()
+    ticks += 1
+    expect ticks <= 5 * 240
   }
 }
 
