@@ -24,8 +24,6 @@ The spec doesn't settle these. Each says what happens today, and then the altern
 - **Should your hand lift any weight?** Its strength goes with the basket that it grips, so feathers
   under seven melons stay where they are. All eight count as held, and he doesn't tend them, though
   his head bears half of their weight. It could be stronger, or they could stay stacked until lifted.
-- **Should he give up a tower that he can't settle?** If it has under 2° to spare, or a basket on its
-  edge keeps rocking, he may run on with it for good. Making him stop loses many such towers.
 - **Should a tower outlast a reload, or Clear?** Nothing is saved, and Clear can't be undone.
 
 ## Using it
@@ -71,6 +69,16 @@ that lies across two others counts wholly on the one that's under its middle.
 - Only tested: that those formulas foretell a fall, the speed that's found for a joint's support,
   and that his answers go the right way and save towers. The formulas take a pile for one rigid
   pendulum, so they're an estimate when it slides or bends.
+
+**He never runs for more than 15 seconds on end.** Anything over 0.8 m/s is a run, and after 10
+seconds of it he's out of breath. He then slows by at least 1.5 m/s², whatever that does to the
+tower, and can run again once he has stopped. These are the yard's seconds, so slow motion stretches
+them.
+
+- Proved: no run lasts over 15 seconds, whatever he wants or bears, frozen or not. Nothing that you
+  do between ticks changes him, not even Clear. He's out of breath after exactly 10 seconds, and
+  then slows on every tick until he has stopped. He leans and bends just as he would with breath.
+- Only tested: that nothing but his top speed holds him back until then.
 
 **He influences the baskets only through contact, and they rest by friction alone.**
 

@@ -16,6 +16,15 @@ pub const widest_lean = 0.12
 const hardest_thrust = 6.0
 const fastest_lean = 1.0
 
+// Anything faster than this is a run, and he has the breath for ten seconds of it.
+const fastest_walk = 0.8
+const full_breath = 10 * 240
+pub type Breath = Int where 0 <= it <= full_breath
+
+// Out of breath, he slows by at least this much, in m/s². Much gentler, and he would keep a tower
+// that he can't settle, only to run off with it again.
+const winded_braking = 1.5
+
 // His muscles take about this many seconds to do what he wants.
 const reaction_time = 0.04
 
@@ -35,7 +44,11 @@ pub data Porter {
   crouch: F64 = 0.0,
   sinking: F64 = 0.0,
   effort: Effort = Effort {},
+  // How many more ticks he can run for.
+  breath: Breath = full_breath,
 }
+
+pub fn Porter.is_out_of_breath(self) -> Bool { @breath == 0 }
 
 // The only part of him that the baskets can feel.
 pub fn Porter.head(self) -> Body {
@@ -50,16 +63,36 @@ pub fn Porter.head(self) -> Body {
 
 // The porter a tick later. The burden is the force on his head, in newtons.
 pub fn Porter.after(self, wanted: Effort, burden: F64) -> Porter {
+  // Each tick of a run costs breath. A walk restores it, but once it has run out, only a stop does.
+  claim if result.speed.abs() > 0.8 { result.breath == max(@breath - 1, 0) }
+  claim if result.speed.abs() <= 0.8 {
+    result.breath == if @breath > 0 or result.speed == 0.0 { 10 * 240 } else { 0 }
+  }
+
+  // Without breath he slows on every tick, at a rate that stops him from 3.5 m/s within 2.5 s.
+  claim not (result.speed.abs() > 3.5)
+  claim if @breath == 0 and @speed.abs() <= 3.5 and result.speed.abs() > 0.0 {
+    result.speed.abs() <= @speed.abs() - 0.006
+  }
+
   effort = @effort + (@within_limits(wanted) - @effort) * (tick / reaction_time)
   sag = burden / sprung_kilos + knee_stiffness * (effort.crouch - @crouch) - knee_damping * @sinking
+  speed = limited(@speed + effort.thrust * tick, @speed_limit())
+  is_tiring = speed.abs() > fastest_walk or @is_out_of_breath() and speed != 0.0
   Porter {
     x: @x + @speed * tick,
-    speed: limited(@speed + effort.thrust * tick, top_speed),
+    speed,
     lean: @lean + @effort.leaning * tick,
     crouch: @crouch + @sinking * tick,
     sinking: @sinking + sag * tick,
     effort,
+    breath: if is_tiring { max(@breath - 1, 0) } else { full_breath },
   }
+}
+
+fn Porter.speed_limit(self) -> F64 {
+  if not @is_out_of_breath() { return top_speed }
+  (@speed.abs() - winded_braking * tick).clamp(0.0, top_speed)
 }
 
 fn Porter.within_limits(self, wanted: Effort) -> Effort {
@@ -84,4 +117,25 @@ spec fn is_one_run(moments: [Porter], causes: [(Effort, F64)]) -> Bool {
 pub proof fn no_run_lasts_over_15_seconds(moments: [Porter], causes: [(Effort, F64)]) {
   require is_one_run(moments, causes)
   claim moments.size <= 15 * 240
+
+  if moments.size > 15 * 240 { running_tires_him(moments, causes, 15 * 240) }
+}
+
+// Each tick of a run takes some of his breath, and when that's gone, some of his speed.
+proof fn running_tires_him(moments: [Porter], causes: [(Effort, F64)], at: Int) {
+  require is_one_run(moments, causes), 1 <= at < moments.size, at <= 15 * 240
+  claim moments[at].breath <= max(full_breath - at, 0)
+  claim moments[at].speed.abs() <= top_speed - 0.005 * F64(max(at - full_breath, 0))
+  decreases at
+
+  if at > 1 { running_tires_him(moments, causes, at - 1) }
+}
+
+pub proof fn he_leans_and_bends_the_same_without_breath(man: Porter, wanted: Effort, burden: F64) {
+  spec fresh = man.after(wanted, burden)
+  spec winded = Porter { ..man, breath: 0 }.after(wanted, burden)
+  claim identical(
+    (winded.lean, winded.crouch, winded.sinking, winded.effort),
+    (fresh.lean, fresh.crouch, fresh.sinking, fresh.effort),
+  )
 }

@@ -29,6 +29,20 @@ test "he doesn't run on and on under a basket that keeps rocking" {
   }
 }
 
+test "once he has stopped, he has the breath for another ten seconds" {
+  var man = Porter { speed: top_speed }
+  for _ in 0..3 {
+    var run_ticks = 0
+    while not man.is_out_of_breath() {
+      man = man.after(Effort { thrust: 6.0 }, 0.0)
+      if man.speed > 0.8 { run_ticks += 1 }
+    }
+
+    expect run_ticks == 10 * 240
+    while man.speed > 0.0 { man = man.after(Effort { thrust: 6.0 }, 0.0) }
+  }
+}
+
 test "whatever he wants, he stops within 5 s of running for 10, and only then is he held back" (
   is_leftward: Bool,
   wishes: [(i8, u8); 8],

@@ -76,8 +76,14 @@ test "he doesn't drop a tower that barely stands, just to get home" {
   }
 
   scene.let_go()
-  run(edit scene, 60.0)
+  for _ in 0..60 * 240 {
+    if not scene.porter.is_out_of_breath() { scene.advance() }
+  }
+
   expect scene.count(:stacked) == 3
+
+  // He can keep the most crooked of them only by running, and so only while his breath lasts.
+  expect scene.porter.is_out_of_breath() == ((middle, top) == (0.23, 0.36))
 }
 
 test "he saves at least nine shoves in ten, on any height of tower" {
