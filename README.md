@@ -71,14 +71,15 @@ that lies across two others counts wholly on the one that's under its middle.
   pendulum, so they're an estimate when it slides or bends.
 
 **He never runs for more than 15 seconds on end.** Anything over 0.8 m/s is a run, and after 10
-seconds of it he's out of breath. He then slows by at least 1.5 m/s², whatever that does to the
-tower, and can run again once he has stopped. These are the yard's seconds, so slow motion stretches
-them.
+seconds of it he's out of breath. He says so, and slows by at least 1.5 m/s², whatever that does to
+the tower. Once he has stopped he can run again. These are the yard's seconds, so slow motion
+stretches them.
 
 - Proved: no run lasts over 15 seconds, whatever he wants or bears, frozen or not. Nothing that you
   do between ticks changes him, not even Clear. He's out of breath after exactly 10 seconds, and
   then slows on every tick until he has stopped. He leans and bends just as he would with breath.
-- Only tested: that nothing but his top speed holds him back until then.
+- Only tested: that nothing but his top speed holds him back until then, and that he says so. No
+  other remark cuts that short, and he laments a spill afterward.
 
 **He influences the baskets only through contact, and they rest by friction alone.**
 

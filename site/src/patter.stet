@@ -11,6 +11,8 @@ const settling_seconds = 0.5
 
 const speaking_seconds = 2.2
 
+const gasp = "I'm out of breath!"
+
 const cries: List<Text> = ["Whoa!", "Steady, steady…", "No no no no!", "Come back here!", "Hup!"]
 
 const boasts: List<Text> = [
@@ -37,6 +39,8 @@ pub type Patter {
   entrusted: Set<Int> = Set(),
   is_wobbling: Bool = false,
   has_spilled: Bool = false,
+  // What he has spilled, until he has the breath to say so.
+  unlamented: Load? = none,
   still_seconds: F64 = 0.0,
 }
 
@@ -50,11 +54,16 @@ pub fn Patter.line(self) -> Text? {
   if @seconds_left > 0.0 { @words } else { none }
 }
 
-fn Patter.say(edit self, words: Str) { (@words, @seconds_left) = (Text(words), speaking_seconds) }
+// Nothing interrupts a gasp, or the spill that follows would often hide it before it was read.
+fn Patter.say(edit self, words: Str) {
+  if @line() != gasp { (@words, @seconds_left) = (Text(words), speaking_seconds) }
+}
 
 pub fn Patter.follow(edit self, scene: Yard, weakest: Joint?, seconds: F64) {
   @seconds_left -= seconds
+  if scene.porter.is_out_of_breath() { @say(gasp) }
   @mind_baskets(scene)
+  if @line() != gasp and @unlamented.take() is some(load) { @say(lament(load)) }
 
   swing = (weakest?.swing() else 0.0).abs()
   is_still = swing < still_swing and scene.count(:falling) == 0
@@ -76,7 +85,7 @@ fn Patter.mind_baskets(edit self, scene: Yard) {
 
     if place == :grounded and @entrusted.has(id) and not @has_spilled {
       (@saves, @has_spilled, @is_wobbling) = (0, true, true)
-      @say(lament(scene.baskets[id].load))
+      @unlamented = scene.baskets[id].load
     }
 
     if place is :held | :grounded { @entrusted.swap_remove(id) }

@@ -1,5 +1,5 @@
 import vectors { vec2 }
-import ./helpers { mixed_loads, run, settled }
+import ./helpers { mixed_loads, rocking_tower, run, settled, shoved_six_times }
 
 // Returns what he says in that time.
 fn listen(edit patter: Patter, edit scene: Yard, seconds: Int) -> List<Text> {
@@ -68,4 +68,21 @@ test "he calls it eleven high only while eleven are stacked, however late he's w
       expect scene.count(:stacked) == 11
     }
   }
+}
+
+test "he says that he's out of breath as soon as he has run for 10 s, and for long enough to read" {
+  var patter = Patter(), scene = each(rocking_tower(), shoved_six_times()), run_ticks = 0
+  var gasp_ticks = 0
+  while gasp_ticks < 2 * 240 {
+    scene.advance()
+    patter.follow(scene, joints.weakest(scene.baskets), 1.0 / 240.0)
+    run_ticks = if scene.porter.speed.abs() > 0.8 { run_ticks + 1 } else { 0 }
+    if run_ticks == 10 * 240 or gasp_ticks > 0 { gasp_ticks += 1 }
+    expect (patter.line() == "I'm out of breath!") == (gasp_ticks > 0)
+  }
+}
+
+test "he laments the tower that he gave up, once he can speak" {
+  var patter = Patter(), scene = shoved_six_times()
+  expect listen(edit patter, edit scene, 35) == ["I'm out of breath!", "Not the melons!"]
 }

@@ -1,4 +1,4 @@
-import test_tabs { css, wait }
+import test_tabs { becomes_true, css, wait }
 import ./screen { basket, numbers, open_page, point_to, spot }
 
 with test_tabs
@@ -130,4 +130,19 @@ test "on the narrowest screen, all that's written in the yard stays in view as h
       expect box.x >= 0.0 and box.x + box.width <= 340.0
     }
   }
+}
+
+test "after six shoves, he says that he's out of breath, and the gauge shows him pull up" {
+  set_time_limit(180s)
+  tab = open_page()
+  wait(2s)
+  for _ in 0..3 { tab.press("down") }
+
+  for _ in 0..6 {
+    tab.press("right")
+    wait(3s)
+  }
+
+  expect becomes_true(30s, () => tab.texts(css(".speech")) == ["I'm out of breath!"])
+  expect becomes_true(5s, () => tab.texts(css(".reading"))[2] == "0.0 m/s")
 }
