@@ -1,5 +1,7 @@
 import vectors { vec2 }
-import ./helpers { mixed_loads, rocking_tower, run, settled, shoved_six_times }
+import ./helpers {
+  after_two_seconds, mixed_loads, opening_loads, rocking_tower, run, settled, shoved_six_times,
+}
 
 // Returns what he says in that time.
 fn listen(edit patter: Patter, edit scene: Yard, seconds: Int) -> List<Text> {
@@ -85,4 +87,12 @@ test "he says that he's out of breath as soon as he has run for 10 s, and for lo
 test "he laments the tower that he gave up, once he can speak" {
   var patter = Patter(), scene = shoved_six_times()
   expect listen(edit patter, edit scene, 35) == ["I'm out of breath!", "Not the melons!"]
+}
+
+test "one shove costs him neither his breath nor his place" {
+  var patter = Patter(), scene = after_two_seconds(opening_loads)
+  scene.prod(2, :right, :shove)
+  expect listen(edit patter, edit scene, 25) == ["Whoa!", "Ha! Not a crumb."]
+  expect scene.count(:stacked) == 7
+  expect scene.porter.x.abs() < 1.0 and scene.porter.speed.abs() < 0.02
 }

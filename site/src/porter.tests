@@ -1,3 +1,4 @@
+import ./finger { Direction }
 import ./helpers { rocking_tower, run, shoved_six_times }
 
 // A pad that reported a speed that it didn't have would drag the baskets like a conveyor belt.
@@ -14,10 +15,28 @@ test "his head moves at just the speed that the baskets feel" (wishes: [(i8, i8,
   }
 }
 
-test "he gives up a tower that has been shoved six times" {
+test "he gives up a tower that has been shoved six times, and stays by the spill" {
   var scene = shoved_six_times()
   run(edit scene, 35.0)
   expect scene.porter.speed.abs() < 0.02
+  spot = scene.porter.x
+  run(edit scene, 60.0)
+  expect scene.porter.x.is_near(spot, 1.0)
+  expect scene.baskets.any(one => one.body.position.x.is_near(spot, 2.0))
+}
+
+test "after a Clear and a save, he comes back to where he gave up" {
+  var scene = shoved_six_times()
+  run(edit scene, 35.0)
+  spot = scene.porter.x
+  scene.clear()
+  for _ in 0..3 { scene.order(:bread) }
+
+  run(edit scene, 5.0)
+  scene.prod(1, each(Direction.all), :shove)
+  run(edit scene, 25.0)
+  expect scene.count(:stacked) == 3
+  expect scene.porter.x.is_near(spot, 1.0) and scene.porter.speed.abs() < 0.02
 }
 
 test "he doesn't run on and on under a basket that keeps rocking" {
