@@ -124,3 +124,33 @@ test "once everything has fallen, he pulls up within a couple of strides" {
 
   expect man.x < 1.5
 }
+
+type Halt = by_choice | frozen | out_of_breath
+
+test "however he pulls up, he stays there if it's over 3 m from home, and otherwise goes back" (
+  trips: [(i8, Halt); 3],
+) {
+  var man = Porter {}, home = 0.0
+  for (way, halt) in trips {
+    side = if way < 0 { -1.0 } else { 1.0 }
+    dash = Effort { thrust: side * 2.0 }
+    while man.speed * side < 0.5 or (man.x - home).abs() < F64(way).abs() / 30.0 {
+      man = man.after(dash, 0.0)
+    }
+
+    while man.speed * side >= 0.02 {
+      wanted = match halt {
+        :by_choice => respond(man, none)
+        :frozen => stand_still(man)
+        :out_of_breath => dash
+      }
+
+      man = man.after(wanted, 0.0)
+    }
+
+    if (man.x - home).abs() > 3.0 { home = man.x }
+    for _ in 0..20 * 240 { man = man.after(respond(man, none), 0.0) }
+
+    expect man.x.is_near(home, 0.01) and man.speed.abs() < 0.02
+  }
+}
