@@ -81,6 +81,12 @@ stretches them.
 - Only tested: that nothing but his top speed holds him back until then, and that he says so. No
   other remark cuts that short, and he laments a spill afterward.
 
+**Wherever he pulls up more than 3 m from home, that spot becomes his home.** From nearer, he strolls
+back. He has pulled up when he's slower than 0.02 m/s, even if he's frozen or only turning round.
+
+- Proved: home moves then and only then, to where he is. Clear doesn't move it.
+- Only tested: that he strolls home and stays there.
+
 **He influences the baskets only through contact, and they rest by friction alone.**
 
 - Proved, of a whole tick: every basket that isn't on the rope, stacked or not, moves by exactly its

@@ -25,6 +25,13 @@ pub type Breath = Int where 0 <= it <= full_breath
 // that he can't settle, only to run off with it again.
 const winded_braking = 1.5
 
+// He has pulled up if he's slower than this. His thrust is too weak to turn him round in one tick
+// without that happening.
+const standstill = 0.02
+
+// If he pulls up farther than this from home, he makes his home there.
+const longest_stroll = 3.0
+
 // His muscles take about this many seconds to do what he wants.
 const reaction_time = 0.04
 
@@ -44,6 +51,8 @@ pub data Porter {
   crouch: F64 = 0.0,
   sinking: F64 = 0.0,
   effort: Effort = Effort {},
+  // The x that he strolls back to.
+  home: F64 = 0.0,
   // How many more ticks he can run for.
   breath: Breath = full_breath,
 }
@@ -75,17 +84,23 @@ pub fn Porter.after(self, wanted: Effort, burden: F64) -> Porter {
     result.speed.abs() <= @speed.abs() - 0.006
   }
 
+  // His home moves just when he pulls up over 3 m from it, and then it moves to where he is.
+  spec has_stopped_far_off = result.speed.abs() < 0.02 and (result.x - @home).abs() > 3.0
+  claim identical(result.home, if has_stopped_far_off { result.x } else { @home })
+
   effort = @effort + (@within_limits(wanted) - @effort) * (tick / reaction_time)
   sag = burden / sprung_kilos + knee_stiffness * (effort.crouch - @crouch) - knee_damping * @sinking
+  x = @x + @speed * tick
   speed = limited(@speed + effort.thrust * tick, @speed_limit())
   is_tiring = speed.abs() > fastest_walk or @is_out_of_breath() and speed != 0.0
   Porter {
-    x: @x + @speed * tick,
+    x,
     speed,
     lean: @lean + @effort.leaning * tick,
     crouch: @crouch + @sinking * tick,
     sinking: @sinking + sag * tick,
     effort,
+    home: if speed.abs() < standstill and (x - @home).abs() > longest_stroll { x } else { @home },
     breath: if is_tiring { max(@breath - 1, 0) } else { full_breath },
   }
 }

@@ -4,13 +4,13 @@ import ./body { gravity, limited }
 import ./joints { Joint }
 import ./porter { Effort, Porter }
 
-// When he can, he strolls back to the middle of the yard, gently enough not to upset the tower.
+// When he can, he strolls back home, gently enough not to upset the tower.
 const stroll_speed = 0.6
 const stroll_thrust = 0.8
 
 // The weights in these sums came from a search over thousands of random towers and prods.
 pub fn respond(man: Porter, weakest: Joint?) -> Effort {
-  homeward = limited(-man.x * 0.5, stroll_speed) - man.speed
+  homeward = limited((man.home - man.x) * 0.5, stroll_speed) - man.speed
   joint = weakest else return Effort { thrust: 3.0 * homeward, leaning: -man.lean }
   stroll = limited(1.1 * homeward, stroll_thrust)
 
