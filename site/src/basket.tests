@@ -39,3 +39,63 @@ test "the hand lifts feathers from under four melons or ten, and sets them back"
   run(edit scene, 5.0)
   expect scene.count(:stacked) == melons + 1 and joints.weakest(scene.baskets) is not none
 }
+
+test "the hand lifts any basket of any tower, and carries it off with all its riders" (
+  loads: [Load; 11],
+  missing: u8,
+  level: u8,
+  is_by_keys: Bool,
+) {
+  set_time_limit(300s)
+  height = 11 - missing % 11
+  id = level % height
+  var scene = after_two_seconds(loads[..height])
+  scene.pick_up(id)
+  for (way, seconds) in [(vec2(0.0, 0.4), 2), (vec2(0.8, 0.0), 4)] {
+    if is_by_keys {
+      for _ in 0..seconds * 5 {
+        scene.move_hand(hand_of(scene) + way.normalize_or_zero() * 0.04)
+        run(edit scene, 0.2)
+      }
+    } else {
+      glide(edit scene, way, seconds)
+    }
+
+    run(edit scene, 2.0)
+    expect (scene.baskets[id].body.position - hand_of(scene)).length() < 0.05
+    expect scene.count(:held) == height - id and scene.count(:stacked) == id
+  }
+}
+
+test "a jerk spills the riders" {
+  var scene = raised(feathers_under(each(1, 4, 10)), 0)
+  scene.move_hand(hand_of(scene) + vec2(2.0, 0.0))
+  run(edit scene, 4.0)
+  expect scene.count(:held) < scene.baskets.size
+}
+
+test "the hand can't use a heavy pile to crush him" {
+  var scene = raised(feathers_under(10), 0)
+  scene.move_hand(origin)
+  run(edit scene, 4.0)
+
+  // That's the riders' 80 kg, and the 280 N with which it would press the feathers alone.
+  expect scene.porter.crouch.is_near((80.0 * 9.81 + 280.0) / 8400.0, 0.002)
+}
+
+test "a basket with nothing on it follows the hand at up to 12 m/s and 140 m/s², whatever its load" (
+  load: Load,
+  x: i8,
+  y: u8,
+) {
+  var scene = Yard([]), position = vec2(5.0, 1.0), velocity = origin
+  expect scene.pick_up_new(load, position)
+  goal = position + vec2(F64(x), F64(y)) / 50.0
+  scene.move_hand(goal)
+  for _ in 0..240 {
+    scene.advance()
+    velocity += shortened(shortened((goal - position) * 16.0, 12.0) - velocity, 140.0 / 240.0)
+    position += velocity / 240.0
+    expect (scene.baskets[0].body.position - position).length() < 1e-9
+  }
+}
