@@ -21,9 +21,6 @@ The spec doesn't settle these. Each says what happens today, and then the altern
   would need joints that are judged from the contacts' forces.
 - **Is a basket stacked while it bounces less than 3 cm?** It is, though it touches nothing for a
   moment. Otherwise it would be falling, and he would stop tending it.
-- **Should your hand lift any weight?** Its strength goes with the basket that it grips, so feathers
-  under seven melons stay where they are. All eight count as held, and he doesn't tend them, though
-  his head bears half of their weight. It could be stronger, or they could stay stacked until lifted.
 - **Should a tower outlast a reload, or Clear?** Nothing is saved, and Clear can't be undone.
 
 ## Using it
@@ -90,9 +87,10 @@ back. He has pulled up when he's slower than 0.02 m/s, even if he's frozen or on
 **He influences the baskets only through contact, and they rest by friction alone.**
 
 - Proved, of a whole tick: every basket that isn't on the rope, stacked or not, moves by exactly its
-  own momentum, gravity and its contacts' impulses, and your hand's tug if it's in your hand. Those
-  impulses never pull, and never rub harder than friction allows. A basket's friction is at most
-  0.9. Between ticks, ordering, prodding, picking up and letting go move no basket.
+  own momentum, gravity and its contacts' impulses. If your hand grips it, the hand also tugs it,
+  and takes a share of those impulses if it has riders. The impulses never pull, and never rub
+  harder than friction allows. A basket's friction is at most 0.9. Between ticks, ordering,
+  prodding, picking up and letting go move no basket.
 - Proved: the rope takes only the basket that's next on order. It's only tested that Restack orders
   just the spilled ones, and that nothing turns solid inside anything else.
 - Only tested: how large an impulse is within those limits. That includes that a contact pushes only
@@ -104,6 +102,14 @@ Only the pad on his head is solid, so fallen baskets pass in front of his body. 
 tool and not his. Its basket is proved to touch nothing until it's let go, and it waits for anything
 that's in its way. A basket on the tower counts as spilled once it, or one below it, has rolled too
 far to rock back. Restack takes all of those off before it puts any back.
+
+**Your hand lifts and carries any basket with whatever rides on it,** up to feathers under ten
+melons. The riders rest by friction alone, so a jerk can spill them. For a tall pile, holding down
+the left or right arrow is a jerk, so tap it.
+
+- Proved: the hand acts on no basket but the one that it grips.
+- Only tested: that it's strong and steady enough, that it presses on him no harder for having
+  riders, and how a lone basket follows it.
 
 The controls, gestures, drawing and layout are only tested, in a simulated browser and in Chromium.
 The tests check that sound can be switched on, and not how it sounds.

@@ -1,7 +1,7 @@
 // A basket, what it's loaded with, and what it's sitting on.
 import math { pi, tau }
 import vectors { vec2 }
-import ./body { Body, Shape, Vector, limited, origin, rotated, shortened }
+import ./body { Body, Shape, Vector, gravity, limited, origin, rotated, shortened }
 import ./places { Footing }
 
 pub const shape = Shape { half_base: 0.18, half_top: 0.24, half_height: 0.135 }
@@ -35,6 +35,13 @@ pub spec fn Basket.is_true_to_load(self) -> Bool {
     and @body.friction >= 0.0
 }
 
+// Gravity leaves out a body that no push can move, and bracing a basket doesn't go so far.
+pub proof fn still_has_weight(one: Basket, heft: F64) {
+  require one.is_true_to_load(), 1.0 <= heft <= 44.0
+  claim 0.125 <= one.body.inverse_mass <= 0.5
+  claim one.body.inverse_mass / heft > 0.0
+}
+
 // How far `point` is outside the box around the basket. It's zero inside.
 pub fn Basket.distance_to(self, point: Vector) -> F64 {
   local = rotated(point - @body.position, -@body.angle)
@@ -49,9 +56,25 @@ pub fn Basket.is_overturned(self) -> Bool {
   @tilt().abs() > shape.half_base.atan2(shape.half_height)
 }
 
-// Pulls a held basket toward a goal that may be moving, and turns it upright.
-pub fn Basket.draw_toward(edit self, goal: Vector, goal_velocity: Vector, seconds: F64) {
-  @body.steer(goal_velocity + shortened((goal - @body.position) * 16.0, 12.0), 140.0, seconds)
+// Pulls a held basket toward a goal that may be moving, and turns it upright. With its riders, it
+// weighs `heft` times as much as it does alone, and it has to be braced by as much for the tick.
+pub fn Basket.draw_toward(
+  edit self,
+  goal: Vector,
+  goal_velocity: Vector,
+  seconds: F64,
+  heft: F64 = 1.0,
+) {
+  // The riders' weight is held up, and the tug is stronger by just that much. So it can't press
+  // down on the porter any harder for having them.
+  riders_share = 1.0 - 1.0 / heft
+  hardest = 140.0 / heft + gravity * riders_share
+
+  // It goes slowly enough to be stopped at the goal, riders and all.
+  way = goal - @body.position
+  fastest = min((2.0 * hardest * way.length()).sqrt() / (1.0 + riders_share), 12.0)
+  @body.steer(goal_velocity + shortened(way * 16.0, fastest), hardest, seconds)
+  @body.velocity.y += gravity * riders_share * seconds
   @body.spin += limited(-14.0 * @tilt() - @body.spin, 400.0 * seconds)
 }
 

@@ -74,6 +74,17 @@ test "a jerk spills the riders" {
   expect scene.count(:held) < scene.baskets.size
 }
 
+test "a pile that's snatched straight up stops at the hand, and keeps its riders" {
+  var scene = raised(feathers_under(each(4, 10)), 0)
+  scene.move_hand(hand_of(scene) + vec2(0.0, 1.0))
+  for _ in 0..3 * 240 {
+    scene.advance()
+    expect scene.baskets[0].body.position.y < hand_of(scene).y + 0.05
+  }
+
+  expect scene.count(:held) == scene.baskets.size
+}
+
 test "the hand can't use a heavy pile to crush him" {
   var scene = raised(feathers_under(10), 0)
   scene.move_hand(origin)

@@ -51,6 +51,15 @@ pub fn Body.push(edit self, impulse: Vector, arm: Vector) {
   @spin += arm.cross(impulse) * @inverse_inertia
 }
 
+// The same body, but so many times harder to push or to turn.
+pub fn Body.braced(self, times: F64) -> Body {
+  Body { ..self, inverse_mass: @inverse_mass / times, inverse_inertia: @inverse_inertia / times }
+}
+
+pub fn Body.unbrace(edit self, original: Body) {
+  (@inverse_mass, @inverse_inertia) = (original.inverse_mass, original.inverse_inertia)
+}
+
 // How much speed a unit impulse along `direction` gives to the point at which it's applied.
 pub fn Body.give(self, direction: Vector, arm: Vector) -> F64 {
   leverage = arm.cross(direction)

@@ -109,7 +109,8 @@ fn under(baskets: [Basket], id: Size) -> Joint {
 }
 
 // The ids of a basket and of all those that weigh on it, each given once.
-fn resting_on(baskets: [Basket], id: Size) -> List<Size> {
+pub fn resting_on(baskets: [Basket], id: Size) -> List<Size> {
+  claim result.size <= baskets.size
   claim every above in result { above < baskets.size }
   claim every above in 0..baskets.size {
     result.has(above) == bears_on(footings_of(baskets), above, id)

@@ -10,6 +10,18 @@ pub spec fn after_tick(start: Body, index: Int, contacts: [Contact]) -> Body {
   coasted(pushed_by_all(weighed_down(start), index, contacts))
 }
 
+// The same for a body in the person's hand, which lets it feel one part in `heft` of each impulse.
+pub spec fn after_tick_in_hand(start: Body, heft: F64, index: Int, contacts: [Contact]) -> Body {
+  (inverse_mass, inverse_inertia) = (start.inverse_mass, start.inverse_inertia)
+  firm = Body {
+    ..start,
+    inverse_mass: inverse_mass / heft,
+    inverse_inertia: inverse_inertia / heft,
+  }
+
+  Body { ..after_tick(firm, index, contacts), inverse_mass, inverse_inertia }
+}
+
 // A body that's alone in the world, a tick later.
 pub spec fn flown(start: Body) -> Body { coasted(weighed_down(start)) }
 

@@ -250,7 +250,7 @@ pub fn Yard.advance(edit self) {
     @hoist.slung == id
       or identical(
         @baskets[id].body,
-        laws.after_tick(handled(one, id, old @hand), bearing.first_basket_index + id, @contacts),
+        after_tick(handled(one, id, old @hand, old @heft()), id, old @hand, old @heft(), @contacts),
       )
   }
 
@@ -283,9 +283,10 @@ pub fn Yard.advance(edit self) {
   }
 
   moved_porter = @porter.after(wanted, @burden())
-  @work_tools()
-  spec steered = @bodies()
-  @move_bodies()
+  heft = @heft()
+  @work_tools(heft)
+  spec steered = @braced_bodies(heft)
+  @move_bodies(heft)
 
   // The tools changed only speeds, so these are contacts between the outlines that it began with.
   prove every contact in @contacts {
@@ -308,32 +309,62 @@ spec fn Yard.has_fresh_footings(self) -> Bool {
 }
 
 // The finger, the rope and the hand.
-fn Yard.work_tools(edit self) {
+fn Yard.work_tools(edit self, heft: F64) {
   claim laws.keeps_outlines(@bodies(), old @bodies())
   claim @baskets.size >= old @baskets.size
   claim every id, one in old @baskets { @baskets[id].load == one.load }
   claim every id, one in old @baskets {
-    @hoist.slung == id or identical(@baskets[id].body, handled(one, id, old @hand))
+    @hoist.slung == id or identical(@baskets[id].body, handled(one, id, old @hand, heft))
   }
 
   @steer_finger()
   @work_hoist()
-  if @hand is some(hold) { @baskets[hold.id].draw_toward(hold.goal, origin, tick) }
+  if @hand is some(hold) { @baskets[hold.id].draw_toward(hold.goal, origin, tick, heft) }
 }
 
 // A basket's body once it's off the rope, and has been tugged by the hand if it's in that.
-spec fn handled(one: Basket, id: Int, hand: Hold?) -> Body {
+spec fn handled(one: Basket, id: Int, hand: Hold?, heft: F64) -> Body {
   if hand is some(hold) and hold.id == id {
-    tugged(one, hold.goal)
+    tugged(one, hold.goal, heft)
   } else {
     Body { ..one.body, is_solid: true }
   }
 }
 
-fn tugged(one: Basket, goal: Vector) -> Body {
+fn tugged(one: Basket, goal: Vector, heft: F64) -> Body {
   var held = copy one
-  held.draw_toward(goal, origin, tick)
+  held.draw_toward(goal, origin, tick, heft)
   held.body
+}
+
+// A basket's body a tick later. If it's in the hand, that takes its share of each impulse.
+spec fn after_tick(start: Body, id: Int, hand: Hold?, heft: F64, contacts: [Contact]) -> Body {
+  index = bearing.first_basket_index + id
+  if hand is some(hold) and hold.id == id {
+    laws.after_tick_in_hand(start, heft, index, contacts)
+  } else {
+    laws.after_tick(start, index, contacts)
+  }
+}
+
+// How many times heavier the basket in the hand is with its riders than without.
+fn Yard.heft(self) -> F64 {
+  claim 1.0 <= result <= 44.0
+  claim if @hand is some(hold) and joints.resting_on(@baskets, hold.id).size == 1 { result == 1.0 }
+
+  hold = @hand else return 1.0
+  kilos = joints.resting_on(@baskets, hold.id).sum(id => Int(@baskets[id].load.kilos))
+  F64(kilos) / F64(@baskets[hold.id].load.kilos)
+}
+
+// The hand makes its basket as hard to shift as the whole pile, or the riders would twist it over.
+fn Yard.braced_bodies(self, heft: F64) -> List<Body> {
+  var bodies = @bodies()
+  if @hand is some(hold) {
+    bodies[bearing.first_basket_index + hold.id] = @baskets[hold.id].body.braced(heft)
+  }
+
+  bodies
 }
 
 fn Yard.bodies(self) -> List<Body> { bearing.line_up(@porter.head(), @finger?.body, @baskets) }
@@ -359,15 +390,13 @@ fn Yard.steer_finger(edit self) {
   @finger = if tip.is_gone() { none } else { tip }
 }
 
-fn Yard.move_bodies(edit self) {
-  spec before = old @bodies()
+fn Yard.move_bodies(edit self, heft: F64) {
+  proved require 1.0 <= heft <= 44.0
+  spec before = old @braced_bodies(heft)
   claim @baskets.size == old @baskets.size
   claim every id, one in old @baskets { @baskets[id].load == one.load }
   claim every id, one in old @baskets {
-    identical(
-      @baskets[id].body,
-      laws.after_tick(one.body, bearing.first_basket_index + id, @contacts),
-    )
+    identical(@baskets[id].body, after_tick(one.body, id, old @hand, heft, @contacts))
   }
 
   // Whatever the porter does, a basket that isn't in contact with anything flies freely.
@@ -384,11 +413,17 @@ fn Yard.move_bodies(edit self) {
   claim laws.are_all_found(@contacts, before, before.size)
   claim @has_fresh_footings()
 
-  var bodies = @bodies()
+  proof if @hand is some(hold) { basket.still_has_weight(@baskets[hold.id], heft) }
+
+  var bodies = @braced_bodies(heft)
   contacts = physics.step(edit bodies, @contacts)
   if edit @finger is some(tip) { tip.body = bodies[bearing.finger_index] }
   footings = bearing.footings(bodies, contacts, @gripped())
   @contacts = contacts
+  if @hand is some(hold) {
+    bodies[bearing.first_basket_index + hold.id].unbrace(@baskets[hold.id].body)
+  }
+
   for id in 0..@baskets.size {
     (footing, seat) = footings[id]
     @baskets[id] = Basket {
