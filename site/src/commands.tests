@@ -1,5 +1,5 @@
 import test_tabs { css, role, wait }
-import ./screen { basket, loads, open_page, pixel, spot }
+import ./screen { basket, loads, open_page, open_with_feathers_under, pixel, spot, tally }
 
 with test_tabs
 
@@ -39,6 +39,22 @@ test "the keys can lift one basket off, and set it down off center" {
   wait(2s)
   expect tab.count(css(".basket.stacked")) == 7
   expect (spot(tab, basket(6)).x - spot(tab, basket(5)).x).is_near(12.0, 1.0)
+}
+
+test "the keys can carry off feathers with ten melons on them" {
+  set_time_limit(180s)
+  tab = open_with_feathers_under(10)
+  start = spot(tab, basket(0))
+  for (key, presses) in [("down", 5), ("c", 1), ("up", 8), ("right", 15)] {
+    for _ in 0..presses {
+      tab.press(key)
+      wait(150ms)
+    }
+  }
+
+  wait(2s)
+  expect (spot(tab, basket(0)) - start - vec2(60.0, 32.0)).length() < 5.0
+  expect tally(tab) == [0, 11, 0, 0]
 }
 
 test "the keys can carry a basket to each edge of the window, as a mouse can, but not out of it" {

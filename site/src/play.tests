@@ -1,6 +1,6 @@
 import test_tabs { BrowserTab, css, wait }
 import ./commands
-import ./screen { basket, loads, open_page, pixel, point_to, spot }
+import ./screen { basket, loads, open_page, open_with_feathers_under, pixel, point_to, spot, tally }
 
 with test_tabs
 
@@ -50,6 +50,31 @@ test "lifting a basket lifts those that rest on it" {
   tab = open_page()
   lift(tab, 4, spot(tab, basket(4)) + vec2(0.0, 12.0))
   expect tab.count(css(".basket.held")) == 3 and tab.count(css(".basket.stacked")) == 4
+}
+
+test "feathers can be dragged up from under melons, and lowered back" {
+  set_time_limit(180s)
+  melons = each(4, 10)
+  tab = open_with_feathers_under(melons)
+  start = spot(tab, basket(0))
+  point_to(tab, start)
+  tab.pointer_down()
+  for step in 1..=10 {
+    point_to(tab, start + vec2(0.0, 3.0 * F64(step)))
+    wait(100ms)
+  }
+
+  wait(2s)
+  expect (spot(tab, basket(0)) - start - vec2(0.0, 30.0)).length() < 5.0
+  expect tally(tab) == [0, melons + 1, 0, 0] and tab.count(css(".weakest")) == 0
+  for step in reverse 0..10 {
+    point_to(tab, start + vec2(0.0, 3.0 * F64(step)))
+    wait(200ms)
+  }
+
+  tab.pointer_up()
+  wait(5s)
+  expect tally(tab) == [melons + 1, 0, 0, 0] and tab.count(css(".weakest")) == 1
 }
 
 test "dragging from a button loads just one basket, even if it's the eleventh" {

@@ -1,5 +1,5 @@
 // Helpers that read the picture back.
-import test_tabs { BrowserTab, css, open_tab }
+import test_tabs { BrowserTab, css, open_tab, wait }
 import vectors { vec2 }
 import ./body { Vector }
 
@@ -7,6 +7,22 @@ pub fn open_page() -> BrowserTab {
   tab = open_tab("/")
   tab.set_frame_rate(20)
   tab
+}
+
+pub fn open_with_feathers_under(melons: Int) -> BrowserTab {
+  tab = open_page()
+  tab.click("Clear")
+  tab.press("f")
+  for _ in 0..melons { tab.press("m") }
+
+  wait(1s * (melons + 3))
+  expect tally(tab) == [melons + 1, 0, 0, 0]
+  tab
+}
+
+// How many are shown as stacked, held, falling and grounded.
+pub fn tally(tab: BrowserTab) -> List<Int> {
+  tab.texts(css(".tally dd")).filter_map(count => count.to_int())
 }
 
 // The numbers in an attribute such as "translate(1 2) rotate(3)" or "M 1 2 L 3 4".
