@@ -10,19 +10,6 @@ It's a web page of HTML and SVG, written in Stet. Stet's pages are experimental.
     stet test           # some of the tests need Chromium
     stet prove
 
-## Questions for the owner
-
-The spec doesn't settle these. Each says what happens today, and then the alternative.
-
-- **May the rope follow him?** It aims for the top of the tower, so its basket goes where he goes,
-  without contact, and is let go at his speed. A fixed rope would miss him whenever he had moved.
-- **Should a basket that lies across two share its weight between them?** It counts wholly on one.
-  Melons that bridge two baskets of feathers can then read "Tipping!" while they stand still. Sharing
-  would need joints that are judged from the contacts' forces.
-- **Is a basket stacked while it bounces less than 3 cm?** It is, though it touches nothing for a
-  moment. Otherwise it would be falling, and he would stop tending it.
-- **Should a tower outlast a reload, or Clear?** Nothing is saved, and Clear can't be undone.
-
 ## Using it
 
 - **Prod.** Tap one side of a basket, or press in the air and drag your finger into the tower. He
@@ -41,7 +28,8 @@ against a slow measurement.
 
 **Every basket is in exactly one place: stacked, held, falling or grounded.** A basket's place is
 that of whatever it rests on, so those that ride on a held basket, or on your finger, are held too.
-One that you let go is held until the next tick.
+One that you let go is held until the next tick, and one that bounces less than 3 cm is still
+stacked. A tower doesn't outlast a reload or Clear.
 
 - Proved: the four counts add up to the number of baskets, which is never over eleven. As time
   passes, no basket vanishes, and none appears unless it's on order. Your hand and the rope never
@@ -55,7 +43,8 @@ One that you let go is held until the next tick.
 
 **The porter answers the joint that's nearest to tipping, judged from all the weight above it.**
 That's the joint whose weight could lean the fewest degrees more, allowing for its swing. A basket
-that lies across two others counts wholly on the one that's under its middle.
+that lies across two others counts wholly on the one that's under its middle. That's a known
+limit: melons that bridge two baskets of feathers can read "Tipping!" while they stand still.
 
 - Proved: there's a joint under every stacked basket and no other, and it spans that basket's
   contact with its support, carried on to the tick's end. Its weight, center, swing and degrees to
@@ -99,17 +88,18 @@ back. He has pulled up when he's slower than 0.02 m/s, even if he's frozen or on
   that the baskets feel, and that the numbers stay finite, since a NaN would pass those limits.
 
 Only the pad on his head is solid, so fallen baskets pass in front of his body. The rope is your
-tool and not his. Its basket is proved to touch nothing until it's let go, and it waits for anything
-that's in its way. A basket on the tower counts as spilled once it, or one below it, has rolled too
-far to rock back. Restack takes all of those off before it puts any back.
+tool and not his, and follows him because it aims as your hand would. Its basket is proved to touch
+nothing until it's let go, and it waits for anything that's in its way. A basket on the tower counts
+as spilled once it, or one below it, has rolled too far to rock back. Restack takes all of those off
+before it puts any back.
 
 **Your hand lifts and carries any basket with whatever rides on it,** up to feathers under ten
 melons. The riders rest by friction alone, so a jerk can spill them. For a tall pile, holding down
 the left or right arrow is a jerk, so tap it.
 
 - Proved: the hand acts on no basket but the one that it grips.
-- Only tested: that it's strong and steady enough, that it presses on him no harder for having
-  riders, and how a lone basket follows it.
+- Only tested: that it's strong and steady enough, that a heavy pile doesn't let it crush him,
+  and how a lone basket follows it.
 
 The controls, gestures, drawing and layout are only tested, in a simulated browser and in Chromium.
 The tests check that sound can be switched on, and not how it sounds.
