@@ -51,7 +51,7 @@ limit: melons that bridge two baskets of feathers can read "Tipping!" while they
   spare follow the formulas in tipping.stet, from the load, position, speed and spin of every basket
   that bears on it. A load's weight is the mass that the physics moves.
 - Proved: unless you freeze him, each of his moves is his answer to the joint with the least to
-  spare. If any joint is judged to be tipping, so is the one that he answers.
+  spare, out of breath or not. If any joint is judged to be tipping, so is the one that he answers.
 - Only tested: that those formulas foretell a fall, the speed that's found for a joint's support,
   and that his answers go the right way and save towers. The formulas take a pile for one rigid
   pendulum, so they're an estimate when it slides or bends.
@@ -67,8 +67,8 @@ stretches them.
 - Only tested: that nothing but his top speed holds him back until then, and that he says so. No
   other remark cuts that short, and he laments a spill afterward.
 
-**Wherever he pulls up more than 3 m from home, that spot becomes his home.** From nearer, he strolls
-back. He has pulled up when he's slower than 0.02 m/s, even if he's frozen or only turning round.
+**Wherever he pulls up more than 3 m from home, that spot becomes his home.** From nearer, he
+strolls back. He has pulled up once he's under 0.02 m/s, even if he's frozen or only turning round.
 
 - Proved: home moves then and only then, to where he is. Clear doesn't move it.
 - Only tested: that he strolls home and stays there.
@@ -94,8 +94,8 @@ as spilled once it, or one below it, has rolled too far to rock back. Restack ta
 before it puts any back.
 
 **Your hand lifts and carries any basket with whatever rides on it,** up to feathers under ten
-melons. The riders rest by friction alone, so a jerk can spill them. For a tall pile, holding down
-the left or right arrow is a jerk, so tap it.
+melons. The riders rest by friction alone, so a jerk can spill them. Under ten melons, more than
+about ten presses a second of the left or right arrow is a jerk.
 
 - Proved: the hand acts on no basket but the one that it grips.
 - Only tested: that it's strong and steady enough, that a heavy pile doesn't let it crush him,
