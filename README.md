@@ -10,6 +10,14 @@ It's a web page of HTML and SVG, written in Stet. Stet's pages are experimental.
     stet test           # some of the tests need Chromium
     stet prove
 
+## Open questions
+
+- **Should the rope wait if he's prodded away from the cart after arriving?** It does, since coins
+  are for baskets taken "at the cart". It goes on once he's back within 1.5 m. The clock has stopped
+  by then, so if you freeze him out there, the errand lasts until you unfreeze him or press Clear.
+- **Is a basket that lies overturned on his tower sold?** It is, since it's stacked, and the errand
+  couldn't end otherwise. Restack would call it spilled, but only grounded ones earn nothing.
+
 ## Using it
 
 - **Prod.** Tap one side of a basket, or press in the air and drag your finger into the tower. He
@@ -19,6 +27,10 @@ It's a web page of HTML and SVG, written in Stet. Stet's pages are experimental.
   you're aiming at, carry it with the arrow keys, and press C again. Restack fetches the spilled ones.
 - **Watch.** The dashed line is the weakest joint. The dot is the center of the weight above it,
   and the arrow is where that's heading. Try slow motion, or freeze him to see how much he helps.
+- **Send.** Choose Breeze, Squall or Gale, or press W, and then press Send, or E. He carries the
+  tower through three gusts to a cart, where it's sold. Try to beat your best in each weather.
+- **Find.** A marker at the window's edge gives the distance to a cart that's out of view, to the
+  nearest meter. Another counts the grounded baskets that lie out of view that way.
 
 ## The rules
 
@@ -69,6 +81,7 @@ stretches them.
 
 **Wherever he pulls up more than 3 m from home, that spot becomes his home.** From nearer, he
 strolls back. He has pulled up once he's under 0.02 m/s, even if he's frozen or only turning round.
+On an errand, though, the cart is his home wherever he pulls up.
 
 - Proved: home moves then and only then, to where he is. Clear doesn't move it.
 - Only tested: that he strolls home and stays there.
@@ -100,6 +113,32 @@ about ten presses a second of the left or right arrow is a jerk.
 - Proved: the hand acts on no basket but the one that it grips.
 - Only tested: that it's strong and steady enough, that a heavy pile doesn't let it crush him,
   and how a lone basket follows it.
+
+### Errands
+
+**Send needs a stacked basket, with none held, falling or on order, and no errand under way.** A
+cart, which isn't solid, then stands 10 m to his right. Until the errand ends you can prod and
+freeze him, but you can't load, pick up, Restack or change the weather.
+
+**Gusts start 3, 7 and 11 seconds after Send, and last a second each.** They blow left, right and
+left, and push every basket at its center: 6 N in a Breeze, 9 N in a Squall and 14 N in a Gale. They
+don't push him, and there are none once he has arrived. Leaves blow from a second beforehand.
+
+**Every coin is for a basket that the rope took from his tower at the cart, and none is paid for
+twice.** He has arrived once he's within 1.5 m of the cart and under 0.1 m/s. The rope then takes
+the stacked baskets one at a time, from the top. Each is held until it reaches the cart, and is then
+sold and leaves the yard. Melons earn 1 coin, bread 2 and feathers 3. Apart from Clear, only a sale
+removes a basket.
+
+**An errand ends when no basket is stacked, held or falling, at Clear, or if he hasn't arrived 60
+seconds after Send.** It earns just what was sold, so a basket that's still on the rope at Clear
+earns nothing. The cart goes, and his home is where he is. How it ended shows until the next Send,
+even through Clear, and he remarks on it.
+
+**A best never goes down.** It's the most coins that one finished errand has earned in that weather,
+and a tie doesn't beat it. Bests outlast Clear and a reload, and a browser's tabs share them. An
+errand and the choice of weather don't outlast a reload. If the browser can't store the bests, they
+last until the page is closed, and if what's stored is unreadable, they start from 0.
 
 The controls, gestures, drawing and layout are only tested, in a simulated browser and in Chromium.
 The tests check that sound can be switched on, and not how it sounds.
