@@ -1,6 +1,7 @@
 import vectors { vec2 }
 import ./basket { Load }
 import ./body { Body, Vector }
+import ./errand { Weather }
 import ./physics
 import ./yard { Yard }
 
@@ -27,6 +28,23 @@ pub fn after_two_seconds(loads: [Load]) -> Yard {
   var scene = Yard(loads)
   run(edit scene, 2.0)
   scene
+}
+
+pub fn sent(loads: [Load], weather: Weather = :breeze) -> Yard {
+  var scene = after_two_seconds(loads)
+  scene.send(weather)
+  expect scene.is_on_errand()
+  scene
+}
+
+// Runs until the condition holds, which it has to within that many seconds.
+pub fn run_until(edit scene: Yard, seconds: Int, condition: fn(Yard) -> Bool) {
+  var ticks = 0
+  while not condition(scene) {
+    scene.advance()
+    ticks += 1
+    expect ticks <= seconds * 240
+  }
 }
 
 // The opening tower, just as its bottom basket is shoved for the sixth time. He can't settle it.

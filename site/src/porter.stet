@@ -53,11 +53,21 @@ pub data Porter {
   effort: Effort = Effort {},
   // The x that he strolls back to.
   home: F64 = 0.0,
+  // On an errand, his home stays at the cart wherever he pulls up.
+  is_home_fixed: Bool = false,
   // How many more ticks he can run for.
   breath: Breath = full_breath,
 }
 
 pub fn Porter.is_out_of_breath(self) -> Bool { @breath == 0 }
+
+pub fn Porter.set_off_for(edit self, cart: F64) { (@home, @is_home_fixed) = (cart, true) }
+pub fn Porter.settle_here(edit self) { (@home, @is_home_fixed) = (@x, false) }
+
+// The two differ in nothing but their homes.
+pub spec fn Porter.moves_like(self, other: Porter) -> Bool {
+  identical(self, Porter { ..other, home: @home, is_home_fixed: @is_home_fixed })
+}
 
 // The only part of him that the baskets can feel.
 pub fn Porter.head(self) -> Body {
@@ -84,15 +94,20 @@ pub fn Porter.after(self, wanted: Effort, burden: F64) -> Porter {
     result.speed.abs() <= @speed.abs() - 0.006
   }
 
-  // His home moves just when he pulls up over 3 m from it, and then it moves to where he is.
+  // Unless it's fixed, his home moves just when he pulls up over 3 m from it, to where he is.
   spec has_stopped_far_off = result.speed.abs() < 0.02 and (result.x - @home).abs() > 3.0
-  claim identical(result.home, if has_stopped_far_off { result.x } else { @home })
+  claim identical(
+    result.home,
+    if has_stopped_far_off and not @is_home_fixed { result.x } else { @home },
+  )
+  claim result.is_home_fixed == @is_home_fixed
 
   effort = @effort + (@within_limits(wanted) - @effort) * (tick / reaction_time)
   sag = burden / sprung_kilos + knee_stiffness * (effort.crouch - @crouch) - knee_damping * @sinking
   x = @x + @speed * tick
   speed = limited(@speed + effort.thrust * tick, @speed_limit())
   is_tiring = speed.abs() > fastest_walk or @is_out_of_breath() and speed != 0.0
+  is_stranded = speed.abs() < standstill and (x - @home).abs() > longest_stroll
   Porter {
     x,
     speed,
@@ -100,7 +115,8 @@ pub fn Porter.after(self, wanted: Effort, burden: F64) -> Porter {
     crouch: @crouch + @sinking * tick,
     sinking: @sinking + sag * tick,
     effort,
-    home: if speed.abs() < standstill and (x - @home).abs() > longest_stroll { x } else { @home },
+    home: if is_stranded and not @is_home_fixed { x } else { @home },
+    is_home_fixed: @is_home_fixed,
     breath: if is_tiring { max(@breath - 1, 0) } else { full_breath },
   }
 }
@@ -120,12 +136,13 @@ fn Porter.within_limits(self, wanted: Effort) -> Effort {
   }
 }
 
-// `moments` has him at each tick of a run, and `causes` has what he wanted and bore at each.
+// `moments` has him at each tick of a run, and `causes` has what he wanted and bore at each. An
+// errand may begin or end at any of them.
 spec fn is_one_run(moments: [Porter], causes: [(Effort, F64)]) -> Bool {
   causes.size == moments.size
     and (every man in moments { man.speed.abs() > 0.8 })
     and every at in 1..moments.size {
-      identical(moments[at], moments[at - 1].after(causes[at].0, causes[at].1))
+      moments[at].moves_like(moments[at - 1].after(causes[at].0, causes[at].1))
     }
 }
 

@@ -3,6 +3,7 @@ import vectors { vec2 }
 import ./basket { Basket, Load, footings_of }
 import ./bearing
 import ./body { Body, Vector, origin }
+import ./errand { Ending, Errand, Outcome, Weather }
 import ./finger { Direction, Finger, Strength }
 import ./hoist { Hoist, Order, drop_point, has_arrived, loft_height }
 import ./joints
@@ -24,6 +25,9 @@ pub type Yard {
   pub readonly finger: Finger? = none,
   pub readonly hand: Hold? = none,
   pub readonly hoist: Hoist = Hoist {},
+  pub readonly errand: Errand? = none,
+  // How the last errand ended, until the next one begins.
+  pub readonly outcome: Outcome? = none,
   pub is_porter_frozen: Bool = false,
   contacts: List<Contact> = [],
 }
@@ -44,6 +48,14 @@ pub type Yard {
     one.footing.on == :grip or bearing.is_borne_out(id, one.footing.on, one.seat, @contacts)
   }
   claim places.is_sound(footings_of(@baskets))
+  // On an errand, the cart is his home, and nothing is in the person's hand or on order.
+  claim @porter.is_home_fixed == (@errand is not none)
+  claim if @errand is some(trip) {
+    identical(@porter.home, trip.cart)
+      and @hand is none
+      and @hoist.orders.is_empty()
+      and @outcome is none
+  }
 
 // A yard in which the porter already carries these loads, from the bottom up.
 pub fn Yard.new(loads: [Load]) -> Yard {
@@ -110,10 +122,14 @@ pub fn Yard.tower(self) -> List<Size> {
 // How many more baskets can be loaded, allowing for those that are on order.
 pub fn Yard.room(self) -> Int { most_baskets - @baskets.size - @hoist.fresh_orders() }
 
+pub fn Yard.is_on_errand(self) -> Bool { @errand is not none }
+pub fn Yard.can_load(self) -> Bool { @room() > 0 and not @is_on_errand() }
+
 pub fn Yard.order(edit self, load: Load) {
   claim identical(@baskets, old @baskets) and identical(@porter, old @porter)
+  claim if old @is_on_errand() { identical(self, old self) }
 
-  if @room() > 0 { @hoist.orders.push(:fresh(load)) }
+  if @can_load() { @hoist.orders.push(:fresh(load)) }
 }
 
 // The baskets that have gone over. Any on the tower come first, since nothing would stand on those.
@@ -133,15 +149,56 @@ pub fn Yard.strays(self) -> List<Size> {
 
 pub fn Yard.restack(edit self) {
   claim identical(@baskets, old @baskets) and identical(@porter, old @porter)
+  claim if old @is_on_errand() { identical(self, old self) }
 
+  if @is_on_errand() { return }
   for id in @strays() { @hoist.orders.push(:fetch(id)) }
 }
 
-// Takes away all the baskets, including any that are on order.
-pub fn Yard.clear(edit self) {
-  claim identical(@porter, old @porter)
+pub fn Yard.can_send(self) -> Bool {
+  @count(:stacked) > 0
+    and @count(:held) + @count(:falling) == 0
+    and @hoist.orders.is_empty()
+    and not @is_on_errand()
+}
 
-  self = Yard { porter: @porter, is_porter_frozen: @is_porter_frozen }
+pub fn Yard.send(edit self, weather: Weather) {
+  claim identical(@baskets, old @baskets) and @porter.moves_like(old @porter)
+
+  spec is_ready = old @errand is none
+    and old @hoist.orders.is_empty()
+    and (old @places()).has(:stacked)
+    and every place in old @places() { place is :stacked | :grounded }
+  claim if is_ready {
+    identical(@errand, some(Errand { weather, cart: @porter.x + 10.0, cargo: @count(:stacked) }))
+  } else {
+    identical(self, old self)
+  }
+
+  if not @can_send() { return }
+  trip = Errand(weather, @porter, @count(:stacked))
+  @porter.set_off_for(trip.cart)
+  (@errand, @outcome) = (trip, none)
+}
+
+fn Yard.end_errand(edit self, ending: Ending) {
+  trip = @errand else return
+  @porter.settle_here()
+  (@errand, @outcome) = (none, Outcome { errand: trip, ending })
+}
+
+// Takes away all the baskets, including any that are on order, and calls off any errand.
+pub fn Yard.clear(edit self) {
+  claim @porter.moves_like(old @porter) and @errand is none
+  claim if old @errand is some(trip) {
+    identical(@outcome, some(Outcome { errand: trip, ending: :called_off }))
+      and identical(@porter.home, @porter.x)
+  } else {
+    identical(@outcome, old @outcome) and identical(@porter, old @porter)
+  }
+
+  @end_errand(:called_off)
+  self = Yard { porter: @porter, outcome: @outcome, is_porter_frozen: @is_porter_frozen }
 }
 
 // There's only one finger, so this does nothing while that's being guided.
@@ -184,27 +241,33 @@ pub fn Yard.basket_near(self, point: Vector, reach: F64) -> Size? {
 }
 
 pub fn Yard.pick_up(edit self, id: Size) {
-  claim if id < @baskets.size and @hoist.slung != id { @hand?.id == id }
+  claim if old @is_on_errand() {
+    identical(self, old self)
+  } else if id < @baskets.size and @hoist.slung != id {
+    @hand?.id == id
+  }
+
   claim @baskets.size == old @baskets.size
   claim every other, one in old @baskets { identical(@baskets[other].body, one.body) }
   claim identical(@porter, old @porter)
 
-  if id < @baskets.size and @hoist.slung != id {
+  if id < @baskets.size and @hoist.slung != id and not @is_on_errand() {
     @hand = Hold { id, goal: @baskets[id].body.position }
     @baskets[id].footing = places.in_grip
   }
 }
 
-// Puts a new basket in the person's hand. It returns false if there are too many, or if something
-// is in the way.
+// Puts a new basket in the person's hand. It returns false if there are too many, if something
+// is in the way, or if he's on an errand.
 pub fn Yard.pick_up_new(edit self, load: Load, point: Vector) -> Bool {
   claim @baskets.size == old @baskets.size + (if result { 1 } else { 0 })
   claim if result { @hand?.id == old @baskets.size }
   claim every other, one in old @baskets { identical(@baskets[other].body, one.body) }
   claim identical(@porter, old @porter)
+  claim if old @is_on_errand() { identical(self, old self) }
 
   new = Basket(load, above_ground(point))
-  if @room() <= 0 or not @has_space_for(new.body) { return false }
+  if not @can_load() or not @has_space_for(new.body) { return false }
   id = @add(new) else return false
   @pick_up(id)
   true
@@ -232,17 +295,24 @@ pub fn Yard.advance(edit self) {
   claim every id, one in old @baskets { @baskets[id].load == one.load }
 
   // The porter's every move is his answer to the weakest joint.
-  claim if not old @is_porter_frozen {
-    identical(
-      @porter,
-      old @porter.after(reflex.respond(@porter, joints.weakest(@baskets)), @burden()),
-    )
-  }
+  spec answered = old @porter.after(reflex.respond(@porter, joints.weakest(@baskets)), @burden())
+  claim if not old @is_porter_frozen { @porter.moves_like(answered) }
 
   // The limits of his body hold while he's frozen, too.
-  claim if old @is_porter_frozen {
-    identical(@porter, old @porter.after(reflex.stand_still(@porter), @burden()))
-  }
+  spec stilled = old @porter.after(reflex.stand_still(@porter), @burden())
+  claim if old @is_porter_frozen { @porter.moves_like(stilled) }
+
+  // His home is where that leaves it, unless an errand has just ended.
+  claim identical(
+    @porter.home,
+    if old @is_on_errand() and not @is_on_errand() {
+      @porter.x
+    } else if old @is_porter_frozen {
+      stilled.home
+    } else {
+      answered.home
+    },
+  )
 
   // Unless it's on the rope, a basket is moved by gravity, its contacts and the person's hand
   // alone.
@@ -296,6 +366,15 @@ pub fn Yard.advance(edit self) {
   }
 
   @porter = moved_porter
+  @mind_errand()
+}
+
+fn Yard.mind_errand(edit self) {
+  var trip = @errand else return
+  trip.advance(@porter)
+  ending = trip.ending(@count(:grounded) < @baskets.size)
+  @errand = trip
+  if ending is some(how) { @end_errand(how) }
 }
 
 // This says more than the Yard's claims, since a basket that's let go is held until the next tick.

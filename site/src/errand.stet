@@ -1,0 +1,56 @@
+// One trip to the cart: its weather, its clock, and how it ended.
+import ./porter { Porter }
+
+pub table Weather | label: Str {
+  breeze          | "Breeze"
+  squall          | "Squall"
+  gale            | "Gale"
+}
+
+pub table Ending | label: Str {
+  spilled        | "All spilled"
+  too_late       | "Too late"
+  called_off     | "Called off"
+}
+
+const ticks_a_second = 240
+const time_allowed = 60 * ticks_a_second
+
+const road_length = 10.0
+
+// He has arrived once he's this near the cart, and slower than this.
+const cart_reach = 1.5
+const arrival_speed = 0.1
+
+pub data Errand {
+  weather: Weather,
+  // The x of the middle of the cart.
+  cart: F64,
+  // How many baskets were stacked when he set off.
+  cargo: Size,
+  // The time that he has spent on the road. It stops when he arrives.
+  ticks: Size = 0,
+  has_arrived: Bool = false,
+}
+
+pub data Outcome { errand: Errand, ending: Ending }
+
+pub fn Errand.new(weather: Weather, man: Porter, cargo: Size) -> Errand {
+  Errand { weather, cart: man.x + road_length, cargo }
+}
+
+pub fn Errand.seconds_left(self) -> Int { (time_allowed - @ticks).ceil_div(ticks_a_second) }
+pub fn Errand.is_near_cart(self, man: Porter) -> Bool { (man.x - @cart).abs() <= cart_reach }
+
+// Counts a tick, which has left the porter as he's given.
+pub fn Errand.advance(edit self, man: Porter) {
+  if @has_arrived { return }
+  @ticks += 1
+  @has_arrived = @is_near_cart(man) and man.speed.abs() < arrival_speed
+}
+
+// How it ends, if it's over. `has_baskets` is whether any is stacked, held or falling.
+pub fn Errand.ending(self, has_baskets: Bool) -> Ending? {
+  if not has_baskets { return Ending.spilled }
+  if not @has_arrived and @ticks >= time_allowed { Ending.too_late } else { none }
+}
