@@ -1,10 +1,11 @@
 // One trip to the cart: its weather, its clock, and how it ended.
+import ./finger { Direction }
 import ./porter { Porter }
 
-pub table Weather | label: Str {
-  breeze          | "Breeze"
-  squall          | "Squall"
-  gale            | "Gale"
+pub table Weather | label: Str | newtons: F64 {
+  breeze          | "Breeze"   | 6.0
+  squall          | "Squall"   | 9.0
+  gale            | "Gale"     | 14.0
 }
 
 pub table Ending | label: Str {
@@ -21,6 +22,9 @@ const road_length = 10.0
 // He has arrived once he's this near the cart, and slower than this.
 const cart_reach = 1.5
 const arrival_speed = 0.1
+
+// Each gust starts this many seconds after Send, and lasts for one.
+const gusts: List<(Int, Direction)> = [(3, :left), (7, :right), (11, :left)]
 
 pub data Errand {
   weather: Weather,
@@ -41,6 +45,31 @@ pub fn Errand.new(weather: Weather, man: Porter, cargo: Size) -> Errand {
 
 pub fn Errand.seconds_left(self) -> Int { (time_allowed - @ticks).ceil_div(ticks_a_second) }
 pub fn Errand.is_near_cart(self, man: Porter) -> Bool { (man.x - @cart).abs() <= cart_reach }
+
+// The force on each basket during the next tick, in newtons to the right.
+pub fn Errand.wind(self) -> F64 {
+  spec force = match @weather {
+    :breeze => 6.0
+    :squall => 9.0
+    :gale => 14.0
+  }
+
+  claim result
+    == if @has_arrived {
+      0.0
+    } else if 3 * 240 <= @ticks < 4 * 240 or 11 * 240 <= @ticks < 12 * 240 {
+      -force
+    } else if 7 * 240 <= @ticks < 8 * 240 {
+      force
+    } else {
+      0.0
+    }
+
+  if @has_arrived { return 0.0 }
+  (_, direction) =
+    gusts.first_where(((start, _)) => start == @ticks / ticks_a_second) else return 0.0
+  direction.sign * @weather.newtons
+}
 
 // Counts a tick, which has left the porter as he's given.
 pub fn Errand.advance(edit self, man: Porter) {

@@ -133,3 +133,30 @@ test "Clear calls off an errand where he is, and its outcome lasts until the nex
   scene.send(:gale)
   expect scene.outcome is none and (scene.errand?.cart else 0.0).is_near(18.0, 0.05)
 }
+
+test "gusts blow left, right and left for a second each, at 3, 7 and 11 seconds" {
+  (weather, force) = each((Weather.breeze, 6.0), (Weather.squall, 9.0), (Weather.gale, 14.0))
+  var trip = Errand(weather, Porter {}, 1), pushes = List.filled(60, 0.0)
+  for tick in 0..60 * 240 {
+    pushes[tick / 240] += trip.wind()
+    trip.advance(Porter {})
+  }
+
+  var expected = List.filled(60, 0.0)
+  (expected[3], expected[7], expected[11]) = (-240.0 * force, 240.0 * force, -240.0 * force)
+  expect pushes == expected
+}
+
+test "there's no wind once he has arrived, even in the middle of a gust" {
+  var trip = Errand { weather: :gale, cart: 0.0, cargo: 1, ticks: 7 * 240 + 100 }
+  expect trip.wind() == 14.0
+  trip.advance(Porter {})
+  expect trip.wind() == 0.0
+}
+
+test "a tower that he carries falls in a Gale, but not in a Breeze" {
+  (weather, stacked) = each((Weather.breeze, 7), (Weather.gale, 0))
+  var scene = sent(List.filled(7, Load.feathers), weather: weather)
+  run(edit scene, 16.0)
+  expect scene.count(:stacked) == stacked
+}

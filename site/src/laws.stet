@@ -30,6 +30,13 @@ pub spec fn weighed_down(start: Body) -> Body {
   Body { ..start, velocity: Vector { ..start.velocity, y: start.velocity.y - gravity * tick } }
 }
 
+// A gust pushes at the center, so it doesn't turn the body.
+pub spec fn blown(start: Body, newtons: F64) -> Body {
+  if newtons == 0.0 { return start }
+  gain = newtons * tick * start.inverse_mass
+  Body { ..start, velocity: Vector { ..start.velocity, x: start.velocity.x + gain } }
+}
+
 pub spec fn coasted(start: Body) -> Body {
   Body {
     ..start,

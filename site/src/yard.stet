@@ -314,13 +314,19 @@ pub fn Yard.advance(edit self) {
     },
   )
 
-  // Unless it's on the rope, a basket is moved by gravity, its contacts and the person's hand
-  // alone.
+  // Unless it's on the rope, a basket is moved by gravity, its contacts, the wind and the
+  // person's hand alone.
   claim every id, one in old @baskets {
     @hoist.slung == id
       or identical(
         @baskets[id].body,
-        after_tick(handled(one, id, old @hand, old @heft()), id, old @hand, old @heft(), @contacts),
+        after_tick(
+          laws.blown(handled(one, id, old @hand, old @heft()), old @wind()),
+          id,
+          old @hand,
+          old @heft(),
+          @contacts,
+        ),
       )
   }
 
@@ -353,12 +359,13 @@ pub fn Yard.advance(edit self) {
   }
 
   moved_porter = @porter.after(wanted, @burden())
-  heft = @heft()
+  (heft, wind) = (@heft(), @wind())
   @work_tools(heft)
+  @blow(wind)
   spec steered = @braced_bodies(heft)
   @move_bodies(heft)
 
-  // The tools changed only speeds, so these are contacts between the outlines that it began with.
+  // Only speeds have changed, so these are contacts between the outlines that it began with.
   prove every contact in @contacts {
     laws.joins_outlines(contact, old @bodies()) and laws.is_unglued(contact, old @bodies())
   } by {
@@ -399,6 +406,21 @@ fn Yard.work_tools(edit self, heft: F64) {
   @steer_finger()
   @work_hoist()
   if @hand is some(hold) { @baskets[hold.id].draw_toward(hold.goal, origin, tick, heft) }
+}
+
+fn Yard.wind(self) -> F64 { @errand?.wind() else 0.0 }
+
+fn Yard.blow(edit self, newtons: F64) {
+  claim identical(self, Yard { ..old self, baskets: @baskets })
+    and @baskets.size == old @baskets.size
+  claim every id, one in old @baskets {
+    identical(@baskets[id], Basket { ..one, body: laws.blown(one.body, newtons) })
+  }
+
+  if newtons == 0.0 { return }
+  for edit one in @baskets {
+    one.body.velocity.x += newtons * tick * one.body.inverse_mass
+  }
 }
 
 // A basket's body once it's off the rope, and has been tugged by the hand if it's in that.
