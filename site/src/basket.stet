@@ -6,10 +6,10 @@ import ./places { Footing }
 
 pub const shape = Shape { half_base: 0.18, half_top: 0.24, half_height: 0.135 }
 
-pub table Load | label: Str | kilos: u8 {
-  bread        | "Bread"    | 4
-  melons       | "Melons"   | 8
-  feathers     | "Feathers" | 2
+pub table Load | label: Str | kilos: u8 | price: u8 {
+  bread        | "Bread"    | 4         | 2
+  melons       | "Melons"   | 8         | 1
+  feathers     | "Feathers" | 2         | 3
 }
 
 // The stretch of rim, head or ground that's under a basket, and how fast that's moving.

@@ -1,4 +1,7 @@
-// One trip to the cart: its weather, its clock, and how it ended.
+// One trip to the cart: its weather, its clock, what was sold, and how it ended.
+import vectors { vec2 }
+import ./basket { Load }
+import ./body { Vector }
 import ./finger { Direction }
 import ./porter { Porter }
 
@@ -9,6 +12,7 @@ pub table Weather | label: Str | newtons: F64 {
 }
 
 pub table Ending | label: Str {
+  delivered      | "Delivered"
   spilled        | "All spilled"
   too_late       | "Too late"
   called_off     | "Called off"
@@ -18,6 +22,9 @@ const ticks_a_second = 240
 const time_allowed = 60 * ticks_a_second
 
 const road_length = 10.0
+
+// Baskets are set down this far from the foot of the cart's middle, so as not to be behind him.
+const bed_offset: Vector = vec2(0.72, 0.8)
 
 // He has arrived once he's this near the cart, and slower than this.
 const cart_reach = 1.5
@@ -35,6 +42,7 @@ pub data Errand {
   // The time that he has spent on the road. It stops when he arrives.
   ticks: Size = 0,
   has_arrived: Bool = false,
+  sold: List<Load> = [],
 }
 
 pub data Outcome { errand: Errand, ending: Ending }
@@ -45,6 +53,17 @@ pub fn Errand.new(weather: Weather, man: Porter, cargo: Size) -> Errand {
 
 pub fn Errand.seconds_left(self) -> Int { (time_allowed - @ticks).ceil_div(ticks_a_second) }
 pub fn Errand.is_near_cart(self, man: Porter) -> Bool { (man.x - @cart).abs() <= cart_reach }
+
+pub fn Errand.bed(self) -> Vector { vec2(@cart, 0.0) + bed_offset }
+
+pub fn Errand.coins(self) -> Size {
+  claim result
+    == @sold.count(load => load == :melons)
+      + 2 * @sold.count(load => load == :bread)
+      + 3 * @sold.count(load => load == :feathers)
+
+  @sold.sum(load => Size(load.price))
+}
 
 // The force on each basket during the next tick, in newtons to the right.
 pub fn Errand.wind(self) -> F64 {
@@ -80,6 +99,9 @@ pub fn Errand.advance(edit self, man: Porter) {
 
 // How it ends, if it's over. `has_baskets` is whether any is stacked, held or falling.
 pub fn Errand.ending(self, has_baskets: Bool) -> Ending? {
-  if not has_baskets { return Ending.spilled }
+  if not has_baskets {
+    return if @sold.is_empty() { Ending.spilled } else { Ending.delivered }
+  }
+
   if not @has_arrived and @ticks >= time_allowed { Ending.too_late } else { none }
 }

@@ -134,6 +134,102 @@ test "Clear calls off an errand where he is, and its outcome lasts until the nex
   expect scene.outcome is none and (scene.errand?.cart else 0.0).is_near(18.0, 0.05)
 }
 
+fn outcome_of(edit scene: Yard) -> Outcome {
+  run_until(edit scene, 90, has_ended)
+  scene.outcome else panic("it has ended")
+}
+
+test "the opening tower is sold from the top for 14 coins, and he then stays by the cart" {
+  var scene = sent(opening_loads)
+  run_until(edit scene, 30, has_arrived)
+  for sold in 0..7 {
+    run_until(edit scene, 1, now => now.count(:held) == 1)
+    run_until(edit scene, 2, now => now.count(:held) == 0 or now.count(:stacked) != 6 - sold)
+    expect scene.baskets.size == 6 - sold and scene.count(:stacked) == 6 - sold
+  }
+
+  end = outcome_of(edit scene)
+  expect end.ending == :delivered and end.errand.sold == opening_loads.reversed()
+  expect end.errand.coins() == 14 and scene.room() == 11
+  spot = scene.porter.x
+  run(edit scene, 60.0)
+  expect scene.porter.x.is_near(spot, 1.0)
+}
+
+fn load_and_send(edit scene: Yard, loads: [Load], weather: Weather) {
+  for load in loads { scene.order(load) }
+
+  run_until(edit scene, 20, now => now.count(:stacked) == loads.size)
+  run(edit scene, 2.0)
+  scene.send(weather)
+  expect scene.is_on_errand()
+}
+
+test "in a Squall, three melons hold down eight feathers, but eleven feathers all blow away" {
+  var scene = Yard([])
+  load_and_send(edit scene, List.filled(8, Load.feathers) + List.filled(3, Load.melons), :squall)
+  first = outcome_of(edit scene)
+  expect first.errand.sold.size == 11 and first.errand.coins() == 27
+
+  load_and_send(edit scene, List.filled(11, Load.feathers), :squall)
+  second = outcome_of(edit scene)
+  expect second.ending == :spilled and second.errand.seconds_left() > 0
+  expect second.errand.coins() == 0 and scene.count(:grounded) == 11
+  scene.restack()
+  run_until(edit scene, 30, now => now.count(:stacked) == 11)
+}
+
+test "a basket that's still on the rope at Clear earns nothing" {
+  var scene = sent([:melons, :bread, :feathers])
+  run_until(edit scene, 40, now => now.baskets.size == 2 and now.count(:held) == 1)
+  scene.clear()
+  run(edit scene, 5.0)
+  expect scene.outcome?.errand.sold == some([Load.feathers])
+}
+
+test "baskets on the ground earn nothing and stay put, whichever were loaded first" {
+  var scene = with_two_grounded()
+  grounded = scene.baskets[3..].map(one => one.body.position)
+  for _ in 0..2 { scene.order(:bread) }
+
+  run(edit scene, 4.0)
+  scene.send(:breeze)
+  expect outcome_of(edit scene).errand.coins() == 10
+  expect scene.places() == [:grounded, :grounded]
+  for id, one in scene.baskets { expect (one.body.position - grounded[id]).length() < 0.001 }
+}
+
+test "once he has arrived, the selling goes on past 60 seconds, and while he's frozen" {
+  var scene = sent(opening_loads)
+  run_until(edit scene, 30, now => now.porter.x > 8.0)
+  scene.is_porter_frozen = true
+  run_until(edit scene, 60, now => now.errand?.seconds_left() == 4)
+  scene.is_porter_frozen = false
+  run_until(edit scene, 4, now => now.porter.x > 8.6)
+  scene.is_porter_frozen = true
+  expect outcome_of(edit scene).errand.sold.size == 7
+}
+
+test "the rope waits while he's driven from the cart, and goes on when he's back" {
+  var scene = sent(opening_loads)
+  run_until(edit scene, 30, has_arrived)
+  scene.guide_finger(vec2(9.0, 2.3), vec2(9.0, 2.3), :right, :shove)
+  while scene.porter.x < 11.6 {
+    expect scene.is_on_errand()
+    scene.guide_finger(vec2(9.0, 2.3), vec2(20.0, 2.0), :right, :wallop)
+    scene.advance()
+  }
+
+  scene.let_go()
+  scene.is_porter_frozen = true
+  run(edit scene, 5.0)
+  left = scene.count(:stacked)
+  run(edit scene, 60.0)
+  expect scene.count(:stacked) == left > 0 and scene.count(:held) == 0
+  scene.is_porter_frozen = false
+  expect outcome_of(edit scene).ending == :delivered
+}
+
 test "gusts blow left, right and left for a second each, at 3, 7 and 11 seconds" {
   (weather, force) = each((Weather.breeze, 6.0), (Weather.squall, 9.0), (Weather.gale, 14.0))
   var trip = Errand(weather, Porter {}, 1), pushes = List.filled(60, 0.0)

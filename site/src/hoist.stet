@@ -1,4 +1,5 @@
-// The rope that brings baskets to the top of the tower, one at a time, and drops them there.
+// The rope that brings baskets to the top of the tower, one at a time, and drops them there. At
+// the end of an errand, it takes them off to the cart.
 import vectors { vec2 }
 import ./body { Body, Vector, limited }
 import ./basket { Basket, Load }
@@ -38,6 +39,15 @@ pub fn drop_point(summit: Body, head: Body) -> Vector {
 
 // Where to let go of a basket so that it misses the tower.
 pub fn beside(head: Body) -> Vector { head.position + vec2(1.0, 0.0) }
+
+// Where to pull a basket that's bound for the cart's bed. It rises until it's over that.
+pub fn toward_cart(cargo: Body, bed: Vector) -> Vector {
+  if (cargo.position.x - bed.x).abs() < 0.02 {
+    bed
+  } else {
+    vec2(bed.x, max(cargo.position.y, bed.y) + 0.06)
+  }
+}
 
 pub fn has_arrived(cargo: Basket, goal: Vector) -> Bool {
   (cargo.body.position - goal).length() < 0.015 and cargo.tilt().abs() < 0.02

@@ -290,9 +290,11 @@ pub fn Yard.let_go(edit self) {
 fn above_ground(point: Vector) -> Vector { vec2(point.x, max(point.y, basket.shape.half_height)) }
 
 pub fn Yard.advance(edit self) {
-  // No basket ever vanishes, or changes its load.
-  claim @baskets.size >= old @baskets.size
-  claim every id, one in old @baskets { @baskets[id].load == one.load }
+  // A tick begins with any sale. After that no basket vanishes, changes its load or is paid for.
+  spec start = after_sale(old self)
+  claim @baskets.size >= start.baskets.size
+  claim every id, one in start.baskets { @baskets[id].load == one.load }
+  claim @sales() == start.sales()
 
   // The porter's every move is his answer to the weakest joint.
   spec answered = old @porter.after(reflex.respond(@porter, joints.weakest(@baskets)), @burden())
@@ -316,31 +318,34 @@ pub fn Yard.advance(edit self) {
 
   // Unless it's on the rope, a basket is moved by gravity, its contacts, the wind and the
   // person's hand alone.
-  claim every id, one in old @baskets {
+  claim every id, one in start.baskets {
     @hoist.slung == id
       or identical(
         @baskets[id].body,
         after_tick(
-          laws.blown(handled(one, id, old @hand, old @heft()), old @wind()),
+          laws.blown(handled(one, id, start.hand, start.heft()), old @wind()),
           id,
-          old @hand,
-          old @heft(),
+          start.hand,
+          start.heft(),
           @contacts,
         ),
       )
   }
 
   // Those contacts are where things touched as the tick began, and they only push and rub.
-  claim every contact in @contacts { laws.joins_outlines(contact, old @bodies()) }
-  claim every contact in @contacts { laws.is_unglued(contact, old @bodies()) }
+  claim every contact in @contacts { laws.joins_outlines(contact, start.bodies()) }
+  claim every contact in @contacts { laws.is_unglued(contact, start.bodies()) }
 
-  // The rope takes only the basket that's next on order, and none appears unless it's ordered.
+  // The rope takes only the basket that's next on order or next for the cart, and none appears
+  // unless it's ordered.
   spec next_order = old @hoist.orders.first()
-  claim every id in 0..old @baskets.size {
-    if @hoist.slung == id { old @hoist.slung == id or next_order == Order.fetch(id) }
+  claim every id in 0..start.baskets.size {
+    if @hoist.slung == id {
+      start.hoist.slung == id or next_order == Order.fetch(id) or start.next_for_cart() == id
+    }
   }
 
-  claim every id in old @baskets.size..@baskets.size {
+  claim every id in start.baskets.size..@baskets.size {
     @hoist.slung == id and next_order == Order.fresh(@baskets[id].load)
   }
 
@@ -359,7 +364,9 @@ pub fn Yard.advance(edit self) {
   }
 
   moved_porter = @porter.after(wanted, @burden())
-  (heft, wind) = (@heft(), @wind())
+  wind = @wind()
+  @sell()
+  heft = @heft()
   @work_tools(heft)
   @blow(wind)
   spec steered = @braced_bodies(heft)
@@ -367,13 +374,83 @@ pub fn Yard.advance(edit self) {
 
   // Only speeds have changed, so these are contacts between the outlines that it began with.
   prove every contact in @contacts {
-    laws.joins_outlines(contact, old @bodies()) and laws.is_unglued(contact, old @bodies())
+    laws.joins_outlines(contact, start.bodies()) and laws.is_unglued(contact, start.bodies())
   } by {
-    laws.contacts_go_by_outlines(contact, steered, old @bodies())
+    laws.contacts_go_by_outlines(contact, steered, start.bodies())
   }
 
   @porter = moved_porter
   @mind_errand()
+}
+
+// What has been sold on this errand, or else on the last one.
+spec fn Yard.sales(self) -> [Load] {
+  if @errand is some(trip) {
+    trip.sold
+  } else if @outcome is some(last) {
+    last.errand.sold
+  } else {
+    []
+  }
+}
+
+// The basket that the rope should take to the cart next. It waits if he has been driven away.
+fn Yard.next_for_cart(self) -> Size? {
+  claim if result is some(top) {
+    @errand is some(trip)
+      and trip.has_arrived
+      and (@porter.x - trip.cart).abs() <= 1.5
+      and top < @baskets.size
+      and @places()[top] == :stacked
+  }
+
+  trip = try @errand
+  if trip.has_arrived and trip.is_near_cart(@porter) { @tower().last() } else { none }
+}
+
+// The basket that the next tick sells. The id of each later basket then goes down by one.
+pub fn Yard.next_sale(self) -> Size? {
+  claim if result is some(id) {
+    @hoist.slung == id
+      and @errand is some(trip)
+      and (@baskets[id].body.position - trip.bed()).length() < 0.015
+  }
+
+  (trip, id) = (try @errand, try @hoist.slung)
+  if has_arrived(@baskets[id], trip.bed()) { id } else { none }
+}
+
+fn Yard.sell(edit self) {
+  // The basket that's paid for leaves the yard, so it can't be paid for again. No other is touched.
+  claim if old @next_sale() is some(id) {
+    @sales() == old @sales() + [(old @baskets)[id].load]
+      and @hoist.slung is none
+      and @baskets.size == old @baskets.size - 1
+      and every at, one in @baskets {
+        was = (old @baskets)[if at < id { at } else { at + 1 }]
+        one.load == was.load and identical(one.body, was.body)
+      }
+  } else {
+    identical(self, old self)
+  }
+
+  claim identical(@porter, old @porter)
+
+  sold = @next_sale() else return
+  if edit @errand is some(trip) { trip.sold.push(@baskets.remove(sold).load) }
+  @hoist.slung = none
+
+  // Contacts and footings go by the ids, which have just changed.
+  @contacts = bearing.without_basket(@contacts, sold)
+  bodies = bearing.line_up(@porter.head(), @finger?.body, @baskets)
+  footings = bearing.footings(bodies, @contacts, [])
+  for id, edit one in @baskets { (one.footing, one.seat) = footings[id] }
+}
+
+fn after_sale(yard: Yard) -> Yard {
+  var later = copy yard
+  later.sell()
+  later
 }
 
 fn Yard.mind_errand(edit self) {
@@ -541,7 +618,19 @@ fn Yard.gripped(self) -> List<Size> { [@hoist.slung, @hand?.id].filter_map(id =>
 fn Yard.work_hoist(edit self) {
   id = @hoist.slung else {
     @hoist.wind_up(tick)
-    if @hoist.is_wound_up() and not @hoist.orders.is_empty() { @sling(@hoist.orders.remove(0)) }
+    if not @hoist.is_wound_up() { return }
+    if not @hoist.orders.is_empty() {
+      @sling(@hoist.orders.remove(0))
+    } else if @next_for_cart() is some(top) {
+      @hook_up(top)
+    }
+
+    return
+  }
+
+  @hoist.hook = @baskets[id].body.position
+  if @errand is some(trip) {
+    @baskets[id].draw_toward(hoist.toward_cart(@baskets[id].body, trip.bed()), origin, tick)
     return
   }
 
@@ -550,7 +639,6 @@ fn Yard.work_hoist(edit self) {
   // While there's more to take off the tower, this basket is dropped beside him and fetched later.
   is_too_soon = @ruin().any(other => @hoist.orders.has(:fetch(other)))
   goal = if is_too_soon { hoist.beside(@porter.head()) } else { drop_point(summit, @porter.head()) }
-  @hoist.hook = @baskets[id].body.position
   if has_arrived(@baskets[id], goal) and @has_space_for(@baskets[id].body) {
     @baskets[id].body.is_solid = true
     @hoist.slung = none
@@ -560,18 +648,23 @@ fn Yard.work_hoist(edit self) {
   }
 }
 
-// A basket on the rope passes in front of the tower, so it can't knock that over on its way up.
 fn Yard.sling(edit self, order: Order) {
   proved require @hoist.slung is none
 
-  @hoist.slung = match order {
+  wanted: Size? = match order {
     :fresh(load) => @add(Basket(load, vec2(@porter.x, loft_height)))
     :fetch(id) if (@spilled() + @ids_in(:falling)).has(id) and @hand?.id != id => id
     :fetch(_) => none
   }
 
-  if @hoist.slung is some(id) {
-    @baskets[id].body.is_solid = false
-    @baskets[id].footing = places.in_grip
-  }
+  if wanted is some(id) { @hook_up(id) }
+}
+
+// A basket on the rope passes in front of the tower, so it can't knock that over on its way.
+fn Yard.hook_up(edit self, id: Size) {
+  proved require @hoist.slung is none and id < @baskets.size and @hand?.id != id
+
+  @hoist.slung = id
+  @baskets[id].body.is_solid = false
+  @baskets[id].footing = places.in_grip
 }

@@ -434,3 +434,64 @@ test "a gust gives each basket the same momentum and no spin, wherever it is, an
 
   expect yard.porter.x.abs() < 0.001
 }
+
+fn price_of(load: Load) -> Int {
+  match load {
+    :melons => 1
+    :bread => 2
+    :feathers => 3
+  }
+}
+
+fn worth(yard: Yard) -> Int { yard.baskets.sum(one => price_of(one.load)) }
+
+fn takings(yard: Yard) -> Int {
+  (yard.errand else yard.outcome?.errand else panic("he was sent")).coins()
+}
+
+// Checks one tick of an errand against the ticket's words.
+fn audit_trade(edit yard: Yard) {
+  start = copy yard
+  yard.advance()
+  cart = start.errand?.cart else return
+  expect worth(yard) + takings(yard) == worth(start) + takings(start)
+  if yard.baskets.size != start.baskets.size {
+    sold = start.hoist.slung else panic("only the rope sells")
+    expect yard.baskets.size == start.baskets.size - 1
+    expect start.baskets[sold].body.position.x.is_near(cart, 1.0)
+    for id, one in yard.baskets {
+      was = start.baskets[if id < sold { id } else { id + 1 }]
+      expect one.load == was.load and (one.body.position - was.body.position).length() < 0.1
+    }
+  } else if start.hoist.slung is none and yard.hoist.slung is some(taken) {
+    expect start.porter.x.is_near(cart, 1.5) and start.places()[taken] == :stacked
+    for id, place in start.places() {
+      if place == :stacked {
+        expect start.baskets[id].body.position.y <= start.baskets[taken].body.position.y
+      }
+    }
+  }
+}
+
+test "through any mischief at the cart, each coin is for the top basket, which then leaves" (
+  loads: [Load; 7],
+  deeds: [Mischief; 10],
+) {
+  set_time_limit(300s)
+  var yard = Yard(loads)
+  yard.send(:breeze)
+  while yard.errand?.has_arrived == false { audit_trade(edit yard) }
+
+  for mischief in deeds {
+    commit(edit yard, mischief)
+    for _ in 0..120 { audit_trade(edit yard) }
+  }
+
+  yard.let_go()
+  yard.is_porter_frozen = false
+  for _ in 0..120 * 240 {
+    if yard.is_on_errand() { audit_trade(edit yard) }
+  }
+
+  expect not yard.is_on_errand()
+}
