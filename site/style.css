@@ -114,9 +114,41 @@ svg { stroke-linecap: round; stroke-linejoin: round }
 .dock > div { display: flex; align-items: center; gap: 0.4rem }
 .dock > div > button:not(.primary), .dock .segmented { background-color: light-dark(#b9854524, #ffffff14) }
 .dock > div > button:not(.primary):enabled:hover { background-color: light-dark(#b9854545, #ffffff2a) }
-.load { display: grid; justify-items: center; gap: 0; height: auto; padding: 0.3rem 0.6rem; font-size: 0.85rem; touch-action: none }
+.load { position: relative; display: grid; justify-items: center; gap: 0; height: auto; padding: 0.3rem 0.6rem; font-size: 0.85rem; touch-action: none }
 .load svg { width: 58px; height: 34px }
 .load small { font-weight: 400 }
+.coins, .load .price { padding: 0 0.5em; border-radius: 1em; font-weight: 700; white-space: nowrap; color: #4a3010; background: #f7cf5c }
+.load .price { position: absolute; top: -0.65em; left: 50%; translate: -50%; font-size: 0.65rem; line-height: 1.3 }
+
+/* The errand */
+
+.errand {
+  position: absolute;
+  top: 10.5rem;
+  left: 1.75rem;
+  width: 17rem;
+  display: grid;
+  gap: 0.4rem;
+  padding: 0.45rem;
+  border-radius: 14px;
+  font-size: 0.8rem;
+  font-variant-numeric: tabular-nums;
+  background: color-mix(in srgb, var(--paper) 78%, transparent);
+}
+
+.setting-off { display: flex; gap: 0.4rem }
+.errand .segmented, .errand .segmented button { flex: 1 1 0; min-width: 0 }
+.errand .segmented { background-color: light-dark(#b9854524, #ffffff14) }
+.errand button { height: auto; font-size: inherit }
+.errand .segmented button { padding: 0.1rem 0 }
+.errand .segmented [aria-pressed="true"] { opacity: 1 }
+.news, .news [role="status"] { display: flex; flex-wrap: wrap; justify-content: center; gap: 0.15rem 0.5rem; font-weight: 600 }
+.boards { fill: #3f7fa6; stroke: #24506b; stroke-width: 1.2 }
+.seam { stroke: #24506b; stroke-width: 0.8 }
+.pole { stroke: #7d4f24; stroke-width: 3 }
+.pennant { fill: #f7cf5c }
+.wheel { fill: none; stroke: light-dark(#6b4423, #c8914a); stroke-width: 2.2 }
+.wheel circle { stroke-width: 5 }
 
 /* The readouts */
 
@@ -244,12 +276,15 @@ svg { stroke-linecap: round; stroke-linejoin: round }
   .load small { display: block }
   .dock > .tidying { flex-direction: column; align-items: stretch }
   .prodding { order: 1; width: 100% }
+  .errand { inset: auto 0 9.2rem; width: min(100% - 1rem, 26rem); margin: auto; padding: 0.3rem 0.45rem; background: var(--paper) }
+  .news { position: absolute; inset: auto 0 100%; padding-bottom: 0.15rem; pointer-events: none }
 }
 
 @media (height < 520px) {
   .switches { margin-top: 0.4rem }
   .panel { top: 0.5rem; right: 0.5rem; width: 13.5rem; padding: 0.4rem 0.6rem; font-size: 0.7rem }
-  .load span { display: none }
+  .errand { top: 5.25rem; left: 0.75rem; width: 13.5rem; gap: 0.25rem; padding: 0.3rem; font-size: 0.7rem }
+  .errand svg, .load span { display: none }
   .load { padding-inline: 0.2rem }
   .load svg { width: 40px; height: 26px }
 }

@@ -3,6 +3,7 @@ import widgets/shortcuts
 import widgets/tooltips { Tooltips }
 import ./commands
 import ./controls { Dock }
+import ./errand_view { ErrandCard }
 import ./heading { Heading }
 import ./play
 import ./readouts { Panel, Speech }
@@ -21,6 +22,7 @@ view Page() {
     <Heading/>
     <Panel/>
     <Dock/>
+    <ErrandCard/>
     <Tooltips/>
   </main>
 }

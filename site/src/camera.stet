@@ -15,7 +15,7 @@ pub fn ceiling_for(baskets: Size) -> F64 {
 // The controls lie over the ground. On a narrow screen they need more rows, and the heading lies
 // over the sky.
 fn Camera.margins(self) -> (F64, F64) {
-  if @height < 520.0 { (0.0, 76.0) } else if @width < 940.0 { (60.0, 184.0) } else { (0.0, 132.0) }
+  if @height < 520.0 { (0.0, 76.0) } else if @width < 940.0 { (60.0, 240.0) } else { (0.0, 132.0) }
 }
 
 fn Camera.ground_line(self) -> F64 { @height - @margins().1 }
@@ -34,7 +34,12 @@ pub fn Camera.to_yard(self, pixel: Vector) -> Vector {
 }
 
 // The view lags behind the porter, so that he's seen to run, but never lets him reach its edge.
-pub fn Camera.follow(edit self, x: F64, baskets: Size, seconds: F64) {
+// On an errand it keeps up, and looks a little toward the x that he's bound for.
+pub fn Camera.follow(edit self, x: F64, baskets: Size, seconds: F64, bound_for: F64? = none) {
+  if bound_for is some(goal) {
+    @x += (x + limited((goal - x) / 2.0, 0.6) - @x) * 2.0 * seconds
+  }
+
   @x = x - limited((x - @x) * (1.0 - 0.3 * seconds), @half_span() * 0.45)
   @ceiling += (ceiling_for(baskets) - @ceiling) * 3.0 * seconds
 }

@@ -16,3 +16,13 @@ test "a full tower stays in view, however fast the porter runs" {
 
   expect camera.to_screen(vec2(0.0, 1.66 + 11.0 * 0.27)).y > 20.0
 }
+
+test "on a phone, the place where baskets are sold comes into view as he stands by the cart" {
+  (x, baskets) = (each(-0.5, 0.0, 1.5), each(1, 11))
+  var camera = Camera { ..window(390.0, 800.0), x: x - 0.5 }
+  for _ in 0..180 { camera.follow(x, baskets, 1.0 / 60.0, bound_for: 0.72) }
+
+  for shown in [x - 0.35, x + 0.35, 0.72] {
+    expect 0.0 < camera.to_screen(vec2(shown, 0.0)).x < 390.0
+  }
+}

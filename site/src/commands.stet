@@ -12,6 +12,8 @@ pub type Deed =
   | choose(Strength)
   | carry
   | restack
+  | send
+  | next_weather
   | slow
   | freeze
 
@@ -28,6 +30,8 @@ pub const all: List<Command<Deed>> = [
   Command { id: :add(:melons), label: "Add melons", keys: "m" },
   Command { id: :add(:feathers), label: "Add feathers", keys: "f" },
   Command { id: :restack, label: "Restack", keys: "r" },
+  Command { id: :send, label: "Send on an errand", keys: "e" },
+  Command { id: :next_weather, label: "Change the weather", keys: "w" },
   Command { id: :slow, label: "Slow motion", keys: "s" },
   Command { id: :freeze, label: "Freeze the porter", keys: "z" },
 ]
@@ -42,6 +46,8 @@ pub fn run(deed: Deed) {
     :choose(strength) => play.choose_strength(strength)
     :carry => play.toggle_carrying()
     :restack => play.restack()
+    :send => play.send()
+    :next_weather => play.choose_next_weather()
     :slow => play.toggle_slow_motion()
     :freeze => play.toggle_freeze()
   }

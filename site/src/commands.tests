@@ -9,7 +9,7 @@ test "the keys load baskets and choose a strength" {
 
   wait(3s)
   expect loads(tab)[7..] == ["feathers", "bread", "melons"]
-  expect tab.texts(css(".segmented [aria-pressed=true]")) == ["Nudge"]
+  expect tab.texts(css(".prodding [aria-pressed=true]")) == ["Nudge"]
 }
 
 test "the aim stops at each end of the tower, and an arrow prods where it shows" {

@@ -13,8 +13,8 @@ pub view Dock() {
     <Prodding/>
     <div class="tidying">
       <button
-        class.primary={play.has_strays}
-        disabled={not play.has_strays}
+        class.primary={play.can_restack}
+        disabled={not play.can_restack}
         on.click={play.restack()}
       >
         <Icon name={icons.layers}/>"Restack"
@@ -31,13 +31,15 @@ view LoadButton(load: Load) {
   <button
     class="load {load.name}"
     aria-label="Add {load.name}"
-    disabled={play.scene.room() == 0 and play.press?.offer != load}
+    aria-describedby="price-{load.name}"
+    disabled={play.scene.is_on_errand() or play.scene.room() == 0 and play.press?.offer != load}
     on.pointerdown={play.pointer_down(event, offer: load)}
     on.pointermove={play.pointer_move(event)}
     on.click={play.click_load(load, event)}
   >
     <svg viewBox="-34 -25 68 40" aria-hidden="true"><Wicker load={load}/></svg>
     <span>"{load.label} " <small>"{load.kilos} kg"</small></span>
+    <small class="price" id="price-{load.name}">{Int(load.price).with_noun("coin", "coins")}</small>
   </button>
 }
 

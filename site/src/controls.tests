@@ -11,7 +11,8 @@ test "each button drops its own load on the tower" {
   wait(4s)
   expect loads(tab) == ["feathers", "melons", "bread"]
   expect tab.count(css(".basket.stacked")) == 3
-  expect tab.texts(css(".load")) == ["Bread 4 kg", "Melons 8 kg", "Feathers 2 kg"]
+  expect tab.texts(css(".load span")) == ["Bread 4 kg", "Melons 8 kg", "Feathers 2 kg"]
+  expect tab.texts(css(".load .price")) == ["2 coins", "1 coin", "3 coins"]
 }
 
 test "loading stops at eleven, even before they've all arrived" {

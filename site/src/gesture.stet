@@ -25,6 +25,8 @@ pub type Gesture {
   pixel: Vector,
   pub readonly is_drag: Bool = false,
   is_carrying: Bool = false,
+  // A press that an errand overlaps carries nothing even afterward, since its basket may be sold.
+  may_carry: Bool = true,
 }
 
 pub fn Gesture.new(
@@ -47,7 +49,8 @@ pub fn Gesture.move_to(edit self, pixel: Vector) {
 
 // This runs on every frame, since the view can move under a pointer that's still.
 pub fn Gesture.act(edit self, edit scene: Yard, lens: Camera, strength: Strength) {
-  if not @is_drag { return }
+  if scene.is_on_errand() { @may_carry = false }
+  if not @is_drag or not @may_carry and (@offer is not none or @pressed is not none) { return }
 
   point = lens.to_yard(@pixel)
   if @is_carrying {

@@ -92,6 +92,18 @@ fn Patter.mind_baskets(edit self, scene: Yard) {
   }
 }
 
+// The ids of later baskets go down by one when this one is sold.
+pub fn Patter.forget(edit self, sold: Size) {
+  var kept = Set<Int>()
+  for id in @entrusted {
+    if id != sold {
+      kept.add(if id > sold { id - 1 } else { id })
+    }
+  }
+
+  @entrusted = kept
+}
+
 fn Patter.settle(edit self, deserves_credit: Bool) {
   if @is_wobbling and not @has_spilled and deserves_credit {
     @say(boasts[@saves.floor_mod(boasts.size)])

@@ -96,3 +96,23 @@ test "one shove costs him neither his breath nor his place" {
   expect scene.count(:stacked) == 7
   expect scene.porter.x.abs() < 1.0 and scene.porter.speed.abs() < 0.02
 }
+
+test "a basket that was already on the ground is no spill when a sale changes its id" {
+  var patter = Patter(), scene = after_two_seconds([:bread, :bread])
+  expect scene.pick_up_new(:melons, vec2(-2.0, 0.2))
+  scene.let_go()
+  run(edit scene, 1.0)
+  scene.send(:breeze)
+  while scene.is_on_errand() {
+    if scene.next_sale() is some(sold) { patter.forget(sold) }
+    scene.advance()
+    patter.follow(scene, joints.weakest(scene.baskets), 1.0 / 240.0)
+    expect not patter.has_spilled
+  }
+}
+
+test "he stays answerable for the other baskets when one is sold" {
+  var patter = Patter { entrusted: Set.of([0, 2, 4]) }
+  patter.forget(2)
+  expect patter.entrusted == Set.of([0, 3])
+}

@@ -3,6 +3,7 @@ import vectors { vec2 }
 import ./basket { Load }
 import ./body { Vector }
 import ./camera { Camera, ceiling_for }
+import ./errand { Weather }
 import ./figure { Figure }
 import ./finger { Direction, Strength }
 import ./gesture { Gesture, tap_target }
@@ -24,6 +25,7 @@ pub var limbs = Figure()
 pub var talk = Patter()
 pub var litter = Litter {}
 pub var strength = Strength.shove
+pub var weather = Weather.breeze
 pub var is_slow = false
 
 // What the pointer that's down is doing. Any other pointers are ignored until it's lifted.
@@ -43,7 +45,7 @@ pub live preview = if @press is none and @scene.finger is none and @hovered is s
 
 pub live weakest = joints.weakest(@scene.baskets)
 pub live tower = @scene.tower()
-pub live has_strays = not @scene.strays().is_empty()
+pub live can_restack = not @scene.is_on_errand() and not @scene.strays().is_empty()
 
 // The buttons and the arrow keys prod the middle of the tower, until another level is chosen.
 pub var chosen_level: Int? = none
@@ -64,6 +66,16 @@ pub fn toggle_slow_motion() { @is_slow = not @is_slow }
 pub fn toggle_freeze() { @scene.is_porter_frozen = not @scene.is_porter_frozen }
 pub fn shift_aim(change: Int) { @chosen_level = max(@aimed_level + change, 0) }
 pub fn choose_strength(choice: Strength) { @strength = choice }
+
+pub fn send() { @scene.send(@weather) }
+
+pub fn choose_next_weather() {
+  choose_weather(Weather.all[(Int(@weather) + 1) % Weather.all.size])
+}
+
+pub fn choose_weather(choice: Weather) {
+  if not @scene.is_on_errand() { @weather = choice }
+}
 
 pub fn clear() {
   cancel_press()
@@ -95,7 +107,7 @@ fn pixel_of(event: PointerEvent) -> Vector { vec2(event.client_x, event.client_y
 // `offer` is the load whose button was pressed, or none for a press in the yard.
 pub fn pointer_down(event: PointerEvent, offer: Load? = none) {
   if event.button != 0 or @press is not none { return }
-  if offer is not none and @scene.room() == 0 { return }
+  if offer is not none and not @scene.can_load() { return }
   @press = Gesture(event.id, pixel_of(event), offer, @scene, @lens)
   @was_dragged = false
 }
@@ -152,16 +164,22 @@ task animate {
 }
 
 fn advance(ticks: Int) {
-  (before, watched) = (@scene.baskets, @weakest)
+  var before = copy @scene.baskets
+  watched = @weakest
   if edit @press is some(press) { press.act(edit @scene, @lens, @strength) }
   for _ in 0..ticks {
+    if @scene.next_sale() is some(sold) {
+      _ = before.remove(sold)
+      @talk.forget(sold)
+    }
+
     @scene.advance()
     @limbs.follow(@scene.porter, watched, tick)
   }
 
   seconds = F64(ticks) * tick
   @talk.follow(@scene, @weakest, seconds)
-  @lens.follow(@scene.porter.x, @scene.baskets.size, seconds)
+  @lens.follow(@scene.porter.x, @scene.baskets.size, seconds, bound_for: @scene.errand?.bed().x)
   @litter.drift(seconds)
   for knock in knocks_between(before, @scene.baskets) {
     @litter.shake_out(knock)

@@ -1,5 +1,5 @@
 // Helpers that read the picture back.
-import test_tabs { BrowserTab, css, open_tab, wait }
+import test_tabs { BrowserTab, becomes_true, css, open_tab, wait }
 import vectors { vec2 }
 import ./body { Vector }
 
@@ -18,6 +18,24 @@ pub fn open_with_feathers_under(melons: Int) -> BrowserTab {
   wait(1s * (melons + 3))
   expect tally(tab) == [melons + 1, 0, 0, 0]
   tab
+}
+
+// Clears the yard, loads a basket for each of these keys, and lets the tower stand for two seconds.
+pub fn load_afresh(tab: BrowserTab, keys: Str) {
+  if tab.is_enabled("Clear") { tab.click("Clear") }
+  for key in keys.chars { tab.press("{key}") }
+
+  expect becomes_true(20s, () => tally(tab) == [keys.size, 0, 0, 0])
+  wait(2s)
+}
+
+// What the page says of the errand.
+pub fn news(tab: BrowserTab) -> Text { tab.texts(css(".news"))[0] }
+
+// Waits for the errand to end, and returns what the page then says of it.
+pub fn report(tab: BrowserTab) -> Text {
+  expect becomes_true(60s, () => tab.count(css(".cart")) == 0)
+  news(tab)
 }
 
 // How many are shown as stacked, held, falling and grounded.

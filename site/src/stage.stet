@@ -3,6 +3,7 @@ import vectors { vec2 }
 import ./basket { Load }
 import ./basket_view { Wicker }
 import ./body { Vector, origin }
+import ./cart_view { Cart }
 import ./drawing { placed }
 import ./finger { Direction, run_up }
 import ./play
@@ -33,6 +34,7 @@ pub view Stage() {
       transform="translate({@corner.x.to_fixed(1)} {@corner.y.to_fixed(1)}) scale({@scale.to_fixed(4)})"
     >
       <Scenery/>
+      if play.scene.errand is some(trip) { <Cart x={trip.cart}/> }
       <Shadows/>
       <Man
         man={play.scene.porter}

@@ -1,0 +1,57 @@
+// The controls that send him off, and the news of how it's going.
+import icons { Icon }
+import ./errand { Outcome, Weather }
+import ./play
+
+pub view ErrandCard() {
+  <section class="errand" aria-label="Errand">
+    <div class="setting-off">
+      <div class="segmented" role="group" aria-label="Weather">
+        for choice in Weather.all {
+          <button
+            aria-pressed={choice == play.weather}
+            disabled={play.scene.is_on_errand()}
+            on.click={play.choose_weather(choice)}
+          >
+            {choice.label}
+          </button>
+        }
+      </div>
+      <button class="primary" disabled={not play.scene.can_send()} on.click={play.send()}>
+        <Icon name={icons.wind}/>"Send"
+      </button>
+    </div>
+    <div class="news">
+      if play.scene.errand is some(trip) and not trip.has_arrived {
+        <span role="timer">"{trip.seconds_left()} s left "</span>
+      }
+      <span role="status">
+        if play.scene.errand is some(trip) {
+          if trip.has_arrived {
+            <span>
+              if trip.is_near_cart(play.scene.porter) {
+                "Selling "
+              } else {
+                "Waiting for him to come back "
+              }
+            </span>
+          }
+          <Coins count={trip.coins()}/>
+        } else if play.scene.outcome is some(last) {
+          <Report last={last}/>
+        } else {
+          <span>"Send him to sell his tower at the cart."</span>
+        }
+      </span>
+    </div>
+  </section>
+}
+
+view Report(last: Outcome) {
+  <span>"{last.ending.label}: {last.errand.sold.size} of {last.errand.cargo} sold "</span>
+  <Coins count={last.errand.coins()}/>
+}
+
+view Coins(count: Int) {
+  <strong class="coins">{count.with_noun("coin", "coins")}</strong>
+}
