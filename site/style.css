@@ -140,9 +140,21 @@ svg { stroke-linecap: round; stroke-linejoin: round }
 .errand .segmented, .errand .segmented button { flex: 1 1 0; min-width: 0 }
 .errand .segmented { background-color: light-dark(#b9854524, #ffffff14) }
 .errand button { height: auto; font-size: inherit }
-.errand .segmented button { padding: 0.1rem 0 }
+.errand .segmented button { display: grid; gap: 0; padding: 0.15rem 0; line-height: 1.2 }
+.best { font-weight: 400 }
 .errand .segmented [aria-pressed="true"] { opacity: 1 }
 .news, .news [role="status"] { display: flex; flex-wrap: wrap; justify-content: center; gap: 0.15rem 0.5rem; font-weight: 600 }
+.new-best { padding: 0 0.5em; border-radius: 1em; color: #fff; background: #1f7a74 }
+.confetti { position: absolute; inset: 0; pointer-events: none }
+.confetti span { position: absolute; top: -2rem; width: 0.55rem; height: 0.9rem; border-radius: 2px; background: #f7cf5c }
+.confetti span:nth-child(3n) { background: var(--red) }
+.confetti span:nth-child(3n + 1) { background: #27918a }
+@keyframes flutter { to { translate: 2rem 105vh; rotate: 600deg; opacity: 0 } }
+
+@media (prefers-reduced-motion: no-preference) {
+  .confetti span { animation: flutter 2.4s ease-in }
+}
+
 .boards { fill: #3f7fa6; stroke: #24506b; stroke-width: 1.2 }
 .seam { stroke: #24506b; stroke-width: 0.8 }
 .pole { stroke: #7d4f24; stroke-width: 3 }

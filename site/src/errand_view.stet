@@ -2,6 +2,7 @@
 import icons { Icon }
 import ./errand { Outcome, Weather }
 import ./play
+import ./records
 
 pub view ErrandCard() {
   <section class="errand" aria-label="Errand">
@@ -13,7 +14,8 @@ pub view ErrandCard() {
             disabled={play.scene.is_on_errand()}
             on.click={play.choose_weather(choice)}
           >
-            {choice.label}
+            <span>"{choice.label} "</span>
+            <small class="best">"Best {records.best.of(choice)}"</small>
           </button>
         }
       </div>
@@ -45,11 +47,22 @@ pub view ErrandCard() {
       </span>
     </div>
   </section>
+  if play.scene.outcome is not none and records.is_beaten { <Confetti/> }
+}
+
+// It falls once, as it appears.
+view Confetti() {
+  <div class="confetti" aria-hidden="true">
+    for piece in 0..36 {
+      <span style.left="{piece * 37 % 100}%" style.animation-delay="{piece * 53 % 900}ms"></span>
+    }
+  </div>
 }
 
 view Report(last: Outcome) {
   <span>"{last.ending.label}: {last.errand.sold.size} of {last.errand.cargo} sold "</span>
   <Coins count={last.errand.coins()}/>
+  if records.is_beaten { <strong class="new-best">" New best!"</strong> }
 }
 
 view Coins(count: Int) {

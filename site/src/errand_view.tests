@@ -1,10 +1,14 @@
 import test_tabs { BrowserTab, becomes_true, css, wait }
 import vectors { vec2 }
-import ./screen { basket, load_afresh, loads, news, open_page, point_to, report, spot, tally }
+import ./screen {
+  basket, bests, load_afresh, loads, news, open_page, point_to, report, spot, tally,
+}
 
 with test_tabs
 
-fn chosen_weather(tab: BrowserTab) -> List<Text> { tab.texts(css(".errand [aria-pressed=true]")) }
+fn chosen_weather(tab: BrowserTab) -> List<Text> {
+  tab.texts(css(".errand [aria-pressed=true] span"))
+}
 
 test "the opening tower is sold for 14 coins, starting with its top feathers" {
   set_time_limit(300s)
@@ -19,7 +23,8 @@ test "the opening tower is sold for 14 coins, starting with its top feathers" {
   expect tally(tab) == [6, 1, 0, 0] and tab.count(css("{basket(6)}.feathers.held")) == 1
   expect becomes_true(2s, () => news(tab) == "Selling 3 coins")
   expect tally(tab).sum() == 6
-  expect report(tab) == "Delivered: 7 of 7 sold 14 coins" and tally(tab) == [0, 0, 0, 0]
+  expect report(tab) == "Delivered: 7 of 7 sold 14 coins New best!" and tally(tab) == [0, 0, 0, 0]
+  expect bests(tab) == [14, 0, 0]
 
   end = spot(tab, ".head").x
   tab.set_frame_rate(10)
@@ -28,7 +33,7 @@ test "the opening tower is sold for 14 coins, starting with its top feathers" {
   for _ in 0..11 { tab.click("Add bread") }
 
   wait(12s)
-  expect tally(tab) == [11, 0, 0, 0] and news(tab) == "Delivered: 7 of 7 sold 14 coins"
+  expect tally(tab) == [11, 0, 0, 0] and news(tab) == "Delivered: 7 of 7 sold 14 coins New best!"
 }
 
 test "Send does nothing with a bare head, a basket in the hand, or one on order" {
@@ -73,7 +78,7 @@ test "on the road nothing can be loaded, carried or changed, but a nudge still w
   tab.click("Send")
   for key in ["e", "b", "m", "f", "r", "c", "w"] { tab.press(key) }
 
-  for label in ["Send", "Add bread", "Add melons", "Add feathers", "Restack", "Squall", "Gale"] {
+  for label in ["Send", "Add bread", "Add melons", "Add feathers", "Restack", "Gale Best 0"] {
     expect tab.is_disabled(label)
   }
 
@@ -105,7 +110,7 @@ test "a press that's held through an errand doesn't then pick up another basket"
   point_to(tab, spot(tab, basket(0)))
   tab.pointer_down()
   tab.press("e")
-  expect report(tab).starts_with("Delivered: 1 of 1 sold 2 coins")
+  expect report(tab) == "Delivered: 1 of 1 sold 2 coins New best!"
   point_to(tab, vec2(1000.0, 250.0))
   wait(500ms)
   expect tally(tab) == [0, 0, 0, 1]
@@ -139,7 +144,7 @@ test "he earns 6 coins for three bread, though he's frozen halfway for five seco
   tab.press("z")
   wait(5s)
   tab.press("z")
-  expect report(tab) == "Delivered: 3 of 3 sold 6 coins"
+  expect report(tab) == "Delivered: 3 of 3 sold 6 coins New best!"
 }
 
 test "Clear ends an errand with just what has been sold" {
@@ -151,5 +156,5 @@ test "Clear ends an errand with just what has been sold" {
   expect becomes_true(40s, () => news(tab) == "Selling 3 coins")
   tab.click("Clear")
   wait(5s)
-  expect report(tab) == "Called off: 1 of 3 sold 3 coins"
+  expect report(tab) == "Called off: 1 of 3 sold 3 coins New best!" and bests(tab) == [3, 0, 0]
 }

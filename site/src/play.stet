@@ -10,6 +10,7 @@ import ./gesture { Gesture, tap_target }
 import ./joints
 import ./patter { Patter }
 import ./physics { tick }
+import ./records
 import ./scraps { Litter, knocks_between }
 import ./sound
 import ./yard { Yard }
@@ -78,9 +79,17 @@ pub fn choose_weather(choice: Weather) {
 }
 
 pub fn clear() {
+  was_on_errand = @scene.is_on_errand()
   cancel_press()
   @scene.clear()
   @talk = Patter.after_clearing()
+  if was_on_errand { mind_outcome() }
+}
+
+// An errand was under way a moment ago, so any outcome is a new one.
+fn mind_outcome() {
+  last = @scene.outcome else return
+  records.enter(last.errand)
 }
 
 pub fn prod(direction: Direction) {
@@ -165,7 +174,7 @@ task animate {
 
 fn advance(ticks: Int) {
   var before = copy @scene.baskets
-  watched = @weakest
+  (watched, was_on_errand) = (@weakest, @scene.is_on_errand())
   if edit @press is some(press) { press.act(edit @scene, @lens, @strength) }
   for _ in 0..ticks {
     if @scene.next_sale() is some(sold) {
@@ -179,6 +188,7 @@ fn advance(ticks: Int) {
 
   seconds = F64(ticks) * tick
   @talk.follow(@scene, @weakest, seconds)
+  if was_on_errand { mind_outcome() }
   @lens.follow(@scene.porter.x, @scene.baskets.size, seconds, bound_for: @scene.errand?.bed().x)
   @litter.drift(seconds)
   for knock in knocks_between(before, @scene.baskets) {

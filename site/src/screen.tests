@@ -29,6 +29,11 @@ pub fn load_afresh(tab: BrowserTab, keys: Str) {
   wait(2s)
 }
 
+// The bests that are shown for Breeze, Squall and Gale.
+pub fn bests(tab: BrowserTab) -> List<Int> {
+  tab.texts(css(".best")).filter_map(text => text.replace("Best ", "").to_int())
+}
+
 // What the page says of the errand.
 pub fn news(tab: BrowserTab) -> Text { tab.texts(css(".news"))[0] }
 
