@@ -24,7 +24,7 @@ test "the opening tower is sold for 14 coins, starting with its top feathers" {
   expect becomes_true(2s, () => news(tab) == "Selling 3 coins")
   expect tally(tab).sum() == 6
   expect report(tab) == "Delivered: 7 of 7 sold 14 coins New best!" and tally(tab) == [0, 0, 0, 0]
-  expect bests(tab) == [14, 0, 0]
+  expect bests(tab) == [14, 0, 0] and tab.texts(css(".speech")) == ["My best day yet!"]
 
   end = spot(tab, ".head").x
   tab.set_frame_rate(10)
@@ -129,7 +129,7 @@ test "frozen, he's too late after 60 seconds, or four minutes in slow motion" {
   expect news(tab) == "1 s left 0 coins"
   wait(1s)
   expect news(tab) == "Too late: 0 of 3 sold 0 coins" and tally(tab) == [3, 0, 0, 0]
-  expect tab.count(css(".cart")) == 0
+  expect tab.count(css(".cart")) == 0 and tab.texts(css(".speech")) == ["The cart has gone!"]
   tab.press("e")
   expect news(tab) == "60 s left 0 coins"
 }
@@ -155,6 +155,7 @@ test "Clear ends an errand with just what has been sold" {
   tab.press("e")
   expect becomes_true(40s, () => news(tab) == "Selling 3 coins")
   tab.click("Clear")
+  expect tab.texts(css(".speech")) == ["Called off? Fine."]
   wait(5s)
   expect report(tab) == "Called off: 1 of 3 sold 3 coins New best!" and bests(tab) == [3, 0, 0]
 }

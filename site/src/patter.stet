@@ -1,5 +1,6 @@
 // What the porter says, and his count of the wobbles that he has saved.
 import ./basket { Load }
+import ./errand { Outcome }
 import ./joints { Joint }
 import ./yard { Yard }
 
@@ -31,10 +32,25 @@ table lament(load: Load) -> Str {
   :feathers => "It's only feathers."
 }
 
+fn verdict(last: Outcome, is_best: Bool) -> Str {
+  match last.ending {
+    :delivered if is_best => "My best day yet!"
+    :delivered if last.errand.sold.size < last.errand.cargo => "Well, I sold some."
+    :delivered => "Sold, every one!"
+    :spilled => "Nothing left to sell…"
+    :too_late => "The cart has gone!"
+    :called_off => "Called off? Fine."
+  }
+}
+
 pub type Patter {
   pub readonly saves: Int = 0,
   words: Text = "Go on. Give it a prod.",
   seconds_left: F64 = 8.0,
+  // Whether these words are about an errand's end, which nothing but a gasp cuts short.
+  is_verdict: Bool = false,
+  // What he makes of the last errand, until he has the breath to say so.
+  unspoken_verdict: Text? = none,
   // The baskets that he's answerable for: they've been stacked, and nobody has lifted them off.
   entrusted: Set<Int> = Set(),
   is_wobbling: Bool = false,
@@ -56,14 +72,32 @@ pub fn Patter.line(self) -> Text? {
 
 // Nothing interrupts a gasp, or the spill that follows would often hide it before it was read.
 fn Patter.say(edit self, words: Str) {
-  if @line() != gasp { (@words, @seconds_left) = (Text(words), speaking_seconds) }
+  if @line() == gasp or @is_giving_verdict() and words != gasp { return }
+  (@words, @seconds_left, @is_verdict) = (Text(words), speaking_seconds, false)
+}
+
+fn Patter.is_giving_verdict(self) -> Bool { @is_verdict and @seconds_left > 0.0 }
+
+pub fn Patter.remark_on(edit self, last: Outcome, is_best: Bool) {
+  @unspoken_verdict = Text(verdict(last, is_best))
+  @catch_up()
+}
+
+// Says what he has had to hold back. A verdict stands in for any lament.
+fn Patter.catch_up(edit self) {
+  if @line() == gasp { return }
+  if @unspoken_verdict.take() is some(words) {
+    (@words, @seconds_left, @is_verdict, @unlamented) = (words, speaking_seconds, true, none)
+  } else if not @is_giving_verdict() and @unlamented.take() is some(load) {
+    @say(lament(load))
+  }
 }
 
 pub fn Patter.follow(edit self, scene: Yard, weakest: Joint?, seconds: F64) {
   @seconds_left -= seconds
   if scene.porter.is_out_of_breath() { @say(gasp) }
   @mind_baskets(scene)
-  if @line() != gasp and @unlamented.take() is some(load) { @say(lament(load)) }
+  @catch_up()
 
   swing = (weakest?.swing() else 0.0).abs()
   is_still = swing < still_swing and scene.count(:falling) == 0

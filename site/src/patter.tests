@@ -1,6 +1,8 @@
 import vectors { vec2 }
+import ./errand { Ending, Errand }
 import ./helpers {
-  after_two_seconds, mixed_loads, opening_loads, rocking_tower, run, settled, shoved_six_times,
+  after_two_seconds, mixed_loads, opening_loads, rocking_tower, run, run_until, settled,
+  shoved_six_times,
 }
 
 // Returns what he says in that time.
@@ -115,4 +117,36 @@ test "he stays answerable for the other baskets when one is sold" {
   var patter = Patter { entrusted: Set.of([0, 2, 4]) }
   patter.forget(2)
   expect patter.entrusted == Set.of([0, 3])
+}
+
+fn outcome(ending: Ending, sold: Size) -> Outcome {
+  Outcome {
+    errand: Errand { weather: :gale, cart: 10.0, cargo: 3, sold: List.filled(sold, Load.bread) },
+    ending,
+  }
+}
+
+test "he remarks on each way that an errand can end, and no wobble cuts that short" {
+  (last, is_best, words) = each(
+    (outcome(:delivered, 3), true, "My best day yet!"),
+    (outcome(:delivered, 3), false, "Sold, every one!"),
+    (outcome(:delivered, 2), false, "Well, I sold some."),
+    (outcome(:spilled, 0), false, "Nothing left to sell…"),
+    (outcome(:too_late, 0), false, "The cart has gone!"),
+    (outcome(:called_off, 1), true, "Called off? Fine."),
+  )
+  var patter = Patter(), scene = settled(List.filled(7, Load.melons))
+  patter.remark_on(last, is_best)
+  scene.prod(3, :left, :shove)
+  expect listen(edit patter, edit scene, 2).is_empty() and patter.line() == words
+  expect patter.is_wobbling
+}
+
+test "his remark on an errand waits until he has said that he's out of breath" {
+  var patter = Patter(), scene = shoved_six_times()
+  run_until(edit scene, 35, now => now.porter.is_out_of_breath())
+  patter.follow(scene, none, 0.0)
+  patter.remark_on(outcome(:too_late, 0), false)
+  expect patter.line() == "I'm out of breath!"
+  expect listen(edit patter, edit scene, 10).first() == "The cart has gone!"
 }

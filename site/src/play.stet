@@ -90,6 +90,7 @@ pub fn clear() {
 fn mind_outcome() {
   last = @scene.outcome else return
   records.enter(last.errand)
+  @talk.remark_on(last, records.is_beaten)
 }
 
 pub fn prod(direction: Direction) {
