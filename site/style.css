@@ -155,6 +155,11 @@ svg { stroke-linecap: round; stroke-linejoin: round }
   .confetti span { animation: flutter 2.4s ease-in }
 }
 
+.leaves { pointer-events: none }
+.leaf { fill: #d9822f; stroke: #7d4f24; stroke-width: 0.8 }
+.leaf:nth-child(3n) { fill: #7dbb55 }
+.leaf:nth-child(3n + 1) { fill: var(--red) }
+.streak { stroke: #fff; stroke-width: 1.5; opacity: 0.7 }
 .boards { fill: #3f7fa6; stroke: #24506b; stroke-width: 1.2 }
 .seam { stroke: #24506b; stroke-width: 0.8 }
 .pole { stroke: #7d4f24; stroke-width: 3 }

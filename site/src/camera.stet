@@ -18,7 +18,7 @@ fn Camera.margins(self) -> (F64, F64) {
   if @height < 520.0 { (0.0, 76.0) } else if @width < 940.0 { (60.0, 240.0) } else { (0.0, 132.0) }
 }
 
-fn Camera.ground_line(self) -> F64 { @height - @margins().1 }
+pub fn Camera.ground_line(self) -> F64 { @height - @margins().1 }
 
 pub fn Camera.pixels_per_meter(self) -> F64 { max(@ground_line() - @margins().0, 50.0) / @ceiling }
 

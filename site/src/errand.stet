@@ -33,6 +33,9 @@ const arrival_speed = 0.1
 // Each gust starts this many seconds after Send, and lasts for one.
 const gusts: List<(Int, Direction)> = [(3, :left), (7, :right), (11, :left)]
 
+// Its age is the seconds since it started, which is negative while it's on its way.
+pub data Gust { direction: Direction, age: F64 }
+
 pub data Errand {
   weather: Weather,
   // The x of the middle of the cart.
@@ -88,6 +91,14 @@ pub fn Errand.wind(self) -> F64 {
   (_, direction) =
     gusts.first_where(((start, _)) => start == @ticks / ticks_a_second) else return 0.0
   direction.sign * @weather.newtons
+}
+
+// The gust that's blowing, or that will be within a second.
+pub fn Errand.gust_in_sight(self) -> Gust? {
+  if @has_arrived { return none }
+  second = @ticks / ticks_a_second
+  (start, direction) = try gusts.first_where(((start, _)) => start - 1 <= second <= start)
+  Gust { direction, age: F64(@ticks) / F64(ticks_a_second) - F64(start) }
 }
 
 // Counts a tick, which has left the porter as he's given.

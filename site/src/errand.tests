@@ -245,9 +245,9 @@ test "gusts blow left, right and left for a second each, at 3, 7 and 11 seconds"
 
 test "there's no wind once he has arrived, even in the middle of a gust" {
   var trip = Errand { weather: :gale, cart: 0.0, cargo: 1, ticks: 7 * 240 + 100 }
-  expect trip.wind() == 14.0
+  expect trip.wind() == 14.0 and trip.gust_in_sight()?.direction == Direction.right
   trip.advance(Porter {})
-  expect trip.wind() == 0.0
+  expect trip.wind() == 0.0 and trip.gust_in_sight() is none
 }
 
 test "a tower that he carries falls in a Gale, but not in a Breeze" {

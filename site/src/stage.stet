@@ -6,6 +6,7 @@ import ./body { Vector, origin }
 import ./cart_view { Cart }
 import ./drawing { placed }
 import ./finger { Direction, run_up }
+import ./leaves { Leaves }
 import ./play
 import ./porter_view { Man }
 import ./readouts { WeakestJoint }
@@ -72,6 +73,7 @@ pub view Stage() {
         </g>
       }
     </g>
+    if play.scene.errand?.gust_in_sight() is some(gust) { <Leaves gust={gust}/> }
   </svg>
 }
 
