@@ -155,6 +155,27 @@ svg { stroke-linecap: round; stroke-linejoin: round }
   .confetti span { animation: flutter 2.4s ease-in }
 }
 
+.markers { position: absolute; display: grid; gap: 0.3rem; pointer-events: none }
+.markers.left { left: 0.25rem; justify-items: start }
+.markers.right { right: 0.25rem; justify-items: end }
+
+.marker {
+  display: flex;
+  align-items: center;
+  gap: 0.3rem;
+  margin: 0;
+  padding: 0.3rem 1.1rem 0.3rem 0.55rem;
+  border-radius: 8px;
+  font-size: 0.85rem;
+  font-weight: 700;
+  font-variant-numeric: tabular-nums;
+  color: #fff;
+  background: #7d4f24;
+  clip-path: polygon(0 0, calc(100% - 0.8rem) 0, 100% 50%, calc(100% - 0.8rem) 100%, 0 100%);
+}
+
+.left .marker { padding-inline: 1.1rem 0.55rem; clip-path: polygon(100% 0, 0.8rem 0, 0 50%, 0.8rem 100%, 100% 100%) }
+.marker.to-cart { background: #24506b }
 .leaves { pointer-events: none }
 .leaf { fill: #d9822f; stroke: #7d4f24; stroke-width: 0.8 }
 .leaf:nth-child(3n) { fill: #7dbb55 }

@@ -5,6 +5,7 @@ import ./commands
 import ./controls { Dock }
 import ./errand_view { ErrandCard }
 import ./heading { Heading }
+import ./markers { Markers }
 import ./play
 import ./readouts { Panel, Speech }
 import ./stage { Stage }
@@ -18,6 +19,7 @@ view Page() {
     on.pointercancel={play.pointer_cancel(event)}
   >
     <Stage/>
+    <Markers/>
     <Speech/>
     <Heading/>
     <Panel/>

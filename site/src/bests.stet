@@ -4,7 +4,9 @@ import ./errand { Weather }
 
 pub type Bests { breeze: Size = 0, squall: Size = 0, gale: Size = 0 }
   // A best never goes down.
-  claim every method { every weather: Weather { self.of(weather) >= (old self).of(weather) } }
+  claim every method {
+    every weather: Weather { @of(weather) >= (old self).of(weather) }
+  }
 
 pub Bests is Json
 
@@ -36,7 +38,10 @@ pub fn Bests.record(edit self, weather: Weather, coins: Size) -> Bool {
 }
 
 pub fn Bests.take_in(edit self, other: Bests) {
-  claim every weather: Weather { @of(weather) == max((old self).of(weather), other.of(weather)) }
+  claim every weather: Weather {
+    @of(weather) == max((old self).of(weather), other.of(weather))
+  }
 
-  (@breeze, @squall, @gale) = (max(@breeze, other.breeze), max(@squall, other.squall), max(@gale, other.gale))
+  (@breeze, @squall, @gale) =
+    (max(@breeze, other.breeze), max(@squall, other.squall), max(@gale, other.gale))
 }

@@ -2,6 +2,7 @@
 import vectors { vec2 }
 import ./basket
 import ./body { Vector, limited }
+import ./finger { Direction }
 import ./porter
 
 // The window's size is in pixels. `x` is the middle of the view and `ceiling` its top, in meters.
@@ -24,6 +25,11 @@ pub fn Camera.pixels_per_meter(self) -> F64 { max(@ground_line() - @margins().0,
 
 // How many meters show on each side of the middle.
 pub fn Camera.half_span(self) -> F64 { @width / 2.0 / @pixels_per_meter() }
+
+// Whether x is past that edge of the window.
+pub fn Camera.is_beyond(self, x: F64, side: Direction) -> Bool {
+  (x - @x) * side.sign > @half_span()
+}
 
 pub fn Camera.to_screen(self, point: Vector) -> Vector {
   vec2(@width / 2.0, @ground_line()) + vec2(point.x - @x, -point.y) * @pixels_per_meter()

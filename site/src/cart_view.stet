@@ -2,6 +2,9 @@
 import vectors { vec2 }
 import ./drawing { placed }
 
+// This is in meters.
+pub const cart_half_length = 1.05
+
 pub view Cart(x: F64) {
   <g class="cart" transform={placed(vec2(x, 0.0))}>
     <ellipse class="shadow" rx="104" ry="6"/>
