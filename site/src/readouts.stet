@@ -5,23 +5,27 @@ import ./joints { Joint }
 import ./places { Place }
 import ./play
 import ./porter { deepest_crouch, top_speed, widest_lean }
+import ./seam { Seam }
 
 // This is in pixels.
 const room_for_words = 100.0
 
+// This is in meters.
+const half_line = 0.62
+
 // A faint line runs through the joint. Another runs from the center of the weight above it to where
 // that's heading.
-pub view WeakestJoint(joint: Joint) {
-  live middle = joint.seat.middle()
+pub view WeakestJoint(joint: Joint, seam: Seam) {
+  live middle = seam.middle
   live landing = vec2(joint.heading, @middle.y)
-  live reach = vec2(0.62, 0.0)
+  live reach = seam.along * half_line
 
   // The words stay the same size on the screen, however far the view is zoomed out.
   live text_scale = (100.0 / play.lens.pixels_per_meter()).round_to(2)
 
   // They're at the end of the line, unless the window would cut them off there.
   live rightmost = play.lens.to_yard(vec2(play.lens.width - room_for_words, 0.0)).x
-  live label = vec2(min(@middle.x + @reach.x, @rightmost), @middle.y)
+  live label = vec2(min(@middle.x + half_line, @rightmost), @middle.y + @reach.y)
 
   <g class="weakest" class.tipping={joint.is_tipping()}>
     <path class="level" d={line_through([@middle - @reach, @middle + @reach])}/>

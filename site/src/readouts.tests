@@ -146,3 +146,17 @@ test "after six shoves, he says that he's out of breath, and the gauge shows him
   expect becomes_true(30s, () => tab.texts(css(".speech")) == ["I'm out of breath!"])
   expect becomes_true(5s, () => tab.texts(css(".reading"))[2] == "0.0 m/s")
 }
+
+test "the line tilts with his head as he leans" {
+  tab = open_page()
+  wait(1s)
+  tab.press(each("left", "right"))
+  expect becomes_true(3s, () => {
+    numbers(tab, ".head")[2].abs() > 2.0 and tab.texts(css(".weakest text"))[1] == "32 kg above"
+  })
+
+  ends = numbers(tab, ".level", name: "d")
+  degrees = (ends[3] - ends[1]).atan2(ends[2] - ends[0]).to_degrees()
+  expect [".head", basket(0)].any(face => degrees.is_near(numbers(tab, face)[2], 0.2))
+  expect degrees.abs() > 1.0
+}

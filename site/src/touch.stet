@@ -44,6 +44,14 @@ pub fn between(first: Body, second: Body) -> Touch? {
   Touch { normal: -second_side.outward, ends: [ends[1], ends[0]] }
 }
 
+// A point on the side that best separates two bodies, and the way that it faces.
+pub fn divide(first: Body, second: Body) -> (Vector, Vector) {
+  (first_side, first_gap) = clearest_side(first.corners(), second.corners())
+  (second_side, second_gap) = clearest_side(second.corners(), first.corners())
+  side = if second_gap > first_gap { second_side } else { first_side }
+  (side.from, side.outward)
+}
+
 fn side_of(corners: [Vector; 4], index: Size) -> Side {
   (from, to) = (corners[index % 4], corners[(index + 1) % 4])
   Side { from, to, outward: (from - to).perpendicular() / (from - to).length() }
