@@ -5,6 +5,9 @@ import ./body { Vector, limited }
 import ./finger { Direction }
 import ./porter
 
+// A basket's picture reaches this far to each side of its middle, feathers and all.
+pub const drawn_reach = 0.42
+
 // The window's size is in pixels. `x` is the middle of the view and `ceiling` its top, in meters.
 pub data Camera { width: F64, height: F64, x: F64 = 0.0, ceiling: F64 }
 
@@ -17,6 +20,12 @@ pub fn ceiling_for(baskets: Size) -> F64 {
 // over the sky.
 fn Camera.margins(self) -> (F64, F64) {
   if @height < 520.0 { (0.0, 76.0) } else if @width < 940.0 { (60.0, 240.0) } else { (0.0, 132.0) }
+}
+
+// How many pixels the heading and the readouts take at each side. On a narrow screen they're above
+// the tower instead.
+fn Camera.side_margin(self) -> F64 {
+  if @height < 520.0 { 232.0 } else if @width < 940.0 { 0.0 } else { 304.0 }
 }
 
 pub fn Camera.ground_line(self) -> F64 { @height - @margins().1 }
@@ -39,13 +48,23 @@ pub fn Camera.to_yard(self, pixel: Vector) -> Vector {
   vec2(@x, 0.0) + vec2(pixel.x - @width / 2.0, @ground_line() - pixel.y) / @pixels_per_meter()
 }
 
+// Keeps a basket at this x out from under the heading and the readouts.
+fn Camera.keep_clear(edit self, x: F64) {
+  room = @half_span() - @side_margin() / @pixels_per_meter() - drawn_reach
+  @x = x - limited(x - @x, max(room, 0.0))
+}
+
 // The view lags behind the porter, so that he's seen to run, but never lets him reach its edge.
-// On an errand it keeps up, and looks a little toward the x that he's bound for.
-pub fn Camera.follow(edit self, x: F64, baskets: Size, seconds: F64, bound_for: F64? = none) {
+// On an errand it keeps up, and looks a little toward the x that he's bound for. `tower` has the
+// x of each stacked basket from the bottom up, since those lean ahead of him in a run.
+pub fn Camera.follow(edit self, x: F64, baskets: Size, seconds: F64, bound_for: F64? = none, tower: [F64] = []) {
   if bound_for is some(goal) {
     @x += (x + limited((goal - x) / 2.0, 0.6) - @x) * 2.0 * seconds
   }
 
-  @x = x - limited((x - @x) * (1.0 - 0.3 * seconds), @half_span() * 0.45)
+  @x += (x - @x) * 0.3 * seconds
+  for place in tower { @keep_clear(place) }
+
+  @x = x - limited(x - @x, @half_span() * 0.45)
   @ceiling += (ceiling_for(baskets) - @ceiling) * 3.0 * seconds
 }

@@ -160,3 +160,28 @@ test "the line tilts with his head as he leans" {
   expect [".head", basket(0)].any(face => degrees.is_near(numbers(tab, face)[2], 0.2))
   expect degrees.abs() > 1.0
 }
+
+test "as he runs either way, the tower stays out from under the readouts and the errand's card" {
+  set_time_limit(300s)
+  (key, extra, strength) = each(("right", 0, "3"), ("right", 4, "2"), ("left", 0, "3"))
+  tab = open_page()
+  tab.set_frame_rate(10)
+  for _ in 0..extra { tab.press("f") }
+
+  wait(4s)
+  tab.press(strength)
+  tab.press(key)
+  cards = tab.bounding_boxes(css(".panel, .errand"))
+  var farthest = 0.0
+  for moment in 0..20 {
+    wait(200ms)
+    if moment % 4 == 3 { tab.press(key) }
+    if tab.count(css(".basket.stacked")) < 7 + extra { break }
+    for box in tab.bounding_boxes(css(".basket")) {
+      expect not cards.any(card => card.overlaps(box))
+      farthest = max(farthest, (box.x + box.width / 2.0 - 640.0).abs())
+    }
+  }
+
+  expect farthest > 250.0
+}
