@@ -141,7 +141,7 @@ svg { stroke-linecap: round; stroke-linejoin: round }
 .errand .segmented { background-color: light-dark(#b9854524, #ffffff14) }
 .errand button { height: auto; font-size: inherit }
 .errand .segmented button { display: grid; gap: 0; padding: 0.15rem 0; line-height: 1.2 }
-.best { font-weight: 400 }
+.errand .best { font-size: 0.85em; font-weight: 400 }
 .errand .segmented [aria-pressed="true"] { opacity: 1 }
 .news, .news [role="status"] { display: flex; flex-wrap: wrap; justify-content: center; gap: 0.15rem 0.5rem; font-weight: 600 }
 .new-best { padding: 0 0.5em; border-radius: 1em; color: #fff; background: #1f7a74 }
@@ -261,17 +261,20 @@ svg { stroke-linecap: round; stroke-linejoin: round }
 }
 .saves { margin: 0.6rem 0 0; padding-top: 0.5rem; border-top: 1px solid #8883; text-align: center; font-weight: 600 }
 
-.speech { position: absolute; pointer-events: none }
+.speech { position: absolute; display: flex; pointer-events: none }
+.speech.left { justify-content: end }
 
 .speech p {
-  margin: 0 0 0 0.5rem;
+  margin: 0 0 0 0.25rem;
   padding: 0.4rem 0.8rem;
-  border-radius: 16px 4px 16px 16px;
+  border-radius: 16px 16px 2px 16px;
   font: italic 600 1.05rem / 1.2 var(--font-heading);
   color: #3d2a22;
   background: #fffdf8;
   box-shadow: 0 2px 8px #3a1d0c30;
 }
+
+.speech.right p { margin: 0 0.25rem 0 0; border-radius: 16px 16px 16px 2px }
 
 /* The help */
 
@@ -295,7 +298,7 @@ svg { stroke-linecap: round; stroke-linejoin: round }
   main > header p, .panel .gauges { display: none }
   h1 { font-size: clamp(1rem, 5vw, 1.4rem) }
   .switches { gap: 0.25rem }
-  .speech p { font-size: 0.9rem }
+  .speech p { padding-inline: 0.6rem; font-size: 0.9rem }
   .dock { bottom: 0.5rem; gap: 0.4rem 0.75rem; padding: 0.45rem }
   .dock button { font-size: 0.8rem }
   .tidying svg { display: none }
@@ -321,8 +324,8 @@ svg { stroke-linecap: round; stroke-linejoin: round }
 @media (height < 520px) {
   .switches { margin-top: 0.4rem }
   .panel { top: 0.5rem; right: 0.5rem; width: 13.5rem; padding: 0.4rem 0.6rem; font-size: 0.7rem }
-  .errand { top: 5.25rem; left: 0.75rem; width: 13.5rem; gap: 0.25rem; padding: 0.3rem; font-size: 0.7rem }
-  .errand svg, .load span { display: none }
+  .errand { inset: auto 0 4.1rem; width: min(100% - 1rem, 35.75rem); margin: auto; grid-template-columns: 15rem 1fr; align-items: center; padding: 0.15rem 0.45rem; font-size: 0.75rem; background: var(--paper) }
+  .load span { display: none }
   .load { padding-inline: 0.2rem }
   .load svg { width: 40px; height: 26px }
 }

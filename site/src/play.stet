@@ -12,6 +12,7 @@ import ./patter { Patter }
 import ./physics { tick }
 import ./records
 import ./scraps { Litter, knocks_between }
+import ./seam { Seam }
 import ./sound
 import ./yard { Yard }
 
@@ -45,6 +46,7 @@ pub live preview = if @press is none and @scene.finger is none and @hovered is s
 }
 
 pub live weakest = joints.weakest(@scene.baskets)
+pub live seam = @weakest.map(joint => Seam(@scene, joint))
 pub live tower = @scene.tower()
 pub live can_restack = not @scene.is_on_errand() and not @scene.strays().is_empty()
 

@@ -1,34 +1,31 @@
 // What the porter is watching, what he's doing about it, and where the baskets are.
 import vectors { vec2 }
+import ./bubble { Bubble }
 import ./drawing { line_through, placed }
 import ./joints { Joint }
 import ./places { Place }
 import ./play
 import ./porter { deepest_crouch, top_speed, widest_lean }
-import ./seam { Seam }
+import ./seam { Seam, half_line }
 
 // This is in pixels.
 const room_for_words = 100.0
-
-// This is in meters.
-const half_line = 0.62
 
 // A faint line runs through the joint. Another runs from the center of the weight above it to where
 // that's heading.
 pub view WeakestJoint(joint: Joint, seam: Seam) {
   live middle = seam.middle
   live landing = vec2(joint.heading, @middle.y)
-  live reach = seam.along * half_line
 
   // The words stay the same size on the screen, however far the view is zoomed out.
   live text_scale = (100.0 / play.lens.pixels_per_meter()).round_to(2)
 
   // They're at the end of the line, unless the window would cut them off there.
   live rightmost = play.lens.to_yard(vec2(play.lens.width - room_for_words, 0.0)).x
-  live label = vec2(min(@middle.x + half_line, @rightmost), @middle.y + @reach.y)
+  live label = vec2(min(@middle.x + half_line, @rightmost), seam.right_end().y)
 
   <g class="weakest" class.tipping={joint.is_tipping()}>
-    <path class="level" d={line_through([@middle - @reach, @middle + @reach])}/>
+    <path class="level" d={line_through([seam.left_end(), seam.right_end()])}/>
     <path class="plumb" d={line_through([joint.center, @landing])}/>
     <circle class="center" r="3" transform={placed(joint.center)}/>
     <path class="landing" d="M0 0l-3.5 -6h7Z" transform={placed(@landing)}/>
@@ -82,13 +79,15 @@ view Gauge(label: Str, share: F64, reading: Str) {
 }
 
 pub view Speech() {
-  live corner = play.lens.to_screen(play.scene.porter.head().position - vec2(0.24, 0.06))
+  live place = Bubble(play.scene, play.limbs, play.lens, play.seam)
+  live left = @place.corner.x - (if @place.side == :left { @place.width } else { 0.0 })
 
   <div
-    class="speech"
+    class="speech {@place.side.name}"
     role="status"
-    style.right="{(play.lens.width - max(@corner.x, room_for_words)).round()}px"
-    style.top="{@corner.y.round()}px"
+    style.left="{@left.round()}px"
+    style.width="{@place.width.floor()}px"
+    style.bottom="{(play.lens.height - @place.corner.y).round()}px"
   >
     if play.talk.line() is some(line) { <p>{line}</p> }
   </div>

@@ -185,3 +185,25 @@ test "as he runs either way, the tower stays out from under the readouts and the
 
   expect farthest > 250.0
 }
+
+test "his speech covers neither his arms nor the tower, as he stands or runs" {
+  set_time_limit(300s)
+  (width, height, key) = each((1280, 800, "left"), (390, 800, "left"), (667, 375, "right"))
+  tab = open_page()
+  tab.set_frame_rate(10)
+  tab.resize(width, height)
+  var seen = 0
+  for moment in 0..16 {
+    if moment is 2 | 6 { tab.press(key) }
+    wait(200ms)
+    if tab.count(css(".speech p")) == 1 {
+      words = tab.bounding_box(css(".speech p"))
+      others =
+        tab.bounding_boxes(css(".skin, .skin-line, .sleeve, .basket, .errand, .weakest text"))
+      expect not others.any(box => box.overlaps(words))
+      seen += 1
+    }
+  }
+
+  expect seen > 8
+}

@@ -6,8 +6,14 @@ import ./joints { Joint }
 import ./touch
 import ./yard { Yard }
 
+// This is in meters.
+pub const half_line = 0.62
+
 // `along` is a meter long, and points to the right.
 pub data Seam { middle: Vector, along: Vector }
+
+pub fn Seam.left_end(self) -> Vector { @middle - @along * half_line }
+pub fn Seam.right_end(self) -> Vector { @middle + @along * half_line }
 
 pub fn Seam.new(scene: Yard, joint: Joint) -> Seam {
   upper = scene.baskets[joint.basket]

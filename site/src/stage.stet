@@ -11,7 +11,6 @@ import ./play
 import ./porter_view { Man }
 import ./readouts { WeakestJoint }
 import ./scenery { Scenery }
-import ./seam { Seam }
 
 pub view Stage() {
   live corner = play.lens.to_screen(origin)
@@ -47,7 +46,7 @@ pub view Stage() {
       <Rope/>
       <Baskets/>
       <Scraps/>
-      if play.weakest is some(joint) { <WeakestJoint joint={joint} seam={Seam(play.scene, joint)}/> }
+      if play.weakest is some(joint) and play.seam is some(line) { <WeakestJoint joint={joint} seam={line}/> }
       if play.chosen_level is not none
           and not play.keys_are_carrying
           and play.aimed_at is some(id) {
