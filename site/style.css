@@ -145,7 +145,7 @@ svg { stroke-linecap: round; stroke-linejoin: round }
 .errand .segmented [aria-pressed="true"] { opacity: 1 }
 .news, .news [role="status"] { display: flex; flex-wrap: wrap; justify-content: center; gap: 0.15rem 0.5rem; font-weight: 600 }
 .new-best { padding: 0 0.5em; border-radius: 1em; color: #fff; background: #1f7a74 }
-.confetti { position: absolute; inset: 0; pointer-events: none }
+.confetti { position: fixed; inset: 0; pointer-events: none }
 .confetti span { position: absolute; top: -2rem; width: 0.55rem; height: 0.9rem; border-radius: 2px; background: #f7cf5c }
 .confetti span:nth-child(3n) { background: var(--red) }
 .confetti span:nth-child(3n + 1) { background: #27918a }
@@ -299,7 +299,9 @@ svg { stroke-linecap: round; stroke-linejoin: round }
   h1 { font-size: clamp(1rem, 5vw, 1.4rem) }
   .switches { gap: 0.25rem }
   .speech p { padding-inline: 0.6rem; font-size: 0.9rem }
-  .dock { bottom: 0.5rem; gap: 0.4rem 0.75rem; padding: 0.45rem }
+  .console { position: absolute; inset: auto 0 0.5rem; width: fit-content; margin: auto; display: grid; gap: 0.3rem }
+  .console > :is(.dock, .errand) { position: relative; inset: auto; width: auto; margin: 0; background: var(--paper) }
+  .dock { gap: 0.4rem 0.75rem; padding: 0.45rem }
   .dock button { font-size: 0.8rem }
   .tidying svg { display: none }
 }
@@ -311,20 +313,21 @@ svg { stroke-linecap: round; stroke-linejoin: round }
   .tally > div { flex-direction: row-reverse; align-items: baseline; gap: 0.25rem }
   .panel .tally dd { font-size: 1rem }
   .saves { margin: 0; padding: 0; border: 0; text-align: left }
-  .dock { width: min(100% - 1rem, 26rem); flex-wrap: wrap; gap: 0.4rem }
+  .console { width: min(100% - 1rem, 26rem) }
+  .dock { flex-wrap: wrap; gap: 0.4rem }
   .loads, .load, .dock .segmented, .dock .segmented button { flex: 1 1 0; min-width: 0 }
   .load { align-self: stretch; padding-inline: 0; justify-content: center }
   .load small { display: block }
   .dock > .tidying { flex-direction: column; align-items: stretch }
   .prodding { order: 1; width: 100% }
-  .errand { inset: auto 0 9.2rem; width: min(100% - 1rem, 26rem); margin: auto; padding: 0.3rem 0.45rem; background: var(--paper) }
+  .errand { padding: 0.25rem 0.45rem }
   .news { position: absolute; inset: auto 0 100%; padding-bottom: 0.15rem; pointer-events: none }
 }
 
 @media (height < 520px) {
   .switches { margin-top: 0.4rem }
   .panel { top: 0.5rem; right: 0.5rem; width: 13.5rem; padding: 0.4rem 0.6rem; font-size: 0.7rem }
-  .errand { inset: auto 0 4.1rem; width: min(100% - 1rem, 35.75rem); margin: auto; grid-template-columns: 15rem 1fr; align-items: center; padding: 0.15rem 0.45rem; font-size: 0.75rem; background: var(--paper) }
+  .errand { grid-template-columns: 15rem 1fr; align-items: center; padding: 0.15rem 0.45rem; font-size: 0.75rem }
   .load span { display: none }
   .load { padding-inline: 0.2rem }
   .load svg { width: 40px; height: 26px }

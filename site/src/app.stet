@@ -23,8 +23,7 @@ view Page() {
     <Speech/>
     <Heading/>
     <Panel/>
-    <Dock/>
-    <ErrandCard/>
+    <div class="console"><ErrandCard/><Dock/></div>
     <Tooltips/>
   </main>
 }

@@ -1,5 +1,5 @@
-import test_tabs { css, open_blank_tab, wait }
-import ./screen { basket, open_page, spot }
+import test_tabs { BrowserTab, becomes_true, css, open_blank_tab, wait }
+import ./screen { basket, news, open_page, spot }
 
 with test_tabs
 
@@ -22,6 +22,18 @@ test "the porter's head is drawn under the lowest basket" {
   expect offset.x.abs() < 0.3 and offset.y.is_near(13.5 + 4.0, 0.3)
 }
 
+fn expect_all_to_fit(tab: BrowserTab, width: Int, height: Int) {
+  controls = tab.bounding_boxes(css("button, h1, .tally > div, .errand, .news, .price, .marker"))
+  pictures = tab.bounding_boxes(css(".basket, .porter"))
+  for box in controls + pictures {
+    expect box.x >= 0.0 and box.x + box.width <= F64(width)
+    expect box.y >= 0.0 and box.y + box.height <= F64(height)
+  }
+
+  expect not controls.any(control => pictures.any(picture => picture.overlaps(control)))
+  expect not tab.bounding_box(css(".errand")).overlaps(tab.bounding_box(css(".dock")))
+}
+
 test "a full tower, the porter and the controls fit without overlapping" {
   set_time_limit(180s)
   (width, height) = each((340, 620), (390, 800), (667, 375), (860, 600), (940, 600))
@@ -34,14 +46,25 @@ test "a full tower, the porter and the controls fit without overlapping" {
 
   wait(4s)
   expect tab.count(css(".basket.stacked")) == 11
-  controls = tab.bounding_boxes(css("button, h1, .tally > div"))
-  pictures = tab.bounding_boxes(css(".basket, .porter"))
-  for box in controls + pictures {
-    expect box.x >= 0.0 and box.x + box.width <= F64(width)
-    expect box.y >= 0.0 and box.y + box.height <= F64(height)
-  }
+  expect_all_to_fit(tab, width, height)
+  tab.tap("Send")
+  wait(1s)
+  expect tab.count(css(".marker")) == 1
+  expect_all_to_fit(tab, width, height)
+}
 
-  expect not controls.any(control => pictures.any(picture => picture.overlaps(control)))
+test "the longest report fits on the smallest screens" {
+  set_time_limit(300s)
+  (width, height) = each((340, 620), (667, 375))
+  tab = open_page()
+  tab.set_frame_rate(10)
+  tab.resize(width, height)
+  for _ in 0..4 { tab.press("m") }
+
+  wait(6s)
+  tab.press("e")
+  expect becomes_true(60s, () => news(tab) == "Delivered: 11 of 11 sold 18 coins New best!")
+  expect_all_to_fit(tab, width, height)
 }
 
 test "the page stands up to random use" {

@@ -19,7 +19,7 @@ pub fn ceiling_for(baskets: Size) -> F64 {
 // The controls lie over the ground. On a narrow screen they need more rows, and the heading lies
 // over the sky.
 fn Camera.margins(self) -> (F64, F64) {
-  if @height < 520.0 { (0.0, 116.0) } else if @width < 940.0 { (60.0, 240.0) } else { (0.0, 132.0) }
+  if @height < 520.0 { (0.0, 124.0) } else if @width < 940.0 { (60.0, 250.0) } else { (0.0, 132.0) }
 }
 
 // How many pixels the heading and the readouts take at each side. On a narrow screen they're above

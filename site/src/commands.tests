@@ -100,6 +100,30 @@ test "the help lists all the keys, even in a window that's narrow or zoomed in" 
   expect all.all(command => tab.has_text(role(:dialog), command.label))
 }
 
+test "the keys still work after Send is pressed and is disabled under the focus" {
+  tab = open_page()
+
+  // Measuring moves the test to Chromium, whose disabled buttons are the ones that might eat keys.
+  expect tab.bounding_box("Send").width > 0.0
+  tab.press_in("Send", "enter")
+  wait(200ms)
+  tab.press("right")
+  expect tab.count(css(".cart")) == 1 and tab.count(css(".finger")) == 1
+}
+
+test "the help explains errands" {
+  tab = open_page()
+  tab.click("Help")
+  for words in [
+    "press Send",
+    "60 seconds",
+    "melons earn 1 coin, bread 2 and feathers 3",
+    "Markers",
+  ] {
+    expect tab.has_text(role(:dialog), words)
+  }
+}
+
 test "keys do nothing behind the help" {
   tab = open_page()
   tab.click("Help")

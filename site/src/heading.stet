@@ -64,6 +64,18 @@ view Help(on.close) {
       "The dashed line is the joint that's nearest to tipping, which is the one that the porter answers. "
       "The dot is the center of all the weight above it, and the arrow is where that's heading."
     </p>
+    <p>
+      <strong>"Send. "</strong>
+      "Choose the weather and press Send, once every basket has landed. "
+      "He has 60 seconds to reach a cart 10 m away. Three gusts blow, and leaves warn of each. "
+      "You can prod meanwhile, but you can't load, carry or Restack. Clear calls it off."
+    </p>
+    <p>
+      <strong>"Sell. "</strong>
+      "At the cart, melons earn 1 coin, bread 2 and feathers 3, and spilled baskets earn nothing. "
+      "Try to beat your best in each weather. Markers at the window's edges point to the cart "
+      "and to spilled baskets while they're out of view."
+    </p>
     <shortcuts.Sheet commands={commands.all}/>
     <footer><button class="primary" on.click={on.close()}>"Close"</button></footer>
   </Dialog>
