@@ -321,7 +321,7 @@ svg { stroke-linecap: round; stroke-linejoin: round }
   .dock > .tidying { flex-direction: column; align-items: stretch }
   .prodding { order: 1; width: 100% }
   .errand { padding: 0.25rem 0.45rem }
-  .news { position: absolute; inset: auto 0 100%; padding-bottom: 0.15rem; pointer-events: none }
+  .news { position: absolute; inset: auto 0 100%; padding-bottom: 0.15rem; font-size: 0.75rem; pointer-events: none }
 }
 
 @media (height < 520px) {

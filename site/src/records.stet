@@ -3,13 +3,16 @@ import storage
 import ./bests { Bests }
 import ./errand { Errand }
 
-live stored = storage.slot("bests", Bests(), on.outside_change: catch_up())
+// The usual notice of a failed save would cover a phone's controls.
+live stored = storage.slot("bests", Bests(), shows_notice: false, on.outside_change: catch_up())
 
 // These are kept apart from the storage, so that they can't go down if that fails or is erased.
 pub var best = copy @stored.value
 
 // Whether the last errand to end beat its weather's best.
 pub var is_beaten = false
+
+pub live is_unsaved = @stored.has_failed
 
 fn catch_up() { @best.take_in(@stored.value) }
 

@@ -77,7 +77,9 @@ test "he earns a best even if the storage is unreadable or full, and it's kept i
   tab.store(:local, "bests", "nonsense")
   tab.reload()
   tab.set_storage_full(is_full)
-  expect errand_with(tab, "b") == "Delivered: 1 of 1 sold 2 coins New best!"
+  cheer = if is_full { "Best, unsaved" } else { "New best!" }
+  expect errand_with(tab, "b") == "Delivered: 1 of 1 sold 2 coins {cheer}" and is_celebrating(tab)
+  expect not tab.is_visible("Dismiss")
   tab.press("b")
   wait(2s)
   expect bests(tab) == [2, 0, 0] and tally(tab) == [1, 0, 0, 0]
