@@ -281,6 +281,7 @@ svg { stroke-linecap: round; stroke-linejoin: round }
 .help { width: min(38rem, 100vw - 2rem); max-width: none; background: var(--paper) }
 .help h2 { outline: none }
 .help p { margin-block: 0.6rem; color: inherit }
+.help footer { position: sticky; bottom: 0; background: var(--paper); box-shadow: 0 1rem 0 1.4rem var(--paper) }
 
 @media (width >= 640px) {
   .help .shortcuts { display: block; columns: 2; column-gap: 2rem }

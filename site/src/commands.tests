@@ -124,6 +124,14 @@ test "the help explains errands" {
   }
 }
 
+test "the help's Close button is in view on a small phone" {
+  tab = open_page()
+  tab.resize(340, 620)
+  tab.click("Help")
+  box = tab.bounding_box("Close")
+  expect box.y + box.height < 620.0
+}
+
 test "keys do nothing behind the help" {
   tab = open_page()
   tab.click("Help")
