@@ -29,7 +29,9 @@ fn Camera.side_margin(self) -> F64 {
 }
 
 // How many pixels the errand's card takes at the left. On a small screen it's over the ground.
-pub fn Camera.card_margin(self) -> F64 { if @height < 520.0 { 0.0 } else { @side_margin() } }
+pub fn Camera.card_margin(self) -> F64 {
+  if @height < 520.0 { 0.0 } else { @side_margin() }
+}
 
 pub fn Camera.ground_line(self) -> F64 { @height - @margins().1 }
 
@@ -60,7 +62,14 @@ fn Camera.keep_clear(edit self, x: F64) {
 // The view lags behind the porter, so that he's seen to run, but never lets him reach its edge.
 // On an errand it keeps up, and looks a little toward the x that he's bound for. `tower` has the
 // x of each stacked basket from the bottom up, since those lean ahead of him in a run.
-pub fn Camera.follow(edit self, x: F64, baskets: Size, seconds: F64, bound_for: F64? = none, tower: [F64] = []) {
+pub fn Camera.follow(
+  edit self,
+  x: F64,
+  baskets: Size,
+  seconds: F64,
+  bound_for: F64? = none,
+  tower: [F64] = [],
+) {
   if bound_for is some(goal) {
     @x += (x + limited((goal - x) / 2.0, 0.6) - @x) * 2.0 * seconds
   }

@@ -103,9 +103,18 @@ pub fn Errand.gust_in_sight(self) -> Gust? {
 
 // Counts a tick, which has left the porter as he's given.
 pub fn Errand.advance(edit self, man: Porter) {
+  claim (old self).leads_to(self, man)
+
   if @has_arrived { return }
   @ticks += 1
   @has_arrived = @is_near_cart(man) and man.speed.abs() < arrival_speed
+}
+
+// A tick on the road is counted, and may see him arrive. Nothing else changes.
+pub spec fn Errand.leads_to(self, next: Errand, man: Porter) -> Bool {
+  identical(next, Errand { ..self, ticks: next.ticks, has_arrived: next.has_arrived })
+    and next.ticks == @ticks + (if @has_arrived { 0 } else { 1 })
+    and next.has_arrived == (@has_arrived or (man.x - @cart).abs() <= 1.5 and man.speed.abs() < 0.1)
 }
 
 // How it ends, if it's over. `has_baskets` is whether any is stacked, held or falling.

@@ -63,7 +63,9 @@ view Report(last: Outcome) {
   <span>"{last.ending.label}: {last.errand.sold.size} of {last.errand.cargo} sold "</span>
   <Coins count={last.errand.coins()}/>
   if records.is_beaten {
-    <strong class="new-best">if records.is_unsaved { " Best, unsaved" } else { " New best!" }</strong>
+    <strong class="new-best">
+      if records.is_unsaved { " Best, unsaved" } else { " New best!" }
+    </strong>
   }
 }
 

@@ -192,7 +192,13 @@ fn advance(ticks: Int) {
   seconds = F64(ticks) * tick
   @talk.follow(@scene, @weakest, seconds)
   if was_on_errand { mind_outcome() }
-  @lens.follow(@scene.porter.x, @scene.baskets.size, seconds, bound_for: @scene.errand?.bed().x, tower: @tower.map(id => @scene.baskets[id].body.position.x))
+  @lens.follow(
+    @scene.porter.x,
+    @scene.baskets.size,
+    seconds,
+    bound_for: @scene.errand?.bed().x,
+    tower: @tower.map(id => @scene.baskets[id].body.position.x),
+  )
   @litter.drift(seconds)
   for knock in knocks_between(before, @scene.baskets) {
     @litter.shake_out(knock)

@@ -46,7 +46,9 @@ pub view Stage() {
       <Rope/>
       <Baskets/>
       <Scraps/>
-      if play.weakest is some(joint) and play.seam is some(line) { <WeakestJoint joint={joint} seam={line}/> }
+      if play.weakest is some(joint) and play.seam is some(line) {
+        <WeakestJoint joint={joint} seam={line}/>
+      }
       if play.chosen_level is not none
           and not play.keys_are_carrying
           and play.aimed_at is some(id) {

@@ -55,6 +55,12 @@ pub type Yard {
       and @hand is none
       and @hoist.orders.is_empty()
       and @outcome is none
+      and (trip.has_arrived or @hoist.slung is none)
+  }
+  // Apart from Clear, only a sale removes a basket, and nothing else earns a coin.
+  claim every method except [advance, sell, clear] { @baskets.size >= old @baskets.size }
+  claim every method except [advance, sell, send] {
+    (@errand else @outcome?.errand)?.sold == (old @errand else old @outcome?.errand)?.sold
   }
 
 // A yard in which the porter already carries these loads, from the bottom up.
@@ -176,6 +182,8 @@ pub fn Yard.send(edit self, weather: Weather) {
   }
 
   if not @can_send() { return }
+  proof if @hand is some(hold) { each_place_is_earned(self, hold.id) }
+  proof if @hoist.slung is some(id) { each_place_is_earned(self, id) }
   trip = Errand(weather, @porter, @count(:stacked))
   @porter.set_off_for(trip.cart)
   (@errand, @outcome) = (trip, none)
@@ -296,6 +304,12 @@ pub fn Yard.advance(edit self) {
   claim every id, one in start.baskets { @baskets[id].load == one.load }
   claim @sales() == start.sales()
 
+  claim if start.errand is some(trip) {
+    @has_carried_on(trip)
+  } else {
+    @errand is none and identical(@outcome, old @outcome)
+  }
+
   // The porter's every move is his answer to the weakest joint.
   spec answered = old @porter.after(reflex.respond(@porter, joints.weakest(@baskets)), @burden())
   claim if not old @is_porter_frozen { @porter.moves_like(answered) }
@@ -383,15 +397,19 @@ pub fn Yard.advance(edit self) {
   @mind_errand()
 }
 
-// What has been sold on this errand, or else on the last one.
+// The one that's under way, or else the last one.
+spec fn Yard.latest_errand(self) -> Errand? { @errand else @outcome?.errand }
+
 spec fn Yard.sales(self) -> [Load] {
-  if @errand is some(trip) {
-    trip.sold
-  } else if @outcome is some(last) {
-    last.errand.sold
-  } else {
-    []
-  }
+  if @latest_errand() is some(trip) { trip.sold } else { [] }
+}
+
+// The errand is a tick further on, and has ended just if nothing is left to sell or time is up.
+spec fn Yard.has_carried_on(self, trip: Errand) -> Bool {
+  next = @latest_errand() else return false
+  is_late = not next.has_arrived and next.ticks >= 60 * 240
+  is_over = is_late or @count(:stacked) + @count(:held) + @count(:falling) == 0
+  trip.leads_to(next, @porter) and @is_on_errand() == not is_over
 }
 
 // The basket that the rope should take to the cart next. It waits if he has been driven away.
@@ -402,6 +420,9 @@ fn Yard.next_for_cart(self) -> Size? {
       and (@porter.x - trip.cart).abs() <= 1.5
       and top < @baskets.size
       and @places()[top] == :stacked
+      and every id, one in @baskets {
+        if @places()[id] == :stacked { not (one.body.position.y > @baskets[top].body.position.y) }
+      }
   }
 
   trip = try @errand
@@ -434,7 +455,10 @@ fn Yard.sell(edit self) {
     identical(self, old self)
   }
 
-  claim identical(@porter, old @porter)
+  claim identical((@porter, @hand, @hoist.orders), old (@porter, @hand, @hoist.orders))
+  claim if old @errand is some(was) {
+    @errand is some(trip) and identical(trip, Errand { ..was, sold: trip.sold })
+  }
 
   sold = @next_sale() else return
   if edit @errand is some(trip) { trip.sold.push(@baskets.remove(sold).load) }
@@ -454,6 +478,15 @@ fn after_sale(yard: Yard) -> Yard {
 }
 
 fn Yard.mind_errand(edit self) {
+  claim identical(self, Yard { ..old self, porter: @porter, errand: @errand, outcome: @outcome })
+  claim @porter.moves_like(old @porter)
+  claim if old @errand is some(trip) { @has_carried_on(trip) } else { identical(self, old self) }
+  claim identical(
+    @porter.home,
+    if old @is_on_errand() and not @is_on_errand() { @porter.x } else { old @porter.home },
+  )
+
+  proof the_tally_adds_up(self)
   var trip = @errand else return
   trip.advance(@porter)
   ending = trip.ending(@count(:grounded) < @baskets.size)
@@ -480,12 +513,29 @@ fn Yard.work_tools(edit self, heft: F64) {
     @hoist.slung == id or identical(@baskets[id].body, handled(one, id, old @hand, heft))
   }
 
+  claim identical((@errand, @outcome), old (@errand, @outcome))
+  claim every id in 0..old @baskets.size {
+    if @hoist.slung == id {
+      old @hoist.slung == id
+        or old @hoist.orders.first() == Order.fetch(id)
+        or old @next_for_cart() == id
+    }
+  }
+
+  claim every id in old @baskets.size..@baskets.size {
+    @hoist.slung == id and old @hoist.orders.first() == Order.fresh(@baskets[id].load)
+  }
+
   @steer_finger()
   @work_hoist()
   if @hand is some(hold) { @baskets[hold.id].draw_toward(hold.goal, origin, tick, heft) }
 }
 
-fn Yard.wind(self) -> F64 { @errand?.wind() else 0.0 }
+fn Yard.wind(self) -> F64 {
+  claim if @errand is some(trip) { result == trip.wind() } else { result == 0.0 }
+
+  @errand?.wind() else 0.0
+}
 
 fn Yard.blow(edit self, newtons: F64) {
   claim identical(self, Yard { ..old self, baskets: @baskets })
@@ -649,7 +699,7 @@ fn Yard.work_hoist(edit self) {
 }
 
 fn Yard.sling(edit self, order: Order) {
-  proved require @hoist.slung is none
+  proved require @hoist.slung is none and @errand is none
 
   wanted: Size? = match order {
     :fresh(load) => @add(Basket(load, vec2(@porter.x, loft_height)))
@@ -663,6 +713,7 @@ fn Yard.sling(edit self, order: Order) {
 // A basket on the rope passes in front of the tower, so it can't knock that over on its way.
 fn Yard.hook_up(edit self, id: Size) {
   proved require @hoist.slung is none and id < @baskets.size and @hand?.id != id
+  proved require if @errand is some(trip) { trip.has_arrived }
 
   @hoist.slung = id
   @baskets[id].body.is_solid = false
