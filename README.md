@@ -44,8 +44,8 @@ One that you let go is held until the next tick, and one that bounces less than 
 stacked. A tower doesn't outlast a reload or Clear.
 
 - Proved: the four counts add up to the number of baskets, which is never over eleven. As time
-  passes, no basket vanishes, and none appears unless it's on order. Your hand and the rope never
-  grip the same one.
+  passes, no basket vanishes unless it's sold, and none appears unless it's on order. Your hand and
+  the rope never grip the same one.
 - Proved: a gripped basket is held. After each tick, any other that isn't falling is in contact with
   what it's said to rest on. It's stacked exactly when that chain ends on his head, and grounded
   when it ends on the ground. A basket isn't falling if it lies, at a slope of up to 60°, on
@@ -63,7 +63,8 @@ limit: melons that bridge two baskets of feathers can read "Tipping!" while they
   spare follow the formulas in tipping.stet, from the load, position, speed and spin of every basket
   that bears on it. A load's weight is the mass that the physics moves.
 - Proved: unless you freeze him, each of his moves is his answer to the joint with the least to
-  spare, out of breath or not. If any joint is judged to be tipping, so is the one that he answers.
+  spare, out of breath or not, and on an errand too. If any joint is judged to be tipping, so is the
+  one that he answers.
 - Only tested: that those formulas foretell a fall, the speed that's found for a joint's support,
   and that his answers go the right way and save towers. The formulas take a pile for one rigid
   pendulum, so they're an estimate when it slides or bends.
@@ -74,8 +75,9 @@ the tower. Once he has stopped he can run again. These are the yard's seconds, s
 stretches them.
 
 - Proved: no run lasts over 15 seconds, whatever he wants or bears, frozen or not. Nothing that you
-  do between ticks changes him, not even Clear. He's out of breath after exactly 10 seconds, and
-  then slows on every tick until he has stopped. He leans and bends just as he would with breath.
+  do between ticks changes anything of him but his home, not even Send or Clear. He's out of breath
+  after exactly 10 seconds, and then slows on every tick until he has stopped. He leans and bends
+  just as he would with breath.
 - Only tested: that nothing but his top speed holds him back until then, and that he says so. No
   other remark cuts that short, and he laments a spill afterward.
 
@@ -83,18 +85,20 @@ stretches them.
 strolls back. He has pulled up once he's under 0.02 m/s, even if he's frozen or only turning round.
 On an errand, though, the cart is his home wherever he pulls up.
 
-- Proved: home moves then and only then, to where he is. Clear doesn't move it.
+- Proved: off an errand, home moves then and only then, to where he is, and Clear doesn't move it.
+  All through an errand it's the cart, and as that ends it's where he is.
 - Only tested: that he strolls home and stays there.
 
 **He influences the baskets only through contact, and they rest by friction alone.**
 
 - Proved, of a whole tick: every basket that isn't on the rope, stacked or not, moves by exactly its
-  own momentum, gravity and its contacts' impulses. If your hand grips it, the hand also tugs it,
-  and takes a share of those impulses if it has riders. The impulses never pull, and never rub
-  harder than friction allows. A basket's friction is at most 0.9. Between ticks, ordering,
-  prodding, picking up and letting go move no basket.
-- Proved: the rope takes only the basket that's next on order. It's only tested that Restack orders
-  just the spilled ones, and that nothing turns solid inside anything else.
+  own momentum, gravity, any gust and its contacts' impulses. If your hand grips it, the hand also
+  tugs it, and takes a share of those impulses if it has riders. The impulses never pull, and never
+  rub harder than friction allows. A basket's friction is at most 0.9. Between ticks, ordering,
+  prodding, picking up, letting go and Send move no basket.
+- Proved: the rope takes only the basket that's next on order, or next for the cart. It's only
+  tested that Restack orders just the spilled ones, and that nothing turns solid inside anything
+  else.
 - Only tested: how large an impulse is within those limits. That includes that a contact pushes only
   as its gap closes, that a pile on the ground is the same whatever he does, and that bodies slide,
   rock and collide as the textbook says. It's also only tested that his head moves at the speed
@@ -120,9 +124,17 @@ about ten presses a second of the left or right arrow is a jerk.
 cart, which isn't solid, then stands 10 m to his right. Until the errand ends you can prod and
 freeze him, but you can't load, pick up, Restack or change the weather.
 
+- Proved: Send starts an errand just then, and otherwise changes nothing. On an errand, nothing is
+  in your hand or on order, loading, picking up and Restack change nothing, and no tick changes the
+  errand's weather or moves its cart.
+
 **Gusts start 3, 7 and 11 seconds after Send, and last a second each.** They blow left, right and
 left, and push every basket at its center: 6 N in a Breeze, 9 N in a Squall and 14 N in a Gale. They
 don't push him, and there are none once he has arrived. Leaves blow from a second beforehand.
+
+- Proved: those are the wind's times, directions and forces, on every basket that isn't on the rope.
+  There's none at any other time, and it has no part in how he moves, except through the baskets.
+- Only tested: the leaves, and which towers come through.
 
 **Every coin is for a basket that the rope took from his tower at the cart, and none is paid for
 twice.** He has arrived once he's within 1.5 m of the cart and under 0.1 m/s. The rope then takes
@@ -130,18 +142,41 @@ the stacked baskets one at a time, from the top. Each is held until it reaches t
 sold and leaves the yard. Melons earn 1 coin, bread 2 and feathers 3. Apart from Clear, only a sale
 removes a basket.
 
+- Proved: he has arrived just then. On an errand, the rope takes nothing but the highest stacked
+  basket, and only once he has arrived and while he's within 1.5 m of the cart. A sale is of the
+  basket on the rope, at the cart's bed. It removes that one basket and adds it once to what's sold,
+  and nothing else adds to that. The coins are the prices of what's sold.
+- Only tested: that the rope does take each basket, and gets it to the cart.
+
 **An errand ends when no basket is stacked, held or falling, at Clear, or if he hasn't arrived 60
 seconds after Send.** It earns just what was sold, so a basket that's still on the rope at Clear
 earns nothing. The cart goes, and his home is where he is. How it ended shows until the next Send,
 even through Clear, and he remarks on it.
+
+- Proved: it ends then and only then, with what was sold, and nothing is added afterward.
+- Only tested: the words for how it ended, the seconds that are shown, and his remark. That waits if
+  he's out of breath, and takes the place of a lament.
 
 **A best never goes down.** It's the most coins that one finished errand has earned in that weather,
 and a tie doesn't beat it. Bests outlast Clear and a reload, and a browser's tabs share them. An
 errand and the choice of weather don't outlast a reload. If the browser can't store the bests, they
 last until the page is closed, and if what's stored is unreadable, they start from 0.
 
+- Proved: recording an errand raises just its weather's best, and just if it's beaten. Neither that
+  nor taking in the stored bests ever lowers one.
+- Only tested: that the page records each finished errand, and the saving and loading. Two tabs
+  that save within a few milliseconds can lose one's best from the storage, until that tab's next
+  errand ends.
+
+### The picture
+
+The dashed line lies along whichever face bears the other, so it stays level when a basket rocks on
+a level rim. His speech is beside the tower and above his arms, and changes sides if it's cramped.
+The view keeps the tower out from under the readouts, and on an errand it looks toward the cart.
+
 The controls, gestures, drawing and layout are only tested, in a simulated browser and in Chromium.
-The tests check that sound can be switched on, and not how it sounds.
+The tests check that sound can be switched on, and not how it sounds. They check that confetti
+appears for a new best, and not that it falls.
 
 ## The code
 
@@ -150,12 +185,13 @@ It's all in site/src. The rules have no vars or views.
 | Job | Files |
 |-|-|
 | Physics | body, touch, physics |
-| The rules | places, bearing, basket, joints, reflex, porter, finger, hoist, and yard, which joins them |
+| The rules | places, bearing, basket, joints, reflex, porter, finger, hoist, errand, bests, and yard, which joins them |
 | What the claims compare them with, which never runs | laws, tipping |
-| Presentation | camera, gesture, figure, patter, scraps, drawing |
-| State | play, commands, sound |
-| Views | app, stage, scenery, basket_view, porter_view, readouts, controls, heading |
+| Presentation | camera, gesture, figure, patter, bubble, seam, scraps, drawing |
+| State | play, commands, records, sound |
+| Views | app, stage, scenery, basket_view, porter_view, cart_view, leaves, markers, readouts, controls, errand_view, heading |
 
 The page uses Stet's look, icons, dialog, tooltips and shortcuts. It leaves out extra/gestures,
 which is for panning and zooming, and extra/sortable, since the baskets are moved by forces and not
-put in order. The porter's remarks aren't toasts, because they have to follow him about.
+put in order. The porter's remarks aren't toasts, because they have to follow him about. Nor is
+an errand's report, which has to stay until the next Send, and would cover a phone's controls.
