@@ -12,11 +12,11 @@ It's a web page of HTML and SVG, written in Stet. Stet's pages are experimental.
 
 ## Open questions
 
-- **Should the rope wait if he's prodded away from the cart after arriving?** It does, since coins
-  are for baskets taken "at the cart". It goes on once he's back within 1.5 m. The clock has stopped
-  by then, so if you freeze him out there, the errand lasts until you unfreeze him or press Clear.
-- **Is a basket that lies overturned on his tower sold?** It is, since it's stacked, and the errand
-  couldn't end otherwise. Restack would call it spilled, but only grounded ones earn nothing.
+- **What should Same again do when baskets on the ground leave no room for a new tower?** There are
+  never over eleven, and only Clear or a sale removes one. So the rope fetches just enough grounded
+  baskets of the right loads, and the rest stay where they lie. If even that won't make the whole
+  tower, Same again is disabled until you press Clear. That takes baskets that you've added since
+  the errand ended.
 
 ## Using it
 
@@ -29,6 +29,8 @@ It's a web page of HTML and SVG, written in Stet. Stet's pages are experimental.
   and the arrow is where that's heading. Try slow motion, or freeze him to see how much he helps.
 - **Send.** Choose Breeze, Squall or Gale, or press W, and then press Send, or E. He carries the
   tower through three gusts to a cart, where it's sold. Try to beat your best in each weather.
+- **Repeat.** After an errand, press Same again, or A, and the rope loads the tower that he set off
+  with. If he still carries anything, press Clear first.
 - **Find.** A marker at the window's edge gives the distance to a cart that's out of view, to the
   nearest meter. Another counts the grounded baskets that lie out of view that way.
 
@@ -140,7 +142,11 @@ don't push him, and there are none once he has arrived. Leaves blow from a secon
 twice.** He has arrived once he's within 1.5 m of the cart and under 0.1 m/s. The rope then takes
 the stacked baskets one at a time, from the top. Each is held until it reaches the cart, and is then
 sold and leaves the yard. Melons earn 1 coin, bread 2 and feathers 3. Apart from Clear, only a sale
-removes a basket.
+removes a basket. What's sold lies heaped in the cart until that goes.
+
+**The rope waits while he's over 1.5 m from the cart, however long that takes.** The clock has
+stopped by then, so if you freeze him out there, the errand lasts until you unfreeze him or press
+Clear. **An overturned basket on his tower is sold** like any other.
 
 - Proved: he has arrived just then. On an errand, the rope takes nothing but the highest stacked
   basket, and only once he has arrived and while he's within 1.5 m of the cart. A sale is of the
@@ -167,6 +173,20 @@ last until the page is closed, and if what's stored is unreadable, they start fr
 - Only tested: that the page records each finished errand, and the saving and loading. Two tabs
   that save within a few milliseconds can lose one's best from the storage, until that tab's next
   errand ends.
+
+### Same again
+
+**Left alone, Same again gives the whole tower that he last set off with, in its order, or does
+nothing.** That's the loads that were stacked at Send, from the bottom up, however the errand ended.
+The rope drops them as it drops any load, so an overhang isn't copied. They're new baskets as far as
+the limit of eleven allows, and grounded ones beyond that. Clear cancels any that haven't come.
+
+**It needs an errand to have ended, none under way, a bare head, and nothing held, falling or on
+order.** It also needs the whole tower to fit within the eleven. The tower is remembered until the
+next errand begins, which outlasts Clear but not a reload.
+
+**It earns no coin, and changes neither a best nor the last errand's report.** Nor does it send him
+or change the weather.
 
 ### The picture
 
