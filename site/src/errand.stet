@@ -40,8 +40,8 @@ pub data Errand {
   weather: Weather,
   // The x of the middle of the cart.
   cart: F64,
-  // How many baskets were stacked when he set off.
-  cargo: Size,
+  // The loads that were stacked when he set off, from the bottom up.
+  cargo: List<Load>,
   // The time that he has spent on the road. It stops when he arrives.
   ticks: Size = 0,
   has_arrived: Bool = false,
@@ -50,7 +50,7 @@ pub data Errand {
 
 pub data Outcome { errand: Errand, ending: Ending }
 
-pub fn Errand.new(weather: Weather, man: Porter, cargo: Size) -> Errand {
+pub fn Errand.new(weather: Weather, man: Porter, take cargo: List<Load>) -> Errand {
   Errand { weather, cart: man.x + road_length, cargo }
 }
 

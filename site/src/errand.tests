@@ -47,7 +47,7 @@ fn with_two_grounded() -> Yard {
 test "on the road, nothing can be loaded, picked up or restacked" {
   var scene = with_two_grounded()
   scene.send(:breeze)
-  expect scene.errand?.cargo == 3
+  expect scene.errand?.cargo == three_bread
   before = copy scene
   scene.order(:bread)
   scene.restack()
@@ -55,6 +55,19 @@ test "on the road, nothing can be loaded, picked up or restacked" {
 
   expect not scene.pick_up_new(:bread, vec2(2.0, 2.0))
   expect scene == before
+}
+
+test "the cargo is the tower from the bottom up, whichever basket was made first" {
+  var scene = Yard([])
+  expect scene.pick_up_new(:feathers, vec2(-2.0, 0.2))
+  scene.let_go()
+  run(edit scene, 1.0)
+  for load in [Load.bread, Load.melons] { scene.order(load) }
+
+  scene.restack()
+  run(edit scene, 6.0)
+  scene.send(:breeze)
+  expect scene.errand?.cargo == some([Load.bread, Load.melons, Load.feathers])
 }
 
 test "he carries the opening tower to a cart 10 m away within 30 seconds" {
@@ -74,7 +87,7 @@ test "he hasn't arrived if he's passing the cart, or has stopped short of it" {
     (10.0, 0.1, false),
     (10.0, -0.1, false),
   )
-  var trip = Errand(:breeze, Porter {}, 1)
+  var trip = Errand(:breeze, Porter {}, [:bread])
   trip.advance(Porter { x, speed })
   expect trip.has_arrived == arrives
 }
@@ -232,7 +245,7 @@ test "the rope waits while he's driven from the cart, and goes on when he's back
 
 test "gusts blow left, right and left for a second each, at 3, 7 and 11 seconds" {
   (weather, force) = each((Weather.breeze, 6.0), (Weather.squall, 9.0), (Weather.gale, 14.0))
-  var trip = Errand(weather, Porter {}, 1), pushes = List.filled(60, 0.0)
+  var trip = Errand(weather, Porter {}, [:bread]), pushes = List.filled(60, 0.0)
   for tick in 0..60 * 240 {
     pushes[tick / 240] += trip.wind()
     trip.advance(Porter {})
@@ -244,7 +257,7 @@ test "gusts blow left, right and left for a second each, at 3, 7 and 11 seconds"
 }
 
 test "there's no wind once he has arrived, even in the middle of a gust" {
-  var trip = Errand { weather: :gale, cart: 0.0, cargo: 1, ticks: 7 * 240 + 100 }
+  var trip = Errand { weather: :gale, cart: 0.0, cargo: [:bread], ticks: 7 * 240 + 100 }
   expect trip.wind() == 14.0 and trip.gust_in_sight()?.direction == Direction.right
   trip.advance(Porter {})
   expect trip.wind() == 0.0 and trip.gust_in_sight() is none

@@ -60,7 +60,7 @@ view Confetti() {
 }
 
 view Report(last: Outcome) {
-  <span>"{last.ending.label}: {last.errand.sold.size} of {last.errand.cargo} sold "</span>
+  <span>"{last.ending.label}: {last.errand.sold.size} of {last.errand.cargo.size} sold "</span>
   <Coins count={last.errand.coins()}/>
   if records.is_beaten {
     <strong class="new-best">

@@ -35,7 +35,7 @@ table lament(load: Load) -> Str {
 fn verdict(last: Outcome, is_best: Bool) -> Str {
   match last.ending {
     :delivered if is_best => "My best day yet!"
-    :delivered if last.errand.sold.size < last.errand.cargo => "Well, I sold some."
+    :delivered if last.errand.sold.size < last.errand.cargo.size => "Well, I sold some."
     :delivered => "Sold, every one!"
     :spilled => "Nothing left to sell…"
     :too_late => "The cart has gone!"

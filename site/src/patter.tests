@@ -121,7 +121,12 @@ test "he stays answerable for the other baskets when one is sold" {
 
 fn outcome(ending: Ending, sold: Size) -> Outcome {
   Outcome {
-    errand: Errand { weather: :gale, cart: 10.0, cargo: 3, sold: List.filled(sold, Load.bread) },
+    errand: Errand {
+      weather: :gale,
+      cart: 10.0,
+      cargo: List.filled(3, Load.bread),
+      sold: List.filled(sold, Load.bread),
+    },
     ending,
   }
 }

@@ -125,6 +125,8 @@ pub fn Yard.tower(self) -> List<Size> {
   @ids_in(:stacked).sorted_by(id => @baskets[id].body.position.y)
 }
 
+pub fn Yard.tower_loads(self) -> List<Load> { @tower().map(id => @baskets[id].load) }
+
 // How many more baskets can be loaded, allowing for those that are on order.
 pub fn Yard.room(self) -> Int { most_baskets - @baskets.size - @hoist.fresh_orders() }
 
@@ -176,7 +178,7 @@ pub fn Yard.send(edit self, weather: Weather) {
     and (old @places()).has(:stacked)
     and every place in old @places() { place is :stacked | :grounded }
   claim if is_ready {
-    identical(@errand, some(Errand { weather, cart: @porter.x + 10.0, cargo: @count(:stacked) }))
+    identical(@errand, some(Errand { weather, cart: @porter.x + 10.0, cargo: @tower_loads() }))
   } else {
     identical(self, old self)
   }
@@ -184,7 +186,7 @@ pub fn Yard.send(edit self, weather: Weather) {
   if not @can_send() { return }
   proof if @hand is some(hold) { each_place_is_earned(self, hold.id) }
   proof if @hoist.slung is some(id) { each_place_is_earned(self, id) }
-  trip = Errand(weather, @porter, @count(:stacked))
+  trip = Errand(weather, @porter, @tower_loads())
   @porter.set_off_for(trip.cart)
   (@errand, @outcome) = (trip, none)
 }
