@@ -17,6 +17,10 @@ It's a web page of HTML and SVG, written in Stet. Stet's pages are experimental.
   baskets of the right loads, and the rest stay where they lie. If even that won't make the whole
   tower, Same again is disabled until you press Clear. That takes baskets that you've added since
   the errand ended.
+- **Should it also be disabled while a grounded pile looms over his head?** It is, since the tower
+  couldn't be promised otherwise. An errand can end with the spilled tower still toppling, and its
+  top may land on him. That's usually over in a second. If a pile is left standing right beside
+  him, prod it over, or press Restack or Clear.
 
 ## Using it
 
@@ -182,7 +186,8 @@ The rope drops them as it drops any load, so an overhang isn't copied. They're n
 the limit of eleven allows, and grounded ones beyond that. Clear cancels any that haven't come.
 
 **It needs an errand to have ended, none under way, a bare head, and nothing held, falling or on
-order.** It also needs the whole tower to fit within the eleven. The tower is remembered until the
+order.** The whole tower also has to fit within the eleven, and no basket whose middle is over
+1.36 m up may be moving, or within 60 cm to either side of him. The tower is remembered until the
 next errand begins, which outlasts Clear but not a reload.
 
 **It earns no coin, and changes neither a best nor the last errand's report.** Nor does it send him

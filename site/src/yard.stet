@@ -1,5 +1,6 @@
 // The porter, the baskets and the ground, moved on together a tick at a time.
 import vectors { vec2 }
+import ./again { Spare }
 import ./basket { Basket, Load, footings_of }
 import ./bearing
 import ./body { Body, Vector, origin }
@@ -163,12 +164,11 @@ pub fn Yard.restack(edit self) {
   for id in @strays() { @hoist.orders.push(:fetch(id)) }
 }
 
-pub fn Yard.can_send(self) -> Bool {
-  @count(:stacked) > 0
-    and @count(:held) + @count(:falling) == 0
-    and @hoist.orders.is_empty()
-    and not @is_on_errand()
+fn Yard.is_idle(self) -> Bool {
+  @count(:held) + @count(:falling) == 0 and @hoist.orders.is_empty() and not @is_on_errand()
 }
+
+pub fn Yard.can_send(self) -> Bool { @count(:stacked) > 0 and @is_idle() }
 
 pub fn Yard.send(edit self, weather: Weather) {
   claim identical(@baskets, old @baskets) and @porter.moves_like(old @porter)
@@ -189,6 +189,27 @@ pub fn Yard.send(edit self, weather: Weather) {
   trip = Errand(weather, @porter, @tower_loads())
   @porter.set_off_for(trip.cart)
   (@errand, @outcome) = (trip, none)
+}
+
+// The grounded baskets. The highest come first, so that fetching one doesn't bring down a pile.
+fn Yard.spares(self) -> List<Spare> {
+  @ids_in(:grounded)
+    .sorted_by(id => -@baskets[id].body.position.y)
+    .map(id => Spare { id, load: @baskets[id].load })
+}
+
+fn Yard.orders_again(self) -> List<Order>? {
+  last = try @outcome
+  if @count(:stacked) > 0 or not @is_idle() { return none }
+  if @baskets.any(one => again.looms_over(one, @porter)) { return none }
+  again.orders_for(last.errand.cargo, @spares(), @room())
+}
+
+pub fn Yard.can_load_again(self) -> Bool { @orders_again() is not none }
+
+// Orders the whole of the tower that he last set off with, or else does nothing.
+pub fn Yard.load_again(edit self) {
+  if @orders_again() is some(orders) { @hoist.orders = orders }
 }
 
 fn Yard.end_errand(edit self, ending: Ending) {

@@ -1,0 +1,165 @@
+import vectors { vec2 }
+import ./errand { Ending, Weather }
+import ./helpers { after_two_seconds, opening_loads, run, run_until, sent }
+import ./yard { Yard }
+import ./finger { Direction }
+
+const three_loads: List<Load> = [:melons, :bread, :feathers]
+
+fn has_ended(scene: Yard) -> Bool { scene.outcome is not none }
+
+fn loads_of(initials: Str) -> List<Load> {
+  initials.bytes.filter_map(initial => Load.all.first_where(load => load.name[0] == initial))
+}
+
+fn called_off(loads: [Load]) -> Yard {
+  var scene = sent(loads)
+  scene.clear()
+  scene
+}
+
+fn put_on_ground(edit scene: Yard, load: Load, x: F64, y: F64 = 0.14) {
+  expect scene.pick_up_new(load, vec2(scene.porter.x + x, y))
+  scene.let_go()
+  run(edit scene, 0.5)
+}
+
+// Presses Same again as soon as that works, and then leaves him alone.
+fn expect_again(edit scene: Yard, loads: [Load]) {
+  run_until(edit scene, 5, now => now.can_load_again())
+  outcome = copy scene.outcome
+  scene.load_again()
+  run_until(edit scene, 30, now => now.can_send())
+  run(edit scene, 5.0)
+  expect scene.tower_loads() == loads and scene.outcome == outcome
+}
+
+type Obstacle = no_errand | under_way | carrying | in_hand | on_order | on_rope | falling
+
+test "Same again does nothing unless an errand has ended, his head is bare and all is at rest" {
+  var scene = called_off(three_loads)
+  expect scene.can_load_again()
+  match each(Obstacle.all) {
+    :no_errand => {
+      scene = after_two_seconds(three_loads)
+      scene.clear()
+    }
+    :under_way => scene = sent(three_loads)
+    :carrying => {
+      scene.order(:bread)
+      run(edit scene, 2.0)
+    }
+    :in_hand => expect scene.pick_up_new(:melons, vec2(2.0, 2.0))
+    :on_order => scene.load_again()
+    :on_rope => {
+      scene.order(:melons)
+      scene.advance()
+    }
+    :falling => {
+      expect scene.pick_up_new(:melons, vec2(2.0, 2.0))
+      scene.let_go()
+      scene.advance()
+    }
+  }
+
+  before = copy scene
+  scene.load_again()
+  expect scene == before and not scene.can_load_again()
+}
+
+test "an overhang isn't copied" {
+  var scene = after_two_seconds([:melons, :melons])
+  expect scene.pick_up_new(:bread, vec2(0.15, 2.36))
+  scene.let_go()
+  run(edit scene, 2.0)
+  expect scene.baskets[2].body.position.x - scene.baskets[1].body.position.x > 0.1
+  scene.send(:breeze)
+  scene.clear()
+  expect_again(edit scene, [:melons, :melons, :bread])
+  expect scene.baskets.all(one => one.body.position.x.is_near(scene.porter.x, 0.02))
+}
+
+test "after a spill, grounded baskets are fetched only once there's no room for new ones" {
+  (size, left_lying) = each((5, 5), (7, 4), (11, 0))
+  loads = List.filled(size, Load.feathers)
+  var scene = sent(loads, weather: :gale)
+  run_until(edit scene, 30, has_ended)
+  expect scene.outcome?.ending == Ending.spilled
+  expect_again(edit scene, loads)
+  expect scene.count(:grounded) == left_lying
+}
+
+test "grounded baskets of other loads can leave no room, and then nothing is loaded until Clear" {
+  loads = List.filled(8, Load.bread) + [Load.melons]
+  var scene = called_off(loads)
+  for at, load in [Load.melons, Load.feathers, Load.feathers, Load.feathers] {
+    expect scene.can_load_again()
+    put_on_ground(edit scene, load, F64(at + 1))
+  }
+
+  before = copy scene
+  scene.load_again()
+  expect scene == before and not scene.can_load_again()
+  scene.clear()
+  expect_again(edit scene, loads)
+}
+
+test "a pile on the ground is taken from its top, so that it doesn't come down" {
+  loads = List.filled(6, Load.bread)
+  var scene = called_off(loads)
+  for level in 0..8 {
+    put_on_ground(edit scene, :bread, 0.7, y: 0.15 + 0.27 * F64(level))
+  }
+
+  expect_again(edit scene, loads)
+  expect scene.baskets[..5].all(one => one.body.velocity.length() < 0.001)
+  expect scene.places()[..5].all(place => place == :grounded)
+}
+
+test "Same again waits for a tower that has landed on its base, but is still coming down" {
+  (initials, ticks, is_frozen) = each(("fffffffffff", 266, false), ("bmmfmmbfmff", 1242, true))
+  loads = loads_of(initials)
+  var scene = sent(loads)
+  for _ in 0..ticks { scene.advance() }
+
+  scene.prod(0, :left, :wallop)
+  run_until(edit scene, 10, has_ended)
+  scene.is_porter_frozen = is_frozen
+  expect scene.count(:grounded) == 11 and not scene.can_load_again()
+  expect_again(edit scene, loads)
+}
+
+test "a pile that stands in the new tower's way disables it, but not one that's below his head" {
+  (height, x, is_enabled) = each((8, 0.46, false), (8, -0.46, false), (5, 0.0, true))
+  var scene = called_off(three_loads)
+  for level in 0..height {
+    put_on_ground(edit scene, :bread, x, y: 0.15 + 0.27 * F64(level))
+  }
+
+  run(edit scene, 2.0)
+  expect scene.count(:grounded) == height and scene.can_load_again() == is_enabled
+  if is_enabled { expect_again(edit scene, three_loads) }
+}
+
+test "any tower comes back whole, however its errand went" (
+  loads: [Load; 11],
+  height: u8,
+  weather: Weather,
+  wallops: [(u8, u8, Direction); 3],
+  is_cleared: Bool,
+  is_frozen: Bool,
+) {
+  set_time_limit(300s)
+  tower = loads[..11 - height % 11]
+  var scene = sent(tower, weather: weather)
+  for (delay, level, direction) in wallops {
+    run(edit scene, F64(delay) / 100.0)
+    scene.prod(level % 11, direction, :wallop)
+  }
+
+  run(edit scene, 0.7)
+  if not is_cleared { run_until(edit scene, 120, has_ended) }
+  if is_cleared or scene.count(:stacked) > 0 { scene.clear() }
+  scene.is_porter_frozen = is_frozen
+  expect_again(edit scene, tower)
+}
