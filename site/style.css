@@ -113,7 +113,7 @@ svg { stroke-linecap: round; stroke-linejoin: round }
 
 .dock > div { display: flex; align-items: center; gap: 0.4rem }
 .dock > div > button:not(.primary), .dock .segmented { background-color: light-dark(#b9854524, #ffffff14) }
-.dock > div > button:not(.primary):enabled:hover { background-color: light-dark(#b9854545, #ffffff2a) }
+.dock > div > button:not(.primary):enabled:hover, .errand .again:enabled:hover { background-color: light-dark(#b9854545, #ffffff2a) }
 .load { position: relative; display: grid; justify-items: center; gap: 0; height: auto; padding: 0.3rem 0.6rem; font-size: 0.85rem; touch-action: none }
 .load svg { width: 58px; height: 34px }
 .load small { font-weight: 400 }
@@ -136,11 +136,13 @@ svg { stroke-linecap: round; stroke-linejoin: round }
   background: color-mix(in srgb, var(--paper) 78%, transparent);
 }
 
-.setting-off { display: flex; gap: 0.4rem }
+.setting-off { display: flex; gap: 0.3rem }
 .errand .segmented, .errand .segmented button { flex: 1 1 0; min-width: 0 }
-.errand .segmented { background-color: light-dark(#b9854524, #ffffff14) }
+.errand .segmented, .errand .again { background-color: light-dark(#b9854524, #ffffff14) }
 .errand button { height: auto; font-size: inherit }
+.errand .primary { flex-direction: column; gap: 0.1rem; padding: 0 0.5rem; line-height: 1.15 }
 .errand .segmented button { display: grid; gap: 0; padding: 0.15rem 0; line-height: 1.2 }
+.errand .again { width: min-content; padding: 0 0.45rem; line-height: 1.15; white-space: normal }
 .errand .best { font-size: 0.85em; font-weight: 400 }
 .errand .segmented [aria-pressed="true"] { opacity: 1 }
 .news, .news [role="status"] { display: flex; flex-wrap: wrap; justify-content: center; gap: 0.15rem 0.5rem; font-weight: 600 }
@@ -328,7 +330,7 @@ svg { stroke-linecap: round; stroke-linejoin: round }
 @media (height < 520px) {
   .switches { margin-top: 0.4rem }
   .panel { top: 0.5rem; right: 0.5rem; width: 13.5rem; padding: 0.4rem 0.6rem; font-size: 0.7rem }
-  .errand { grid-template-columns: 15rem 1fr; align-items: center; padding: 0.15rem 0.45rem; font-size: 0.75rem }
+  .errand { grid-template-columns: 17rem 1fr; align-items: center; padding: 0.15rem 0.45rem; font-size: 0.75rem }
   .load span { display: none }
   .load { padding-inline: 0.2rem }
   .load svg { width: 40px; height: 26px }

@@ -31,6 +31,7 @@ fn expect_all_to_fit(tab: BrowserTab, width: Int, height: Int) {
   }
 
   expect not controls.any(control => pictures.any(picture => picture.overlaps(control)))
+  expect tab.bounding_box("Same again").y == tab.bounding_box("Send").y
   expect not tab.bounding_box(css(".errand")).overlaps(tab.bounding_box(css(".dock")))
 }
 

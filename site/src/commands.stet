@@ -13,6 +13,7 @@ pub type Deed =
   | carry
   | restack
   | send
+  | same_again
   | next_weather
   | slow
   | freeze
@@ -31,6 +32,7 @@ pub const all: List<Command<Deed>> = [
   Command { id: :add(:feathers), label: "Add feathers", keys: "f" },
   Command { id: :restack, label: "Restack", keys: "r" },
   Command { id: :send, label: "Send on an errand", keys: "e" },
+  Command { id: :same_again, label: "Same again", keys: "a" },
   Command { id: :next_weather, label: "Change the weather", keys: "w" },
   Command { id: :slow, label: "Slow motion", keys: "s" },
   Command { id: :freeze, label: "Freeze the porter", keys: "z" },
@@ -47,6 +49,7 @@ pub fn run(deed: Deed) {
     :carry => play.toggle_carrying()
     :restack => play.restack()
     :send => play.send()
+    :same_again => play.load_again()
     :next_weather => play.choose_next_weather()
     :slow => play.toggle_slow_motion()
     :freeze => play.toggle_freeze()

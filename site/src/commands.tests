@@ -119,6 +119,7 @@ test "the help explains errands" {
     "60 seconds",
     "melons earn 1 coin, bread 2 and feathers 3",
     "Markers",
+    "press Same again",
   ] {
     expect tab.has_text(role(:dialog), words)
   }

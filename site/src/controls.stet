@@ -19,7 +19,10 @@ pub view Dock() {
       >
         <Icon name={icons.layers}/>"Restack"
       </button>
-      <button disabled={play.scene.baskets.is_empty()} on.click={play.clear()}>
+      <button
+        disabled={play.scene.baskets.is_empty() and play.scene.hoist.orders.is_empty()}
+        on.click={play.clear()}
+      >
         <Icon name={icons.eraser}/>"Clear"
       </button>
     </div>

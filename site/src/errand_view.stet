@@ -22,6 +22,9 @@ pub view ErrandCard() {
       <button class="primary" disabled={not play.scene.can_send()} on.click={play.send()}>
         <Icon name={icons.wind}/>"Send"
       </button>
+      <button class="again" disabled={not play.scene.can_load_again()} on.click={play.load_again()}>
+        "Same again"
+      </button>
     </div>
     <div class="news">
       if play.scene.errand is some(trip) and not trip.has_arrived {

@@ -1,7 +1,7 @@
 import test_tabs { BrowserTab, becomes_true, css, wait }
 import vectors { vec2 }
 import ./screen {
-  basket, bests, load_afresh, loads, news, open_page, point_to, report, spot, tally,
+  basket, bests, load_afresh, loads, news, open_page, point_to, report, spot, tally, tower,
 }
 
 with test_tabs
@@ -158,4 +158,144 @@ test "Clear ends an errand with just what has been sold" {
   expect tab.texts(css(".speech")) == ["Called off? Fine."]
   wait(5s)
   expect report(tab) == "Called off: 1 of 3 sold 3 coins New best!" and bests(tab) == [3, 0, 0]
+}
+
+fn expect_no_same_again(tab: BrowserTab) {
+  expect tab.is_disabled("Same again")
+  count = tally(tab).sum()
+  tab.press("a")
+  wait(1s)
+  expect tally(tab).sum() <= count
+}
+
+// The tower has to be whole within that time, and then to stay as it is.
+fn expect_to_carry(tab: BrowserTab, time: Duration, names: Str) {
+  expected = names.words().list().map(name => Text(name))
+  expect becomes_true(time, () => tally(tab) == [expected.size, 0, 0, 0])
+  wait(2s)
+  expect tower(tab) == expected and tally(tab).sum() == expected.size and tab.is_enabled("Send")
+}
+
+test "on a first visit there's no tower to load again, even after Clear" {
+  tab = open_page()
+  expect_no_same_again(tab)
+  tab.click("Clear")
+  expect_no_same_again(tab)
+}
+
+test "A loads the opening tower again once it's sold, to be tried in a Squall" {
+  set_time_limit(400s)
+  tab = open_page()
+  tab.set_frame_rate(10)
+  wait(2s)
+  tab.click("Send")
+  expect_no_same_again(tab)
+  expect becomes_true(30s, () => news(tab) == "Selling 3 coins")
+  expect_no_same_again(tab)
+  expect report(tab) == "Delivered: 7 of 7 sold 14 coins New best!" and tally(tab) == [0, 0, 0, 0]
+  tab.click("Squall Best 0")
+  tab.press("a")
+  expect_to_carry(tab, 15s, "melons bread feathers bread melons bread feathers")
+  expect chosen_weather(tab) == ["Squall"] and bests(tab) == [14, 0, 0]
+  expect news(tab) == "Delivered: 7 of 7 sold 14 coins New best!"
+  tab.click("Send")
+  expect report(tab) == "Delivered: 7 of 7 sold 14 coins New best!" and bests(tab) == [14, 14, 0]
+}
+
+test "Same again loads eleven just once, though it's pressed twice" {
+  set_time_limit(300s)
+  tab = open_page()
+  tab.set_frame_rate(10)
+  load_afresh(tab, "ffffffffmmm")
+  tab.click("Send")
+  expect report(tab) == "Delivered: 11 of 11 sold 27 coins New best!"
+  tab.double_click("Same again")
+  tab.press("a")
+  expect_to_carry(tab, 20s, "feathers ".repeat(8) + "melons ".repeat(3))
+}
+
+test "Same again goes by how the tower stood, and not by which basket came first" {
+  set_time_limit(300s)
+  tab = open_page()
+  tab.set_frame_rate(10)
+  tab.click("Clear")
+  tab.hover("Add feathers")
+  tab.pointer_down()
+  point_to(tab, vec2(-150.0, 50.0))
+  wait(500ms)
+  tab.pointer_up()
+  wait(1s)
+  for label in ["Add bread", "Add melons", "Restack"] { tab.click(label) }
+
+  expect_to_carry(tab, 10s, "bread melons feathers")
+  expect loads(tab) == ["feathers", "bread", "melons"]
+  tab.click("Send")
+  expect report(tab) == "Delivered: 3 of 3 sold 6 coins New best!"
+  tab.click("Same again")
+  expect_to_carry(tab, 10s, "bread melons feathers")
+}
+
+test "Clear cancels what Same again hasn't brought, but doesn't forget the tower" {
+  set_time_limit(300s)
+  tab = open_page()
+  tab.set_frame_rate(10)
+  load_afresh(tab, "mbf")
+  tab.click("Send")
+  expect becomes_true(40s, () => news(tab) == "Selling 3 coins")
+  tab.click("Clear")
+  for landed in [0, 1] {
+    tab.click("Same again")
+    expect becomes_true(3s, () => tally(tab)[0] == landed)
+    tab.click("Clear")
+    wait(10s)
+    expect tally(tab) == [0, 0, 0, 0]
+  }
+
+  tab.click("Same again")
+  expect_to_carry(tab, 10s, "melons bread feathers")
+  expect news(tab) == "Called off: 1 of 3 sold 3 coins New best!" and bests(tab) == [3, 0, 0]
+}
+
+test "a tower that was too late can be loaded again, until another is sent" {
+  set_time_limit(400s)
+  tab = open_page()
+  tab.set_frame_rate(10)
+  tab.press("z")
+  load_afresh(tab, "bbb")
+  tab.click("Send")
+  wait(1s)
+  expect report(tab) == "Too late: 0 of 3 sold 0 coins"
+  expect_no_same_again(tab)
+  tab.click("Clear")
+  tab.press("z")
+  tab.click("Same again")
+  expect_to_carry(tab, 10s, "bread bread bread")
+  tab.click("Add melons")
+  expect_to_carry(tab, 3s, "bread bread bread melons")
+  tab.click("Send")
+  expect report(tab) == "Delivered: 4 of 4 sold 7 coins New best!"
+  tab.click("Same again")
+  expect_to_carry(tab, 10s, "bread bread bread melons")
+}
+
+test "Same again is disabled while a basket is in the hand, and after a reload" {
+  set_time_limit(300s)
+  tab = open_page()
+  tab.set_frame_rate(10)
+  load_afresh(tab, "b")
+  tab.click("Send")
+  expect report(tab) == "Delivered: 1 of 1 sold 2 coins New best!" and tab.is_enabled("Same again")
+  tab.hover("Add melons")
+  tab.pointer_down()
+  point_to(tab, vec2(1100.0, 100.0))
+  wait(500ms)
+  expect tally(tab) == [0, 1, 0, 0]
+  expect_no_same_again(tab)
+  tab.pointer_up()
+  wait(2s)
+  expect tab.is_enabled("Same again")
+  tab.reload()
+  tab.click("Clear")
+  expect_no_same_again(tab)
+  expect bests(tab) == [2, 0, 0]
 }

@@ -76,6 +76,12 @@ view Help(on.close) {
       "Try to beat your best in each weather. Markers at the window's edges point to the cart "
       "and to spilled baskets while they're out of view."
     </p>
+    <p>
+      <strong>"Repeat. "</strong>
+      "After an errand, press Same again, or A, and the rope loads the tower that he set off with. "
+      "His head has to be bare, and every basket has to have landed. "
+      "If any are in the way, press Clear first: the tower is remembered until the next Send."
+    </p>
     <shortcuts.Sheet commands={commands.all}/>
     <footer><button class="primary" on.click={on.close()}>"Close"</button></footer>
   </Dialog>

@@ -71,6 +71,7 @@ pub fn shift_aim(change: Int) { @chosen_level = max(@aimed_level + change, 0) }
 pub fn choose_strength(choice: Strength) { @strength = choice }
 
 pub fn send() { @scene.send(@weather) }
+pub fn load_again() { @scene.load_again() }
 
 pub fn choose_next_weather() {
   choose_weather(Weather.all[(Int(@weather) + 1) % Weather.all.size])
