@@ -3,17 +3,21 @@ import ./basket { Load }
 
 pub view Wicker(load: Load) {
   <path class="inside" d="M-23.5 -13H23.5L19 8H-19Z"/>
-  match load {
-    :bread => <Loaves/>
-    :melons => <Melons/>
-    :feathers => <Feathers/>
-  }
+  <Goods load={load}/>
   <path class="stakes" d="M-23 -12L-20 1M-8.5 -12L-7.5 1M8.5 -12L7.5 1M23 -12L20 1"/>
   <path class="wicker" d="M-21.3 -1H21.3L18.4 12Q18 13.5 16 13.5H-16Q-18 13.5 -18.4 12Z"/>
   <path class="weave" d="M-19 4.4H19M-14.5 7.6H18.5M-17 10.8H17"/>
   <path class="band" d="M-20.5 0H20.5"/>
   <rect class="rim" x="-24.5" y="-13.5" width="49" height="3.6" rx="1.8"/>
   <path class="binding" d="M-21 -11.7H23"/>
+}
+
+pub view Goods(load: Load) {
+  match load {
+    :bread => <Loaves/>
+    :melons => <Melons/>
+    :feathers => <Feathers/>
+  }
 }
 
 view Loaves() {

@@ -35,7 +35,7 @@ pub view Stage() {
       transform="translate({@corner.x.to_fixed(1)} {@corner.y.to_fixed(1)}) scale({@scale.to_fixed(4)})"
     >
       <Scenery/>
-      if play.scene.errand is some(trip) { <Cart x={trip.cart}/> }
+      if play.scene.errand is some(trip) { <Cart x={trip.cart} sold={trip.sold}/> }
       <Shadows/>
       <Man
         man={play.scene.porter}
