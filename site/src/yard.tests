@@ -495,3 +495,19 @@ test "through any mischief at the cart, each coin is for the top basket, which t
 
   expect not yard.is_on_errand()
 }
+
+test "a basket that lies overturned on his tower is sold" {
+  var yard = settled([:melons])
+  yard.send(:breeze)
+  while yard.errand?.has_arrived == false { yard.advance() }
+
+  // It lands on its side while the rope is taking the melons away.
+  run(edit yard, 0.5)
+  id = yard.add(Basket(:bread, vec2(yard.porter.x, 1.88))) else panic("there's room")
+  yard.baskets[id].body.angle = 1.35
+  while yard.count(:stacked) == 0 { yard.advance() }
+
+  expect yard.ruin() == yard.tower()
+  run(edit yard, 5.0)
+  expect yard.outcome?.errand.sold == some([Load.melons, Load.bread])
+}
