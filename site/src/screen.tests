@@ -73,7 +73,8 @@ pub fn loads(tab: BrowserTab) -> List<Text> {
 // The loads that he carries, from the bottom up.
 pub fn tower(tab: BrowserTab) -> List<Text> {
   all = loads(tab)
-  List.filled_by(all.size, id => id)
+  List
+    .filled_by(all.size, id => id)
     .filter(id => tab.count(css("{basket(id)}.stacked")) == 1)
     .sorted_by(id => spot(tab, basket(id)).y)
     .map(id => all[id])

@@ -33,6 +33,8 @@ pub type Yard {
   contacts: List<Contact> = [],
 }
   claim @baskets.size <= 11
+  // There's room for every new basket that's on order, so the limit never cuts a tower short.
+  claim @baskets.size + @hoist.fresh_orders() <= 11
   // The hand and the rope never both have the same basket.
   claim if @hand is some(hold) { hold.id < @baskets.size and @hoist.slung != hold.id }
   // Every basket is solid, apart from the one on the rope.
@@ -63,6 +65,10 @@ pub type Yard {
   claim every method except [advance, sell, send] {
     (@errand else @outcome?.errand)?.sold == (old @errand else old @outcome?.errand)?.sold
   }
+  // The tower that he set off with is remembered until he's sent again.
+  claim every method except [send] {
+    (@errand else @outcome?.errand)?.cargo == (old @errand else old @outcome?.errand)?.cargo
+  }
 
 // A yard in which the porter already carries these loads, from the bottom up.
 pub fn Yard.new(loads: [Load]) -> Yard {
@@ -79,6 +85,7 @@ pub fn Yard.new(loads: [Load]) -> Yard {
 // Returns the new basket's id, or none if there are too many.
 fn Yard.add(edit self, take new: Basket) -> Size? {
   proved require new.body.is_solid and new.footing.on == :air and new.is_true_to_load()
+  proved require @room() > 0 or @hoist.orders.is_empty()
   claim (result is none) == (old @baskets.size == 11)
 
   if @baskets.size >= most_baskets { return none }
@@ -117,16 +124,29 @@ pub proof fn each_place_is_earned(yard: Yard, id: Size) {
 
 // The ids of the baskets that are in a place.
 fn Yard.ids_in(self, place: Place) -> List<Size> {
+  claim result.all_distinct(id => id)
+
   found = @places()
   List.filled_by(found.size, id => Size(id)).filter(id => found[id] == place)
 }
 
 // The ids of the stacked baskets, from the bottom up.
 pub fn Yard.tower(self) -> List<Size> {
+  claim result.size == @count(:stacked)
+  claim every id in 0..@baskets.size { result.has(id) == (@places()[id] == :stacked) }
+  claim every at in 1..result.size {
+    not (@baskets[result[at - 1]].body.position.y > @baskets[result[at]].body.position.y)
+  }
+
   @ids_in(:stacked).sorted_by(id => @baskets[id].body.position.y)
 }
 
-pub fn Yard.tower_loads(self) -> List<Load> { @tower().map(id => @baskets[id].load) }
+pub fn Yard.tower_loads(self) -> List<Load> {
+  claim result.size == @count(:stacked)
+  claim every level, id in @tower() { result[level] == @baskets[id].load }
+
+  @tower().map(id => @baskets[id].load)
+}
 
 // How many more baskets can be loaded, allowing for those that are on order.
 pub fn Yard.room(self) -> Int { most_baskets - @baskets.size - @hoist.fresh_orders() }
@@ -193,6 +213,15 @@ pub fn Yard.send(edit self, weather: Weather) {
 
 // The grounded baskets. The highest come first, so that fetching one doesn't bring down a pile.
 fn Yard.spares(self) -> List<Spare> {
+  claim result.size == @count(:grounded)
+  claim every spare in result {
+    spare.id < @baskets.size
+      and @places()[spare.id] == :grounded
+      and @baskets[spare.id].load == spare.load
+  }
+
+  claim result.all_distinct(spare => spare.id)
+
   @ids_in(:grounded)
     .sorted_by(id => -@baskets[id].body.position.y)
     .map(id => Spare { id, load: @baskets[id].load })
@@ -209,7 +238,38 @@ pub fn Yard.can_load_again(self) -> Bool { @orders_again() is not none }
 
 // Orders the whole of the tower that he last set off with, or else does nothing.
 pub fn Yard.load_again(edit self) {
+  // It changes nothing but what's on order, so it neither sends him nor earns anything.
+  claim identical(self, Yard { ..old self, hoist: Hoist { ..old @hoist, orders: @hoist.orders } })
+
+  spec is_ready = old @hoist.orders.is_empty()
+    and old @errand is none
+    and (every place in old @places() { place == :grounded })
+    and every one in old @baskets { not again.looms_over(one, old @porter) }
+  claim if is_ready and @outcome is some(last) and old @has_room_for(last.errand.cargo) {
+    @has_on_order(last.errand.cargo)
+  } else {
+    identical(self, old self)
+  }
+
   if @orders_again() is some(orders) { @hoist.orders = orders }
+}
+
+// Each of the loads can have a new basket within the eleven, or else a grounded one.
+spec fn Yard.has_room_for(self, loads: [Load]) -> Bool {
+  @baskets.size + loads.size - again.stand_ins(loads, @spares()) <= 11
+}
+
+// The orders are for just these loads, in turn, and none is for the same basket as another.
+spec fn Yard.has_on_order(self, loads: [Load]) -> Bool {
+  @hoist.orders.size == loads.size and every at, order in @hoist.orders {
+    match order {
+      :fresh(load) => load == loads[at]
+      :fetch(id) => id < @baskets.size
+        and @baskets[id].load == loads[at]
+        and @places()[id] == :grounded
+        and every earlier in 0..at { @hoist.orders[earlier] != :fetch(id) }
+    }
+  }
 }
 
 fn Yard.end_errand(edit self, ending: Ending) {
@@ -723,6 +783,7 @@ fn Yard.work_hoist(edit self) {
 
 fn Yard.sling(edit self, order: Order) {
   proved require @hoist.slung is none and @errand is none
+  proved require if order is :fresh(_) { @room() > 0 }
 
   wanted: Size? = match order {
     :fresh(load) => @add(Basket(load, vec2(@porter.x, loft_height)))
