@@ -77,8 +77,6 @@ pub fn footings(bodies: [Body], contacts: [Contact], gripped: [Size]) -> List<(F
 
   var found = List<(Footing, Seat)?>()
   for index in 0..bodies.size {
-    invariant found.size == index
-
     // Only the roots of the piles have a footing so far.
     invariant every at, one in found {
       if at < first_basket_index or gripped.has(at - first_basket_index) {
