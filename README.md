@@ -156,7 +156,7 @@ Clear. **An overturned basket on his tower is sold** like any other.
   basket, and only once he has arrived and while he's within 1.5 m of the cart. A sale is of the
   basket on the rope, at the cart's bed. It removes that one basket and adds it once to what's sold,
   and nothing else adds to that. The coins are the prices of what's sold.
-- Only tested: that the rope does take each basket, and gets it to the cart.
+- Only tested: that the rope does take each basket, overturned or not, and gets it to the cart.
 
 **An errand ends when no basket is stacked, held or falling, at Clear, or if he hasn't arrived 60
 seconds after Send.** It earns just what was sold, so a basket that's still on the rope at Clear
@@ -185,13 +185,27 @@ nothing.** That's the loads that were stacked at Send, from the bottom up, howev
 The rope drops them as it drops any load, so an overhang isn't copied. They're new baskets as far as
 the limit of eleven allows, and grounded ones beyond that. Clear cancels any that haven't come.
 
+- Proved: Send notes the load of every stacked basket, from the lowest to the highest, and nothing
+  else changes that note. Same again orders exactly those loads in that order, or changes nothing.
+  Any basket that it sends for is a grounded one with the right load, and none is sent for twice.
+  There's always room for every new basket that's on order.
+- Only tested: that the rope then brings each in turn, that each lands and stays on him, and which
+  grounded baskets are chosen.
+
 **It needs an errand to have ended, none under way, a bare head, and nothing held, falling or on
-order.** The whole tower also has to fit within the eleven, and no basket whose middle is over
-1.36 m up may be moving, or within 60 cm to either side of him. The tower is remembered until the
-next errand begins, which outlasts Clear but not a reload.
+order.** The whole tower also has to fit within the eleven, and no basket whose middle is over 1.36
+m up may be moving, or within 60 cm to either side of him. The tower is remembered until the next
+errand begins, which outlasts Clear but not a reload.
+
+- Proved: it works just then, taking `again.looms_over`'s word for which baskets loom over him.
+  That judgment, the button and the key are only tested.
 
 **It earns no coin, and changes neither a best nor the last errand's report.** Nor does it send him
 or change the weather.
+
+- Proved: it changes nothing in the yard but what's on order, and no tick earns a coin or changes
+  how the last errand ended unless one is under way.
+- Only tested: that the page's bests, report and weather stay as they were.
 
 ### The picture
 
@@ -210,7 +224,7 @@ It's all in site/src. The rules have no vars or views.
 | Job | Files |
 |-|-|
 | Physics | body, touch, physics |
-| The rules | places, bearing, basket, joints, reflex, porter, finger, hoist, errand, bests, and yard, which joins them |
+| The rules | places, bearing, basket, joints, reflex, porter, finger, hoist, errand, again, bests, and yard, which joins them |
 | What the claims compare them with, which never runs | laws, tipping |
 | Presentation | camera, gesture, figure, patter, bubble, seam, scraps, drawing |
 | State | play, commands, records, sound |
