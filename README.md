@@ -193,9 +193,9 @@ the limit of eleven allows, and grounded ones beyond that. Clear cancels any tha
   grounded baskets are chosen.
 
 **It needs an errand to have ended, none under way, a bare head, and nothing held, falling or on
-order.** The whole tower also has to fit within the eleven, and no basket whose middle is over 1.36
-m up may be moving, or within 60 cm to either side of him. The tower is remembered until the next
-errand begins, which outlasts Clear but not a reload.
+order.** The whole tower also has to fit within the eleven, and no basket whose middle is over
+1.36 m up may be moving, or within 60 cm to either side of him. The tower is remembered until the
+next errand begins, which outlasts Clear but not a reload.
 
 - Proved: it works just then, taking `again.looms_over`'s word for which baskets loom over him.
   That judgment, the button and the key are only tested.
