@@ -40,14 +40,25 @@ It's a web page of HTML and SVG, written in Stet. Stet's pages are experimental.
 
 ## The rules
 
-Time moves in ticks of 1/240 s. Two things are *in contact* if they face each other across 3 cm or
-less as a tick begins. The proofs take `touch.between`'s word for that. Its geometry is only tested,
-against a slow measurement.
+Time moves in ticks of 1/240 s. All seconds below are the yard's, so slow motion stretches them and
+a hidden tab stops them. Two things are *in contact* if they face each other across 3 cm or less as
+a tick begins.
+
+Each rule says which part of it is proved. Three things are only tested, for all of the rules:
+
+- **The page.** The proofs are about the simulated yard. They don't cover the buttons, keys and
+  gestures, the clock that runs the ticks, or anything that's drawn or written on the screen.
+- **Finding contacts.** The proofs trust `touch.between` to say where two things touch. It's tested
+  against a slow measurement.
+- **That positions and speeds stay finite.** A NaN would get past the proved limits.
+
+REVIEWS.md lists the known bugs.
 
 **Every basket is in exactly one place: stacked, held, falling or grounded.** A basket's place is
 that of whatever it rests on, so those that ride on a held basket, or on your finger, are held too.
 One that you let go is held until the next tick, and one that bounces less than 3 cm is still
-stacked. A tower doesn't outlast a reload or Clear.
+stacked. A toppling pile is grounded as soon as its base lands. A tower doesn't outlast a reload or
+Clear.
 
 - Proved: the four counts add up to the number of baskets, which is never over eleven. As time
   passes, no basket vanishes unless it's sold, and none appears unless it's on order. Your hand and
@@ -64,27 +75,24 @@ That's the joint whose weight could lean the fewest degrees more, allowing for i
 that lies across two others counts wholly on the one that's under its middle. That's a known
 limit: melons that bridge two baskets of feathers can read "Tipping!" while they stand still.
 
-- Proved: there's a joint under every stacked basket and no other, and it spans that basket's
-  contact with its support, carried on to the tick's end. Its weight, center, swing and degrees to
-  spare follow the formulas in tipping.stet, from the load, position, speed and spin of every basket
-  that bears on it. A load's weight is the mass that the physics moves.
-- Proved: unless you freeze him, each of his moves is his answer to the joint with the least to
-  spare, out of breath or not, and on an errand too. If any joint is judged to be tipping, so is the
-  one that he answers.
-- Only tested: that those formulas foretell a fall, the speed that's found for a joint's support,
-  and that his answers go the right way and save towers. The formulas take a pile for one rigid
-  pendulum, so they're an estimate when it slides or bends.
+- Proved: there's a joint under every stacked basket and no other, where that basket touches its
+  support. It's judged by the formulas in tipping.stet, from the weight, position, speed and spin of
+  every basket that bears on it. Those are the same weights that the physics moves.
+- Proved: unless you freeze him, the joint that he's given to answer is always the one with the
+  least to spare, even when he's out of breath or on an errand. If any joint is judged to be
+  tipping, so is that one.
+- Only tested: what he does about that joint, that it saves towers, the speed that's found for a
+  joint's support, and that the formulas foretell a fall. They take a pile for one rigid pendulum,
+  so they're an estimate when it slides or bends.
 
 **He never runs for more than 15 seconds on end.** Anything over 0.8 m/s is a run, and after 10
 seconds of it he's out of breath. He says so, and slows by at least 1.5 m/s², whatever that does to
-the tower. Once he has stopped he can run again. These are the yard's seconds, so slow motion
-stretches them.
+the tower. Once he has stopped he can run again.
 
-- Proved: no run lasts over 15 seconds, whatever he wants or bears, frozen or not. Nothing that you
-  do between ticks changes anything of him but his home, not even Send or Clear. He's out of breath
-  after exactly 10 seconds, and then slows on every tick until he has stopped. He leans and bends
-  just as he would with breath.
-- Only tested: that nothing but his top speed holds him back until then, and that he says so. No
+- Proved: no run lasts over 15 seconds, whatever he carries and whatever you do. Not even Send or
+  Clear gives him his breath back. He's out of breath after exactly 10 seconds of one run, and then
+  slows on every tick until he has stopped. Meanwhile he leans and bends as usual.
+- Only tested: that he can run at full speed until then, and that he says he's out of breath. No
   other remark cuts that short, and he laments a spill afterward.
 
 **Wherever he pulls up more than 3 m from home, that spot becomes his home.** From nearer, he
@@ -93,22 +101,21 @@ On an errand, though, the cart is his home wherever he pulls up.
 
 - Proved: off an errand, home moves then and only then, to where he is, and Clear doesn't move it.
   All through an errand it's the cart, and as that ends it's where he is.
-- Only tested: that he strolls home and stays there.
+- Only tested: that he strolls home and stays there. With an off-center tower he can stop a meter
+  or more short of home, or creep so slowly on an errand that he's too late.
 
 **He influences the baskets only through contact, and they rest by friction alone.**
 
-- Proved, of a whole tick: every basket that isn't on the rope, stacked or not, moves by exactly its
-  own momentum, gravity, any gust and its contacts' impulses. If your hand grips it, the hand also
-  tugs it, and takes a share of those impulses if it has riders. The impulses never pull, and never
-  rub harder than friction allows. A basket's friction is at most 0.9. Between ticks, ordering,
-  prodding, picking up, letting go and Send move no basket.
-- Proved: the rope takes only the basket that's next on order, or next for the cart. It's only
-  tested that Restack orders just the spilled ones, and that nothing turns solid inside anything
-  else.
-- Only tested: how large an impulse is within those limits. That includes that a contact pushes only
-  as its gap closes, that a pile on the ground is the same whatever he does, and that bodies slide,
-  rock and collide as the textbook says. It's also only tested that his head moves at the speed
-  that the baskets feel, and that the numbers stay finite, since a NaN would pass those limits.
+- Proved: unless it's on the rope, a basket is moved only by its own momentum, gravity, a gust, the
+  things that it's in contact with, and your hand if that grips it. A contact never pulls, and never
+  rubs harder than a friction of 0.9 allows. Ordering, prodding, picking up, letting go and Send
+  don't themselves move any basket.
+- Proved: the rope takes only the basket that's next on order, or next for the cart.
+- Only tested: how hard a contact pushes. So it's only tested that a contact pushes once its gap has
+  closed and not before, that he doesn't disturb a pile that he isn't touching, and that baskets
+  slide, rock and collide as the textbook says.
+- Only tested: that his head moves at the speed that the baskets feel, that Restack orders just the
+  spilled baskets, and that nothing turns solid inside anything else.
 
 Only the pad on his head is solid, so fallen baskets pass in front of his body. The rope is your
 tool and not his, and follows him because it aims as your hand would. Its basket is proved to touch
@@ -130,9 +137,9 @@ about ten presses a second of the left or right arrow is a jerk.
 cart, which isn't solid, then stands 10 m to his right. Until the errand ends you can prod and
 freeze him, but you can't load, pick up, Restack or change the weather.
 
-- Proved: Send starts an errand just then, and otherwise changes nothing. On an errand, nothing is
-  in your hand or on order, loading, picking up and Restack change nothing, and no tick changes the
-  errand's weather or moves its cart.
+- Proved: Send starts an errand whenever those conditions hold, and otherwise changes nothing. On an
+  errand, nothing is in your hand or on order. Loading, picking up and Restack do nothing, and no
+  tick changes the errand's weather or moves its cart.
 
 **Gusts start 3, 7 and 11 seconds after Send, and last a second each.** They blow left, right and
 left, and push every basket at its center: 6 N in a Breeze, 9 N in a Squall and 14 N in a Gale. They
@@ -146,16 +153,16 @@ don't push him, and there are none once he has arrived. Leaves blow from a secon
 twice.** He has arrived once he's within 1.5 m of the cart and under 0.1 m/s. The rope then takes
 the stacked baskets one at a time, from the top. Each is held until it reaches the cart, and is then
 sold and leaves the yard. Melons earn 1 coin, bread 2 and feathers 3. Apart from Clear, only a sale
-removes a basket. What's sold lies heaped in the cart until that goes.
+removes a basket. What's sold lies heaped in the cart, which goes before the last sale can show.
 
 **The rope waits while he's over 1.5 m from the cart, however long that takes.** The clock has
 stopped by then, so if you freeze him out there, the errand lasts until you unfreeze him or press
 Clear. **An overturned basket on his tower is sold** like any other.
 
-- Proved: he has arrived just then. On an errand, the rope takes nothing but the highest stacked
-  basket, and only once he has arrived and while he's within 1.5 m of the cart. A sale is of the
-  basket on the rope, at the cart's bed. It removes that one basket and adds it once to what's sold,
-  and nothing else adds to that. The coins are the prices of what's sold.
+- Proved: he arrives at that distance and speed, and not before. On an errand, the rope takes only
+  the highest stacked basket, and only after he has arrived and while he's within 1.5 m of the cart.
+- Proved: a basket is sold only when it's on the rope and at the cart. It then leaves the yard, and
+  earns its price once. Nothing else earns a coin.
 - Only tested: that the rope does take each basket, overturned or not, and gets it to the cart.
 
 **An errand ends when no basket is stacked, held or falling, at Clear, or if he hasn't arrived 60
@@ -163,17 +170,18 @@ seconds after Send.** It earns just what was sold, so a basket that's still on t
 earns nothing. The cart goes, and his home is where he is. How it ended shows until the next Send,
 even through Clear, and he remarks on it.
 
-- Proved: it ends then and only then, with what was sold, and nothing is added afterward.
-- Only tested: the words for how it ended, the seconds that are shown, and his remark. That waits if
-  he's out of breath, and takes the place of a lament.
+- Proved: it ends then and only then, with what was sold, and nothing is added afterward. Since a
+  toppling pile counts as grounded, he may still catch a basket once it has ended.
+- Only tested: which ending is reported, the seconds that are shown, and his remark. The remark
+  waits if he's out of breath, and takes the place of a lament.
 
 **A best never goes down.** It's the most coins that one finished errand has earned in that weather,
 and a tie doesn't beat it. Bests outlast Clear and a reload, and a browser's tabs share them. An
 errand and the choice of weather don't outlast a reload. If the browser can't store the bests, they
 last until the page is closed, and if what's stored is unreadable, they start from 0.
 
-- Proved: recording an errand raises just its weather's best, and just if it's beaten. Neither that
-  nor taking in the stored bests ever lowers one.
+- Proved: recording an errand raises its weather's best if it beats it, and changes no other.
+  Neither recording nor merging in the stored bests ever lowers one.
 - Only tested: that the page records each finished errand, and the saving and loading. Two tabs
   that save within a few milliseconds can lose one's best from the storage, until that tab's next
   errand ends.
@@ -185,26 +193,27 @@ nothing.** That's the loads that were stacked at Send, from the bottom up, howev
 The rope drops them as it drops any load, so an overhang isn't copied. They're new baskets as far as
 the limit of eleven allows, and grounded ones beyond that. Clear cancels any that haven't come.
 
-- Proved: Send notes the load of every stacked basket, from the lowest to the highest, and nothing
-  else changes that note. Same again orders exactly those loads in that order, or changes nothing.
-  Any basket that it sends for is a grounded one with the right load, and none is sent for twice.
-  There's always room for every new basket that's on order.
+- Proved: what's ordered, but not what arrives. Send remembers every stacked load from the bottom
+  up, and nothing else changes that. Same again orders exactly those loads in that order, or changes
+  nothing. Each order is for a new basket that there's room for, or for a grounded one with the
+  right load, and none is ordered twice.
 - Only tested: that the rope then brings each in turn, that each lands and stays on him, and which
-  grounded baskets are chosen.
+  grounded baskets are chosen. **This part can fail:** if the rope fetches from a tall, leaning pile
+  near him, he can end up with only part of the tower (REVIEWS.md).
 
 **It needs an errand to have ended, none under way, a bare head, and nothing held, falling or on
 order.** The whole tower also has to fit within the eleven, and no basket whose middle is over
 1.36 m up may be moving, or within 60 cm to either side of him. The tower is remembered until the
 next errand begins, which outlasts Clear but not a reload.
 
-- Proved: it works just then, taking `again.looms_over`'s word for which baskets loom over him.
-  That judgment, the button and the key are only tested.
+- Proved: it orders the tower whenever those conditions hold, and never otherwise.
+- Only tested: finding the high baskets that are moving or too near him.
 
 **It earns no coin, and changes neither a best nor the last errand's report.** Nor does it send him
 or change the weather.
 
-- Proved: it changes nothing in the yard but what's on order, and no tick earns a coin or changes
-  how the last errand ended unless one is under way.
+- Proved: it changes nothing in the yard but what's on order. Until the next Send, no tick earns a
+  coin or changes how the last errand ended.
 - Only tested: that the page's bests, report and weather stay as they were.
 
 ### The picture
@@ -213,9 +222,9 @@ The dashed line lies along whichever face bears the other, so it stays level whe
 a level rim. His speech is beside the tower and above his arms, and changes sides if it's cramped.
 The view keeps the tower out from under the readouts, and on an errand it looks toward the cart.
 
-The controls, gestures, drawing and layout are only tested, in a simulated browser and in Chromium.
-The tests check that sound can be switched on, and not how it sounds. They check that confetti
-appears for a new best, and not that it falls.
+The page is tested in a simulated browser and in Chromium. The tests check that sound can be
+switched on, and not how it sounds. They check that confetti appears for a new best, and not that
+it falls.
 
 ## The code
 
