@@ -61,3 +61,82 @@ Two bugs, both seen on the page in Chromium. Towers are listed from the bottom u
 - The page: 480 random steps with reloads, Send pressed twice, loading just after A, a tab hidden
   on the road, keys with Ctrl or with the help open, Send while a finger holds a load's button, and
   twelve window sizes, including the ticket's two.
+
+## 2027-01-08, of cf6d801
+
+A second review, of what the first left out. Four more bugs, all seen on the built page in Chromium
+at 1280×800. The code hasn't changed since the first, so its two bugs still stand.
+
+### Bugs
+
+**1. The keys can't carry two baskets much over a meter, however slowly they're pressed.**
+
+- Input: open the page, and press up twice and C. That holds the bread that's under the top
+  feathers. Press up twice more, and then left 26 times, a second apart.
+- Right answer: the feathers ride along. README.md says that the hand carries any basket with
+  whatever rides on it, and the ticket that asked for that says "by pointer or by keys". A jerk may
+  spill them, but the keys have no gentler move than this.
+- What it did: **the feathers fall off** at the 26th press. With two bread, each press leaves the
+  upper one 9 mm farther behind, and it falls at the 27th. A mouse carried those two for 2 m, and
+  they slipped under 1 cm.
+- Run without the page, all nine pairs of loads spilled within 50 presses, at every pace from one
+  press in two seconds to five a second. So did two of four piles of three. Taller piles didn't.
+
+**2. An errand can report "2 of 1 sold".**
+
+- Input: press Clear, and load ten bread. Press down five times, C, up, right 75 times, down 43
+  times and C, with the arrows about 0.3 s apart. That stands the pile on the road, 3 m to his right.
+  Load melons, and Send him in a Breeze.
+- Right answer: at most 1 of 1. The errands' ticket asks for "the baskets sold out of those that he
+  set off with". Whether one that he picks up on the way should earn anything is for the owner.
+- What it did: he walks into the pile, and one of its baskets lands on his tower. The page says
+  **"Delivered: 2 of 1 sold 3 coins New best!"**, and the Breeze's best becomes 3. With the pile at
+  2.4 m it's the same.
+- Run without the page, 18 of 1,500 errands past a tall pile sold more than he set off with. In
+  others he lost his own basket and sold one from the pile, which counts as 1 of 1.
+
+**3. Restack can wait forever for the pile that it was asked to fetch.**
+
+- Input: open the page, and add bread, to make eight. Drag the bottom basket gently up and to the
+  right, and stand the whole tower on the ground with its middle 44 cm from his. Press Restack.
+- Right answer: he carries all eight. README.md says that the rope waits for anything in its way,
+  but also that if a pile is left standing right beside him, you can "press Restack".
+- What it did: **90 s later, one basket still hangs over his head** and seven are grounded. Restack
+  and Send are disabled, and a new load never comes. It's the same on his left. Walloping the pile
+  away from him freed the rope.
+- It takes a close pile: at 45 cm it worked. Run without the page, piles that lean toward him by
+  1 or 2 cm a basket hung from as far as 64 cm.
+
+**4. He can take a spill for a save.**
+
+- Input: press Clear, load four bread, and choose Wallop. Press left four times, 0.3 s apart. The
+  timing matters: it showed in 6 of 14 tries with gaps from 0.27 to 0.31 s.
+- Right answer: he laments the bread, and the saves in a row go back to 0, as after any other spill.
+- What it did: two baskets fall from his tower to the ground, and he laments neither. He says **"Ha!
+  Not a crumb."**, and the page shows "1 save in a row". With two saves beforehand, it shows 3.
+- It's rare otherwise. Without the page, it was one of some 1,800 spills from random wallops.
+
+### For the owner to decide
+
+1. **Should a prod that costs him a basket also earn him a save?** On the opening tower, wallop the
+   top basket once. He loses the feathers and says so, but then wobbles again by himself, says
+   "Ha! Not a crumb.", and has "1 save in a row". Unlike bug 4, he does notice the spill.
+2. **Should holding down an arrow key spill what you carry?** README.md calls over ten presses a
+   second a jerk under ten melons. But a held key repeats at about 30, and without the page, that
+   spilled piles of four and five too, and the opening tower.
+3. **Should clicking Bread drop what the keys are carrying?** Press C, up five times, and click
+   Bread. The four held baskets are let go.
+4. **Should it fit a phone with larger text?** At 390×700, with the browser's font at 20 px and not
+   16, the controls cover his feet and most of each grounded basket. And beside the first review's
+   bug 2, Clear is half off the screen at 568×320, as are four buttons at 280×600.
+
+### What else was tried, and held
+
+- Left alone: six towers, five of them of eleven, each stood for an hour of the yard's time, frozen
+  or not, without creeping. The rope loaded 1,500 random towers of eleven whole and in order, half
+  of them on a frozen porter.
+- Errands, without the page: some 4,400 with straight towers, overhangs or a pile on the road, in
+  every weather. None hung, and none was left waiting for him to come back to the cart.
+- The page: letting go of a drag over a disabled button, Caps Lock, keys after the help or Clear,
+  storage that throws when it's touched, sound on through an errand, and fifteen window and font
+  sizes. With eleven baskets and the processor slowed six times, it drew 48 frames a second.
