@@ -35,14 +35,22 @@ fn expect_all_to_fit(tab: BrowserTab, width: Int, height: Int) {
   expect not tab.bounding_box(css(".errand")).overlaps(tab.bounding_box(css(".dock")))
 }
 
-test "a full tower, the porter and the controls fit without overlapping" {
-  set_time_limit(180s)
-  (width, height) = each((340, 620), (390, 800), (667, 375), (860, 600), (940, 600))
+const small_phones: List<(Int, Int)> = [(320, 450), (360, 512), (375, 519), (500, 450), (568, 320)]
+
+fn open_touch_screen(width: Int, height: Int) -> BrowserTab {
   tab = open_blank_tab()
   tab.add_touch_screen()
   tab.resize(width, height)
   tab.visit("/")
   tab.set_frame_rate(10)
+  tab
+}
+
+test "a full tower, the porter and the controls fit without overlapping" {
+  set_time_limit(300s)
+  (width, height) =
+    each(small_phones + [(340, 620), (390, 800), (667, 375), (860, 600), (940, 600)])
+  tab = open_touch_screen(width, height)
   for _ in 0..4 { tab.tap("Add bread") }
 
   wait(4s)
