@@ -1,5 +1,5 @@
 import test_tabs { BrowserTab, becomes_true, css, open_blank_tab, wait }
-import ./screen { basket, news, open_page, spot }
+import ./screen { basket, load_afresh, news, open_page, report, spot }
 
 with test_tabs
 
@@ -33,6 +33,21 @@ fn expect_all_to_fit(tab: BrowserTab, width: Int, height: Int) {
   expect not controls.any(control => pictures.any(picture => picture.overlaps(control)))
   expect tab.bounding_box("Same again").y == tab.bounding_box("Send").y
   expect not tab.bounding_box(css(".errand")).overlaps(tab.bounding_box(css(".dock")))
+  expect_none_to_cover_another(tab)
+}
+
+fn expect_none_to_cover_another(tab: BrowserTab) {
+  parts = tab.bounding_boxes(
+    css("button, h1, .tally > div, .saves, .news, .marker, .speech p, .weakest > g, .porter")
+  )
+  for at, part in parts {
+    expect parts[..at].first_where(other => other.overlaps(part)) is none
+  }
+
+  baskets = tab.bounding_boxes(css(".basket"))
+  for words in tab.bounding_boxes(css(".saves, .speech p, .weakest > g")) {
+    expect not baskets.any(one => one.overlaps(words))
+  }
 }
 
 const small_phones: List<(Int, Int)> = [(320, 450), (360, 512), (375, 519), (500, 450), (568, 320)]
@@ -74,6 +89,33 @@ test "the longest report fits on the smallest screens" {
   tab.press("e")
   expect becomes_true(60s, () => news(tab) == "Delivered: 11 of 11 sold 18 coins New best!")
   expect_all_to_fit(tab, width, height)
+}
+
+// These have the limits that README.md gives, and both sides of each change in the layout.
+const widths = [320, 360, 414, 567, 568, 639, 640, 939, 940, 1280]
+const heights = [320, 375, 449, 450, 519, 520, 800, 1400]
+
+fn expect_every_window_to_fit(tab: BrowserTab) {
+  for width in widths {
+    for height in heights {
+      if width < 568 and height < 450 { continue }
+      tab.resize(width, height)
+      expect_all_to_fit(tab, width, height)
+    }
+  }
+}
+
+test "every window of at least 320×450 or 568×320 fits the tallest tower, an errand and its report" {
+  set_time_limit(600s)
+  tab = if each(true, false) { open_touch_screen(1280, 800) } else { open_page() }
+  tab.set_frame_rate(10)
+  load_afresh(tab, "fffffffffff")
+  expect_every_window_to_fit(tab)
+  tab.press("e")
+  wait(1s)
+  expect_every_window_to_fit(tab)
+  expect report(tab) == "Delivered: 11 of 11 sold 33 coins New best!"
+  expect_every_window_to_fit(tab)
 }
 
 test "the page stands up to random use" {
