@@ -218,6 +218,9 @@ or change the weather.
 
 ### The picture
 
+**The page fits any window of at least 320×450, or at least 568×320,** with text of the normal size.
+That's only tested, at 74 sizes, with a touch screen and without.
+
 The dashed line lies along whichever face bears the other, so it stays level when a basket rocks on
 a level rim. His speech is beside the tower and above his arms, and changes sides if it's cramped.
 The view keeps the tower out from under the readouts, and on an errand it looks toward the cart.

@@ -302,14 +302,15 @@ svg { stroke-linecap: round; stroke-linejoin: round }
   h1 { font-size: clamp(1rem, 5vw, 1.4rem) }
   .switches { gap: 0.25rem }
   .speech p { padding-inline: 0.6rem; font-size: 0.9rem }
-  .console { position: absolute; inset: auto 0 0.5rem; width: fit-content; margin: auto; display: grid; gap: 0.3rem }
+  .console { position: absolute; inset: auto 0 0.5rem; width: fit-content; max-width: calc(100% - 0.5rem); margin: auto; display: grid; gap: 0.3rem }
   .console > :is(.dock, .errand) { position: relative; inset: auto; width: auto; margin: 0; background: var(--paper) }
   .dock { gap: 0.4rem 0.75rem; padding: 0.45rem }
   .dock button { font-size: 0.8rem }
   .tidying svg { display: none }
 }
 
-@media (width < 940px) and (height >= 520px) {
+/* Upright. */
+@media (width < 940px) and (height >= 520px), (width < 568px) and (height >= 450px) {
   main > header { right: 0.5rem; max-width: none; display: flex; align-items: center; justify-content: space-between }
   .panel { inset: 3.4rem 0.75rem auto; width: auto; padding: 0; font-size: 0.75rem; background: none }
   .tally { justify-content: start; gap: 0.9rem }
@@ -327,11 +328,22 @@ svg { stroke-linecap: round; stroke-linejoin: round }
   .news { position: absolute; inset: auto 0 100%; padding-bottom: 0.15rem; font-size: 0.75rem; pointer-events: none }
 }
 
-@media (height < 520px) {
+/* On its side. */
+@media (height < 450px), (width >= 568px) and (height < 520px) {
   .switches { margin-top: 0.4rem }
   .panel { top: 0.5rem; right: 0.5rem; width: 13.5rem; padding: 0.4rem 0.6rem; font-size: 0.7rem }
   .errand { grid-template-columns: 17rem 1fr; align-items: center; padding: 0.15rem 0.45rem; font-size: 0.75rem }
+}
+
+/* Either way up, a short window has no room for the loads' names. */
+@media (height < 520px) {
   .load span { display: none }
   .load { padding-inline: 0.2rem }
   .load svg { width: 40px; height: 26px }
+  .dock > .tidying { flex-direction: row }
+}
+
+@media (width < 640px) and (height < 520px) {
+  .dock { gap: 0.4rem }
+  .dock :is(.tidying, .segmented) button { padding-inline: 0.45rem }
 }

@@ -1,5 +1,6 @@
 import test_tabs { BrowserTab, becomes_true, css, open_blank_tab, wait }
-import ./screen { basket, load_afresh, news, open_page, report, spot }
+import vectors { vec2 }
+import ./screen { basket, load_afresh, news, open_page, point_to, report, spot }
 
 with test_tabs
 
@@ -44,6 +45,7 @@ fn expect_none_to_cover_another(tab: BrowserTab) {
     expect parts[..at].first_where(other => other.overlaps(part)) is none
   }
 
+  if tab.count(css(".basket")) == 0 { return }
   baskets = tab.bounding_boxes(css(".basket"))
   for words in tab.bounding_boxes(css(".saves, .speech p, .weakest > g")) {
     expect not baskets.any(one => one.overlaps(words))
@@ -79,7 +81,7 @@ test "a full tower, the porter and the controls fit without overlapping" {
 
 test "the longest report fits on the smallest screens" {
   set_time_limit(300s)
-  (width, height) = each((340, 620), (667, 375))
+  (width, height) = each((320, 450), (340, 620), (568, 320), (667, 375))
   tab = open_page()
   tab.set_frame_rate(10)
   tab.resize(width, height)
@@ -109,13 +111,34 @@ test "every window of at least 320×450 or 568×320 fits the tallest tower, an e
   set_time_limit(600s)
   tab = if each(true, false) { open_touch_screen(1280, 800) } else { open_page() }
   tab.set_frame_rate(10)
-  load_afresh(tab, "fffffffffff")
+  load_afresh(tab, "bbbbbbbbbbf")
   expect_every_window_to_fit(tab)
   tab.press("e")
   wait(1s)
   expect_every_window_to_fit(tab)
-  expect report(tab) == "Delivered: 11 of 11 sold 33 coins New best!"
+  expect report(tab) == "Delivered: 11 of 11 sold 23 coins New best!"
   expect_every_window_to_fit(tab)
+}
+
+test "the words by the line keep clear of the counts when the top joint is the weakest" {
+  set_time_limit(300s)
+  (width, height) = each((320, 450), (568, 320))
+  tab = open_touch_screen(width, height)
+  for key in ["z", "b", "b", "b", "f"] { tab.press(key) }
+
+  // The top basket is put 23 cm off center, which is finer than the keys can do.
+  wait(6s)
+  top = spot(tab, basket(10))
+  point_to(tab, top)
+  tab.pointer_down()
+  for way in [vec2(0.0, 40.0), vec2(23.0, 40.0), vec2(23.0, 1.0)] {
+    point_to(tab, top + way)
+    wait(500ms)
+  }
+
+  tab.pointer_up()
+  expect becomes_true(2s, () => tab.texts(css(".weakest text"))[1] == "2 kg above")
+  expect_all_to_fit(tab, width, height)
 }
 
 test "the page stands up to random use" {

@@ -8,6 +8,14 @@ import ./porter
 // A basket's picture reaches this far to each side of its middle, feathers and all.
 pub const drawn_reach = 0.42
 
+// However near the view comes, it shows this many meters across, so that words fit beside him.
+const least_span = 2.0
+
+// On its side, a phone has its heading and counts in the corners, down to this many pixels. His
+// speech has to fit under them, and starts up to this many meters above the ground.
+const corner_depth = 102.0
+const speech_height = 2.0
+
 // The window's size is in pixels. `x` is the middle of the view and `ceiling` its top, in meters.
 pub data Camera { width: F64, height: F64, x: F64 = 0.0, ceiling: F64 }
 
@@ -16,26 +24,46 @@ pub fn ceiling_for(baskets: Size) -> F64 {
   porter.height + F64(max(baskets, 3)) * 2.0 * basket.shape.half_height + 0.7
 }
 
-// The controls lie over the ground. On a narrow screen they need more rows, and the heading lies
-// over the sky.
-fn Camera.margins(self) -> (F64, F64) {
-  if @height < 520.0 { (0.0, 124.0) } else if @width < 940.0 { (60.0, 250.0) } else { (0.0, 132.0) }
+// How style.css lays the page out, with the pixels that it takes at each edge. The controls lie
+// over the ground. The heading and the readouts are beside the tower, or above it if the window is
+// narrow.
+table Layout    | top: F64 | bottom: F64 | side: F64 {
+  wide          | 0.0      | 132.0       | 304.0
+  upright       | 72.0     | 250.0       | 0.0
+  short_upright | 72.0     | 200.0       | 0.0
+  on_its_side   | 0.0      | 124.0       | 232.0
 }
 
-// How many pixels the heading and the readouts take at each side. On a narrow screen they're above
-// the tower instead.
-fn Camera.side_margin(self) -> F64 {
-  if @height < 520.0 { 232.0 } else if @width < 940.0 { 0.0 } else { 304.0 }
+fn Camera.layout(self) -> Layout {
+  if @height >= 520.0 {
+    return if @width < 940.0 { :upright } else { :wide }
+  }
+
+  if @width < 568.0 and @height >= 450.0 { :short_upright } else { :on_its_side }
 }
 
 // How many pixels the errand's card takes at the left. On a small screen it's over the ground.
 pub fn Camera.card_margin(self) -> F64 {
-  if @height < 520.0 { 0.0 } else { @side_margin() }
+  if @layout() == :wide { @layout().side } else { 0.0 }
 }
 
-pub fn Camera.ground_line(self) -> F64 { @height - @margins().1 }
+// The y of the highest pixel that's clear of the counts, for words that reach to this pixel's x.
+pub fn Camera.below_counts(self, x: F64) -> F64 {
+  if @layout() == :on_its_side and x > @width - @layout().side { corner_depth } else { 0.0 }
+}
 
-pub fn Camera.pixels_per_meter(self) -> F64 { max(@ground_line() - @margins().0, 50.0) / @ceiling }
+pub fn Camera.ground_line(self) -> F64 { @height - @layout().bottom }
+
+pub fn Camera.pixels_per_meter(self) -> F64 {
+  fitting = min(@scale_for(@ceiling, @layout().top), @width / least_span)
+  if @layout() != :on_its_side { return fitting }
+  min(fitting, @scale_for(speech_height, corner_depth + 18.0))
+}
+
+// The pixels per meter that put this height so far from the top of the window.
+fn Camera.scale_for(self, meters: F64, pixels: F64) -> F64 {
+  max(@ground_line() - pixels, 50.0) / meters
+}
 
 // How many meters show on each side of the middle.
 pub fn Camera.half_span(self) -> F64 { @width / 2.0 / @pixels_per_meter() }
@@ -55,7 +83,7 @@ pub fn Camera.to_yard(self, pixel: Vector) -> Vector {
 
 // Keeps a basket at this x out from under the heading and the readouts.
 fn Camera.keep_clear(edit self, x: F64) {
-  room = @half_span() - @side_margin() / @pixels_per_meter() - drawn_reach
+  room = @half_span() - @layout().side / @pixels_per_meter() - drawn_reach
   @x = x - limited(x - @x, max(room, 0.0))
 }
 

@@ -4,7 +4,7 @@ import vectors { vec2 }
 import ./body { Body, Vector, limited }
 import ./basket { Basket, Load }
 
-// This is above anything that the window shows.
+// The rope is out of sight once it's wound up to here.
 pub const loft_height = 7.0
 
 // How far a basket falls once it's let go.

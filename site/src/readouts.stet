@@ -8,8 +8,9 @@ import ./play
 import ./porter { deepest_crouch, top_speed, widest_lean }
 import ./seam { Seam, half_line }
 
-// This is in pixels.
+// These are in pixels.
 const room_for_words = 100.0
+const line_height = 15.0
 
 // A faint line runs through the joint. Another runs from the center of the weight above it to where
 // that's heading.
@@ -20,9 +21,11 @@ pub view WeakestJoint(joint: Joint, seam: Seam) {
   // The words stay the same size on the screen, however far the view is zoomed out.
   live text_scale = (100.0 / play.lens.pixels_per_meter()).round_to(2)
 
-  // They're at the end of the line, unless the window would cut them off there.
-  live rightmost = play.lens.to_yard(vec2(play.lens.width - room_for_words, 0.0)).x
-  live label = vec2(min(@middle.x + half_line, @rightmost), seam.right_end().y)
+  // They're at the end of the line, unless the window would cut them off or the counts cover them.
+  live end = play.lens.to_screen(vec2(@middle.x + half_line, seam.right_end().y))
+  live highest = play.lens.below_counts(@end.x + room_for_words) + line_height
+  live label =
+    play.lens.to_yard(vec2(min(@end.x, play.lens.width - room_for_words), max(@end.y, @highest)))
 
   <g class="weakest" class.tipping={joint.is_tipping()}>
     <path class="level" d={line_through([seam.left_end(), seam.right_end()])}/>

@@ -43,7 +43,7 @@ pub view Stage() {
         gaze={(play.weakest?.stray() else 0.0) * 10.0}
         is_glum={play.scene.count(:grounded) > play.scene.count(:stacked)}
       />
-      <Rope/>
+      if not play.scene.hoist.is_wound_up() { <Rope/> }
       <Baskets/>
       <Scraps/>
       if play.weakest is some(joint) and play.seam is some(line) {
