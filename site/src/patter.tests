@@ -1,5 +1,6 @@
 import vectors { vec2 }
 import ./errand { Ending, Errand }
+import ./finger { Direction, Strength }
 import ./helpers {
   after_two_seconds, mixed_loads, opening_loads, rocking_tower, run, run_until, settled,
   shoved_six_times,
@@ -44,6 +45,74 @@ test "loading is no save, and a basket that someone else drops is no spill" {
   scene.let_go()
   expect listen(edit patter, edit scene, 3).is_empty()
   expect scene.count(:grounded) == 1 and patter.saves == 0
+}
+
+type Deed = prod(u8, Direction, Strength) | push(u8) | carry(u8, i8) | let_go | load(Load) | restack
+
+// What the ticket says of spills, kept apart from the porter's own reckoning.
+type Referee { his: Set<Int> = Set(), may_save: Bool = true }
+
+fn Referee.see_done(edit self, edit scene: Yard, deed: Deed) {
+  before = copy scene
+  match deed {
+    :prod(id, direction, strength) => scene.prod(id % scene.baskets.size, direction, strength)
+    :push(height) => {
+      start = vec2(scene.porter.x + 0.5, 1.7 + F64(height) / 200.0)
+      scene.guide_finger(start, start, :left, :wallop)
+      scene.guide_finger(start, start - vec2(0.8, 0.0), :left, :wallop)
+    }
+    :carry(choice, way) => {
+      id = choice % scene.baskets.size
+      scene.pick_up(id)
+      if scene.hand?.id == id {
+        scene.move_hand(scene.baskets[id].body.position + vec2(F64(way) / 100.0, 0.3))
+        for rider in joints.resting_on(scene.baskets, id) { @his.swap_remove(rider) }
+      }
+    }
+    :let_go => scene.let_go()
+    :load(load) => scene.order(load)
+    :restack => scene.restack()
+  }
+
+  if deed != :let_go and scene != before { @may_save = true }
+}
+
+// Returns the loads that the last tick spilled.
+fn Referee.spills(edit self, scene: Yard) -> List<Load> {
+  var spilled = List<Load>()
+  for id, place in scene.places() {
+    if place == :stacked { @his.add(id) }
+    if place == :grounded and @his.has(id) { spilled.push(scene.baskets[id].load) }
+    if place == :grounded or scene.hoist.slung == id { @his.swap_remove(id) }
+  }
+
+  spilled
+}
+
+test "whatever is done to any tower, each spill ends his saves and earns none, and nothing else does" (
+  loads: [Load; 8],
+  missing: u8,
+  deeds: [(Deed, u8); 6],
+) {
+  set_time_limit(300s)
+  var scene = settled(loads[..8 - missing % 7]), patter = Patter { saves: 3 }, referee = Referee {}
+  patter.follow(scene, none, 0.0)
+  expect referee.spills(scene).is_empty()
+  for at, (deed, pause) in deeds {
+    referee.see_done(edit scene, deed)
+    for _ in 0..(if at == deeds.size - 1 { 10 * 240 } else { 60 + 2 * Int(pause) }) {
+      saves = patter.saves
+      scene.advance()
+      patter.follow(scene, joints.weakest(scene.baskets), 1.0 / 240.0)
+      spilled = referee.spills(scene)
+      if referee.may_save and not spilled.is_empty() {
+        expect patter.line() == gasp or spilled.any(load => patter.line() == lament(load))
+        referee.may_save = false
+      }
+
+      expect if referee.may_save { patter.saves >= saves } else { patter.saves == 0 }
+    }
+  }
 }
 
 test "he doesn't boast of eleven while the tower is coming down" {
