@@ -131,6 +131,12 @@ about ten presses a second of the left or right arrow is a jerk.
 - Only tested: that it's strong and steady enough, that a heavy pile doesn't let it crush him,
   and how a lone basket follows it.
 
+**A spill always ends his run of saves, and never earns one.** Any basket that gets from his tower
+to the ground is a spill, unless you picked up that basket or one beneath it, or the rope took it.
+One that touches down on the tower again is his again. He laments a spill, and his saves go to 0.
+He then earns none until you next prod, load, pick up or Restack, or a gust starts, and none for
+the wobble that he spilled in. Same again counts as loading, and a drag is one prod.
+
 ### Errands
 
 **Send needs a stacked basket, with none held, falling or on order, and no errand under way.** A

@@ -43,6 +43,9 @@ fn verdict(last: Outcome, is_best: Bool) -> Str {
   }
 }
 
+// What he saw a tick ago, by which he can tell what's new.
+data Seen { provocations: Int = 0, is_windy: Bool = false, in_hand: Size? = none }
+
 pub type Patter {
   pub readonly saves: Int = 0,
   words: Text = "Go on. Give it a prod.",
@@ -54,7 +57,10 @@ pub type Patter {
   // The baskets that he's answerable for: they've been stacked, and nobody has lifted them off.
   entrusted: Set<Int> = Set(),
   is_wobbling: Bool = false,
+  // Whether he has spilled anything in this wobble, and whether he has since he was last provoked.
   has_spilled: Bool = false,
+  is_disgraced: Bool = false,
+  seen: Seen = Seen {},
   // What he has spilled, until he has the breath to say so.
   unlamented: Load? = none,
   still_seconds: F64 = 0.0,
@@ -93,14 +99,16 @@ fn Patter.catch_up(edit self) {
   }
 }
 
+// This has to be called after every tick, since a basket may be on his tower for only one.
 pub fn Patter.follow(edit self, scene: Yard, weakest: Joint?, seconds: F64) {
   @seconds_left -= seconds
   if scene.porter.is_out_of_breath() { @say(gasp) }
+  @mind_meddling(scene)
   @mind_baskets(scene)
   @catch_up()
 
   swing = (weakest?.swing() else 0.0).abs()
-  is_still = swing < still_swing and scene.count(:falling) == 0
+  is_still = swing < still_swing and not @has_any_adrift(scene)
   @still_seconds = if is_still { @still_seconds + seconds } else { 0.0 }
   if swing > wobbling_swing and not @is_wobbling {
     @is_wobbling = true
@@ -110,6 +118,30 @@ pub fn Patter.follow(edit self, scene: Yard, weakest: Joint?, seconds: F64) {
   }
 }
 
+// A wobble isn't over while anything is falling, or one of his own rides on the person's finger.
+fn Patter.has_any_adrift(self, scene: Yard) -> Bool {
+  scene.count(:falling) > 0 or @entrusted.size > scene.count(:stacked)
+}
+
+fn Patter.mind_meddling(edit self, scene: Yard) {
+  now = Seen {
+    provocations: scene.provocations,
+    is_windy: scene.wind() != 0.0,
+    in_hand: scene.hand?.id,
+  }
+
+  if now.provocations != @seen.provocations or now.is_windy and not @seen.is_windy {
+    @is_disgraced = false
+  }
+
+  // He's let off just the pile that's picked up. A basket that falls onto it later is still his.
+  if now.in_hand is some(picked) and now.in_hand != @seen.in_hand {
+    for id in joints.resting_on(scene.baskets, picked) { @entrusted.swap_remove(id) }
+  }
+
+  @seen = now
+}
+
 fn Patter.mind_baskets(edit self, scene: Yard) {
   for id, place in scene.places() {
     if place == :stacked and not @entrusted.has(id) {
@@ -117,13 +149,15 @@ fn Patter.mind_baskets(edit self, scene: Yard) {
       if scene.count(:stacked) == yard.most_baskets { @say("Eleven baskets high!") }
     }
 
-    if place == :grounded and @entrusted.has(id) and not @has_spilled {
-      (@saves, @has_spilled, @is_wobbling) = (0, true, true)
-      @unlamented = scene.baskets[id].load
-    }
-
-    if place is :held | :grounded { @entrusted.swap_remove(id) }
+    if place == :grounded and @entrusted.has(id) { @spill(scene.baskets[id].load) }
+    if place == :grounded or scene.hoist.slung == id { @entrusted.swap_remove(id) }
   }
+}
+
+// Of the baskets that come down together, he laments only the first.
+fn Patter.spill(edit self, load: Load) {
+  if not (@has_spilled and @is_disgraced) { @unlamented = load }
+  (@saves, @is_wobbling, @has_spilled, @is_disgraced) = (0, true, true, true)
 }
 
 // The ids of later baskets go down by one when this one is sold.
@@ -139,7 +173,7 @@ pub fn Patter.forget(edit self, sold: Size) {
 }
 
 fn Patter.settle(edit self, deserves_credit: Bool) {
-  if @is_wobbling and not @has_spilled and deserves_credit {
+  if @is_wobbling and not @has_spilled and not @is_disgraced and deserves_credit {
     @say(boasts[@saves.floor_mod(boasts.size)])
     @saves += 1
   }

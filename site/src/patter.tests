@@ -47,16 +47,53 @@ test "loading is no save, and a basket that someone else drops is no spill" {
   expect scene.count(:grounded) == 1 and patter.saves == 0
 }
 
+type Meddling = prod | push | pick_up | load | drag_new | restack | gust | send | let_go | bad_aim
+
+test "after a spill he can save again from the next prod, load, pick-up, Restack or gust, and no sooner" {
+  var patter = Patter(), scene = after_two_seconds(opening_loads)
+  scene.prod(6, :left, :wallop)
+  expect listen(edit patter, edit scene, 15).has("It's only feathers.") and patter.is_disgraced
+  meddling = each(Meddling.all)
+  match meddling {
+    :prod => scene.prod(2, :left, :nudge)
+    :push => scene.guide_finger(vec2(9.0, 2.0), vec2(9.0, 2.0), :left, :nudge)
+    :pick_up => scene.pick_up(6)
+    :load => scene.order(:bread)
+    :drag_new => expect scene.pick_up_new(:bread, vec2(9.0, 2.0))
+    :restack => scene.restack()
+    :gust | :send => scene.send(:breeze)
+    :let_go => scene.let_go()
+    :bad_aim => scene.prod(9, :left, :nudge)
+  }
+
+  _ = listen(edit patter, edit scene, if meddling == :gust { 4 } else { 2 })
+  expect patter.is_disgraced == (meddling is :send | :let_go | :bad_aim)
+}
+
+test "a basket that he drops onto one that's in the hand is still his to lament" {
+  var patter = Patter(), scene = after_two_seconds([:bread, :feathers])
+  scene.is_porter_frozen = true
+  expect scene.pick_up_new(:melons, vec2(0.5, 1.76))
+  _ = listen(edit patter, edit scene, 1)
+  scene.prod(1, :right, :wallop)
+  _ = listen(edit patter, edit scene, 2)
+  expect scene.places() == [:stacked, :held, :held]
+  scene.move_hand(vec2(3.0, 1.76))
+  expect listen(edit patter, edit scene, 3).has("It's only feathers.")
+}
+
 type Deed = prod(u8, Direction, Strength) | push(u8) | carry(u8, i8) | let_go | load(Load) | restack
 
 // What the ticket says of spills, kept apart from the porter's own reckoning.
-type Referee { his: Set<Int> = Set(), may_save: Bool = true }
+type Referee { his: Set<Int> = Set(), picked: Size? = none, may_save: Bool = true }
 
 fn Referee.see_done(edit self, edit scene: Yard, deed: Deed) {
   before = copy scene
   match deed {
     :prod(id, direction, strength) => scene.prod(id % scene.baskets.size, direction, strength)
     :push(height) => {
+      // A drag is one prod however long it lasts, so this is a new press.
+      scene.let_go()
       start = vec2(scene.porter.x + 0.5, 1.7 + F64(height) / 200.0)
       scene.guide_finger(start, start, :left, :wallop)
       scene.guide_finger(start, start - vec2(0.8, 0.0), :left, :wallop)
@@ -64,9 +101,9 @@ fn Referee.see_done(edit self, edit scene: Yard, deed: Deed) {
     :carry(choice, way) => {
       id = choice % scene.baskets.size
       scene.pick_up(id)
-      if scene.hand?.id == id {
+      if scene.hand?.id == id and before.hand?.id != id {
         scene.move_hand(scene.baskets[id].body.position + vec2(F64(way) / 100.0, 0.3))
-        for rider in joints.resting_on(scene.baskets, id) { @his.swap_remove(rider) }
+        @picked = id
       }
     }
     :let_go => scene.let_go()
@@ -79,6 +116,11 @@ fn Referee.see_done(edit self, edit scene: Yard, deed: Deed) {
 
 // Returns the loads that the last tick spilled.
 fn Referee.spills(edit self, scene: Yard) -> List<Load> {
+  // A pile that's caught in the air rests on nothing until it has been held for a tick.
+  if @picked.take() is some(id) {
+    for rider in joints.resting_on(scene.baskets, id) { @his.swap_remove(rider) }
+  }
+
   var spilled = List<Load>()
   for id, place in scene.places() {
     if place == :stacked { @his.add(id) }

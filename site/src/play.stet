@@ -188,10 +188,10 @@ fn advance(ticks: Int) {
 
     @scene.advance()
     @limbs.follow(@scene.porter, watched, tick)
+    @talk.follow(@scene, watched, tick)
   }
 
   seconds = F64(ticks) * tick
-  @talk.follow(@scene, @weakest, seconds)
   if was_on_errand { mind_outcome() }
   @lens.follow(
     @scene.porter.x,

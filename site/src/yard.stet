@@ -29,6 +29,8 @@ pub type Yard {
   pub readonly errand: Errand? = none,
   // How the last errand ended, until the next one begins.
   pub readonly outcome: Outcome? = none,
+  // How many times the person has prodded, loaded, picked up or restacked.
+  pub readonly provocations: Int = 0,
   pub is_porter_frozen: Bool = false,
   contacts: List<Contact> = [],
 }
@@ -158,7 +160,9 @@ pub fn Yard.order(edit self, load: Load) {
   claim identical(@baskets, old @baskets) and identical(@porter, old @porter)
   claim if old @is_on_errand() { identical(self, old self) }
 
-  if @can_load() { @hoist.orders.push(:fresh(load)) }
+  if not @can_load() { return }
+  @hoist.orders.push(:fresh(load))
+  @provocations += 1
 }
 
 // The baskets that have gone over. Any on the tower come first, since nothing would stand on those.
@@ -180,8 +184,10 @@ pub fn Yard.restack(edit self) {
   claim identical(@baskets, old @baskets) and identical(@porter, old @porter)
   claim if old @is_on_errand() { identical(self, old self) }
 
-  if @is_on_errand() { return }
+  if @is_on_errand() or @strays().is_empty() { return }
   for id in @strays() { @hoist.orders.push(:fetch(id)) }
+
+  @provocations += 1
 }
 
 fn Yard.is_idle(self) -> Bool {
@@ -238,8 +244,9 @@ pub fn Yard.can_load_again(self) -> Bool { @orders_again() is not none }
 
 // Orders the whole of the tower that he last set off with, or else does nothing.
 pub fn Yard.load_again(edit self) {
-  // It changes nothing but what's on order, so it neither sends him nor earns anything.
-  claim identical(self, Yard { ..old self, hoist: Hoist { ..old @hoist, orders: @hoist.orders } })
+  // It only puts baskets on order, as loading does, so it neither sends him nor earns anything.
+  claim identical(self, Yard { ..old self, hoist: @hoist, provocations: @provocations })
+  claim identical(@hoist, Hoist { ..old @hoist, orders: @hoist.orders })
 
   spec is_ready = old @hoist.orders.is_empty()
     and old @errand is none
@@ -251,7 +258,8 @@ pub fn Yard.load_again(edit self) {
     identical(self, old self)
   }
 
-  if @orders_again() is some(orders) { @hoist.orders = orders }
+  @hoist.orders = @orders_again() else return
+  @provocations += 1
 }
 
 // Each of the loads can have a new basket within the eleven, or else a grounded one.
@@ -299,6 +307,7 @@ pub fn Yard.prod(edit self, id: Size, direction: Direction, strength: Strength) 
   if @finger is some(tip) and tip.stage is :following(_) { return }
   target = @baskets.get(id) else return
   @finger = Finger.prodding(target.body, direction, strength)
+  @provocations += 1
 }
 
 // Leads the finger toward `to`. If it isn't being guided yet, it appears at `from`.
@@ -316,6 +325,7 @@ pub fn Yard.guide_finger(
     (tip.stage, tip.direction) = (:following(goal), direction)
   } else {
     @finger = Finger.guided(above_ground(from), direction, strength)
+    @provocations += 1
   }
 }
 
@@ -345,6 +355,7 @@ pub fn Yard.pick_up(edit self, id: Size) {
   if id < @baskets.size and @hoist.slung != id and not @is_on_errand() {
     @hand = Hold { id, goal: @baskets[id].body.position }
     @baskets[id].footing = places.in_grip
+    @provocations += 1
   }
 }
 
@@ -614,7 +625,7 @@ fn Yard.work_tools(edit self, heft: F64) {
   if @hand is some(hold) { @baskets[hold.id].draw_toward(hold.goal, origin, tick, heft) }
 }
 
-fn Yard.wind(self) -> F64 {
+pub fn Yard.wind(self) -> F64 {
   claim if @errand is some(trip) { result == trip.wind() } else { result == 0.0 }
 
   @errand?.wind() else 0.0
