@@ -57,6 +57,40 @@ test "the keys can carry off feathers with ten melons on them" {
   expect tally(tab) == [0, 11, 0, 0]
 }
 
+test "the keys carry two baskets for 2 m, at a press a second" {
+  set_time_limit(300s)
+  tab = open_page()
+  tab.set_frame_rate(10)
+  wait(2s)
+  start = spot(tab, basket(5)).x
+  for key in ["up", "up", "c", "up", "up"] { tab.press(key) }
+
+  for _ in 0..50 {
+    tab.press("left")
+    wait(1s)
+  }
+
+  expect tally(tab) == [5, 2, 0, 0]
+  for id in [5, 6] { expect spot(tab, basket(id)).x.is_near(start - 200.0, 0.5) }
+}
+
+test "the keys carry the whole opening tower while an arrow is held down" {
+  set_time_limit(300s)
+  tab = open_page()
+  wait(2s)
+  for key in ["down", "down", "down", "c", "up", "up"] { tab.press(key) }
+
+  tab.key_down("left")
+  for _ in 0..40 {
+    wait(1s / 30)
+    tab.key_repeat("left")
+  }
+
+  tab.key_up("left")
+  wait(10s)
+  expect tally(tab) == [0, 7, 0, 0] and spot(tab, basket(0)).x.is_near(-164.0, 0.5)
+}
+
 test "the keys can carry a basket to each edge of the window, as a mouse can, but not out of it" {
   set_time_limit(120s)
   key = each("left", "right", "up")
