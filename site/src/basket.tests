@@ -1,4 +1,4 @@
-import ./helpers { after_two_seconds, distance, run }
+import ./helpers { after_two_seconds, distance, run, run_until }
 import ./joints
 import ./yard { Yard }
 
@@ -54,7 +54,7 @@ test "the hand lifts any basket of any tower, and carries it off with all its ri
   for (way, seconds) in [(vec2(0.0, 0.4), 2), (vec2(0.8, 0.0), 4)] {
     if is_by_keys {
       for _ in 0..seconds * 5 {
-        scene.move_hand(hand_of(scene) + way.normalize_or_zero() * 0.04)
+        scene.lead_hand(hand_of(scene) + way.normalize_or_zero() * 0.04)
         run(edit scene, 0.2)
       }
     } else {
@@ -65,6 +65,61 @@ test "the hand lifts any basket of any tower, and carries it off with all its ri
     expect (scene.baskets[id].body.position - hand_of(scene)).length() < 0.05
     expect scene.count(:held) == height - id and scene.count(:stacked) == id
   }
+}
+
+table Arrow | x: F64 | y: F64 {
+  left      | -0.04  | 0.0
+  right     | 0.04   | 0.0
+  up        | 0.0    | 0.04
+  down      | 0.0    | -0.04
+}
+
+// Presses each arrow once, that many ticks after the last. It leaves out any that would take the
+// pile below where it began, and expects it to arrive as straight as it set out.
+fn expect_keys_to_carry(loads: [Load], presses: [(Arrow, Int)]) {
+  var scene = raised(loads, 0)
+  start = hand_of(scene)
+  var end = start
+  for (arrow, ticks) in presses {
+    for _ in 0..ticks { scene.advance() }
+
+    if end.y + arrow.y < start.y - 0.01 { continue }
+    end += vec2(arrow.x, arrow.y)
+    scene.lead_hand(end)
+  }
+
+  run_until(edit scene, 60, now => (hand_of(now) - end).length() < 0.001)
+  run(edit scene, 3.0)
+  expect scene.count(:held) == loads.size and (scene.baskets[0].body.position - end).length() < 0.01
+  expect scene.baskets.all(one => one.body.position.x.is_near(end.x, 0.01))
+}
+
+test "the keys carry any straight pile any way, at any pace, and leave it straight" (
+  loads: [Load; 11],
+  missing: u8,
+  bursts: [(Arrow, u8, u8); 4],
+) {
+  set_time_limit(300s)
+
+  // The presses of a burst are up to a second apart, and most come much faster.
+  expect_keys_to_carry(
+    loads[..11 - missing % 10],
+    bursts.flat_map(
+      ((arrow, count, pace)) => List.filled(count % 40 + 1, (arrow, Int(pace) * pace / 270))
+    ),
+  )
+}
+
+test "no rhythm of the keys sets a tall pile swaying off the hand" (
+  loads: [Load; 11],
+  missing: u8,
+  beat: [Arrow; 2],
+  count: u8,
+  pause: u8,
+) {
+  set_time_limit(300s)
+  bar = beat.flat_map(arrow => [(arrow, 2 * Int(pause))] + List.filled(count % 6, (arrow, 8)))
+  expect_keys_to_carry(loads[..11 - missing % 10], List.filled(8, bar).flat_map(again => again))
 }
 
 test "a jerk spills the riders" {

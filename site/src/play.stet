@@ -112,7 +112,7 @@ pub fn shift_hand(direction: Vector) {
   hold = @scene.hand else return
   pixel = @lens.to_screen(hold.goal + direction * key_step)
   in_window = pixel.max(vec2(0.0, 0.0)).min(vec2(@lens.width, @lens.height))
-  @scene.move_hand(@lens.to_yard(in_window))
+  @scene.lead_hand(@lens.to_yard(in_window))
 }
 
 fn pixel_of(event: PointerEvent) -> Vector { vec2(event.client_x, event.client_y) }

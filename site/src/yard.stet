@@ -381,6 +381,9 @@ pub fn Yard.move_hand(edit self, point: Vector) {
   if edit @hand is some(hold) { hold.goal = above_ground(point) }
 }
 
+// This is how the keys move the hand.
+pub fn Yard.lead_hand(edit self, point: Vector) { @move_hand(point) }
+
 pub fn Yard.let_go(edit self) {
   claim @hand is none
   claim identical(@baskets, old @baskets) and identical(@porter, old @porter)
