@@ -124,12 +124,15 @@ as spilled once it, or one below it, has rolled too far to rock back. Restack ta
 before it puts any back.
 
 **Your hand lifts and carries any basket with whatever rides on it,** up to feathers under ten
-melons. The riders rest by friction alone, so a jerk can spill them. Under ten melons, more than
-about ten presses a second of the left or right arrow is a jerk.
+melons. The riders rest by friction alone, so a jerk of the pointer can spill them.
+
+**The keys carry any straight pile through clear air without spilling it,** at any pace, even with
+an arrow held down. A press is 4 cm. The pile glides along the way that you've pressed, and the
+taller it is, the more it lags. C lets go of it wherever it has got to.
 
 - Proved: the hand acts on no basket but the one that it grips.
 - Only tested: that it's strong and steady enough, that a heavy pile doesn't let it crush him,
-  and how a lone basket follows it.
+  how a lone basket follows it, and all that's said here of the keys.
 
 **A spill always ends his run of saves, and never earns one.** Any basket that gets from his tower
 to the ground is a spill, unless you picked up that basket or one beneath it, or the rope took it.
@@ -242,7 +245,7 @@ It's all in site/src. The rules have no vars or views.
 | Job | Files |
 |-|-|
 | Physics | body, touch, physics |
-| The rules | places, bearing, basket, joints, reflex, porter, finger, hoist, errand, again, bests, and yard, which joins them |
+| The rules | places, bearing, basket, joints, reflex, porter, finger, hand, hoist, errand, again, bests, and yard, which joins them |
 | What the claims compare them with, which never runs | laws, tipping |
 | Presentation | camera, gesture, figure, patter, bubble, seam, scraps, drawing |
 | State | play, commands, records, sound |

@@ -10,7 +10,9 @@ fn glide(edit scene: Yard, way: Vector, seconds: Int) {
   }
 }
 
-fn hand_of(scene: Yard) -> Vector { scene.hand?.goal else panic("the hand has a basket") }
+fn hand_of(scene: Yard) -> Vector {
+  scene.hand?.destination() else panic("the hand has a basket")
+}
 
 // A tower, two seconds after one of its baskets has been raised by 30 cm.
 fn raised(loads: [Load], id: Size) -> Yard {
@@ -88,10 +90,15 @@ fn expect_keys_to_carry(loads: [Load], presses: [(Arrow, Int)]) {
     scene.lead_hand(end)
   }
 
-  run_until(edit scene, 60, now => (hand_of(now) - end).length() < 0.001)
-  run(edit scene, 3.0)
+  run_until(edit scene, 60, now => (now.baskets[0].body.position - end).length() < 0.005)
+  run(edit scene, 10.0)
   expect scene.count(:held) == loads.size and (scene.baskets[0].body.position - end).length() < 0.01
-  expect scene.baskets.all(one => one.body.position.x.is_near(end.x, 0.01))
+
+  // A tall pile may still be swaying, so each rider is measured along the rim that it stands on.
+  for id in 1..loads.size {
+    (rider, below) = (scene.baskets[id].body, scene.baskets[id - 1].body)
+    expect rotated(rider.position - below.position, -below.angle).x.abs() < 0.005
+  }
 }
 
 test "the keys carry any straight pile any way, at any pace, and leave it straight" (
@@ -120,6 +127,30 @@ test "no rhythm of the keys sets a tall pile swaying off the hand" (
   set_time_limit(300s)
   bar = beat.flat_map(arrow => [(arrow, 2 * Int(pause))] + List.filled(count % 6, (arrow, 8)))
   expect_keys_to_carry(loads[..11 - missing % 10], List.filled(8, bar).flat_map(again => again))
+}
+
+test "presses that keep time with the sway of the heaviest piles don't rock them over" {
+  set_time_limit(300s)
+  loads = each(feathers_under(10), List.filled(5, Load.feathers) + List.filled(6, Load.melons))
+  pause = each(200, 264, 330)
+  bar = [Arrow.left, Arrow.right].flat_map(arrow => [(arrow, pause)] + List.filled(5, (arrow, 8)))
+  expect_keys_to_carry(loads, List.filled(8, bar).flat_map(again => again))
+}
+
+test "a pile that lags behind the keys still goes the way that they went, and cuts no corner" {
+  var scene = raised(feathers_under(each(1, 10)), 0)
+  start = hand_of(scene)
+  for way in List.filled(30, vec2(0.04, 0.0)) + List.filled(40, vec2(0.0, -0.04)) {
+    scene.lead_hand(hand_of(scene) + way)
+  }
+
+  for _ in 0..10 * 240 {
+    scene.advance()
+    gone = scene.baskets[0].body.position - start
+    expect gone.y.abs() < 0.01 or gone.x.is_near(1.2, 0.04)
+  }
+
+  expect (scene.baskets[0].body.position - start - vec2(1.2, -1.6)).length() < 0.01
 }
 
 test "a jerk spills the riders" {

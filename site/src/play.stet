@@ -110,7 +110,7 @@ pub fn toggle_carrying() {
 
 pub fn shift_hand(direction: Vector) {
   hold = @scene.hand else return
-  pixel = @lens.to_screen(hold.goal + direction * key_step)
+  pixel = @lens.to_screen(hold.destination() + direction * key_step)
   in_window = pixel.max(vec2(0.0, 0.0)).min(vec2(@lens.width, @lens.height))
   @scene.lead_hand(@lens.to_yard(in_window))
 }

@@ -6,6 +6,7 @@ import ./bearing
 import ./body { Body, Vector, origin }
 import ./errand { Ending, Errand, Outcome, Weather }
 import ./finger { Direction, Finger, Strength }
+import ./hand { Hold }
 import ./hoist { Hoist, Order, drop_point, has_arrived, loft_height }
 import ./joints
 import ./laws
@@ -16,9 +17,6 @@ import ./reflex
 import ./touch
 
 pub const most_baskets = 11
-
-// The basket that's in the person's hand, and where they want it.
-pub data Hold { id: Size, goal: Vector }
 
 pub type Yard {
   pub readonly baskets: List<Basket> = [],
@@ -378,11 +376,24 @@ pub fn Yard.pick_up_new(edit self, load: Load, point: Vector) -> Bool {
 pub fn Yard.move_hand(edit self, point: Vector) {
   claim identical(@baskets, old @baskets) and identical(@porter, old @porter)
 
-  if edit @hand is some(hold) { hold.goal = above_ground(point) }
+  if edit @hand is some(hold) { hold = Hold { id: hold.id, goal: above_ground(point) } }
 }
 
-// This is how the keys move the hand.
-pub fn Yard.lead_hand(edit self, point: Vector) { @move_hand(point) }
+// Has the hand go on to the point, after any others that it has been led to, and gently.
+pub fn Yard.lead_hand(edit self, point: Vector) {
+  claim identical(@baskets, old @baskets) and identical(@porter, old @porter)
+
+  if edit @hand is some(hold) { hold.route.push(above_ground(point)) }
+}
+
+fn Yard.glide_hand(edit self) {
+  claim identical(self, Yard { ..old self, hand: @hand }) and @hand?.id == old @hand?.id
+
+  var hold = @hand else return
+  riders = joints.resting_on(@baskets, hold.id).filter(id => id != hold.id)
+  hold.glide(@baskets[hold.id].body, riders.map(id => @baskets[id].body))
+  @hand = hold
+}
 
 pub fn Yard.let_go(edit self) {
   claim @hand is none
@@ -491,6 +502,7 @@ pub fn Yard.advance(edit self) {
   }
 
   @porter = moved_porter
+  @glide_hand()
   @mind_errand()
 }
 
