@@ -141,6 +141,48 @@ test "a pile that stands in the new tower's way disables it, but not one that's 
   if is_enabled { expect_again(edit scene, three_loads) }
 }
 
+// Either it's disabled and moves nothing, or he ends up with the whole tower.
+fn expect_all_or_nothing(edit scene: Yard, loads: [Load]) {
+  before = copy scene
+  scene.load_again()
+  if before.can_load_again() {
+    run(edit scene, 40.0)
+    expect scene.tower_loads() == loads
+  } else {
+    expect scene == before
+  }
+}
+
+test "a tall pile that leans toward him doesn't leave him with part of the tower" {
+  loads = loads_of("ffffffffmmm")
+  var scene = called_off(loads)
+  run(edit scene, 3.0)
+  x = each(1.15, 1.1, 0.9)
+  for level, load in loads {
+    put_on_ground(edit scene, load, x - 0.01 * F64(level), y: 0.18 + 0.27 * F64(level))
+  }
+
+  run(edit scene, 40.0)
+  expect scene.count(:grounded) == 11
+  expect_all_or_nothing(edit scene, loads)
+}
+
+test "the opening tower comes back after it has been walloped to the ground" {
+  var scene = sent(opening_loads)
+  direction = each(Direction.all)
+  while not has_ended(scene) {
+    if scene.tower().get(scene.count(:stacked) / 2) is some(id) {
+      scene.prod(id, direction, :wallop)
+    }
+
+    run(edit scene, 0.6)
+  }
+
+  run(edit scene, 10.0)
+  expect scene.count(:grounded) == 7 and scene.can_load_again()
+  expect_again(edit scene, opening_loads)
+}
+
 test "any tower comes back whole, however its errand went" (
   loads: [Load; 11],
   height: u8,
