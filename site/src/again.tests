@@ -1,3 +1,4 @@
+import random
 import vectors { vec2 }
 import ./errand { Ending, Weather }
 import ./helpers { after_two_seconds, opening_loads, run, run_until, sent }
@@ -164,6 +165,45 @@ test "a tall pile that leans toward him doesn't leave him with part of the tower
 
   run(edit scene, 40.0)
   expect scene.count(:grounded) == 11
+  expect_all_or_nothing(edit scene, loads)
+}
+
+// Leaves him bareheaded and strolling back to his home, which is that way.
+fn drive_from_home(edit scene: Yard, way: Direction) {
+  for _ in 0..5 { scene.order(:melons) }
+
+  run(edit scene, 5.0)
+  scene.prod(2, if way == :left { :right } else { :left }, :wallop)
+  run(edit scene, 1.5)
+  scene.clear()
+}
+
+// Drawn numbers tend to be small, so these come from a seed. They favor the piles that are
+// likeliest to come down on him: near, leaning his way, and with heavy loads on those that are
+// fetched first.
+test "it gives the whole tower or nothing, wherever a pile of its loads stands or falls" (
+  seed: u64,
+) {
+  set_time_limit(600s)
+  var rng = random.new(seed)
+  var loads = List.filled_by(11, _ => Load.all[min(rng.below(5), 2)])
+  if rng.below(4) > 0 { loads.sort_by(load => load.kilos) }
+  side = Direction.all[rng.below(2)]
+  var scene = called_off(loads)
+  if rng.below(4) == 0 { drive_from_home(edit scene, side) }
+  distance = if rng.below(2) == 0 { 0.7 + 0.8 * rng.float() } else { 7.0 * rng.float() }
+  lean = 0.005 + 0.015 * rng.float()
+  for level, load in loads[..min(4 + rng.below(20), 11)] {
+    x = scene.porter.x + side.sign * (distance - lean * F64(level))
+    _ = scene.pick_up_new(load, vec2(x, 0.136 + 0.271 * F64(level)))
+  }
+
+  // It's pressed as soon as it works.
+  scene.let_go()
+  for _ in 0..200 {
+    if not scene.can_load_again() { run(edit scene, 0.1) }
+  }
+
   expect_all_or_nothing(edit scene, loads)
 }
 
