@@ -10,18 +10,6 @@ It's a web page of HTML and SVG, written in Stet. Stet's pages are experimental.
     stet test           # some of the tests need Chromium
     stet prove
 
-## Open questions
-
-- **What should Same again do when baskets on the ground leave no room for a new tower?** There are
-  never over eleven, and only Clear or a sale removes one. So the rope fetches just enough grounded
-  baskets of the right loads, and the rest stay where they lie. If even that won't make the whole
-  tower, Same again is disabled until you press Clear. That takes baskets that you've added since
-  the errand ended.
-- **Should it also be disabled while a grounded pile looms over his head?** It is, since the tower
-  couldn't be promised otherwise. An errand can end with the spilled tower still toppling, and its
-  top may land on him. That's usually over in a second. If a pile is left standing right beside
-  him, prod it over, or press Restack or Clear.
-
 ## Using it
 
 - **Prod.** Tap one side of a basket, or press in the air and drag your finger into the tower. He
@@ -199,24 +187,30 @@ last until the page is closed, and if what's stored is unreadable, they start fr
 
 **Left alone, Same again gives the whole tower that he last set off with, in its order, or does
 nothing.** That's the loads that were stacked at Send, from the bottom up, however the errand ended.
-The rope drops them as it drops any load, so an overhang isn't copied. They're new baskets as far as
-the limit of eleven allows, and grounded ones beyond that. Clear cancels any that haven't come.
+The rope drops them as it drops any load, so an overhang isn't copied. Clear cancels any that
+haven't come.
+
+**It fetches grounded baskets when there's no room for new ones.** There are never over eleven, so
+the rope fetches just enough of the right loads, and the rest stay where they lie. If even that
+won't make the whole tower, Same again is disabled until you press Clear.
 
 - Proved: what's ordered, but not what arrives. Send remembers every stacked load from the bottom
   up, and nothing else changes that. Same again orders exactly those loads in that order, or changes
   nothing. Each order is for a new basket that there's room for, or for a grounded one with the
   right load, and none is ordered twice.
 - Only tested: that the rope then brings each in turn, that each lands and stays on him, and which
-  grounded baskets are chosen. **This part can fail:** if the rope fetches from a tall, leaning pile
-  near him, he can end up with only part of the tower (REVIEWS.md).
+  grounded baskets are chosen.
 
 **It needs an errand to have ended, none under way, a bare head, and nothing held, falling or on
-order.** The whole tower also has to fit within the eleven, and no basket whose middle is over
-1.36 m up may be moving, or within 60 cm to either side of him. The tower is remembered until the
-next errand begins, which outlasts Clear but not a reload.
+order.** The tower is remembered until the next errand begins, which outlasts Clear but not a
+reload.
 
-- Proved: it orders the tower whenever those conditions hold, and never otherwise.
-- Only tested: finding the high baskets that are moving or too near him.
+**It's disabled while a pile looms over him.** That's while any basket whose middle is over 1.36 m
+up, as a pile's sixth is, stands within 4 m to either side of him or of his home. After a spill
+that's usually over in a second. If a pile is left standing, prod it over or press Clear.
+
+- Proved: it orders the tower whenever all those conditions hold, and never otherwise.
+- Only tested: finding the baskets that loom, and that no other can spoil the tower.
 
 **It earns no coin, and changes neither a best nor the last errand's report.** Nor does it send him
 or change the weather.

@@ -6,16 +6,14 @@ import ./porter { Porter }
 // A basket whose middle is below this can't get onto his head, however he crouches.
 const lowest_head = porter.height - porter.deepest_crouch
 
-// One that's higher is harmless if it's slower than this, and at least this far to his side.
-const still_speed = 0.01
-const elbow_room = 0.6
+// The tallest pile falls 3 m, and it takes him a meter to pull up from a run.
+const safe_distance = 4.0
 
-// Whether a basket could fall on a new tower, or be in its way. A pile counts as grounded from when
-// its base lands, though its top may still be coming down.
+// Whether a basket could fall on a new tower, or be in its way as he strolls home. Standing still
+// doesn't make it safe, since fetching any basket of a pile may bring the rest down.
 pub fn looms_over(one: Basket, man: Porter) -> Bool {
-  one.body.position.y > lowest_head
-    and (one.body.velocity.length() > still_speed
-      or (one.body.position.x - man.x).abs() < elbow_room)
+  spot = one.body.position
+  spot.y > lowest_head and min((spot.x - man.x).abs(), (spot.x - man.home).abs()) < safe_distance
 }
 
 // A grounded basket, which can stand in for a new one of its load.

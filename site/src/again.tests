@@ -109,7 +109,7 @@ test "a pile on the ground is taken from its top, so that it doesn't come down" 
   loads = List.filled(6, Load.bread)
   var scene = called_off(loads)
   for level in 0..8 {
-    put_on_ground(edit scene, :bread, 0.7, y: 0.15 + 0.27 * F64(level))
+    put_on_ground(edit scene, :bread, 4.2, y: 0.15 + 0.27 * F64(level))
   }
 
   expect_again(edit scene, loads)
@@ -130,8 +130,16 @@ test "Same again waits for a tower that has landed on its base, but is still com
   expect_again(edit scene, loads)
 }
 
-test "a pile that stands in the new tower's way disables it, but not one that's below his head" {
-  (height, x, is_enabled) = each((8, 0.46, false), (8, -0.46, false), (5, 0.0, true))
+test "a pile within 4 m of him disables it, but not one that's below his head" {
+  (height, x, is_enabled) = each(
+    (8, 0.46, false),
+    (8, -0.46, false),
+    (5, 0.0, true),
+    (6, 3.95, false),
+    (6, -3.95, false),
+    (8, 4.05, true),
+    (8, -4.05, true),
+  )
   var scene = called_off(three_loads)
   for level in 0..height {
     put_on_ground(edit scene, :bread, x, y: 0.15 + 0.27 * F64(level))
@@ -205,6 +213,11 @@ test "it gives the whole tower or nothing, wherever a pile of its loads stands o
   }
 
   expect_all_or_nothing(edit scene, loads)
+}
+
+test "a pile within 4 m of the home that he's strolling to disables it too" {
+  (x, looms) = each((3.9, true), (4.1, false))
+  expect looms_over(Basket(:bread, vec2(x, 1.4)), Porter { x: -2.5, home: 0.0 }) == looms
 }
 
 test "the opening tower comes back after it has been walloped to the ground" {

@@ -80,7 +80,7 @@ view Help(on.close) {
       <strong>"Repeat. "</strong>
       "After an errand, press Same again, or A, and the rope loads the tower that he set off with. "
       "His head has to be bare, and every basket has to have landed. "
-      "If any are in the way, press Clear first: the tower is remembered until the next Send."
+      "If any are in the way, or piled high near him, press Clear first: the tower is remembered until the next Send."
     </p>
     <shortcuts.Sheet commands={commands.all}/>
     <footer><button class="primary" on.click={on.close()}>"Close"</button></footer>
