@@ -299,3 +299,26 @@ test "Same again is disabled while a basket is in the hand, and after a reload" 
   expect_no_same_again(tab)
   expect bests(tab) == [2, 0, 0]
 }
+
+test "bread that lands on him on the road is set down and not sold, and isn't loaded again" {
+  set_time_limit(600s)
+  tab = open_page()
+  tab.set_frame_rate(10)
+  load_afresh(tab, "bbbbbbbbbb")
+  for (key, presses) in [("down", 5), ("c", 1), ("up", 2), ("right", 75), ("down", 44)] {
+    for _ in 0..presses { tab.press(key) }
+  }
+
+  wait(15s)
+  tab.press("c")
+  tab.press("m")
+  wait(4s)
+  expect tally(tab) == [1, 0, 0, 10] and spot(tab, basket(9)).x.is_near(300.0, 2.0)
+  tab.click("Send")
+  expect becomes_true(30s, () => tally(tab)[0] > 1 and spot(tab, ".head").x > 800.0)
+  expect report(tab) == "Delivered: 1 of 1 sold 1 coin New best!"
+  expect bests(tab) == [1, 0, 0] and tally(tab) == [0, 0, 0, 10]
+  tab.click("Same again")
+  wait(4s)
+  expect tower(tab) == ["melons"] and tally(tab) == [1, 0, 0, 10]
+}
