@@ -212,6 +212,40 @@ test "baskets on the ground earn nothing and stay put, whichever were loaded fir
   for id, one in scene.baskets { expect (one.body.position - grounded[id]).length() < 0.001 }
 }
 
+// The pile is all bread and his tower has none, so a load tells whose a basket is.
+test "past any pile on the road, he sells just those of his own that he gets to the cart" (
+  is_light: [Bool; 3],
+  own: u8,
+  height: u8,
+  distance: u8,
+  weather: Weather,
+) {
+  set_time_limit(300s)
+  loads = is_light[..own % 3 + 1].map(light => if light { Load.feathers } else { Load.melons })
+  var scene = after_two_seconds(loads)
+  size = 11 - loads.size - height % 3
+  for level in 0..size {
+    expect scene.pick_up_new(:bread, vec2(1.0 + F64(distance) / 30.0, 0.136 + 0.271 * F64(level)))
+  }
+
+  scene.let_go()
+  run(edit scene, 1.0)
+  scene.send(weather)
+  var delivered = List<Load>()
+  for _ in 0..90 * 240 {
+    if not scene.is_on_errand() { break }
+    was_slung = scene.hoist.slung
+    scene.advance()
+    if was_slung is none and scene.hoist.slung is some(id) and scene.baskets[id].load != :bread {
+      delivered.push(scene.baskets[id].load)
+    }
+  }
+
+  end = outcome_of(edit scene)
+  expect end.errand.sold == delivered and scene.baskets.count(one => one.load == :bread) == size
+  expect end.ending == :too_late or (end.ending == :spilled) == delivered.is_empty()
+}
+
 test "once he has arrived, the selling goes on past 60 seconds, and while he's frozen" {
   var scene = sent(opening_loads)
   run_until(edit scene, 30, now => now.porter.x > 8.0)

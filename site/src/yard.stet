@@ -65,6 +65,8 @@ pub type Yard {
   claim every method except [advance, sell, send] {
     (@errand else @outcome?.errand)?.sold == (old @errand else old @outcome?.errand)?.sold
   }
+  // An errand never sells more baskets than he set off with.
+  claim if (@errand else @outcome?.errand) is some(trip) { trip.sold.size <= trip.cargo.size }
   // The tower that he set off with is remembered until he's sent again.
   claim every method except [send] {
     (@errand else @outcome?.errand)?.cargo == (old @errand else old @outcome?.errand)?.cargo
