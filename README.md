@@ -148,9 +148,14 @@ don't push him, and there are none once he has arrived. Leaves blow from a secon
 
 **Every coin is for a basket that the rope took from his tower at the cart, and none is paid for
 twice.** He has arrived once he's within 1.5 m of the cart and under 0.1 m/s. The rope then takes
-the stacked baskets one at a time, from the top. Each is held until it reaches the cart, and is then
-sold and leaves the yard. Melons earn 1 coin, bread 2 and feathers 3. Apart from Clear, only a sale
-removes a basket. What's sold lies heaped in the cart, which goes before the last sale can show.
+the stacked baskets one at a time, from the top. Each of his own is held until it reaches the cart,
+and is then sold and leaves the yard. Melons earn 1 coin, bread 2 and feathers 3. Apart from Clear,
+only a sale removes a basket. What's sold lies heaped in the cart, which goes before the last sale
+can show.
+
+**An errand sells only baskets that he set off with, so never more than that many.** One that he
+drops and catches is still his. The rope sets any other on the ground behind the cart, and it earns
+nothing. If he's left with no basket and has sold none of his own, the ending is "All spilled".
 
 **The rope waits while he's over 1.5 m from the cart, however long that takes.** The clock has
 stopped by then, so if you freeze him out there, the errand lasts until you unfreeze him or press
@@ -160,7 +165,10 @@ Clear. **An overturned basket on his tower is sold** like any other.
   the highest stacked basket, and only after he has arrived and while he's within 1.5 m of the cart.
 - Proved: a basket is sold only when it's on the rope and at the cart. It then leaves the yard, and
   earns its price once. Nothing else earns a coin.
-- Only tested: that the rope does take each basket, overturned or not, and gets it to the cart.
+- Proved: Send marks just the stacked baskets as his, and each mark stays with its basket until
+  that's sold. Only a marked basket is sold, and never more than he set off with.
+- Only tested: that the rope does take each basket, overturned or not, and gets it to the cart, or
+  to the ground if it isn't his.
 
 **An errand ends when no basket is stacked, held or falling, at Clear, or if he hasn't arrived 60
 seconds after Send.** It earns just what was sold, so a basket that's still on the rope at Clear

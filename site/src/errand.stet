@@ -42,6 +42,8 @@ pub data Errand {
   cart: F64,
   // The loads that were stacked when he set off, from the bottom up.
   cargo: List<Load>,
+  // The ids of those baskets, until each is sold. No other can be.
+  unsold: List<Size> = [],
   // The time that he has spent on the road. It stops when he arrives.
   ticks: Size = 0,
   has_arrived: Bool = false,
@@ -50,14 +52,39 @@ pub data Errand {
 
 pub data Outcome { errand: Errand, ending: Ending }
 
-pub fn Errand.new(weather: Weather, man: Porter, take cargo: List<Load>) -> Errand {
-  Errand { weather, cart: man.x + road_length, cargo }
+pub fn Errand.new(
+  weather: Weather,
+  man: Porter,
+  take cargo: List<Load>,
+  take ids: List<Size>,
+) -> Errand {
+  Errand { weather, cart: man.x + road_length, cargo, unsold: ids }
+}
+
+// The basket leaves the yard, so the id of each later one goes down by one.
+pub fn Errand.sell(edit self, id: Size, load: Load) {
+  proved require @unsold.has(id)
+  claim identical(self, Errand { ..old self, sold: @sold, unsold: @unsold })
+  claim @sold == old @sold + [load] and @unsold.size < old @unsold.size
+  claim every other in 0..11 {
+    @unsold.has(other) == (old @unsold).has(if other < id { other } else { other + 1 })
+  }
+
+  @sold.push(load)
+  @unsold =
+    @unsold.filter(other => other != id).map(other => if other > id { other - 1 } else { other })
 }
 
 pub fn Errand.seconds_left(self) -> Int { (time_allowed - @ticks).ceil_div(ticks_a_second) }
 pub fn Errand.is_near_cart(self, man: Porter) -> Bool { (man.x - @cart).abs() <= cart_reach }
 
 pub fn Errand.bed(self) -> Vector { vec2(@cart, 0.0) + bed_offset }
+
+// Where a basket that he didn't set off with may be set down. The places are in a row that leads
+// back from the cart, so far apart that nothing is in the way of more than two.
+pub fn Errand.roadside(self, place: Int) -> Vector {
+  vec2(@cart - 1.4 - 0.6 * F64(place), basket.shape.half_height + 0.01)
+}
 
 pub fn Errand.coins(self) -> Size {
   claim result

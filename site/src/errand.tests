@@ -87,7 +87,7 @@ test "he hasn't arrived if he's passing the cart, or has stopped short of it" {
     (10.0, 0.1, false),
     (10.0, -0.1, false),
   )
-  var trip = Errand(:breeze, Porter {}, [:bread])
+  var trip = Errand(:breeze, Porter {}, [:bread], [0])
   trip.advance(Porter { x, speed })
   expect trip.has_arrived == arrives
 }
@@ -212,6 +212,33 @@ test "baskets on the ground earn nothing and stay put, whichever were loaded fir
   for id, one in scene.baskets { expect (one.body.position - grounded[id]).length() < 0.001 }
 }
 
+// He has reached the cart with his melons, and with some of a pile of bread that he walked into.
+fn past_a_pile() -> Yard {
+  var scene = after_two_seconds([:melons])
+  for level in 0..10 {
+    expect scene.pick_up_new(:bread, vec2(3.0, 0.136 + 0.271 * F64(level)))
+  }
+
+  scene.let_go()
+  run(edit scene, 2.0)
+  scene.send(:breeze)
+  run_until(edit scene, 60, has_arrived)
+  expect scene.count(:stacked) > 1
+  scene
+}
+
+test "the rope sets a basket that isn't his upright on the ground, and doesn't drop it" {
+  var scene = past_a_pile()
+  others = scene.tower().filter(id => id != 0)
+  for id in reverse others {
+    run_until(edit scene, 3, now => now.hoist.slung == id)
+    run_until(edit scene, 3, now => now.hoist.slung is none)
+    expect scene.places()[id] == :grounded and scene.baskets[id].tilt().abs() < 0.02
+  }
+
+  expect outcome_of(edit scene).errand.coins() == 1 and scene.count(:grounded) == 10
+}
+
 // The pile is all bread and his tower has none, so a load tells whose a basket is.
 test "past any pile on the road, he sells just those of his own that he gets to the cart" (
   is_light: [Bool; 3],
@@ -279,7 +306,7 @@ test "the rope waits while he's driven from the cart, and goes on when he's back
 
 test "gusts blow left, right and left for a second each, at 3, 7 and 11 seconds" {
   (weather, force) = each((Weather.breeze, 6.0), (Weather.squall, 9.0), (Weather.gale, 14.0))
-  var trip = Errand(weather, Porter {}, [:bread]), pushes = List.filled(60, 0.0)
+  var trip = Errand(weather, Porter {}, [:bread], [0]), pushes = List.filled(60, 0.0)
   for tick in 0..60 * 240 {
     pushes[tick / 240] += trip.wind()
     trip.advance(Porter {})

@@ -73,6 +73,7 @@ view Help(on.close) {
     <p>
       <strong>"Sell. "</strong>
       "At the cart, melons earn 1 coin, bread 2 and feathers 3, and spilled baskets earn nothing. "
+      "Nor do any that he didn't set off with. "
       "Try to beat your best in each weather. Markers at the window's edges point to the cart "
       "and to spilled baskets while they're out of view."
     </p>

@@ -40,12 +40,13 @@ pub fn drop_point(summit: Body, head: Body) -> Vector {
 // Where to let go of a basket so that it misses the tower.
 pub fn beside(head: Body) -> Vector { head.position + vec2(1.0, 0.0) }
 
-// Where to pull a basket that's bound for the cart's bed. It rises until it's over that.
-pub fn toward_cart(cargo: Body, bed: Vector) -> Vector {
-  if (cargo.position.x - bed.x).abs() < 0.02 {
-    bed
+// Where to pull a basket that's bound for the cart's bed or the ground. It rises until it's over
+// that.
+pub fn over_and_down(cargo: Body, rest: Vector) -> Vector {
+  if (cargo.position.x - rest.x).abs() < 0.02 {
+    rest
   } else {
-    vec2(bed.x, max(cargo.position.y, bed.y) + 0.06)
+    vec2(rest.x, max(cargo.position.y, rest.y) + 0.06)
   }
 }
 

@@ -64,9 +64,12 @@ pub type Yard {
   claim every method except [advance, sell, clear] { @baskets.size >= old @baskets.size }
   claim every method except [advance, sell, send] {
     (@errand else @outcome?.errand)?.sold == (old @errand else old @outcome?.errand)?.sold
+      and (@errand else @outcome?.errand)?.unsold == (old @errand else old @outcome?.errand)?.unsold
   }
   // An errand never sells more baskets than he set off with.
-  claim if (@errand else @outcome?.errand) is some(trip) { trip.sold.size <= trip.cargo.size }
+  claim if (@errand else @outcome?.errand) is some(trip) {
+    trip.sold.size + trip.unsold.size <= trip.cargo.size
+  }
   // The tower that he set off with is remembered until he's sent again.
   claim every method except [send] {
     (@errand else @outcome?.errand)?.cargo == (old @errand else old @outcome?.errand)?.cargo
@@ -204,7 +207,12 @@ pub fn Yard.send(edit self, weather: Weather) {
     and (old @places()).has(:stacked)
     and every place in old @places() { place is :stacked | :grounded }
   claim if is_ready {
-    identical(@errand, some(Errand { weather, cart: @porter.x + 10.0, cargo: @tower_loads() }))
+    identical(@errand, some(Errand {
+      weather,
+      cart: @porter.x + 10.0,
+      cargo: @tower_loads(),
+      unsold: @tower(),
+    }))
   } else {
     identical(self, old self)
   }
@@ -212,7 +220,7 @@ pub fn Yard.send(edit self, weather: Weather) {
   if not @can_send() { return }
   proof if @hand is some(hold) { each_place_is_earned(self, hold.id) }
   proof if @hoist.slung is some(id) { each_place_is_earned(self, id) }
-  trip = Errand(weather, @porter, @tower_loads())
+  trip = Errand(weather, @porter, @tower_loads(), @tower())
   @porter.set_off_for(trip.cart)
   (@errand, @outcome) = (trip, none)
 }
@@ -515,6 +523,8 @@ spec fn Yard.sales(self) -> [Load] {
   if @latest_errand() is some(trip) { trip.sold } else { [] }
 }
 
+spec fn Yard.is_for_sale(self, id: Size) -> Bool { @errand is some(trip) and trip.unsold.has(id) }
+
 // The errand is a tick further on, and has ended just if nothing is left to sell or time is up.
 spec fn Yard.has_carried_on(self, trip: Errand) -> Bool {
   next = @latest_errand() else return false
@@ -523,7 +533,8 @@ spec fn Yard.has_carried_on(self, trip: Errand) -> Bool {
   trip.leads_to(next, @porter) and @is_on_errand() == not is_over
 }
 
-// The basket that the rope should take to the cart next. It waits if he has been driven away.
+// The basket that the rope should take off him at the cart next. It waits if he has been driven
+// away.
 fn Yard.next_for_cart(self) -> Size? {
   claim if result is some(top) {
     @errand is some(trip)
@@ -545,11 +556,12 @@ pub fn Yard.next_sale(self) -> Size? {
   claim if result is some(id) {
     @hoist.slung == id
       and @errand is some(trip)
+      and trip.unsold.has(id)
       and (@baskets[id].body.position - trip.bed()).length() < 0.015
   }
 
   (trip, id) = (try @errand, try @hoist.slung)
-  if has_arrived(@baskets[id], trip.bed()) { id } else { none }
+  if trip.unsold.has(id) and has_arrived(@baskets[id], trip.bed()) { id } else { none }
 }
 
 fn Yard.sell(edit self) {
@@ -568,11 +580,19 @@ fn Yard.sell(edit self) {
 
   claim identical((@porter, @hand, @hoist.orders), old (@porter, @hand, @hoist.orders))
   claim if old @errand is some(was) {
-    @errand is some(trip) and identical(trip, Errand { ..was, sold: trip.sold })
+    @errand is some(trip)
+      and identical(trip, Errand { ..was, sold: trip.sold, unsold: trip.unsold })
+  }
+
+  // Each basket that's left is for sale just if it was before.
+  claim if old @next_sale() is some(id) {
+    every at in 0..@baskets.size {
+      @is_for_sale(at) == (old self).is_for_sale(if at < id { at } else { at + 1 })
+    }
   }
 
   sold = @next_sale() else return
-  if edit @errand is some(trip) { trip.sold.push(@baskets.remove(sold).load) }
+  if edit @errand is some(trip) { trip.sell(sold, @baskets.remove(sold).load) }
   @hoist.slung = none
 
   // Contacts and footings go by the ids, which have just changed.
@@ -791,7 +811,14 @@ fn Yard.work_hoist(edit self) {
 
   @hoist.hook = @baskets[id].body.position
   if @errand is some(trip) {
-    @baskets[id].draw_toward(hoist.toward_cart(@baskets[id].body, trip.bed()), origin, tick)
+    is_his = trip.unsold.has(id)
+    rest = if is_his { trip.bed() } else { @free_roadside(trip) }
+    if not is_his and @may_unhook(id, rest) {
+      @unhook(id)
+    } else {
+      @baskets[id].draw_toward(hoist.over_and_down(@baskets[id].body, rest), origin, tick)
+    }
+
     return
   }
 
@@ -800,13 +827,32 @@ fn Yard.work_hoist(edit self) {
   // While there's more to take off the tower, this basket is dropped beside him and fetched later.
   is_too_soon = @ruin().any(other => @hoist.orders.has(:fetch(other)))
   goal = if is_too_soon { hoist.beside(@porter.head()) } else { drop_point(summit, @porter.head()) }
-  if has_arrived(@baskets[id], goal) and @has_space_for(@baskets[id].body) {
-    @baskets[id].body.is_solid = true
-    @hoist.slung = none
+  if @may_unhook(id, goal) {
+    @unhook(id)
     if is_too_soon { @hoist.orders.push(:fetch(id)) }
   } else {
     @baskets[id].draw_toward(goal, summit.velocity, tick)
   }
+}
+
+// The first place by the road that has room for a basket.
+fn Yard.free_roadside(self, trip: Errand) -> Vector {
+  for place in 0..2 * most_baskets {
+    if @has_space_for(Basket(:bread, trip.roadside(place)).body) { return trip.roadside(place) }
+  }
+
+  trip.roadside(2 * most_baskets)
+}
+
+fn Yard.may_unhook(self, id: Size, goal: Vector) -> Bool {
+  has_arrived(@baskets[id], goal) and @has_space_for(@baskets[id].body)
+}
+
+fn Yard.unhook(edit self, id: Size) {
+  proved require @hoist.slung == id
+
+  @baskets[id].body.is_solid = true
+  @hoist.slung = none
 }
 
 fn Yard.sling(edit self, order: Order) {

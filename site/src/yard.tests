@@ -1,4 +1,4 @@
-import ./helpers { distance, mixed_loads, rocking_tower, run, settled }
+import ./helpers { distance, mixed_loads, rocking_tower, run, run_until, settled }
 
 test "eleven baskets of anything stay where they are" {
   var yard = Yard(List.filled(11, each(Load.all)))
@@ -496,18 +496,40 @@ test "through any mischief at the cart, each coin is for the top basket, which t
   expect not yard.is_on_errand()
 }
 
-test "a basket that lies overturned on his tower is sold" {
-  var yard = settled([:melons])
+fn at_cart(loads: [Load]) -> Yard {
+  var yard = settled(loads)
   yard.send(:breeze)
   while yard.errand?.has_arrived == false { yard.advance() }
 
+  yard
+}
+
+test "a basket that he drops and catches is sold, though it lies overturned on his tower" {
+  var yard = at_cart([:bread, :melons])
+
   // It lands on its side while the rope is taking the melons away.
-  run(edit yard, 0.5)
-  id = yard.add(Basket(:bread, vec2(yard.porter.x, 1.88))) else panic("there's room")
-  yard.baskets[id].body.angle = 1.35
+  run(edit yard, 0.3)
+  (yard.baskets[0].body.position, yard.baskets[0].body.angle) = (vec2(yard.porter.x, 1.95), 1.35)
+  yard.advance()
+  expect yard.places()[0] == :falling
   while yard.count(:stacked) == 0 { yard.advance() }
 
   expect yard.ruin() == yard.tower()
   run(edit yard, 5.0)
   expect yard.outcome?.errand.sold == some([Load.melons, Load.bread])
+}
+
+test "if he brings only others' baskets, even ten, each is set down apart and all is spilled" {
+  var yard = settled([:melons])
+  yard.send(:breeze)
+  yard.baskets[0].body.position = vec2(8.6, 0.135)
+  for level in 0..10 {
+    _ = yard.add(Basket(:melons, vec2(0.0, 1.795 + 0.27 * F64(level))))
+  }
+
+  run_until(edit yard, 90, now => not now.is_on_errand())
+  run(edit yard, 1.0)
+  expect yard.outcome?.errand.has_arrived == true and yard.outcome?.ending == Ending.spilled
+  expect takings(yard) == 0 and yard.count(:grounded) == 11
+  expect yard.baskets.all(one => one.body.position.y.is_near(0.135, 0.001))
 }
