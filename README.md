@@ -128,6 +128,12 @@ One that touches down on the tower again is his again. He laments a spill, and h
 He then earns none until you next prod, load, pick up or Restack, or a gust starts, and none for
 the wobble that he spilled in. Same again counts as loading, and a drag is one prod.
 
+- Proved: a basket is his from when it's stacked until it's grounded, taken by the rope, or in the
+  pile that you pick up. If one of his is grounded, his saves are 0, and they stay so until he's
+  provoked. Nothing else but Clear lowers them.
+- Only tested: which of your doings provoke him, his lament, when a wobble earns a save, and that
+  he keeps track of his baskets through a sale.
+
 ### Errands
 
 **Send needs a stacked basket, with none held, falling or on order, and no errand under way.** A

@@ -2,6 +2,7 @@
 import ./basket { Load }
 import ./errand { Outcome }
 import ./joints { Joint }
+import ./places
 import ./yard { Yard }
 
 // A wobble begins when the weight swings this many meters, and ends once it has been nearly still
@@ -46,6 +47,10 @@ fn verdict(last: Outcome, is_best: Bool) -> Str {
 // What he saw a tick ago, by which he can tell what's new.
 data Seen { provocations: Int = 0, is_windy: Bool = false, in_hand: Size? = none }
 
+fn Seen.new(scene: Yard) -> Seen {
+  Seen { provocations: scene.provocations, is_windy: scene.wind() != 0.0, in_hand: scene.hand?.id }
+}
+
 pub type Patter {
   pub readonly saves: Int = 0,
   words: Text = "Go on. Give it a prod.",
@@ -65,6 +70,8 @@ pub type Patter {
   unlamented: Load? = none,
   still_seconds: F64 = 0.0,
 }
+  // From a spill until he's next provoked, he has no saves.
+  claim if @is_disgraced { @saves == 0 }
 
 pub fn Patter.new() -> Patter { Patter {} }
 
@@ -101,6 +108,19 @@ fn Patter.catch_up(edit self) {
 
 // This has to be called after every tick, since a basket may be on his tower for only one.
 pub fn Patter.follow(edit self, scene: Yard, weakest: Joint?, seconds: F64) {
+  claim every id in 0..scene.baskets.size {
+    @entrusted.has(id) == stays_his((old self).answers_for(scene, id), scene, id)
+  }
+
+  // A spill ends his run of saves and earns none, and nothing else costs him one.
+  spec spills = any id, place in scene.places() {
+    place == :grounded and (old self).answers_for(scene, id)
+  }
+
+  claim if spills { @saves == 0 and @is_disgraced } else { @saves >= old @saves }
+  claim @is_disgraced == (spills or old @is_disgraced and not (old self).is_provoked(scene))
+  claim @seen == Seen(scene)
+
   @seconds_left -= seconds
   if scene.porter.is_out_of_breath() { @say(gasp) }
   @mind_meddling(scene)
@@ -118,32 +138,72 @@ pub fn Patter.follow(edit self, scene: Yard, weakest: Joint?, seconds: F64) {
   }
 }
 
+// The basket was his a tick ago, and isn't in a pile that has just been picked up.
+spec fn Patter.answers_for(self, scene: Yard, id: Int) -> Bool {
+  is_picked_up = scene.hand is some(hold)
+    and @seen.in_hand != hold.id
+    and places.bears_on(basket.footings_of(scene.baskets), id, hold.id)
+  @entrusted.has(id) and not is_picked_up
+}
+
 // A wobble isn't over while anything is falling, or one of his own rides on the person's finger.
 fn Patter.has_any_adrift(self, scene: Yard) -> Bool {
   scene.count(:falling) > 0 or @entrusted.size > scene.count(:stacked)
 }
 
 fn Patter.mind_meddling(edit self, scene: Yard) {
-  now = Seen {
-    provocations: scene.provocations,
-    is_windy: scene.wind() != 0.0,
-    in_hand: scene.hand?.id,
+  claim every id in 0..scene.baskets.size {
+    @entrusted.has(id) == (old self).answers_for(scene, id)
   }
 
-  if now.provocations != @seen.provocations or now.is_windy and not @seen.is_windy {
-    @is_disgraced = false
-  }
+  claim @saves == old @saves and @seen == Seen(scene)
+  claim @is_disgraced == (old @is_disgraced and not (old self).is_provoked(scene))
+
+  if @is_provoked(scene) { @is_disgraced = false }
 
   // He's let off just the pile that's picked up. A basket that falls onto it later is still his.
-  if now.in_hand is some(picked) and now.in_hand != @seen.in_hand {
-    for id in joints.resting_on(scene.baskets, picked) { @entrusted.swap_remove(id) }
+  if scene.hand is some(hold) and @seen.in_hand != hold.id {
+    pile = joints.resting_on(scene.baskets, hold.id)
+    @entrusted.retain(id => not pile.any(lifted => lifted == id))
   }
 
-  @seen = now
+  @seen = Seen(scene)
+}
+
+// Whether the person has just prodded, loaded, picked up or restacked, or a gust has just started.
+fn Patter.is_provoked(self, scene: Yard) -> Bool {
+  scene.provocations != @seen.provocations or scene.wind() != 0.0 and not @seen.is_windy
 }
 
 fn Patter.mind_baskets(edit self, scene: Yard) {
+  claim every id in 0..scene.baskets.size {
+    @entrusted.has(id) == stays_his((old @entrusted).has(id), scene, id)
+  }
+
+  claim @seen == old @seen
+  claim if (old self).has_dropped(scene, scene.baskets.size) {
+    @is_disgraced
+  } else {
+    (@saves, @is_disgraced) == old (@saves, @is_disgraced)
+  }
+
   for id, place in scene.places() {
+    invariant every at in 0..scene.baskets.size {
+      @entrusted.has(at)
+        == if at < id {
+          stays_his((old @entrusted).has(at), scene, at)
+        } else {
+          (old @entrusted).has(at)
+        }
+    }
+
+    invariant @seen == old @seen
+    invariant if (old self).has_dropped(scene, id) {
+      @is_disgraced
+    } else {
+      (@saves, @is_disgraced) == old (@saves, @is_disgraced)
+    }
+
     if place == :stacked and not @entrusted.has(id) {
       @entrusted.add(id)
       if scene.count(:stacked) == yard.most_baskets { @say("Eleven baskets high!") }
@@ -152,6 +212,17 @@ fn Patter.mind_baskets(edit self, scene: Yard) {
     if place == :grounded and @entrusted.has(id) { @spill(scene.baskets[id].load) }
     if place == :grounded or scene.hoist.slung == id { @entrusted.swap_remove(id) }
   }
+}
+
+// A basket is his from when it's stacked, until it's grounded or the rope takes it.
+spec fn stays_his(was_his: Bool, scene: Yard, id: Int) -> Bool {
+  place = scene.places()[id]
+  (was_his or place == :stacked) and place != :grounded and scene.hoist.slung != id
+}
+
+// One of the first `count` baskets is his, and is on the ground.
+spec fn Patter.has_dropped(self, scene: Yard, count: Int) -> Bool {
+  any id in 0..count { scene.places()[id] == :grounded and @entrusted.has(id) }
 }
 
 // Of the baskets that come down together, he laments only the first.
