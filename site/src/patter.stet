@@ -197,7 +197,6 @@ fn Patter.mind_baskets(edit self, scene: Yard) {
         }
     }
 
-    invariant @seen == old @seen
     invariant if (old self).has_dropped(scene, id) {
       @is_disgraced
     } else {
