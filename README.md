@@ -26,6 +26,17 @@ It's a web page of HTML and SVG, written in Stet. Stet's pages are experimental.
 - **Find.** A marker at the window's edge gives the distance to a cart that's out of view, to the
   nearest meter. Another counts the grounded baskets that lie out of view that way.
 
+## Limits
+
+- The page fits any window of at least 320×450, or at least 568×320, with text of the normal size.
+  That's only tested, at 74 sizes, with a touch screen and without.
+- A tall pile right beside him can keep the rope waiting, even at Restack, until it's prodded over
+  or cleared.
+- Clicking a load lets go of what the keys carry.
+- He may go on rocking gently under an overhang.
+
+REVIEWS.md has the reviews' other findings, which the owner has let stand.
+
 ## The rules
 
 Time moves in ticks of 1/240 s. All seconds below are the yard's, so slow motion stretches them and
@@ -39,8 +50,6 @@ Each rule says which part of it is proved. Three things are only tested, for all
 - **Finding contacts.** The proofs trust `touch.between` to say where two things touch. It's tested
   against a slow measurement.
 - **That positions and speeds stay finite.** A NaN would get past the proved limits.
-
-REVIEWS.md lists the known bugs.
 
 **Every basket is in exactly one place: stacked, held, falling or grounded.** A basket's place is
 that of whatever it rests on, so those that ride on a held basket, or on your finger, are held too.
@@ -229,14 +238,11 @@ that's usually over in a second. If a pile is left standing, prod it over or pre
 **It earns no coin, and changes neither a best nor the last errand's report.** Nor does it send him
 or change the weather.
 
-- Proved: it changes nothing in the yard but what's on order. Until the next Send, no tick earns a
-  coin or changes how the last errand ended.
+- Proved: it changes nothing in the yard but what's on order, and the count of your doings that
+  provoke him. Until the next Send, no tick earns a coin or changes how the last errand ended.
 - Only tested: that the page's bests, report and weather stay as they were.
 
 ### The picture
-
-**The page fits any window of at least 320×450, or at least 568×320,** with text of the normal size.
-That's only tested, at 74 sizes, with a touch screen and without.
 
 The dashed line lies along whichever face bears the other, so it stays level when a basket rocks on
 a level rim. His speech is beside the tower and above his arms, and changes sides if it's cramped.

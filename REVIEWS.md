@@ -1,5 +1,8 @@
 # Reviews
 
+These are as they were written. Since then, both bugs of the first have been fixed, as have bugs 1,
+2 and 4 of the second, its questions 1 and 2, and Clear at 568×320. The owner has let the rest stand.
+
 ## 2027-01-08, of aa793b0
 
 Two bugs, both seen on the page in Chromium. Towers are listed from the bottom up.

@@ -72,6 +72,7 @@ pub type Patter {
 }
   // From a spill until he's next provoked, he has no saves.
   claim if @is_disgraced { @saves == 0 }
+  claim every method except [follow, mind_baskets, spill] { @saves >= old @saves }
 
 pub fn Patter.new() -> Patter { Patter {} }
 
