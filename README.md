@@ -29,7 +29,7 @@ It's a web page of HTML and SVG, written in Stet. Stet's pages are experimental.
 ## Limits
 
 - The page fits any window of at least 320×450, or at least 568×320, with text of the normal size.
-  That's only tested, at 74 sizes, with a touch screen and without.
+  That's only tested, at 68 sizes, with a touch screen and without.
 - A tall pile right beside him can keep the rope waiting, even at Restack, until it's prodded over
   or cleared.
 - Clicking a load lets go of what the keys carry.
