@@ -1,6 +1,8 @@
 import test_tabs { BrowserTab, becomes_true, css, open_blank_tab, wait }
 import vectors { vec2 }
-import ./screen { basket, load_afresh, news, open_page, point_to, report, spot }
+import ./screen {
+  basket, draw_slowly, load_afresh, news, open_page, open_slowly, point_to, report, spot,
+}
 
 with test_tabs
 
@@ -59,7 +61,7 @@ fn open_touch_screen(width: Int, height: Int) -> BrowserTab {
   tab.add_touch_screen()
   tab.resize(width, height)
   tab.visit("/")
-  tab.set_frame_rate(10)
+  draw_slowly(tab)
   tab
 }
 
@@ -82,8 +84,7 @@ test "a full tower, the porter and the controls fit without overlapping" {
 test "the longest report fits on the smallest screens" {
   set_time_limit(300s)
   (width, height) = each((320, 450), (340, 620), (568, 320), (667, 375))
-  tab = open_page()
-  tab.set_frame_rate(10)
+  tab = open_slowly()
   tab.resize(width, height)
   for _ in 0..4 { tab.press("m") }
 
@@ -109,8 +110,7 @@ fn expect_every_window_to_fit(tab: BrowserTab) {
 
 test "every window of at least 320×450 or 568×320 fits the tallest tower, an errand and its report" {
   set_time_limit(600s)
-  tab = if each(true, false) { open_touch_screen(1280, 800) } else { open_page() }
-  tab.set_frame_rate(10)
+  tab = if each(true, false) { open_touch_screen(1280, 800) } else { open_slowly() }
   load_afresh(tab, "bbbbbbbbbbf")
   expect_every_window_to_fit(tab)
   tab.press("e")

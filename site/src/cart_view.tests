@@ -1,5 +1,5 @@
 import test_tabs { BrowserTab, becomes_true, css, wait }
-import ./screen { load_afresh, news, open_page, report }
+import ./screen { load_afresh, news, open_slowly, report }
 import ./yard
 
 with test_tabs
@@ -11,8 +11,7 @@ fn heap(tab: BrowserTab) -> List<Int> {
 
 test "each sale is heaped in the cart until that goes, and the next cart is empty" {
   set_time_limit(300s)
-  tab = open_page()
-  tab.set_frame_rate(10)
+  tab = open_slowly()
   wait(2s)
   tab.click("Send")
   for (coins, expected) in [(0, [0, 0, 0]), (3, [0, 0, 1]), (8, [2, 1, 1]), (13, [3, 1, 2])] {

@@ -1,5 +1,5 @@
 import test_tabs { css, role, wait }
-import ./screen { basket, loads, open_page, open_with_feathers_under, pixel, spot, tally }
+import ./screen { basket, load_afresh, loads, open_page, open_slowly, pixel, spot, tally }
 
 with test_tabs
 
@@ -43,7 +43,8 @@ test "the keys can lift one basket off, and set it down off center" {
 
 test "the keys can carry off feathers with ten melons on them" {
   set_time_limit(180s)
-  tab = open_with_feathers_under(10)
+  tab = open_page()
+  load_afresh(tab, "fmmmmmmmmmm")
   start = spot(tab, basket(0))
   for (key, presses) in [("down", 5), ("c", 1), ("up", 8), ("right", 15)] {
     for _ in 0..presses {
@@ -59,8 +60,7 @@ test "the keys can carry off feathers with ten melons on them" {
 
 test "the keys carry two baskets for 2 m, at a press a second" {
   set_time_limit(300s)
-  tab = open_page()
-  tab.set_frame_rate(10)
+  tab = open_slowly()
   wait(2s)
   start = spot(tab, basket(5)).x
   for key in ["up", "up", "c", "up", "up"] { tab.press(key) }

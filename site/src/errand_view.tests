@@ -1,7 +1,8 @@
 import test_tabs { BrowserTab, becomes_true, css, wait }
 import vectors { vec2 }
 import ./screen {
-  basket, bests, load_afresh, loads, news, open_page, point_to, report, spot, tally, tower,
+  basket, bests, draw_slowly, load_afresh, loads, news, open_page, open_slowly, point_to, report,
+  spot, tally, tower,
 }
 
 with test_tabs
@@ -27,7 +28,7 @@ test "the opening tower is sold for 14 coins, starting with its top feathers" {
   expect bests(tab) == [14, 0, 0] and tab.texts(css(".speech")) == ["My best day yet!"]
 
   end = spot(tab, ".head").x
-  tab.set_frame_rate(10)
+  draw_slowly(tab)
   wait(60s)
   expect spot(tab, ".head").x.is_near(end, 100.0)
   for _ in 0..11 { tab.click("Add bread") }
@@ -98,8 +99,7 @@ test "on the road nothing can be loaded, carried or changed, but a nudge still w
 
 test "a press that's held through an errand doesn't then pick up another basket" {
   set_time_limit(180s)
-  tab = open_page()
-  tab.set_frame_rate(10)
+  tab = open_slowly()
   load_afresh(tab, "b")
   tab.hover("Add melons")
   tab.pointer_down()
@@ -119,8 +119,7 @@ test "a press that's held through an errand doesn't then pick up another basket"
 test "frozen, he's too late after 60 seconds, or four minutes in slow motion" {
   set_time_limit(300s)
   (is_slow, time) = each((false, 60s), (true, 4m))
-  tab = open_page()
-  tab.set_frame_rate(10)
+  tab = open_slowly()
   load_afresh(tab, "bbb")
   tab.press("z")
   if is_slow { tab.press("s") }
@@ -136,8 +135,7 @@ test "frozen, he's too late after 60 seconds, or four minutes in slow motion" {
 
 test "he earns 6 coins for three bread, though he's frozen halfway for five seconds" {
   set_time_limit(180s)
-  tab = open_page()
-  tab.set_frame_rate(10)
+  tab = open_slowly()
   load_afresh(tab, "bbb")
   tab.press("e")
   expect becomes_true(30s, () => spot(tab, ".head").x >= 500.0)
@@ -149,8 +147,7 @@ test "he earns 6 coins for three bread, though he's frozen halfway for five seco
 
 test "Clear ends an errand with just what has been sold" {
   set_time_limit(180s)
-  tab = open_page()
-  tab.set_frame_rate(10)
+  tab = open_slowly()
   load_afresh(tab, "mbf")
   tab.press("e")
   expect becomes_true(40s, () => news(tab) == "Selling 3 coins")
@@ -185,8 +182,7 @@ test "on a first visit there's no tower to load again, even after Clear" {
 
 test "A loads the opening tower again once it's sold, to be tried in a Squall" {
   set_time_limit(400s)
-  tab = open_page()
-  tab.set_frame_rate(10)
+  tab = open_slowly()
   wait(2s)
   tab.click("Send")
   expect_no_same_again(tab)
@@ -204,8 +200,7 @@ test "A loads the opening tower again once it's sold, to be tried in a Squall" {
 
 test "Same again loads eleven just once, though it's pressed twice" {
   set_time_limit(300s)
-  tab = open_page()
-  tab.set_frame_rate(10)
+  tab = open_slowly()
   load_afresh(tab, "ffffffffmmm")
   tab.click("Send")
   expect report(tab) == "Delivered: 11 of 11 sold 27 coins New best!"
@@ -216,8 +211,7 @@ test "Same again loads eleven just once, though it's pressed twice" {
 
 test "Same again goes by how the tower stood, and not by which basket came first" {
   set_time_limit(300s)
-  tab = open_page()
-  tab.set_frame_rate(10)
+  tab = open_slowly()
   tab.click("Clear")
   tab.hover("Add feathers")
   tab.pointer_down()
@@ -237,8 +231,7 @@ test "Same again goes by how the tower stood, and not by which basket came first
 
 test "Clear cancels what Same again hasn't brought, but doesn't forget the tower" {
   set_time_limit(300s)
-  tab = open_page()
-  tab.set_frame_rate(10)
+  tab = open_slowly()
   load_afresh(tab, "mbf")
   tab.click("Send")
   expect becomes_true(40s, () => news(tab) == "Selling 3 coins")
@@ -258,8 +251,7 @@ test "Clear cancels what Same again hasn't brought, but doesn't forget the tower
 
 test "a tower that was too late can be loaded again, until another is sent" {
   set_time_limit(400s)
-  tab = open_page()
-  tab.set_frame_rate(10)
+  tab = open_slowly()
   tab.press("z")
   load_afresh(tab, "bbb")
   tab.click("Send")
@@ -280,8 +272,7 @@ test "a tower that was too late can be loaded again, until another is sent" {
 
 test "Same again is disabled while a basket is in the hand, and after a reload" {
   set_time_limit(300s)
-  tab = open_page()
-  tab.set_frame_rate(10)
+  tab = open_slowly()
   load_afresh(tab, "b")
   tab.click("Send")
   expect report(tab) == "Delivered: 1 of 1 sold 2 coins New best!" and tab.is_enabled("Same again")
@@ -302,8 +293,7 @@ test "Same again is disabled while a basket is in the hand, and after a reload" 
 
 test "bread that lands on him on the road is set down and not sold, and isn't loaded again" {
   set_time_limit(600s)
-  tab = open_page()
-  tab.set_frame_rate(10)
+  tab = open_slowly()
   load_afresh(tab, "bbbbbbbbbb")
   for (key, presses) in [("down", 5), ("c", 1), ("up", 2), ("right", 75), ("down", 44)] {
     for _ in 0..presses { tab.press(key) }

@@ -1,12 +1,11 @@
 import test_tabs { BrowserTab, becomes_true, css, wait }
 import vectors { vec2 }
-import ./screen { basket, open_page, point_to, spot, tally }
+import ./screen { basket, open_slowly, point_to, spot, tally }
 
 with test_tabs
 
 fn open_phone() -> BrowserTab {
-  tab = open_page()
-  tab.set_frame_rate(10)
+  tab = open_slowly()
   tab.resize(390, 800)
   wait(2s)
   tab
@@ -49,8 +48,7 @@ fn set_down(tab: BrowserTab, id: Int, x: F64) {
 
 test "a marker counts the grounded baskets that are out of view each way, until they're fetched" {
   set_time_limit(300s)
-  tab = open_page()
-  tab.set_frame_rate(10)
+  tab = open_slowly()
   for (id, x) in [(6, -350.0), (5, -280.0), (4, 300.0), (3, -100.0)] { set_down(tab, id, x) }
 
   expect tally(tab) == [3, 0, 0, 4] and tab.count(css(".marker")) == 0
@@ -65,8 +63,7 @@ test "a marker counts the grounded baskets that are out of view each way, until 
 
 test "on an errand, the cart and a grounded basket each have a marker, and the basket's changes sides" {
   set_time_limit(300s)
-  tab = open_page()
-  tab.set_frame_rate(10)
+  tab = open_slowly()
   set_down(tab, 6, 300.0)
   tab.resize(390, 800)
   tab.press("e")

@@ -1,6 +1,6 @@
 import test_tabs { BrowserTab, css, wait }
 import ./commands
-import ./screen { basket, loads, open_page, open_with_feathers_under, pixel, point_to, spot, tally }
+import ./screen { basket, load_afresh, loads, open_page, pixel, point_to, spot, tally }
 
 with test_tabs
 
@@ -55,7 +55,8 @@ test "lifting a basket lifts those that rest on it" {
 test "feathers can be dragged up from under melons, and lowered back" {
   set_time_limit(180s)
   melons = each(4, 10)
-  tab = open_with_feathers_under(melons)
+  tab = open_page()
+  load_afresh(tab, "f" + "m".repeat(melons))
   start = spot(tab, basket(0))
   point_to(tab, start)
   tab.pointer_down()

@@ -1,5 +1,5 @@
 import test_tabs { BrowserTab, becomes_true, css, wait }
-import ./screen { basket, load_afresh, numbers, open_page, point_to, spot, tally }
+import ./screen { basket, load_afresh, numbers, open_page, open_slowly, point_to, spot, tally }
 
 with test_tabs
 
@@ -232,8 +232,7 @@ test "the line tilts with his head as he leans" {
 test "as he runs either way, the tower stays out from under the readouts and the errand's card" {
   set_time_limit(300s)
   (key, extra, strength) = each(("right", 0, "3"), ("right", 4, "2"), ("left", 0, "3"))
-  tab = open_page()
-  tab.set_frame_rate(10)
+  tab = open_slowly()
   for _ in 0..extra { tab.press("f") }
 
   wait(4s)
@@ -257,8 +256,7 @@ test "as he runs either way, the tower stays out from under the readouts and the
 test "his speech covers neither his arms nor the tower, as he stands or runs" {
   set_time_limit(300s)
   (width, height, key) = each((1280, 800, "left"), (390, 800, "left"), (667, 375, "right"))
-  tab = open_page()
-  tab.set_frame_rate(10)
+  tab = open_slowly()
   tab.resize(width, height)
   var seen = 0
   for moment in 0..16 {

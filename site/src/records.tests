@@ -1,13 +1,7 @@
 import test_tabs { BrowserTab, css, wait }
-import ./screen { bests, load_afresh, news, open_page, report, tally }
+import ./screen { bests, load_afresh, news, open_slowly, report, tally }
 
 with test_tabs
-
-fn open_slowly() -> BrowserTab {
-  tab = open_page()
-  tab.set_frame_rate(10)
-  tab
-}
 
 fn errand_with(tab: BrowserTab, keys: Str) -> Text {
   load_afresh(tab, keys)

@@ -1,4 +1,4 @@
-// Helpers that read the picture back.
+// Helpers that open the page, act on it and read the picture back.
 import test_tabs { BrowserTab, becomes_true, css, open_tab, wait }
 import vectors { vec2 }
 import ./body { Vector }
@@ -9,14 +9,12 @@ pub fn open_page() -> BrowserTab {
   tab
 }
 
-pub fn open_with_feathers_under(melons: Int) -> BrowserTab {
-  tab = open_page()
-  tab.click("Clear")
-  tab.press("f")
-  for _ in 0..melons { tab.press("m") }
+// Every frame has to be drawn, so a long test draws few. Any fewer, and the yard would lose time.
+pub fn draw_slowly(tab: BrowserTab) { tab.set_frame_rate(10) }
 
-  wait(1s * (melons + 3))
-  expect tally(tab) == [melons + 1, 0, 0, 0]
+pub fn open_slowly() -> BrowserTab {
+  tab = open_page()
+  draw_slowly(tab)
   tab
 }
 
@@ -25,8 +23,9 @@ pub fn load_afresh(tab: BrowserTab, keys: Str) {
   if tab.is_enabled("Clear") { tab.click("Clear") }
   for key in keys.chars { tab.press("{key}") }
 
-  expect becomes_true(20s, () => tally(tab) == [keys.size, 0, 0, 0])
+  expect becomes_true(1s * (keys.size + 2), () => tally(tab) == [keys.size, 0, 0, 0])
   wait(2s)
+  expect tally(tab) == [keys.size, 0, 0, 0]
 }
 
 // The bests that are shown for Breeze, Squall and Gale.
