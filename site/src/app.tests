@@ -1,7 +1,7 @@
 import test_tabs { BrowserTab, becomes_true, css, open_blank_tab, wait }
 import vectors { vec2 }
 import ./screen {
-  basket, draw_slowly, load_afresh, news, open_page, open_slowly, point_to, report, spot,
+  basket, drag, draw_slowly, load_afresh, news, open_page, open_slowly, report, spot,
 }
 
 with test_tabs
@@ -129,13 +129,8 @@ test "the words by the line keep clear of the counts when the top joint is the w
   // The top basket is put 23 cm off center, which is finer than the keys can do.
   wait(6s)
   top = spot(tab, basket(10))
-  point_to(tab, top)
-  tab.pointer_down()
-  for way in [vec2(0.0, 40.0), vec2(23.0, 40.0), vec2(23.0, 1.0)] {
-    point_to(tab, top + way)
-    wait(500ms)
-  }
-
+  ways = [vec2(0.0, 40.0), vec2(23.0, 40.0), vec2(23.0, 1.0)]
+  drag(tab, :basket(10), ways.map(way => top + way), pause: 500ms)
   tab.pointer_up()
   expect becomes_true(2s, () => tab.texts(css(".weakest text"))[1] == "2 kg above")
   expect_all_to_fit(tab, width, height)

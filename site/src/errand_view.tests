@@ -1,8 +1,8 @@
 import test_tabs { BrowserTab, becomes_true, css, wait }
 import vectors { vec2 }
 import ./screen {
-  basket, bests, draw_slowly, load_afresh, loads, news, open_page, open_slowly, point_to, report,
-  spot, tally, tower,
+  Grip, basket, bests, drag, drag_on, draw_slowly, load_afresh, loads, news, open_page, open_slowly,
+  point_to, report, spot, tally, tower,
 }
 
 with test_tabs
@@ -58,21 +58,12 @@ test "W goes through the weathers, and E sends him" {
   expect tab.count(css(".cart")) == 1
 }
 
-fn drag(tab: BrowserTab, way: F64) {
-  tab.pointer_down()
-  point_to(tab, vec2(way, 390.0))
-  wait(300ms)
-}
-
 test "on the road nothing can be loaded, carried or changed, but a nudge still works" {
   set_time_limit(180s)
   tab = open_page()
   tab.click("Nudge")
   tab.click("Freeze the porter")
-  point_to(tab, spot(tab, basket(6)))
-  drag(tab, 0.0)
-  point_to(tab, vec2(150.0, 390.0))
-  wait(700ms)
+  drag(tab, :basket(6), [vec2(0.0, 390.0), vec2(150.0, 390.0)])
   tab.pointer_up()
   wait(2s)
   expect tab.is_enabled("Restack")
@@ -83,9 +74,8 @@ test "on the road nothing can be loaded, carried or changed, but a nudge still w
     expect tab.is_disabled(label)
   }
 
-  for id in [5, 6, 7] {
-    if id == 7 { tab.hover("Add melons") } else { point_to(tab, spot(tab, basket(id))) }
-    drag(tab, -150.0)
+  for grip in [Grip.basket(5), Grip.basket(6), Grip.button(:melons)] {
+    drag(tab, grip, [vec2(-150.0, 390.0)], pause: 300ms)
     expect tally(tab) == [6, 0, 0, 1]
     tab.pointer_up()
   }
@@ -101,18 +91,14 @@ test "a press that's held through an errand doesn't then pick up another basket"
   set_time_limit(180s)
   tab = open_slowly()
   load_afresh(tab, "b")
-  tab.hover("Add melons")
-  tab.pointer_down()
-  point_to(tab, vec2(-150.0, 100.0))
-  wait(500ms)
+  drag(tab, :button(:melons), [vec2(-150.0, 100.0)], pause: 500ms)
   tab.pointer_up()
   wait(2s)
   point_to(tab, spot(tab, basket(0)))
   tab.pointer_down()
   tab.press("e")
   expect report(tab) == "Delivered: 1 of 1 sold 2 coins New best!"
-  point_to(tab, vec2(1000.0, 250.0))
-  wait(500ms)
+  drag_on(tab, [vec2(1000.0, 250.0)], pause: 500ms)
   expect tally(tab) == [0, 0, 0, 1]
 }
 
@@ -213,10 +199,7 @@ test "Same again goes by how the tower stood, and not by which basket came first
   set_time_limit(300s)
   tab = open_slowly()
   tab.click("Clear")
-  tab.hover("Add feathers")
-  tab.pointer_down()
-  point_to(tab, vec2(-150.0, 50.0))
-  wait(500ms)
+  drag(tab, :button(:feathers), [vec2(-150.0, 50.0)], pause: 500ms)
   tab.pointer_up()
   wait(1s)
   for label in ["Add bread", "Add melons", "Restack"] { tab.click(label) }
@@ -276,10 +259,7 @@ test "Same again is disabled while a basket is in the hand, and after a reload" 
   load_afresh(tab, "b")
   tab.click("Send")
   expect report(tab) == "Delivered: 1 of 1 sold 2 coins New best!" and tab.is_enabled("Same again")
-  tab.hover("Add melons")
-  tab.pointer_down()
-  point_to(tab, vec2(1100.0, 100.0))
-  wait(500ms)
+  drag(tab, :button(:melons), [vec2(1100.0, 100.0)], pause: 500ms)
   expect tally(tab) == [0, 1, 0, 0]
   expect_no_same_again(tab)
   tab.pointer_up()

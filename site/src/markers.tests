@@ -1,6 +1,6 @@
 import test_tabs { BrowserTab, becomes_true, css, wait }
 import vectors { vec2 }
-import ./screen { basket, open_slowly, point_to, spot, tally }
+import ./screen { drag, open_slowly, spot, tally }
 
 with test_tabs
 
@@ -33,23 +33,14 @@ test "on a phone, a marker gives the distance to the cart for just as long as th
   expect tab.count(css(".marker")) == 0
 }
 
-// Carries the top basket to the ground, that many centimeters along.
-fn set_down(tab: BrowserTab, id: Int, x: F64) {
-  point_to(tab, spot(tab, basket(id)))
-  tab.pointer_down()
-  for place in [vec2(0.0, 390.0), vec2(x, 390.0), vec2(x, 14.0)] {
-    point_to(tab, place)
-    wait(700ms)
-  }
-
-  tab.pointer_up()
-  wait(500ms)
-}
-
 test "a marker counts the grounded baskets that are out of view each way, until they're fetched" {
   set_time_limit(300s)
   tab = open_slowly()
-  for (id, x) in [(6, -350.0), (5, -280.0), (4, 300.0), (3, -100.0)] { set_down(tab, id, x) }
+  for (id, x) in [(6, -350.0), (5, -280.0), (4, 300.0), (3, -100.0)] {
+    drag(tab, :basket(id), [vec2(0.0, 390.0), vec2(x, 390.0), vec2(x, 14.0)])
+    tab.pointer_up()
+    wait(500ms)
+  }
 
   expect tally(tab) == [3, 0, 0, 4] and tab.count(css(".marker")) == 0
   tab.resize(390, 800)
@@ -64,7 +55,9 @@ test "a marker counts the grounded baskets that are out of view each way, until 
 test "on an errand, the cart and a grounded basket each have a marker, and the basket's changes sides" {
   set_time_limit(300s)
   tab = open_slowly()
-  set_down(tab, 6, 300.0)
+  drag(tab, :basket(6), [vec2(0.0, 390.0), vec2(300.0, 390.0), vec2(300.0, 14.0)])
+  tab.pointer_up()
+  wait(500ms)
   tab.resize(390, 800)
   tab.press("e")
   wait(100ms)

@@ -1,19 +1,10 @@
-import test_tabs { BrowserTab, css, wait }
+import test_tabs { css, wait }
 import ./commands
-import ./screen { basket, load_afresh, loads, open_page, pixel, point_to, spot, tally }
+import ./screen {
+  basket, drag, drag_on, load_afresh, loads, open_page, pixel, point_to, spot, tally,
+}
 
 with test_tabs
-
-fn drag_to(tab: BrowserTab, place: Vector) {
-  point_to(tab, place)
-  wait(700ms)
-}
-
-fn lift(tab: BrowserTab, id: Int, place: Vector) {
-  point_to(tab, spot(tab, basket(id)))
-  tab.pointer_down()
-  drag_to(tab, place)
-}
 
 test "a tap beside or on a basket prods that one, away from the tap" {
   x = each(-60.0, 12.0)
@@ -29,8 +20,7 @@ test "a tap beside or on a basket prods that one, away from the tap" {
 
 test "a basket can be lifted off, dropped on the ground, and put back" {
   tab = open_page()
-  lift(tab, 6, vec2(0.0, 390.0))
-  drag_to(tab, vec2(150.0, 390.0))
+  drag(tab, :basket(6), [vec2(0.0, 390.0), vec2(150.0, 390.0)])
   expect tab.count(css("{basket(6)}.held")) == 1
   expect (spot(tab, basket(6)) - vec2(150.0, 390.0)).length() < 2.0
   tab.pointer_up()
@@ -39,8 +29,7 @@ test "a basket can be lifted off, dropped on the ground, and put back" {
   wait(2s)
   expect tab.count(css("{basket(6)}.grounded")) == 1
 
-  lift(tab, 6, vec2(150.0, 360.0))
-  drag_to(tab, vec2(5.0, 360.0))
+  drag(tab, :basket(6), [vec2(150.0, 360.0), vec2(5.0, 360.0)])
   tab.pointer_up()
   wait(2s)
   expect tab.count(css(".basket.stacked")) == 7
@@ -48,7 +37,7 @@ test "a basket can be lifted off, dropped on the ground, and put back" {
 
 test "lifting a basket lifts those that rest on it" {
   tab = open_page()
-  lift(tab, 4, spot(tab, basket(4)) + vec2(0.0, 12.0))
+  drag(tab, :basket(4), [spot(tab, basket(4)) + vec2(0.0, 12.0)])
   expect tab.count(css(".basket.held")) == 3 and tab.count(css(".basket.stacked")) == 4
 }
 
@@ -58,21 +47,12 @@ test "feathers can be dragged up from under melons, and lowered back" {
   tab = open_page()
   load_afresh(tab, "f" + "m".repeat(melons))
   start = spot(tab, basket(0))
-  point_to(tab, start)
-  tab.pointer_down()
-  for step in 1..=10 {
-    point_to(tab, start + vec2(0.0, 3.0 * F64(step)))
-    wait(100ms)
-  }
-
+  way_up = List.filled_by(11, step => start + vec2(0.0, 3.0 * F64(step)))
+  drag(tab, :basket(0), way_up[1..], pause: 100ms)
   wait(2s)
   expect (spot(tab, basket(0)) - start - vec2(0.0, 30.0)).length() < 5.0
   expect tally(tab) == [0, melons + 1, 0, 0] and tab.count(css(".weakest")) == 0
-  for step in reverse 0..10 {
-    point_to(tab, start + vec2(0.0, 3.0 * F64(step)))
-    wait(200ms)
-  }
-
+  drag_on(tab, way_up[..10].reversed(), pause: 200ms)
   tab.pointer_up()
   wait(5s)
   expect tally(tab) == [melons + 1, 0, 0, 0] and tab.count(css(".weakest")) == 1
@@ -83,9 +63,7 @@ test "dragging from a button loads just one basket, even if it's the eleventh" {
   tab = open_page()
   for _ in 0..extra { tab.click("Add bread") }
 
-  tab.hover("Add melons")
-  tab.pointer_down()
-  drag_to(tab, vec2(-150.0, 100.0))
+  drag(tab, :button(:melons), [vec2(-150.0, 100.0)])
   tab.pointer_up()
   wait(4s)
   expect loads(tab).size == 8 + extra and tab.count(css(".basket.melons.grounded")) == 1
@@ -108,7 +86,7 @@ test "a second finger is ignored, and an interrupted touch drops the basket" {
 
 test "a touch that's canceled doesn't drop the basket that the mouse is carrying" {
   tab = open_page()
-  lift(tab, 6, vec2(120.0, 400.0))
+  drag(tab, :basket(6), [vec2(120.0, 400.0)])
   tab.finger_down(css(".stage"), 300.0, 400.0)
   tab.cancel_touch()
   wait(1s)
@@ -117,9 +95,7 @@ test "a touch that's canceled doesn't drop the basket that the mouse is carrying
 
 test "an arrow key doesn't send a dragged finger back to where it began" {
   tab = open_page()
-  point_to(tab, vec2(-200.0, 260.0))
-  tab.pointer_down()
-  drag_to(tab, vec2(-60.0, 260.0))
+  drag(tab, :place(vec2(-200.0, 260.0)), [vec2(-60.0, 260.0)])
   tab.press("right")
   wait(50ms)
   expect spot(tab, ".finger > g").x.is_near(-60.0, 1.0)
@@ -130,9 +106,7 @@ test "no key, and no other pointer, takes anything out from under a drag" {
   (start, dragged) = each((vec2(0.0, 338.0), basket(6)), (vec2(-200.0, 260.0), Text(".finger > g")))
   tab = open_page()
   wait(1s)
-  point_to(tab, start)
-  tab.pointer_down()
-  drag_to(tab, vec2(-120.0, 390.0))
+  drag(tab, :place(start), [vec2(-120.0, 390.0)])
   pointer = pixel(tab, spot(tab, dragged))
   for command in commands.all {
     tab.finger_down(css(".stage"), 900.0, 400.0)
@@ -160,9 +134,7 @@ test "hovering shows where a click would prod, but touches nothing" {
 
 test "a drag through the air pushes the tower along, until it's let go" {
   tab = open_page()
-  point_to(tab, vec2(-80.0, 260.0))
-  tab.pointer_down()
-  drag_to(tab, vec2(60.0, 260.0))
+  drag(tab, :place(vec2(-80.0, 260.0)), [vec2(60.0, 260.0)])
   expect spot(tab, ".head").x > 10.0 and tab.count(css(".basket.held")) == 0
   tab.pointer_up()
   wait(3s)
@@ -171,8 +143,6 @@ test "a drag through the air pushes the tower along, until it's let go" {
 
 test "a basket that's picked up by its edge goes straight up" {
   tab = open_page()
-  point_to(tab, spot(tab, basket(6)) + vec2(18.0, 0.0))
-  tab.pointer_down()
-  drag_to(tab, vec2(18.0, 390.0))
+  drag(tab, :place(spot(tab, basket(6)) + vec2(18.0, 0.0)), [vec2(18.0, 390.0)])
   expect (spot(tab, basket(6)) - vec2(0.0, 390.0)).length() < 2.0
 }

@@ -1,5 +1,5 @@
 import test_tabs { BrowserTab, becomes_true, css, wait }
-import ./screen { basket, load_afresh, numbers, open_page, open_slowly, point_to, spot, tally }
+import ./screen { basket, drag, load_afresh, numbers, open_page, open_slowly, spot, tally }
 
 with test_tabs
 
@@ -20,13 +20,7 @@ test "the line moves up to a basket that's put right on the edge" {
 
   // His answer would set the tower rocking, and the line would then come and go.
   tab.click("Freeze the porter")
-  point_to(tab, spot(tab, basket(6)))
-  tab.pointer_down()
-  for place in [vec2(0.0, 360.0), vec2(22.0, 360.0), vec2(22.0, 338.5)] {
-    point_to(tab, place)
-    wait(1s)
-  }
-
+  drag(tab, :basket(6), [vec2(0.0, 360.0), vec2(22.0, 360.0), vec2(22.0, 338.5)], pause: 1s)
   tab.pointer_up()
   for _ in 0..4 {
     wait(500ms)
@@ -142,13 +136,7 @@ test "a basket that's dragged off and dropped costs him neither a lament nor a s
   expect becomes_true(10s, () => saves(tab) == "1 save in a row")
   wait(6s)
   top = spot(tab, basket(6))
-  point_to(tab, top)
-  tab.pointer_down()
-  for way in [vec2(0.0, 50.0), vec2(150.0, 50.0)] {
-    point_to(tab, top + way)
-    wait(700ms)
-  }
-
+  drag(tab, :basket(6), [top + vec2(0.0, 50.0), top + vec2(150.0, 50.0)])
   tab.pointer_up()
   expect not overhear(tab, 4).has("It's only feathers.")
   expect tally(tab) == [6, 0, 0, 1] and saves(tab) == "1 save in a row"

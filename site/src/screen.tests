@@ -1,6 +1,7 @@
 // Helpers that open the page, act on it and read the picture back.
 import test_tabs { BrowserTab, becomes_true, css, open_tab, wait }
 import vectors { vec2 }
+import ./basket { Load }
 import ./body { Vector }
 
 pub fn open_page() -> BrowserTab {
@@ -88,4 +89,27 @@ pub fn pixel(tab: BrowserTab, place: Vector) -> Vector {
 pub fn point_to(tab: BrowserTab, place: Vector) {
   target = pixel(tab, place)
   tab.point_at(css(".stage"), target.x, target.y)
+}
+
+// What a drag begins on: a basket, a load's button, or any place in the yard.
+pub type Grip = basket(Int) | button(Load) | place(Vector)
+
+// Presses there, and drags through the places. The pointer is left down.
+pub fn drag(tab: BrowserTab, from: Grip, places: [Vector], pause: Duration = 700ms) {
+  match from {
+    :basket(id) => point_to(tab, spot(tab, basket(id)))
+    :button(load) => tab.hover("Add {load.name}")
+    :place(place) => point_to(tab, place)
+  }
+
+  tab.pointer_down()
+  drag_on(tab, places, pause: pause)
+}
+
+// Moves a pointer that's down to each place in turn, and pauses at each.
+pub fn drag_on(tab: BrowserTab, places: [Vector], pause: Duration = 700ms) {
+  for place in places {
+    point_to(tab, place)
+    wait(pause)
+  }
 }
