@@ -1,13 +1,11 @@
 import random
 import vectors { vec2 }
 import ./errand { Ending, Weather }
-import ./helpers { after_two_seconds, opening_loads, run, run_until, sent }
+import ./helpers { has_ended, opening_loads, pile_up, run, run_until, sent, settled }
 import ./yard { Yard }
 import ./finger { Direction }
 
 const three_loads: List<Load> = [:melons, :bread, :feathers]
-
-fn has_ended(scene: Yard) -> Bool { scene.outcome is not none }
 
 fn loads_of(initials: Str) -> List<Load> {
   initials.bytes.filter_map(initial => Load.all.first_where(load => load.name[0] == initial))
@@ -17,12 +15,6 @@ fn called_off(loads: [Load]) -> Yard {
   var scene = sent(loads)
   scene.clear()
   scene
-}
-
-fn put_on_ground(edit scene: Yard, load: Load, x: F64, y: F64 = 0.14) {
-  expect scene.pick_up_new(load, vec2(scene.porter.x + x, y))
-  scene.let_go()
-  run(edit scene, 0.5)
 }
 
 // Presses Same again as soon as that works, and then leaves him alone.
@@ -42,7 +34,7 @@ test "Same again does nothing unless an errand has ended, his head is bare and a
   expect scene.can_load_again()
   match each(Obstacle.all) {
     :no_errand => {
-      scene = after_two_seconds(three_loads)
+      scene = settled(three_loads)
       scene.clear()
     }
     :under_way => scene = sent(three_loads)
@@ -69,7 +61,7 @@ test "Same again does nothing unless an errand has ended, his head is bare and a
 }
 
 test "an overhang isn't copied" {
-  var scene = after_two_seconds([:melons, :melons])
+  var scene = settled([:melons, :melons])
   expect scene.pick_up_new(:bread, vec2(0.15, 2.36))
   scene.let_go()
   run(edit scene, 2.0)
@@ -95,7 +87,8 @@ test "grounded baskets of other loads can leave no room, and then nothing is loa
   var scene = called_off(loads)
   for at, load in [Load.melons, Load.feathers, Load.feathers, Load.feathers] {
     expect scene.can_load_again()
-    put_on_ground(edit scene, load, F64(at + 1))
+    expect pile_up(edit scene, [load], F64(at + 1))
+    run(edit scene, 0.5)
   }
 
   before = copy scene
@@ -108,10 +101,8 @@ test "grounded baskets of other loads can leave no room, and then nothing is loa
 test "a pile on the ground is taken from its top, so that it doesn't come down" {
   loads = List.filled(6, Load.bread)
   var scene = called_off(loads)
-  for level in 0..8 {
-    put_on_ground(edit scene, :bread, 4.2, y: 0.15 + 0.27 * F64(level))
-  }
-
+  expect pile_up(edit scene, List.filled(8, Load.bread), 4.2)
+  run(edit scene, 4.0)
   expect_again(edit scene, loads)
   expect scene.baskets[..5].all(one => one.body.velocity.length() < 0.001)
   expect scene.places()[..5].all(place => place == :grounded)
@@ -141,10 +132,7 @@ test "a pile within 4 m of him disables it, but not one that's below his head" {
     (8, -4.05, true),
   )
   var scene = called_off(three_loads)
-  for level in 0..height {
-    put_on_ground(edit scene, :bread, x, y: 0.15 + 0.27 * F64(level))
-  }
-
+  expect pile_up(edit scene, List.filled(height, Load.bread), x)
   run(edit scene, 2.0)
   expect scene.count(:grounded) == height and scene.can_load_again() == is_enabled
   if is_enabled { expect_again(edit scene, three_loads) }
@@ -166,11 +154,7 @@ test "a tall pile that leans toward him doesn't leave him with part of the tower
   loads = loads_of("ffffffffmmm")
   var scene = called_off(loads)
   run(edit scene, 3.0)
-  x = each(1.15, 1.1, 0.9)
-  for level, load in loads {
-    put_on_ground(edit scene, load, x - 0.01 * F64(level), y: 0.18 + 0.27 * F64(level))
-  }
-
+  expect pile_up(edit scene, loads, each(1.15, 1.1, 0.9), lean: -0.01)
   run(edit scene, 40.0)
   expect scene.count(:grounded) == 11
   expect_all_or_nothing(edit scene, loads)
@@ -201,13 +185,10 @@ test "it gives the whole tower or nothing, wherever a pile of its loads stands o
   if rng.below(4) == 0 { drive_from_home(edit scene, side) }
   distance = if rng.below(2) == 0 { 0.7 + 0.8 * rng.float() } else { 7.0 * rng.float() }
   lean = 0.005 + 0.015 * rng.float()
-  for level, load in loads[..min(4 + rng.below(20), 11)] {
-    x = scene.porter.x + side.sign * (distance - lean * F64(level))
-    _ = scene.pick_up_new(load, vec2(x, 0.136 + 0.271 * F64(level)))
-  }
+  pile = loads[..min(4 + rng.below(20), 11)]
+  _ = pile_up(edit scene, pile, scene.porter.x + side.sign * distance, lean: -side.sign * lean)
 
   // It's pressed as soon as it works.
-  scene.let_go()
   for _ in 0..200 {
     if not scene.can_load_again() { run(edit scene, 0.1) }
   }

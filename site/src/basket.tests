@@ -1,4 +1,4 @@
-import ./helpers { after_two_seconds, distance, run, run_until }
+import ./helpers { distance, run, run_until, settled }
 import ./joints
 import ./yard { Yard }
 
@@ -16,7 +16,7 @@ fn hand_of(scene: Yard) -> Vector {
 
 // A tower, two seconds after one of its baskets has been raised by 30 cm.
 fn raised(loads: [Load], id: Size) -> Yard {
-  var scene = after_two_seconds(loads)
+  var scene = settled(loads)
   scene.pick_up(id)
   glide(edit scene, vec2(0.0, 0.3), 1)
   run(edit scene, 2.0)
@@ -51,7 +51,7 @@ test "the hand lifts any basket of any tower, and carries it off with all its ri
   set_time_limit(300s)
   height = 11 - missing % 11
   id = level % height
-  var scene = after_two_seconds(loads[..height])
+  var scene = settled(loads[..height])
   scene.pick_up(id)
   for (way, seconds) in [(vec2(0.0, 0.4), 2), (vec2(0.8, 0.0), 4)] {
     if is_by_keys {

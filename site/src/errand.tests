@@ -1,17 +1,16 @@
 import vectors { vec2 }
 import ./basket { Load }
-import ./helpers { after_two_seconds, opening_loads, run, run_until, sent }
+import ./helpers { has_ended, opening_loads, pile_up, run, run_until, sent, settled }
 import ./yard { Yard }
 
 const three_bread: List<Load> = [:bread, :bread, :bread]
 
 fn has_arrived(scene: Yard) -> Bool { scene.errand?.has_arrived == true }
-fn has_ended(scene: Yard) -> Bool { scene.outcome is not none }
 
 type Obstacle = bare_head | in_hand | on_order | on_rope | falling | under_way
 
 test "Send does nothing unless there's a tower, and all else is at rest" {
-  var scene = after_two_seconds(three_bread)
+  var scene = settled(three_bread)
   expect scene.can_send()
   match each(Obstacle.all) {
     :bare_head => scene.clear()
@@ -36,7 +35,7 @@ test "Send does nothing unless there's a tower, and all else is at rest" {
 
 // Three bread, with feathers and melons on the ground behind him.
 fn with_two_grounded() -> Yard {
-  var scene = after_two_seconds(three_bread)
+  var scene = settled(three_bread)
   expect scene.pick_up_new(:feathers, vec2(-2.0, 0.2))
     and scene.pick_up_new(:melons, vec2(-3.0, 0.2))
   scene.let_go()
@@ -93,7 +92,7 @@ test "he hasn't arrived if he's passing the cart, or has stopped short of it" {
 }
 
 test "frozen, he's too late after exactly 60 seconds, and then stays where he began" {
-  var scene = after_two_seconds(three_bread)
+  var scene = settled(three_bread)
   scene.is_porter_frozen = true
   scene.send(:breeze)
   expect scene.errand?.seconds_left() == 60
@@ -214,12 +213,8 @@ test "baskets on the ground earn nothing and stay put, whichever were loaded fir
 
 // He has reached the cart with his melons, and with some of a pile of bread that he walked into.
 fn past_a_pile() -> Yard {
-  var scene = after_two_seconds([:melons])
-  for level in 0..10 {
-    expect scene.pick_up_new(:bread, vec2(3.0, 0.136 + 0.271 * F64(level)))
-  }
-
-  scene.let_go()
+  var scene = settled([:melons])
+  expect pile_up(edit scene, List.filled(10, Load.bread), 3.0)
   run(edit scene, 2.0)
   scene.send(:breeze)
   run_until(edit scene, 60, has_arrived)
@@ -249,13 +244,9 @@ test "past any pile on the road, he sells just those of his own that he gets to 
 ) {
   set_time_limit(300s)
   loads = is_light[..own % 3 + 1].map(light => if light { Load.feathers } else { Load.melons })
-  var scene = after_two_seconds(loads)
+  var scene = settled(loads)
   size = 11 - loads.size - height % 3
-  for level in 0..size {
-    expect scene.pick_up_new(:bread, vec2(1.0 + F64(distance) / 30.0, 0.136 + 0.271 * F64(level)))
-  }
-
-  scene.let_go()
+  expect pile_up(edit scene, List.filled(size, Load.bread), 1.0 + F64(distance) / 30.0)
   run(edit scene, 1.0)
   scene.send(weather)
   var delivered = List<Load>()

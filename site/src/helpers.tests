@@ -10,28 +10,23 @@ pub const mixed_loads: List<Load> = [
   :feathers,
 ]
 
-pub fn run(edit scene: Yard, seconds: F64) {
-  for _ in 0..(seconds / physics.tick).to_int_clamped() { scene.advance() }
-}
-
-pub fn settled(loads: [Load]) -> Yard {
-  var scene = Yard(loads)
-  run(edit scene, 1.5)
-  scene
-}
-
 pub const opening_loads: List<Load> = [
   :melons, :bread, :feathers, :bread, :melons, :bread, :feathers,
 ]
 
-pub fn after_two_seconds(loads: [Load]) -> Yard {
+pub fn run(edit scene: Yard, seconds: F64) {
+  for _ in 0..(seconds / physics.tick).to_int_clamped() { scene.advance() }
+}
+
+// A tower that has stood for two seconds.
+pub fn settled(loads: [Load]) -> Yard {
   var scene = Yard(loads)
   run(edit scene, 2.0)
   scene
 }
 
 pub fn sent(loads: [Load], weather: Weather = :breeze) -> Yard {
-  var scene = after_two_seconds(loads)
+  var scene = settled(loads)
   scene.send(weather)
   expect scene.is_on_errand()
   scene
@@ -47,9 +42,23 @@ pub fn run_until(edit scene: Yard, seconds: Int, condition: fn(Yard) -> Bool) {
   }
 }
 
+pub fn has_ended(scene: Yard) -> Bool { scene.outcome is not none }
+
+// Stands the loads in a pile on the ground, with each `lean` to the right of the one below. No time
+// passes. It returns false if any had to be left out, for want of room or space.
+pub fn pile_up(edit scene: Yard, loads: [Load], x: F64, lean: F64 = 0.0) -> Bool {
+  before = scene.baskets.size
+  for level, load in loads {
+    _ = scene.pick_up_new(load, vec2(x + lean * F64(level), 0.136 + 0.271 * F64(level)))
+  }
+
+  scene.let_go()
+  scene.baskets.size == before + loads.size
+}
+
 // The opening tower, just as its bottom basket is shoved for the sixth time. He can't settle it.
 pub fn shoved_six_times() -> Yard {
-  var scene = after_two_seconds(opening_loads)
+  var scene = settled(opening_loads)
   for shove in 0..6 {
     if shove > 0 { run(edit scene, 3.0) }
     scene.prod(0, :right, :shove)
@@ -60,7 +69,7 @@ pub fn shoved_six_times() -> Yard {
 
 // A tower whose top basket has just been let go over the rim, where it goes on rocking.
 pub fn rocking_tower() -> Yard {
-  var scene = after_two_seconds([:bread, :melons, :bread, :melons])
+  var scene = settled([:bread, :melons, :bread, :melons])
   expect scene.pick_up_new(:bread, vec2(scene.porter.x + 0.23, 2.91))
   scene.let_go()
   scene

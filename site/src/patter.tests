@@ -2,8 +2,7 @@ import vectors { vec2 }
 import ./errand { Ending, Errand }
 import ./finger { Direction, Strength }
 import ./helpers {
-  after_two_seconds, mixed_loads, opening_loads, rocking_tower, run, run_until, settled,
-  shoved_six_times,
+  mixed_loads, opening_loads, rocking_tower, run, run_until, settled, shoved_six_times,
 }
 
 // Returns what he says in that time.
@@ -50,7 +49,7 @@ test "loading is no save, and a basket that someone else drops is no spill" {
 type Meddling = prod | push | pick_up | load | drag_new | restack | gust | send | let_go | bad_aim
 
 test "after a spill he can save again from the next prod, load, pick-up, Restack or gust, and no sooner" {
-  var patter = Patter(), scene = after_two_seconds(opening_loads)
+  var patter = Patter(), scene = settled(opening_loads)
   scene.prod(6, :left, :wallop)
   expect listen(edit patter, edit scene, 15).has("It's only feathers.") and patter.is_disgraced
   meddling = each(Meddling.all)
@@ -71,7 +70,7 @@ test "after a spill he can save again from the next prod, load, pick-up, Restack
 }
 
 test "a basket that he drops onto one that's in the hand is still his to lament" {
-  var patter = Patter(), scene = after_two_seconds([:bread, :feathers])
+  var patter = Patter(), scene = settled([:bread, :feathers])
   scene.is_porter_frozen = true
   expect scene.pick_up_new(:melons, vec2(0.5, 1.76))
   _ = listen(edit patter, edit scene, 1)
@@ -203,7 +202,7 @@ test "he laments the tower that he gave up, once he can speak" {
 }
 
 test "one shove costs him neither his breath nor his place" {
-  var patter = Patter(), scene = after_two_seconds(opening_loads)
+  var patter = Patter(), scene = settled(opening_loads)
   scene.prod(2, :right, :shove)
   expect listen(edit patter, edit scene, 25) == ["Whoa!", "Ha! Not a crumb."]
   expect scene.count(:stacked) == 7
@@ -211,7 +210,7 @@ test "one shove costs him neither his breath nor his place" {
 }
 
 test "a basket that was already on the ground is no spill when a sale changes its id" {
-  var patter = Patter(), scene = after_two_seconds([:bread, :bread])
+  var patter = Patter(), scene = settled([:bread, :bread])
   expect scene.pick_up_new(:melons, vec2(-2.0, 0.2))
   scene.let_go()
   run(edit scene, 1.0)

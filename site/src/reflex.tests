@@ -2,7 +2,7 @@ import random
 import vectors { vec2 }
 import ./basket { Load }
 import ./finger { Direction, Strength }
-import ./helpers { after_two_seconds, mixed_loads, run, settled }
+import ./helpers { mixed_loads, run, settled }
 import ./yard { Yard }
 
 test "the porter saves a tower that falls if he stands still" {
@@ -109,7 +109,7 @@ test "of 300 straight towers, he saves nearly all from a nudge or a shove, and m
   for seed in 0..300 {
     var dice = random.new(seed)
     height = 1 + dice.below(11)
-    var yard = after_two_seconds(List.filled_by(height, _ => Load.all[dice.below(3)]))
+    var yard = settled(List.filled_by(height, _ => Load.all[dice.below(3)]))
     yard.prod(dice.below(height), Direction.all[dice.below(2)], strength)
     run(edit yard, 8.0)
     if yard.count(:stacked) == height { saves += 1 }
