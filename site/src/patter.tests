@@ -83,7 +83,7 @@ test "a basket that he drops onto one that's in the hand is still his to lament"
 
 type Deed = prod(u8, Direction, Strength) | push(u8) | carry(u8, i8) | let_go | load(Load) | restack
 
-// What the ticket says of spills, kept apart from the porter's own reckoning.
+// README.md's rule on spills, kept apart from the porter's own reckoning.
 type Referee { his: Set<Int> = Set(), picked: Size? = none, may_save: Bool = true }
 
 fn Referee.see_done(edit self, edit scene: Yard, deed: Deed) {

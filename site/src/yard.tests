@@ -449,7 +449,7 @@ fn takings(yard: Yard) -> Int {
   (yard.errand else yard.outcome?.errand else panic("he was sent")).coins()
 }
 
-// Checks one tick of an errand against the ticket's words.
+// Checks one tick of an errand against README.md's rule on what's sold.
 fn audit_trade(edit yard: Yard) {
   start = copy yard
   yard.advance()

@@ -1,3 +1,5 @@
+import ./basket { Load }
+import ./body { rotated, shortened }
 import ./helpers { distance, run, run_until, settled }
 import ./joints
 import ./yard { Yard }
