@@ -1,7 +1,7 @@
 import test_tabs { BrowserTab, becomes_true, css, open_blank_tab, wait }
 import vectors { vec2 }
 import ./screen {
-  basket, drag, draw_slowly, load_afresh, news, open_page, open_slowly, report, spot,
+  basket, drag, draw_slowly, load_afresh, news, open_page, open_slowly, press_keys, report, spot,
 }
 
 with test_tabs
@@ -124,7 +124,7 @@ test "the words by the line keep clear of the counts when the top joint is the w
   set_time_limit(300s)
   (width, height) = each((320, 450), (568, 320))
   tab = open_touch_screen(width, height)
-  for key in ["z", "b", "b", "b", "f"] { tab.press(key) }
+  press_keys(tab, "z b b b f")
 
   // The top basket is put 23 cm off center, which is finer than the keys can do.
   wait(6s)

@@ -1,12 +1,13 @@
 import test_tabs { css, role, wait }
-import ./screen { basket, load_afresh, loads, open_page, open_slowly, pixel, spot, tally }
+import ./screen {
+  basket, load_afresh, loads, open_page, open_slowly, pixel, press_keys, spot, tally, tower,
+}
 
 with test_tabs
 
 test "the keys load baskets and choose a strength" {
   tab = open_page()
-  for key in ["f", "b", "m", "1"] { tab.press(key) }
-
+  press_keys(tab, "f b m 1")
   wait(3s)
   expect loads(tab)[7..] == ["feathers", "bread", "melons"]
   expect tab.texts(css(".prodding [aria-pressed=true]")) == ["Nudge"]
@@ -28,8 +29,7 @@ test "the aim stops at each end of the tower, and an arrow prods where it shows"
 test "the keys can lift one basket off, and set it down off center" {
   tab = open_page()
   wait(1s)
-  for key in ["up", "up", "up", "c", "up", "up"] { tab.press(key) }
-
+  press_keys(tab, "up up up c up up")
   wait(500ms)
   expect tab.count(css("{basket(6)}.held")) == 1
   for _ in 0..3 { tab.press("right") }
@@ -63,8 +63,7 @@ test "the keys carry two baskets for 2 m, at a press a second" {
   tab = open_slowly()
   wait(2s)
   start = spot(tab, basket(5)).x
-  for key in ["up", "up", "c", "up", "up"] { tab.press(key) }
-
+  press_keys(tab, "up up c up up")
   for _ in 0..50 {
     tab.press("left")
     wait(1s)
@@ -78,8 +77,7 @@ test "the keys carry the whole opening tower while an arrow is held down" {
   set_time_limit(300s)
   tab = open_page()
   wait(2s)
-  for key in ["down", "down", "down", "c", "up", "up"] { tab.press(key) }
-
+  press_keys(tab, "down down down c up up")
   tab.key_down("left")
   for _ in 0..40 {
     wait(1s / 30)
@@ -91,12 +89,40 @@ test "the keys carry the whole opening tower while an arrow is held down" {
   expect tally(tab) == [0, 7, 0, 0] and spot(tab, basket(0)).x.is_near(-164.0, 0.5)
 }
 
+test "C lets go of a pile where it is, and not where the keys have led it" {
+  set_time_limit(120s)
+  tab = open_slowly()
+  wait(2s)
+  start = spot(tab, basket(0))
+  press_keys(tab, "down down down c up up")
+  wait(2s)
+  press_keys(tab, "left ".repeat(40) + "c")
+  wait(5s)
+  expect tally(tab) == [7, 0, 0, 0] and (spot(tab, basket(0)) - start).length() < 1.0
+}
+
+test "loading by a key leaves what the keys carry in the hand, but clicking a load lets go of it" {
+  set_time_limit(120s)
+  tab = open_slowly()
+  wait(2s)
+  press_keys(tab, "up up up c up up")
+  wait(1s)
+  press_keys(tab, "left ".repeat(25))
+  wait(2s)
+  tab.press("b")
+  wait(3s)
+  expect tally(tab) == [7, 1, 0, 0] and tab.count(css(".basket.feathers.held")) == 1
+  tab.click("Add melons")
+  wait(6s)
+  expect tally(tab) == [8, 0, 0, 1] and tab.count(css(".basket.feathers.grounded")) == 1
+  expect tower(tab).join(" ") == "melons bread feathers bread melons bread bread melons"
+}
+
 test "the keys can carry a basket to each edge of the window, as a mouse can, but not out of it" {
   set_time_limit(120s)
   key = each("left", "right", "up")
   tab = open_page()
-  for first in ["up", "up", "up", "c", "up", "up"] { tab.press(first) }
-
+  press_keys(tab, "up up up c up up")
   wait(500ms)
   for _ in 0..120 { tab.press(key) }
 

@@ -1,5 +1,5 @@
 import test_tabs { css, wait }
-import ./screen { basket, loads, open_page, spot }
+import ./screen { basket, loads, open_page, press_keys, spot, tally }
 
 with test_tabs
 
@@ -33,6 +33,17 @@ test "Clear also cancels the baskets that are on their way" {
   wait(3s)
   expect tab.count(css(".basket")) == 0
   expect ["Clear", "Restack", "Prod to the left"].all(label => tab.is_disabled(label))
+}
+
+test "Clear empties the yard, and leaves the switches, the strength and the weather as they were" {
+  tab = open_page()
+  wait(2s)
+  press_keys(tab, "z s 3 w w")
+  tab.click("Clear")
+  expect tally(tab) == [0, 0, 0, 0] and tab.texts(css(".speech")) == ["Load me up, then."]
+  for label in ["Freeze the porter", "Slow motion", "Wallop", "Gale Best 0"] {
+    expect tab.attribute(label, "aria-pressed") == "true"
+  }
 }
 
 test "a shove sends the porter the way that it points, and he keeps the tower" {

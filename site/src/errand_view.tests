@@ -1,8 +1,8 @@
 import test_tabs { BrowserTab, becomes_true, css, wait }
 import vectors { vec2 }
 import ./screen {
-  Grip, basket, bests, drag, drag_on, draw_slowly, load_afresh, loads, news, open_page, open_slowly,
-  point_to, report, spot, tally, tower,
+  Grip, basket, bests, drag, drag_on, draw_slowly, drop_on_his_left, load_afresh, loads, news,
+  open_page, open_slowly, point_to, press_keys, report, spot, tally, tower,
 }
 
 with test_tabs
@@ -68,8 +68,7 @@ test "on the road nothing can be loaded, carried or changed, but a nudge still w
   wait(2s)
   expect tab.is_enabled("Restack")
   tab.click("Send")
-  for key in ["e", "b", "m", "f", "r", "c", "w"] { tab.press(key) }
-
+  press_keys(tab, "e b m f r c w")
   for label in ["Send", "Add bread", "Add melons", "Add feathers", "Restack", "Gale Best 0"] {
     expect tab.is_disabled(label)
   }
@@ -291,4 +290,21 @@ test "bread that lands on him on the road is set down and not sold, and isn't lo
   tab.click("Same again")
   wait(4s)
   expect tower(tab) == ["melons"] and tally(tab) == [1, 0, 0, 10]
+}
+
+test "baskets that are walloped off him at the cart aren't sold, though the first one made was" {
+  set_time_limit(300s)
+  tab = open_slowly()
+  wait(2s)
+  tab.click("Clear")
+  drop_on_his_left(tab, :feathers)
+  press_keys(tab, "m b b r")
+  wait(8s)
+  expect tower(tab) == ["melons", "bread", "bread", "feathers"]
+  tab.click("Send")
+  expect becomes_true(40s, () => news(tab) == "Selling 3 coins")
+  press_keys(tab, "z 3 down down down right")
+  expect report(tab) == "Delivered: 2 of 4 sold 5 coins New best!"
+  wait(2s)
+  expect tally(tab) == [0, 0, 0, 2]
 }

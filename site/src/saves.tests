@@ -1,6 +1,9 @@
-import test_tabs { BrowserTab, becomes_true, css, wait }
+import test_tabs { becomes_true, css, wait }
 import vectors { vec2 }
-import ./screen { basket, drag, load_afresh, open_page, spot, tally }
+import ./screen {
+  basket, drag, drop_on_his_left, load_afresh, news, open_page, open_slowly, overhear, press_keys,
+  saves, spot, tally, tower,
+}
 
 with test_tabs
 
@@ -14,32 +17,17 @@ test "the porter invites a prod, and counts his save until the yard is cleared" 
   expect tab.texts(css(".speech, .saves")) == ["Load me up, then.", "0 saves in a row"]
 }
 
-// Returns each thing that he says in that many seconds.
-fn overhear(tab: BrowserTab, seconds: Int) -> Set<Text> {
-  var said = Set<Text>()
-  for _ in 0..seconds * 10 {
-    wait(100ms)
-    for line in tab.texts(css(".speech p")) { said.add(line) }
-  }
-
-  said
-}
-
-fn saves(tab: BrowserTab) -> Text { tab.texts(css(".saves"))[0] }
-
 const first_boast = "Ha! Not a crumb."
 
 test "a wallop that costs him a basket earns him no save, but the next prod can" {
   set_time_limit(180s)
   tab = open_page()
   wait(2s)
-  for key in ["3", "up", "up", "up", "left"] { tab.press(key) }
-
+  press_keys(tab, "3 up up up left")
   said = overhear(tab, 22)
   expect said.has("It's only feathers.") and not said.has(first_boast)
   expect tally(tab) == [6, 0, 0, 1] and saves(tab) == "0 saves in a row"
-  for key in ["2", "down", "down", "right"] { tab.press(key) }
-
+  press_keys(tab, "2 down down right")
   expect overhear(tab, 10).has(first_boast)
   expect tally(tab) == [6, 0, 0, 1] and saves(tab) == "1 save in a row"
 }
@@ -56,7 +44,7 @@ test "he laments any bread that four quick wallops bring down, and has no save" 
     wait(gap)
   }
 
-  said = overhear(tab, 12)
+  said = tab.texts(css(".speech p")) + overhear(tab, 12)
   if tally(tab)[3] > 0 {
     expect said.has("That was fresh today…") and saves(tab) == "0 saves in a row"
   }
@@ -74,4 +62,64 @@ test "a basket that's dragged off and dropped costs him neither a lament nor a s
   tab.pointer_up()
   expect not overhear(tab, 4).has("It's only feathers.")
   expect tally(tab) == [6, 0, 0, 1] and saves(tab) == "1 save in a row"
+}
+
+test "he has a new cry and a new boast for each of three saves in a row" {
+  set_time_limit(300s)
+  tab = open_slowly()
+  wait(2s)
+  for (key, cry, boast) in [
+    ("right", "Whoa!", "Ha! Not a crumb."),
+    ("left", "Steady, steady…", "Is that all you have?"),
+    ("right", "No no no no!", "I meant to do that."),
+  ] {
+    tab.press(key)
+    expect overhear(tab, 15) == [cry, boast]
+  }
+
+  expect tally(tab) == [7, 0, 0, 0] and saves(tab) == "3 saves in a row"
+}
+
+test "a nudge that the tower rides out while he's frozen neither earns a save nor costs one" {
+  set_time_limit(300s)
+  tab = open_slowly()
+  wait(2s)
+  tab.press("right")
+  wait(30s)
+  expect saves(tab) == "1 save in a row"
+  press_keys(tab, "z 1 down down down right")
+  expect overhear(tab, 15).is_empty()
+  expect tally(tab) == [7, 0, 0, 0] and saves(tab) == "1 save in a row"
+}
+
+test "a Gale's gusts earn him a save, and a Breeze's are too weak to" {
+  set_time_limit(300s)
+  (weather, said, count) = each(
+    ("Gale", "Whoa! Ha! Not a crumb. My best day yet!", "1 save in a row"),
+    ("Breeze", "My best day yet!", "0 saves in a row"),
+  )
+  tab = open_slowly()
+  wait(2s)
+  tab.click("{weather} Best 0")
+  tab.click("Send")
+  expect overhear(tab, 35).join(" ") == said and saves(tab) == count
+  expect news(tab) == "Delivered: 7 of 7 sold 14 coins New best!"
+}
+
+test "a basket that he never carried is no spill as those around it are sold" {
+  set_time_limit(300s)
+  tab = open_slowly()
+  wait(2s)
+  tab.click("Clear")
+  drop_on_his_left(tab, :feathers)
+  press_keys(tab, "m b r")
+  wait(8s)
+  expect tower(tab) == ["melons", "bread", "feathers"]
+  drop_on_his_left(tab, :bread)
+  tab.press("right")
+  wait(15s)
+  expect saves(tab) == "1 save in a row"
+  tab.click("Send")
+  expect overhear(tab, 30) == ["My best day yet!"] and saves(tab) == "1 save in a row"
+  expect news(tab) == "Delivered: 3 of 3 sold 6 coins New best!" and tally(tab) == [0, 0, 0, 1]
 }

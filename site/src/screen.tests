@@ -113,3 +113,30 @@ pub fn drag_on(tab: BrowserTab, places: [Vector], pause: Duration = 700ms) {
     wait(pause)
   }
 }
+
+// Returns each new thing that he says in that many seconds.
+pub fn overhear(tab: BrowserTab, seconds: Int) -> List<Text> {
+  var said = List<Text>(), before = tab.texts(css(".speech p"))
+  for _ in 0..seconds * 10 {
+    wait(100ms)
+    now = tab.texts(css(".speech p"))
+    if now != before { said.extend(now) }
+    before = now
+  }
+
+  said
+}
+
+pub fn saves(tab: BrowserTab) -> Text { tab.texts(css(".saves"))[0] }
+
+// Presses each of the keys, whose names are separated by spaces, with no time between them.
+pub fn press_keys(tab: BrowserTab, keys: Str) {
+  for key in keys.words() { tab.press(key) }
+}
+
+// Drags a new basket from its button to the ground, 1.5 m to the left of where he began.
+pub fn drop_on_his_left(tab: BrowserTab, load: Load) {
+  drag(tab, :button(load), [vec2(-150.0, 14.0)])
+  tab.pointer_up()
+  wait(1s)
+}
