@@ -12,6 +12,23 @@ pub table Load | label: Str | kilos: u8 | price: u8 {
   feathers     | "Feathers" | 2         | 3
 }
 
+// The hand and the rope draw a basket briskly enough to keep up with a pointer. They pull it at up
+// to 14 times gravity, in m/s², which brings it to its top speed, in m/s, in a tenth of a second.
+const hardest_pull = 140.0
+const top_speed = 12.0
+
+// So as not to overshoot, its speed is only this many times the way that's left, and its spin this
+// many times its tilt. Each of those is then halved in about a twentieth of a second.
+const closing_rate = 16.0
+const righting_rate = 14.0
+
+// In a tenth of a second this twist, in rad/s², gives even an upturned basket nearly that spin.
+const hardest_twist = 400.0
+
+// No pile is over this many times as heavy as its bottom basket, since eleven of the heaviest load
+// weigh 88 kg, and the lightest weighs 2. Only the proofs need a bound, and no code keeps to it.
+pub const greatest_heft = 44.0
+
 // The stretch of rim, head or ground that's under a basket, and how fast that's moving.
 pub data Seat { left: Vector = origin, right: Vector = origin, velocity: Vector = origin }
 
@@ -37,7 +54,7 @@ pub spec fn Basket.is_true_to_load(self) -> Bool {
 
 // Gravity leaves out a body that no push can move, and bracing a basket doesn't go so far.
 pub proof fn still_has_weight(one: Basket, heft: F64) {
-  require one.is_true_to_load(), 1.0 <= heft <= 44.0
+  require one.is_true_to_load(), 1.0 <= heft <= greatest_heft
   claim 0.125 <= one.body.inverse_mass <= 0.5
   claim one.body.inverse_mass / heft > 0.0
 }
@@ -68,14 +85,14 @@ pub fn Basket.draw_toward(
   // The riders' weight is held up, and the tug is stronger by just that much. So it can't press
   // down on the porter any harder for having them.
   riders_share = 1.0 - 1.0 / heft
-  hardest = 140.0 / heft + gravity * riders_share
+  hardest = hardest_pull / heft + gravity * riders_share
 
   // It goes slowly enough to be stopped at the goal, riders and all.
   way = goal - @body.position
-  fastest = min((2.0 * hardest * way.length()).sqrt() / (1.0 + riders_share), 12.0)
-  @body.steer(goal_velocity + shortened(way * 16.0, fastest), hardest, seconds)
+  fastest = min((2.0 * hardest * way.length()).sqrt() / (1.0 + riders_share), top_speed)
+  @body.steer(goal_velocity + shortened(way * closing_rate, fastest), hardest, seconds)
   @body.velocity.y += gravity * riders_share * seconds
-  @body.spin += limited(-14.0 * @tilt() - @body.spin, 400.0 * seconds)
+  @body.spin += limited(-righting_rate * @tilt() - @body.spin, hardest_twist * seconds)
 }
 
 pub fn footings_of(baskets: [Basket]) -> List<Footing> { baskets.map(basket => basket.footing) }

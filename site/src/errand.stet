@@ -3,6 +3,7 @@ import vectors { vec2 }
 import ./basket { Load }
 import ./body { Vector }
 import ./finger { Direction }
+import ./physics { ticks_a_second }
 import ./porter { Porter }
 
 pub table Weather | label: Str | newtons: F64 {
@@ -18,7 +19,6 @@ pub table Ending | label: Str {
   called_off     | "Called off"
 }
 
-const ticks_a_second = 240
 const time_allowed = 60 * ticks_a_second
 
 const road_length = 10.0

@@ -4,7 +4,10 @@ import ./body { Body, Vector, gravity, limited }
 import ./laws
 import ./touch { End, Touch }
 
-pub const tick: F64 = 1.0 / 240.0
+pub const ticks_a_second = 240
+
+// A tick's length, in seconds.
+pub const tick: F64 = 1.0 / F64(ticks_a_second)
 
 // Wicker is springy, which is why a tall tower sways. These are in N/m and N·s/m at each corner.
 const stiffness = 140000.0

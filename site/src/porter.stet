@@ -2,7 +2,7 @@
 // his head.
 import vectors { vec2 }
 import ./body { Body, Shape, limited }
-import ./physics { tick }
+import ./physics { tick, ticks_a_second }
 
 // This is the height of the pad on his head, when he stands up straight.
 pub const height = 1.66
@@ -18,7 +18,7 @@ const fastest_lean = 1.0
 
 // Anything faster than this is a run, and he has the breath for ten seconds of it.
 const fastest_walk = 0.8
-const full_breath = 10 * 240
+const full_breath = 10 * ticks_a_second
 pub type Breath = Int where 0 <= it <= full_breath
 
 // Out of breath, he slows by at least this much, in m/s². Much gentler, and he would keep a tower

@@ -8,6 +8,15 @@ import ./porter { Effort, Porter }
 const stroll_speed = 0.6
 const stroll_thrust = 0.8
 
+// He takes a pile for an even block that turns about its base. A rod that's twice as tall as its
+// center has 4/3 of the inertia that its weight would have there.
+const rod_inertia: F64 = 4.0 / 3.0
+
+// The block's width adds this many m² for each kilogram. It's a third of the square of 0.21 m,
+// which is a basket's mean half width. Working it out would change the last digit, and how towers
+// fall.
+const width_inertia = 0.0147
+
 // The weights in these sums came from a search over thousands of random towers and prods.
 pub fn respond(man: Porter, weakest: Joint?) -> Effort {
   homeward = limited((man.home - man.x) * 0.5, stroll_speed) - man.speed
@@ -44,7 +53,7 @@ pub fn respond(man: Porter, weakest: Joint?) -> Effort {
 
 // How much harder a pile is to turn than if all its weight were at its center, `height` up. He
 // answers a swing as if it were that much larger.
-fn unwieldiness(height: F64) -> F64 { 4.0 / 3.0 + 0.0147 / (height * height) }
+fn unwieldiness(height: F64) -> F64 { rod_inertia + width_inertia / (height * height) }
 
 pub fn stand_still(man: Porter) -> Effort {
   Effort { thrust: -4.0 * man.speed, leaning: -man.lean }

@@ -708,7 +708,7 @@ spec fn after_tick(start: Body, id: Int, hand: Hold?, heft: F64, contacts: [Cont
 
 // How many times heavier the basket in the hand is with its riders than without.
 fn Yard.heft(self) -> F64 {
-  claim 1.0 <= result <= 44.0
+  claim 1.0 <= result <= basket.greatest_heft
   claim if @hand is some(hold) and joints.resting_on(@baskets, hold.id).size == 1 { result == 1.0 }
 
   hold = @hand else return 1.0
@@ -750,7 +750,7 @@ fn Yard.steer_finger(edit self) {
 }
 
 fn Yard.move_bodies(edit self, heft: F64) {
-  proved require 1.0 <= heft <= 44.0
+  proved require 1.0 <= heft <= basket.greatest_heft
   spec before = old @braced_bodies(heft)
   claim @baskets.size == old @baskets.size
   claim every id, one in old @baskets { @baskets[id].load == one.load }
