@@ -1,7 +1,7 @@
 // What to ask of the rope, to load a tower again in a yard that may have spilled baskets in it.
 import ./basket { Basket, Load }
-import ./hoist { Order }
 import ./porter { Porter }
+import ./yard { Order }
 
 // A basket whose middle is below this can't get onto his head, however he crouches.
 const lowest_head = porter.height - porter.deepest_crouch

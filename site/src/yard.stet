@@ -3,11 +3,10 @@ import vectors { vec2 }
 import ./again { Spare }
 import ./basket { Basket, Load, footings_of }
 import ./bearing
-import ./body { Body, Vector, origin }
+import ./body { Body, Vector, limited, origin }
 import ./errand { Ending, Errand, Outcome, Weather }
 import ./finger { Direction, Finger, Strength }
 import ./hand { Hold }
-import ./hoist { Hoist, Order, drop_point, has_arrived, loft_height }
 import ./joints
 import ./laws
 import ./physics { Contact, tick }
@@ -15,6 +14,8 @@ import ./places { Place }
 import ./porter { Porter }
 import ./reflex
 import ./touch
+
+part hoist
 
 pub const most_baskets = 11
 
@@ -158,40 +159,6 @@ pub fn Yard.room(self) -> Int { most_baskets - @baskets.size - @hoist.fresh_orde
 
 pub fn Yard.is_on_errand(self) -> Bool { @errand is not none }
 pub fn Yard.can_load(self) -> Bool { @room() > 0 and not @is_on_errand() }
-
-pub fn Yard.order(edit self, load: Load) {
-  claim identical(@baskets, old @baskets) and identical(@porter, old @porter)
-  claim if old @is_on_errand() { identical(self, old self) }
-
-  if not @can_load() { return }
-  @hoist.orders.push(:fresh(load))
-  @provocations += 1
-}
-
-// The baskets that have gone over. Any on the tower come first, since nothing would stand on those.
-fn Yard.spilled(self) -> List<Size> { @ruin() + @ids_in(:grounded) }
-
-// The ids in the tower, from its top down to the lowest basket that's overturned.
-fn Yard.ruin(self) -> List<Size> {
-  tower = @tower()
-  standing = tower.find_where(id => @baskets[id].is_overturned()) else tower.size
-  tower[standing..].reversed()
-}
-
-// The spilled baskets that the hoist hasn't been asked to fetch.
-pub fn Yard.strays(self) -> List<Size> {
-  @spilled().filter(id => not @hoist.orders.has(:fetch(id)))
-}
-
-pub fn Yard.restack(edit self) {
-  claim identical(@baskets, old @baskets) and identical(@porter, old @porter)
-  claim if old @is_on_errand() { identical(self, old self) }
-
-  if @is_on_errand() or @strays().is_empty() { return }
-  for id in @strays() { @hoist.orders.push(:fetch(id)) }
-
-  @provocations += 1
-}
 
 fn Yard.is_idle(self) -> Bool {
   @count(:held) + @count(:falling) == 0 and @hoist.orders.is_empty() and not @is_on_errand()
@@ -533,24 +500,6 @@ spec fn Yard.has_carried_on(self, trip: Errand) -> Bool {
   trip.leads_to(next, @porter) and @is_on_errand() == not is_over
 }
 
-// The basket that the rope should take off him at the cart next. It waits if he has been driven
-// away.
-fn Yard.next_for_cart(self) -> Size? {
-  claim if result is some(top) {
-    @errand is some(trip)
-      and trip.has_arrived
-      and (@porter.x - trip.cart).abs() <= 1.5
-      and top < @baskets.size
-      and @places()[top] == :stacked
-      and every id, one in @baskets {
-        if @places()[id] == :stacked { not (one.body.position.y > @baskets[top].body.position.y) }
-      }
-  }
-
-  trip = try @errand
-  if trip.has_arrived and trip.is_near_cart(@porter) { @tower().last() } else { none }
-}
-
 // The basket that the next tick sells. The id of each later basket then goes down by one.
 pub fn Yard.next_sale(self) -> Size? {
   claim if result is some(id) {
@@ -795,85 +744,3 @@ fn Yard.move_bodies(edit self, heft: F64) {
 }
 
 fn Yard.gripped(self) -> List<Size> { [@hoist.slung, @hand?.id].filter_map(id => id) }
-
-fn Yard.work_hoist(edit self) {
-  id = @hoist.slung else {
-    @hoist.wind_up(tick)
-    if not @hoist.is_wound_up() { return }
-    if not @hoist.orders.is_empty() {
-      @sling(@hoist.orders.remove(0))
-    } else if @next_for_cart() is some(top) {
-      @hook_up(top)
-    }
-
-    return
-  }
-
-  @hoist.hook = @baskets[id].body.position
-  if @errand is some(trip) {
-    is_his = trip.unsold.has(id)
-    rest = if is_his { trip.bed() } else { @free_roadside(trip) }
-    if not is_his and @may_unhook(id, rest) {
-      @unhook(id)
-    } else {
-      @baskets[id].draw_toward(hoist.over_and_down(@baskets[id].body, rest), origin, tick)
-    }
-
-    return
-  }
-
-  summit = @tower().last().map(top => @baskets[top].body) else @porter.head()
-
-  // While there's more to take off the tower, this basket is dropped beside him and fetched later.
-  is_too_soon = @ruin().any(other => @hoist.orders.has(:fetch(other)))
-  goal = if is_too_soon { hoist.beside(@porter.head()) } else { drop_point(summit, @porter.head()) }
-  if @may_unhook(id, goal) {
-    @unhook(id)
-    if is_too_soon { @hoist.orders.push(:fetch(id)) }
-  } else {
-    @baskets[id].draw_toward(goal, summit.velocity, tick)
-  }
-}
-
-// The first place by the road that has room for a basket.
-fn Yard.free_roadside(self, trip: Errand) -> Vector {
-  for place in 0..2 * most_baskets {
-    if @has_space_for(Basket(:bread, trip.roadside(place)).body) { return trip.roadside(place) }
-  }
-
-  trip.roadside(2 * most_baskets)
-}
-
-fn Yard.may_unhook(self, id: Size, goal: Vector) -> Bool {
-  has_arrived(@baskets[id], goal) and @has_space_for(@baskets[id].body)
-}
-
-fn Yard.unhook(edit self, id: Size) {
-  proved require @hoist.slung == id
-
-  @baskets[id].body.is_solid = true
-  @hoist.slung = none
-}
-
-fn Yard.sling(edit self, order: Order) {
-  proved require @hoist.slung is none and @errand is none
-  proved require if order is :fresh(_) { @room() > 0 }
-
-  wanted: Size? = match order {
-    :fresh(load) => @add(Basket(load, vec2(@porter.x, loft_height)))
-    :fetch(id) if (@spilled() + @ids_in(:falling)).has(id) and @hand?.id != id => id
-    :fetch(_) => none
-  }
-
-  if wanted is some(id) { @hook_up(id) }
-}
-
-// A basket on the rope passes in front of the tower, so it can't knock that over on its way.
-fn Yard.hook_up(edit self, id: Size) {
-  proved require @hoist.slung is none and id < @baskets.size and @hand?.id != id
-  proved require if @errand is some(trip) { trip.has_arrived }
-
-  @hoist.slung = id
-  @baskets[id].body.is_solid = false
-  @baskets[id].footing = places.in_grip
-}

@@ -173,47 +173,6 @@ test "a prod that starts inside another basket flings nothing" {
   }
 }
 
-test "restacking first rights a basket that's lying on the porter's head" {
-  var yard = Yard([])
-  for position in [vec2(2.0, 0.2), vec2(0.0, 1.88)] { _ = yard.add(Basket(:bread, position)) }
-
-  yard.baskets[1].body.angle = 1.35
-  run(edit yard, 2.0)
-  expect yard.tower() == [1] and yard.strays() == [1, 0]
-  yard.restack()
-  run(edit yard, 4.0)
-  expect yard.tower() == [1, 0] and yard.strays().is_empty()
-}
-
-// Drops baskets on his head at these angles, and then restacks whatever comes of that.
-fn restacked(angles: [F64]) -> Yard {
-  var yard = Yard([])
-  for id, angle in angles {
-    summit = yard.tower().last().map(top => yard.baskets[top].body) else yard.porter.head()
-    _ = yard.add(Basket(:bread, drop_point(summit, yard.porter.head()) + vec2(0.0, 0.06)))
-    yard.baskets[id].body.angle = angle
-    run(edit yard, 3.0)
-  }
-
-  while yard.count(:falling) > 0 { run(edit yard, 1.0) }
-
-  yard.restack()
-  run(edit yard, 6.0)
-  yard
-}
-
-test "restacking rights two baskets that are lying one on the other" {
-  yard = restacked([0.0, -1.35, 1.8])
-  expect yard.count(:stacked) == 3 and yard.strays().is_empty()
-}
-
-test "one restacking rights any three baskets, whichever way up each was dropped" {
-  set_time_limit(300s)
-  ways_up = [0.0, 1.35, 1.8, 3.14, -1.8, -1.35]
-  yard = restacked([each(ways_up), each(ways_up), each(ways_up)])
-  expect yard.count(:stacked) == 3 and yard.strays().is_empty()
-}
-
 type Mischief =
   | order(Load)
   | prod(u8, Direction, Strength)
