@@ -1,8 +1,7 @@
-// Where the person's hand wants its basket. A pointer puts that anywhere at once. The keys move in
-// steps, each of which would be a jerk, so the hand glides along the way that they've laid out.
-import vectors { vec2 }
-import ./body { Body, Vector, limited, origin }
-import ./physics { tick }
+// The person's hand, which carries a basket with all that rides on it. A pointer puts it anywhere
+// at once. The keys move in steps, each of which would be a jerk, so the hand glides along the way
+// that they've laid out.
+part of yard
 
 // The most that a glide speeds up or slows down, in m/s². A pile tips more easily the taller it is,
 // so across, this is divided by the number of riders.
@@ -26,8 +25,96 @@ pub data Hold {
 
 pub fn Hold.destination(self) -> Vector { @route.last() else @goal }
 
+pub fn Yard.pick_up(edit self, id: Size) {
+  claim if old @is_on_errand() {
+    identical(self, old self)
+  } else if id < @baskets.size and @hoist.slung != id {
+    @hand?.id == id
+  }
+
+  claim @baskets.size == old @baskets.size
+  claim every other, one in old @baskets { identical(@baskets[other].body, one.body) }
+  claim identical(@porter, old @porter)
+
+  if id < @baskets.size and @hoist.slung != id and not @is_on_errand() {
+    @hand = Hold { id, goal: @baskets[id].body.position }
+    @baskets[id].footing = places.in_grip
+    @provocations += 1
+  }
+}
+
+// Puts a new basket in the person's hand. It returns false if there are too many, if something
+// is in the way, or if he's on an errand.
+pub fn Yard.pick_up_new(edit self, load: Load, point: Vector) -> Bool {
+  claim @baskets.size == old @baskets.size + (if result { 1 } else { 0 })
+  claim if result { @hand?.id == old @baskets.size }
+  claim every other, one in old @baskets { identical(@baskets[other].body, one.body) }
+  claim identical(@porter, old @porter)
+  claim if old @is_on_errand() { identical(self, old self) }
+
+  new = Basket(load, above_ground(point))
+  if not @can_load() or not @has_space_for(new.body) { return false }
+  id = @add(new) else return false
+  @pick_up(id)
+  true
+}
+
+pub fn Yard.move_hand(edit self, point: Vector) {
+  claim identical(@baskets, old @baskets) and identical(@porter, old @porter)
+
+  if edit @hand is some(hold) { hold = Hold { id: hold.id, goal: above_ground(point) } }
+}
+
+// Has the hand go on to the point, after any others that it has been led to, and gently.
+pub fn Yard.lead_hand(edit self, point: Vector) {
+  claim identical(@baskets, old @baskets) and identical(@porter, old @porter)
+
+  if edit @hand is some(hold) { hold.route.push(above_ground(point)) }
+}
+
+pub fn Yard.let_go(edit self) {
+  claim @hand is none
+  claim identical(@baskets, old @baskets) and identical(@porter, old @porter)
+
+  @hand = none
+  if edit @finger is some(tip) and tip.stage is :following(_) { tip.withdraw() }
+}
+
+fn Yard.tug_held_basket(edit self, heft: F64) {
+  if @hand is some(hold) { @baskets[hold.id].draw_toward(hold.goal, origin, tick, heft) }
+}
+
+// How many times heavier the basket in the hand is with its riders than without.
+fn Yard.heft(self) -> F64 {
+  claim 1.0 <= result <= basket.greatest_heft
+  claim if @hand is some(hold) and joints.resting_on(@baskets, hold.id).size == 1 { result == 1.0 }
+
+  hold = @hand else return 1.0
+  kilos = joints.resting_on(@baskets, hold.id).sum(id => Int(@baskets[id].load.kilos))
+  F64(kilos) / F64(@baskets[hold.id].load.kilos)
+}
+
+// The hand makes its basket as hard to shift as the whole pile, or the riders would twist it over.
+fn Yard.braced_bodies(self, heft: F64) -> List<Body> {
+  var bodies = @bodies()
+  if @hand is some(hold) {
+    bodies[bearing.first_basket_index + hold.id] = @baskets[hold.id].body.braced(heft)
+  }
+
+  bodies
+}
+
+fn Yard.glide_hand(edit self) {
+  claim identical(self, Yard { ..old self, hand: @hand }) and @hand?.id == old @hand?.id
+
+  var hold = @hand else return
+  riders = joints.resting_on(@baskets, hold.id).filter(id => id != hold.id)
+  hold.glide(@baskets[hold.id].body, riders.map(id => @baskets[id].body))
+  @hand = hold
+}
+
 // Moves the goal on by a tick. A basket with no riders has nothing to spill, and needn't lag.
-pub fn Hold.glide(edit self, held: Body, riders: [Body]) {
+fn Hold.glide(edit self, held: Body, riders: [Body]) {
   claim @id == old @id
 
   if riders.is_empty() or @route.is_empty() {

@@ -1,8 +1,5 @@
-import ./basket { Load }
 import ./body { rotated, shortened }
 import ./helpers { distance, run, run_until, settled }
-import ./joints
-import ./yard { Yard }
 
 // Moves the hand this far at a steady speed, a frame at a time, as a pointer would.
 fn glide(edit scene: Yard, way: Vector, seconds: Int) {
@@ -197,4 +194,14 @@ test "a basket with nothing on it follows the hand at up to 12 m/s and 140 m/s²
     position += velocity / 240.0
     expect (scene.baskets[0].body.position - position).length() < 1e-9
   }
+}
+
+test "a basket is held as soon as it's picked up, and the porter stops allowing for it" {
+  var yard = settled([:melons, :bread, :feathers])
+  yard.pick_up(1)
+  expect yard.places() == [:stacked, :held, :held]
+  expect joints.weakest(yard.baskets)?.kilos == 8
+  yard.let_go()
+  yard.advance()
+  expect yard.count(:stacked) == 3
 }

@@ -6,7 +6,6 @@ import ./bearing
 import ./body { Body, Vector, limited, origin }
 import ./errand { Ending, Errand, Outcome, Weather }
 import ./finger { Direction, Finger, Strength }
-import ./hand { Hold }
 import ./joints
 import ./laws
 import ./physics { Contact, tick }
@@ -15,7 +14,7 @@ import ./porter { Porter }
 import ./reflex
 import ./touch
 
-part hoist
+part hand, hoist, prodding
 
 pub const most_baskets = 11
 
@@ -275,35 +274,6 @@ pub fn Yard.clear(edit self) {
   self = Yard { porter: @porter, outcome: @outcome, is_porter_frozen: @is_porter_frozen }
 }
 
-// There's only one finger, so this does nothing while that's being guided.
-pub fn Yard.prod(edit self, id: Size, direction: Direction, strength: Strength) {
-  claim identical(@baskets, old @baskets) and identical(@porter, old @porter)
-
-  if @finger is some(tip) and tip.stage is :following(_) { return }
-  target = @baskets.get(id) else return
-  @finger = Finger.prodding(target.body, direction, strength)
-  @provocations += 1
-}
-
-// Leads the finger toward `to`. If it isn't being guided yet, it appears at `from`.
-pub fn Yard.guide_finger(
-  edit self,
-  from: Vector,
-  to: Vector,
-  direction: Direction,
-  strength: Strength,
-) {
-  claim identical(@baskets, old @baskets) and identical(@porter, old @porter)
-
-  goal = above_ground(to)
-  if edit @finger is some(tip) and tip.stage is :following(_) {
-    (tip.stage, tip.direction) = (:following(goal), direction)
-  } else {
-    @finger = Finger.guided(above_ground(from), direction, strength)
-    @provocations += 1
-  }
-}
-
 // The nearest basket, if it's within `reach` of the point. One that's on the rope doesn't count.
 pub fn Yard.basket_near(self, point: Vector, reach: F64) -> Size? {
   var nearest: Size? = none, least = reach
@@ -314,70 +284,6 @@ pub fn Yard.basket_near(self, point: Vector, reach: F64) -> Size? {
   }
 
   nearest
-}
-
-pub fn Yard.pick_up(edit self, id: Size) {
-  claim if old @is_on_errand() {
-    identical(self, old self)
-  } else if id < @baskets.size and @hoist.slung != id {
-    @hand?.id == id
-  }
-
-  claim @baskets.size == old @baskets.size
-  claim every other, one in old @baskets { identical(@baskets[other].body, one.body) }
-  claim identical(@porter, old @porter)
-
-  if id < @baskets.size and @hoist.slung != id and not @is_on_errand() {
-    @hand = Hold { id, goal: @baskets[id].body.position }
-    @baskets[id].footing = places.in_grip
-    @provocations += 1
-  }
-}
-
-// Puts a new basket in the person's hand. It returns false if there are too many, if something
-// is in the way, or if he's on an errand.
-pub fn Yard.pick_up_new(edit self, load: Load, point: Vector) -> Bool {
-  claim @baskets.size == old @baskets.size + (if result { 1 } else { 0 })
-  claim if result { @hand?.id == old @baskets.size }
-  claim every other, one in old @baskets { identical(@baskets[other].body, one.body) }
-  claim identical(@porter, old @porter)
-  claim if old @is_on_errand() { identical(self, old self) }
-
-  new = Basket(load, above_ground(point))
-  if not @can_load() or not @has_space_for(new.body) { return false }
-  id = @add(new) else return false
-  @pick_up(id)
-  true
-}
-
-pub fn Yard.move_hand(edit self, point: Vector) {
-  claim identical(@baskets, old @baskets) and identical(@porter, old @porter)
-
-  if edit @hand is some(hold) { hold = Hold { id: hold.id, goal: above_ground(point) } }
-}
-
-// Has the hand go on to the point, after any others that it has been led to, and gently.
-pub fn Yard.lead_hand(edit self, point: Vector) {
-  claim identical(@baskets, old @baskets) and identical(@porter, old @porter)
-
-  if edit @hand is some(hold) { hold.route.push(above_ground(point)) }
-}
-
-fn Yard.glide_hand(edit self) {
-  claim identical(self, Yard { ..old self, hand: @hand }) and @hand?.id == old @hand?.id
-
-  var hold = @hand else return
-  riders = joints.resting_on(@baskets, hold.id).filter(id => id != hold.id)
-  hold.glide(@baskets[hold.id].body, riders.map(id => @baskets[id].body))
-  @hand = hold
-}
-
-pub fn Yard.let_go(edit self) {
-  claim @hand is none
-  claim identical(@baskets, old @baskets) and identical(@porter, old @porter)
-
-  @hand = none
-  if edit @finger is some(tip) and tip.stage is :following(_) { tip.withdraw() }
 }
 
 fn above_ground(point: Vector) -> Vector { vec2(point.x, max(point.y, basket.shape.half_height)) }
@@ -608,7 +514,7 @@ fn Yard.work_tools(edit self, heft: F64) {
 
   @steer_finger()
   @work_hoist()
-  if @hand is some(hold) { @baskets[hold.id].draw_toward(hold.goal, origin, tick, heft) }
+  @tug_held_basket(heft)
 }
 
 pub fn Yard.wind(self) -> F64 {
@@ -655,26 +561,6 @@ spec fn after_tick(start: Body, id: Int, hand: Hold?, heft: F64, contacts: [Cont
   }
 }
 
-// How many times heavier the basket in the hand is with its riders than without.
-fn Yard.heft(self) -> F64 {
-  claim 1.0 <= result <= basket.greatest_heft
-  claim if @hand is some(hold) and joints.resting_on(@baskets, hold.id).size == 1 { result == 1.0 }
-
-  hold = @hand else return 1.0
-  kilos = joints.resting_on(@baskets, hold.id).sum(id => Int(@baskets[id].load.kilos))
-  F64(kilos) / F64(@baskets[hold.id].load.kilos)
-}
-
-// The hand makes its basket as hard to shift as the whole pile, or the riders would twist it over.
-fn Yard.braced_bodies(self, heft: F64) -> List<Body> {
-  var bodies = @bodies()
-  if @hand is some(hold) {
-    bodies[bearing.first_basket_index + hold.id] = @baskets[hold.id].body.braced(heft)
-  }
-
-  bodies
-}
-
 fn Yard.bodies(self) -> List<Body> { bearing.line_up(@porter.head(), @finger?.body, @baskets) }
 fn Yard.burden(self) -> F64 { bearing.weight_on_head(@contacts) }
 
@@ -690,12 +576,6 @@ fn Yard.clearance(self, one: Body) -> F64 {
 fn Yard.has_space_for(self, newcomer: Body) -> Bool {
   if @finger is some(tip) and touch.clearance(newcomer, tip.body) <= 0.0 { return false }
   @clearance(newcomer) > 0.0
-}
-
-fn Yard.steer_finger(edit self) {
-  var tip = @finger else return
-  tip.advance(tick, @clearance(tip.body))
-  @finger = if tip.is_gone() { none } else { tip }
 }
 
 fn Yard.move_bodies(edit self, heft: F64) {
