@@ -1,7 +1,6 @@
-// What to ask of the rope, to load a tower again in a yard that may have spilled baskets in it.
-import ./basket { Basket, Load }
-import ./porter { Porter }
-import ./yard { Order }
+// Same again: what to ask of the rope, to load the last errand's tower in a yard that may have
+// spilled baskets in it.
+part of yard
 
 // A basket whose middle is below this can't get onto his head, however he crouches.
 const lowest_head = porter.height - porter.deepest_crouch
@@ -9,19 +8,82 @@ const lowest_head = porter.height - porter.deepest_crouch
 // The tallest pile falls 3 m, and it takes him a meter to pull up from a run.
 const safe_distance = 4.0
 
+pub fn Yard.can_load_again(self) -> Bool { @orders_again() is not none }
+
+// Orders the whole of the tower that he last set off with, or else does nothing.
+pub fn Yard.load_again(edit self) {
+  // It only puts baskets on order, as loading does, so it neither sends him nor earns anything.
+  claim identical(self, Yard { ..old self, hoist: @hoist, provocations: @provocations })
+  claim identical(@hoist, Hoist { ..old @hoist, orders: @hoist.orders })
+
+  spec is_ready = old @hoist.orders.is_empty()
+    and old @errand is none
+    and (every place in old @places() { place == :grounded })
+    and every one in old @baskets { not looms_over(one, old @porter) }
+  claim if is_ready and @outcome is some(last) and old @has_room_for(last.errand.cargo) {
+    @has_on_order(last.errand.cargo)
+  } else {
+    identical(self, old self)
+  }
+
+  @hoist.orders = @orders_again() else return
+  @provocations += 1
+}
+
+// Each of the loads can have a new basket within the eleven, or else a grounded one.
+spec fn Yard.has_room_for(self, loads: [Load]) -> Bool {
+  @baskets.size + loads.size - stand_ins(loads, @spares()) <= 11
+}
+
+// The orders are for just these loads, in turn, and none is for the same basket as another.
+spec fn Yard.has_on_order(self, loads: [Load]) -> Bool {
+  @hoist.orders.size == loads.size and every at, order in @hoist.orders {
+    match order {
+      :fresh(load) => load == loads[at]
+      :fetch(id) => id < @baskets.size
+        and @baskets[id].load == loads[at]
+        and @places()[id] == :grounded
+        and every earlier in 0..at { @hoist.orders[earlier] != :fetch(id) }
+    }
+  }
+}
+
+fn Yard.orders_again(self) -> List<Order>? {
+  last = try @outcome
+  if @count(:stacked) > 0 or not @is_idle() { return none }
+  if @baskets.any(one => looms_over(one, @porter)) { return none }
+  orders_for(last.errand.cargo, @spares(), @room())
+}
+
+// The grounded baskets. The highest come first, so that fetching one doesn't bring down a pile.
+fn Yard.spares(self) -> List<Spare> {
+  claim result.size == @count(:grounded)
+  claim every spare in result {
+    spare.id < @baskets.size
+      and @places()[spare.id] == :grounded
+      and @baskets[spare.id].load == spare.load
+  }
+
+  claim result.all_distinct(spare => spare.id)
+
+  @ids_in(:grounded)
+    .sorted_by(id => -@baskets[id].body.position.y)
+    .map(id => Spare { id, load: @baskets[id].load })
+}
+
 // Whether a basket could fall on a new tower, or be in its way as he strolls home. Standing still
 // doesn't make it safe, since fetching any basket of a pile may bring the rest down.
-pub fn looms_over(one: Basket, man: Porter) -> Bool {
+fn looms_over(one: Basket, man: Porter) -> Bool {
   spot = one.body.position
   spot.y > lowest_head and min((spot.x - man.x).abs(), (spot.x - man.home).abs()) < safe_distance
 }
 
 // A grounded basket, which can stand in for a new one of its load.
-pub data Spare { id: Size, load: Load }
+data Spare { id: Size, load: Load }
 
 // An order for each load, or none if they can't all be had. There's `room` for so many new
 // baskets, and spares make up the rest. Of two with the same load, the earlier is used first.
-pub fn orders_for(loads: [Load], spares: [Spare], room: Int) -> List<Order>? {
+fn orders_for(loads: [Load], spares: [Spare], room: Int) -> List<Order>? {
   proved require room >= 0 and spares.all_distinct(spare => spare.id)
   claim (result is not none) == (loads.size <= room + stand_ins(loads, spares))
   claim if result is some(orders) {
@@ -73,7 +135,7 @@ spec fn fetches_none_twice(orders: [Order]) -> Bool {
 }
 
 // How many of the loads there's a spare for.
-pub spec fn stand_ins(loads: [Load], spares: [Spare]) -> Int {
+spec fn stand_ins(loads: [Load], spares: [Spare]) -> Int {
   pairs(:bread, loads, spares) + pairs(:melons, loads, spares) + pairs(:feathers, loads, spares)
 }
 

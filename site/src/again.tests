@@ -1,9 +1,5 @@
 import random
-import vectors { vec2 }
-import ./errand { Ending, Weather }
 import ./helpers { has_ended, opening_loads, pile_up, run, run_until, sent, settled }
-import ./yard { Yard }
-import ./finger { Direction }
 
 const three_loads: List<Load> = [:melons, :bread, :feathers]
 

@@ -1,6 +1,5 @@
 // The porter, the baskets and the ground, moved on together a tick at a time.
 import vectors { vec2 }
-import ./again { Spare }
 import ./basket { Basket, Load, footings_of }
 import ./bearing
 import ./body { Body, Vector, limited, origin }
@@ -14,7 +13,7 @@ import ./porter { Porter }
 import ./reflex
 import ./touch
 
-part hand, hoist, prodding
+part again, hand, hoist, prodding
 
 pub const most_baskets = 11
 
@@ -189,69 +188,6 @@ pub fn Yard.send(edit self, weather: Weather) {
   trip = Errand(weather, @porter, @tower_loads(), @tower())
   @porter.set_off_for(trip.cart)
   (@errand, @outcome) = (trip, none)
-}
-
-// The grounded baskets. The highest come first, so that fetching one doesn't bring down a pile.
-fn Yard.spares(self) -> List<Spare> {
-  claim result.size == @count(:grounded)
-  claim every spare in result {
-    spare.id < @baskets.size
-      and @places()[spare.id] == :grounded
-      and @baskets[spare.id].load == spare.load
-  }
-
-  claim result.all_distinct(spare => spare.id)
-
-  @ids_in(:grounded)
-    .sorted_by(id => -@baskets[id].body.position.y)
-    .map(id => Spare { id, load: @baskets[id].load })
-}
-
-fn Yard.orders_again(self) -> List<Order>? {
-  last = try @outcome
-  if @count(:stacked) > 0 or not @is_idle() { return none }
-  if @baskets.any(one => again.looms_over(one, @porter)) { return none }
-  again.orders_for(last.errand.cargo, @spares(), @room())
-}
-
-pub fn Yard.can_load_again(self) -> Bool { @orders_again() is not none }
-
-// Orders the whole of the tower that he last set off with, or else does nothing.
-pub fn Yard.load_again(edit self) {
-  // It only puts baskets on order, as loading does, so it neither sends him nor earns anything.
-  claim identical(self, Yard { ..old self, hoist: @hoist, provocations: @provocations })
-  claim identical(@hoist, Hoist { ..old @hoist, orders: @hoist.orders })
-
-  spec is_ready = old @hoist.orders.is_empty()
-    and old @errand is none
-    and (every place in old @places() { place == :grounded })
-    and every one in old @baskets { not again.looms_over(one, old @porter) }
-  claim if is_ready and @outcome is some(last) and old @has_room_for(last.errand.cargo) {
-    @has_on_order(last.errand.cargo)
-  } else {
-    identical(self, old self)
-  }
-
-  @hoist.orders = @orders_again() else return
-  @provocations += 1
-}
-
-// Each of the loads can have a new basket within the eleven, or else a grounded one.
-spec fn Yard.has_room_for(self, loads: [Load]) -> Bool {
-  @baskets.size + loads.size - again.stand_ins(loads, @spares()) <= 11
-}
-
-// The orders are for just these loads, in turn, and none is for the same basket as another.
-spec fn Yard.has_on_order(self, loads: [Load]) -> Bool {
-  @hoist.orders.size == loads.size and every at, order in @hoist.orders {
-    match order {
-      :fresh(load) => load == loads[at]
-      :fetch(id) => id < @baskets.size
-        and @baskets[id].load == loads[at]
-        and @places()[id] == :grounded
-        and every earlier in 0..at { @hoist.orders[earlier] != :fetch(id) }
-    }
-  }
 }
 
 fn Yard.end_errand(edit self, ending: Ending) {
