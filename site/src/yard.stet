@@ -13,7 +13,7 @@ import ./porter { Porter }
 import ./reflex
 import ./touch
 
-part again, hand, hoist, prodding
+part again, hand, hoist, prodding, sale, sending
 
 pub const most_baskets = 11
 
@@ -162,40 +162,6 @@ fn Yard.is_idle(self) -> Bool {
   @count(:held) + @count(:falling) == 0 and @hoist.orders.is_empty() and not @is_on_errand()
 }
 
-pub fn Yard.can_send(self) -> Bool { @count(:stacked) > 0 and @is_idle() }
-
-pub fn Yard.send(edit self, weather: Weather) {
-  claim identical(@baskets, old @baskets) and @porter.moves_like(old @porter)
-
-  spec is_ready = old @errand is none
-    and old @hoist.orders.is_empty()
-    and (old @places()).has(:stacked)
-    and every place in old @places() { place is :stacked | :grounded }
-  claim if is_ready {
-    identical(@errand, some(Errand {
-      weather,
-      cart: @porter.x + 10.0,
-      cargo: @tower_loads(),
-      unsold: @tower(),
-    }))
-  } else {
-    identical(self, old self)
-  }
-
-  if not @can_send() { return }
-  proof if @hand is some(hold) { each_place_is_earned(self, hold.id) }
-  proof if @hoist.slung is some(id) { each_place_is_earned(self, id) }
-  trip = Errand(weather, @porter, @tower_loads(), @tower())
-  @porter.set_off_for(trip.cart)
-  (@errand, @outcome) = (trip, none)
-}
-
-fn Yard.end_errand(edit self, ending: Ending) {
-  trip = @errand else return
-  @porter.settle_here()
-  (@errand, @outcome) = (none, Outcome { errand: trip, ending })
-}
-
 // Takes away all the baskets, including any that are on order, and calls off any errand.
 pub fn Yard.clear(edit self) {
   claim @porter.moves_like(old @porter) and @errand is none
@@ -332,8 +298,6 @@ spec fn Yard.sales(self) -> [Load] {
   if @latest_errand() is some(trip) { trip.sold } else { [] }
 }
 
-spec fn Yard.is_for_sale(self, id: Size) -> Bool { @errand is some(trip) and trip.unsold.has(id) }
-
 // The errand is a tick further on, and has ended just if nothing is left to sell or time is up.
 spec fn Yard.has_carried_on(self, trip: Errand) -> Bool {
   next = @latest_errand() else return false
@@ -342,78 +306,10 @@ spec fn Yard.has_carried_on(self, trip: Errand) -> Bool {
   trip.leads_to(next, @porter) and @is_on_errand() == not is_over
 }
 
-// The basket that the next tick sells. The id of each later basket then goes down by one.
-pub fn Yard.next_sale(self) -> Size? {
-  claim if result is some(id) {
-    @hoist.slung == id
-      and @errand is some(trip)
-      and trip.unsold.has(id)
-      and (@baskets[id].body.position - trip.bed()).length() < 0.015
-  }
-
-  (trip, id) = (try @errand, try @hoist.slung)
-  if trip.unsold.has(id) and has_arrived(@baskets[id], trip.bed()) { id } else { none }
-}
-
-fn Yard.sell(edit self) {
-  // The basket that's paid for leaves the yard, so it can't be paid for again. No other is touched.
-  claim if old @next_sale() is some(id) {
-    @sales() == old @sales() + [(old @baskets)[id].load]
-      and @hoist.slung is none
-      and @baskets.size == old @baskets.size - 1
-      and every at, one in @baskets {
-        was = (old @baskets)[if at < id { at } else { at + 1 }]
-        one.load == was.load and identical(one.body, was.body)
-      }
-  } else {
-    identical(self, old self)
-  }
-
-  claim identical((@porter, @hand, @hoist.orders), old (@porter, @hand, @hoist.orders))
-  claim if old @errand is some(was) {
-    @errand is some(trip)
-      and identical(trip, Errand { ..was, sold: trip.sold, unsold: trip.unsold })
-  }
-
-  // Each basket that's left is for sale just if it was before.
-  claim if old @next_sale() is some(id) {
-    every at in 0..@baskets.size {
-      @is_for_sale(at) == (old self).is_for_sale(if at < id { at } else { at + 1 })
-    }
-  }
-
-  sold = @next_sale() else return
-  if edit @errand is some(trip) { trip.sell(sold, @baskets.remove(sold).load) }
-  @hoist.slung = none
-
-  // Contacts and footings go by the ids, which have just changed.
-  @contacts = bearing.without_basket(@contacts, sold)
-  bodies = bearing.line_up(@porter.head(), @finger?.body, @baskets)
-  footings = bearing.footings(bodies, @contacts, [])
-  for id, edit one in @baskets { (one.footing, one.seat) = footings[id] }
-}
-
 fn after_sale(yard: Yard) -> Yard {
   var later = copy yard
   later.sell()
   later
-}
-
-fn Yard.mind_errand(edit self) {
-  claim identical(self, Yard { ..old self, porter: @porter, errand: @errand, outcome: @outcome })
-  claim @porter.moves_like(old @porter)
-  claim if old @errand is some(trip) { @has_carried_on(trip) } else { identical(self, old self) }
-  claim identical(
-    @porter.home,
-    if old @is_on_errand() and not @is_on_errand() { @porter.x } else { old @porter.home },
-  )
-
-  proof the_tally_adds_up(self)
-  var trip = @errand else return
-  trip.advance(@porter)
-  ending = trip.ending(@count(:grounded) < @baskets.size)
-  @errand = trip
-  if ending is some(how) { @end_errand(how) }
 }
 
 // This says more than the Yard's claims, since a basket that's let go is held until the next tick.
@@ -451,25 +347,6 @@ fn Yard.work_tools(edit self, heft: F64) {
   @steer_finger()
   @work_hoist()
   @tug_held_basket(heft)
-}
-
-pub fn Yard.wind(self) -> F64 {
-  claim if @errand is some(trip) { result == trip.wind() } else { result == 0.0 }
-
-  @errand?.wind() else 0.0
-}
-
-fn Yard.blow(edit self, newtons: F64) {
-  claim identical(self, Yard { ..old self, baskets: @baskets })
-    and @baskets.size == old @baskets.size
-  claim every id, one in old @baskets {
-    identical(@baskets[id], Basket { ..one, body: laws.blown(one.body, newtons) })
-  }
-
-  if newtons == 0.0 { return }
-  for edit one in @baskets {
-    one.body.velocity.x += newtons * tick * one.body.inverse_mass
-  }
 }
 
 // A basket's body once it's off the rope, and has been tugged by the hand if it's in that.
