@@ -112,7 +112,7 @@ test "Same again waits for a tower that has landed on its base, but is still com
 
   scene.prod(0, :left, :wallop)
   run_until(edit scene, 10, has_ended)
-  scene.is_porter_frozen = is_frozen
+  scene.set_porter_frozen(is_frozen)
   expect scene.count(:grounded) == 11 and not scene.can_load_again()
   expect_again(edit scene, loads)
 }
@@ -232,6 +232,6 @@ test "any tower comes back whole, however its errand went" (
   run(edit scene, 0.7)
   if not is_cleared { run_until(edit scene, 120, has_ended) }
   if is_cleared or scene.count(:stacked) > 0 { scene.clear() }
-  scene.is_porter_frozen = is_frozen
+  scene.set_porter_frozen(is_frozen)
   expect_again(edit scene, tower)
 }

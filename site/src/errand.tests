@@ -93,7 +93,7 @@ test "he hasn't arrived if he's passing the cart, or has stopped short of it" {
 
 test "frozen, he's too late after exactly 60 seconds, and then stays where he began" {
   var scene = settled(three_bread)
-  scene.is_porter_frozen = true
+  scene.set_porter_frozen(true)
   scene.send(:breeze)
   expect scene.errand?.seconds_left() == 60
   for _ in 1..60 * 240 { scene.advance() }
@@ -102,7 +102,7 @@ test "frozen, he's too late after exactly 60 seconds, and then stays where he be
   scene.advance()
   expect scene.outcome?.ending == Ending.too_late and scene.errand is none
   expect scene.count(:stacked) == 3
-  scene.is_porter_frozen = false
+  scene.set_porter_frozen(false)
   run(edit scene, 25.0)
   expect scene.porter.x.abs() < 1.0
 }
@@ -110,17 +110,17 @@ test "frozen, he's too late after exactly 60 seconds, and then stays where he be
 test "he goes on to the cart after being frozen halfway" {
   var scene = sent(three_bread)
   run_until(edit scene, 30, now => now.porter.x >= 5.0)
-  scene.is_porter_frozen = true
+  scene.set_porter_frozen(true)
   run(edit scene, 5.0)
   expect scene.porter.speed.abs() < 0.02 and scene.porter.x < 7.0
-  scene.is_porter_frozen = false
+  scene.set_porter_frozen(false)
   run_until(edit scene, 30, has_arrived)
 }
 
 test "an errand ends once the last basket is down, and he stays by the spill" {
   var scene = sent(opening_loads)
   run(edit scene, 2.0)
-  scene.is_porter_frozen = true
+  scene.set_porter_frozen(true)
   run_until(edit scene, 1, now => now.porter.speed < 0.1)
   while not has_ended(scene) {
     expect scene.count(:grounded) < 7
@@ -267,11 +267,11 @@ test "past any pile on the road, he sells just those of his own that he gets to 
 test "once he has arrived, the selling goes on past 60 seconds, and while he's frozen" {
   var scene = sent(opening_loads)
   run_until(edit scene, 30, now => now.porter.x > 8.0)
-  scene.is_porter_frozen = true
+  scene.set_porter_frozen(true)
   run_until(edit scene, 60, now => now.errand?.seconds_left() == 4)
-  scene.is_porter_frozen = false
+  scene.set_porter_frozen(false)
   run_until(edit scene, 4, now => now.porter.x > 8.6)
-  scene.is_porter_frozen = true
+  scene.set_porter_frozen(true)
   expect outcome_of(edit scene).errand.sold.size == 7
 }
 
@@ -286,12 +286,12 @@ test "the rope waits while he's driven from the cart, and goes on when he's back
   }
 
   scene.let_go()
-  scene.is_porter_frozen = true
+  scene.set_porter_frozen(true)
   run(edit scene, 5.0)
   left = scene.count(:stacked)
   run(edit scene, 60.0)
   expect scene.count(:stacked) == left > 0 and scene.count(:held) == 0
-  scene.is_porter_frozen = false
+  scene.set_porter_frozen(false)
   expect outcome_of(edit scene).ending == :delivered
 }
 

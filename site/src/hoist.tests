@@ -25,11 +25,11 @@ test "a new basket is held, then falls, and then is stacked" {
 
 test "a wreck is put back together, even if that's asked for twice" {
   var scene = settled(mixed_loads)
-  scene.is_porter_frozen = true
+  scene.set_porter_frozen(true)
   scene.prod(each(3..8), :right, :wallop)
   run(edit scene, 8.0)
   expect scene.count(:grounded) > 5
-  scene.is_porter_frozen = false
+  scene.set_porter_frozen(false)
   scene.restack()
   first_orders = copy scene.hoist.orders
   scene.restack()

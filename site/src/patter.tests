@@ -24,7 +24,7 @@ test "each wobble that he saves counts once, and a spill starts the count again"
   expect listen(edit patter, edit scene, 8) == ["Whoa!", "Ha! Not a crumb."]
   expect patter.saves == 1
 
-  scene.is_porter_frozen = true
+  scene.set_porter_frozen(true)
   scene.prod(3, :left, :wallop)
   expect listen(edit patter, edit scene, 8) == ["I can't move!", "Not the melons!"]
   expect patter.saves == 0
@@ -71,7 +71,7 @@ test "after a spill he can save again from the next prod, load, pick-up, Restack
 
 test "a basket that he drops onto one that's in the hand is still his to lament" {
   var patter = Patter(), scene = settled([:bread, :feathers])
-  scene.is_porter_frozen = true
+  scene.set_porter_frozen(true)
   expect scene.pick_up_new(:melons, vec2(0.5, 1.76))
   _ = listen(edit patter, edit scene, 1)
   scene.prod(1, :right, :wallop)

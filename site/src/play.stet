@@ -66,7 +66,7 @@ pub fn click_load(load: Load, event: PointerEvent) {
 
 pub fn restack() { @scene.restack() }
 pub fn toggle_slow_motion() { @is_slow = not @is_slow }
-pub fn toggle_freeze() { @scene.is_porter_frozen = not @scene.is_porter_frozen }
+pub fn toggle_freeze() { @scene.set_porter_frozen(not @scene.is_porter_frozen) }
 pub fn shift_aim(change: Int) { @chosen_level = max(@aimed_level + change, 0) }
 pub fn choose_strength(choice: Strength) { @strength = choice }
 

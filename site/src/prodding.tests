@@ -2,7 +2,7 @@ import ./helpers { run }
 
 test "a finger that's just under an overhang, and not touching it, holds nothing" {
   var yard = Yard([])
-  yard.is_porter_frozen = true
+  yard.set_porter_frozen(true)
 
   // The melons on top keep the feathers from going over the edge.
   for level, (load, x) in [(Load.melons, -0.1), (Load.feathers, 0.18), (Load.melons, 0.04)] {

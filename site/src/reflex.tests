@@ -8,7 +8,7 @@ import ./yard { Yard }
 test "the porter saves a tower that falls if he stands still" {
   (direction, is_frozen) = (each(Direction.all), each(false, true))
   var yard = settled(mixed_loads[..7])
-  yard.is_porter_frozen = is_frozen
+  yard.set_porter_frozen(is_frozen)
   yard.prod(3, direction, :shove)
   run(edit yard, 6.0)
   expect (yard.count(:stacked) == 7) == not is_frozen

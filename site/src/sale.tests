@@ -53,7 +53,7 @@ test "through any mischief at the cart, each coin is for the top basket, which t
   }
 
   yard.let_go()
-  yard.is_porter_frozen = false
+  yard.set_porter_frozen(false)
   for _ in 0..120 * 240 {
     if yard.is_on_errand() { audit_trade(edit yard) }
   }

@@ -10,7 +10,7 @@ test "as any tower topples, no joint's line cuts a centimeter into the bodies on
 ) {
   set_time_limit(180s)
   var scene = Yard(loads)
-  scene.is_porter_frozen = is_frozen
+  scene.set_porter_frozen(is_frozen)
   scene.prod(level % 6, direction, :wallop)
   for _ in 0..40 {
     run(edit scene, 0.04)

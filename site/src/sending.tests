@@ -2,7 +2,7 @@ import ./helpers { run, settled }
 
 test "a gust gives each basket the same momentum and no spin, wherever it is, and gives him none" {
   var yard = settled([:bread])
-  yard.is_porter_frozen = true
+  yard.set_porter_frozen(true)
   yard.send(:gale)
   run(edit yard, 2.5)
   for at, load in Load.all { _ = yard.add(Basket(load, vec2(20.0 * F64(at + 1), 50.0))) }

@@ -149,7 +149,7 @@ fn commit(edit yard: Yard, mischief: Mischief) {
       yard.guide_finger(somewhere(yard, 0, y), somewhere(yard, x, y), :left, strength)
     :let_go => yard.let_go()
     :restack => yard.restack()
-    :freeze => yard.is_porter_frozen = not yard.is_porter_frozen
+    :freeze => yard.set_porter_frozen(not yard.is_porter_frozen)
   }
 }
 
@@ -248,7 +248,7 @@ test "he goes after a top basket that's tipping, though the tower as a whole lea
 test "no basket in a wreck is left falling, even if it's wedged between others" {
   variation = each(0..66)
   var yard = settled(mixed_loads)
-  yard.is_porter_frozen = variation % 2 == 0
+  yard.set_porter_frozen(variation % 2 == 0)
   yard.prod(variation % 11, :right, :wallop)
   run(edit yard, 0.3 + F64(variation) / 900.0)
   yard.prod(variation % 7, :left, :wallop)
