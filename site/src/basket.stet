@@ -40,6 +40,8 @@ pub data Basket {
   body: Body,
   footing: Footing = Footing { on: :air, level: 0 },
   seat: Seat = Seat {},
+  // The yard gives each basket its own, which outlasts any sale, as an id doesn't (see sale.stet).
+  serial: Int = 0,
 }
 
 pub fn Basket.new(load: Load, position: Vector) -> Basket {

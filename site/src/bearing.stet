@@ -35,26 +35,6 @@ pub fn line_up(head: Body, fingertip: Body?, baskets: [Basket]) -> List<Body> {
   bodies
 }
 
-// The contacts that are left when basket `id` is taken out of the line, and those after it move up.
-pub fn without_basket(contacts: [Contact], id: Size) -> List<Contact> {
-  gone = first_basket_index + id
-  contacts.filter_map(contact => {
-    if contact.first == gone or contact.second == gone {
-      none
-    } else {
-      Contact {
-        ..contact,
-        first: moved_up(contact.first, gone),
-        second: moved_up(contact.second, gone),
-      }
-    }
-  })
-}
-
-fn moved_up(index: Size, gone: Int) -> Size {
-  if index > gone { index - 1 } else { index }
-}
-
 // This is in newtons.
 pub fn weight_on_head(contacts: [Contact]) -> F64 {
   contacts.sum(contact => if contact.first == head_index { contact.lift() } else { 0.0 })

@@ -1,6 +1,6 @@
 // One trip to the cart: its weather, its clock, what was sold, and how it ended.
 import vectors { vec2 }
-import ./basket { Load }
+import ./basket { Basket, Load }
 import ./body { Vector }
 import ./finger { Direction }
 import ./physics { ticks_a_second }
@@ -42,8 +42,8 @@ pub data Errand {
   cart: F64,
   // The loads that were stacked when he set off, from the bottom up.
   cargo: List<Load>,
-  // The ids of those baskets, until each is sold. No other can be.
-  unsold: List<Size> = [],
+  // The serials of those baskets, until each is sold. No other can be.
+  unsold: List<Int> = [],
   // The time that he has spent on the road. It stops when he arrives.
   ticks: Size = 0,
   has_arrived: Bool = false,
@@ -56,23 +56,23 @@ pub fn Errand.new(
   weather: Weather,
   man: Porter,
   take cargo: List<Load>,
-  take ids: List<Size>,
+  take serials: List<Int>,
 ) -> Errand {
-  Errand { weather, cart: man.x + road_length, cargo, unsold: ids }
+  Errand { weather, cart: man.x + road_length, cargo, unsold: serials }
 }
 
-// The basket leaves the yard, so the id of each later one goes down by one.
-pub fn Errand.sell(edit self, id: Size, load: Load) {
-  proved require @unsold.has(id)
+pub fn Errand.may_sell(self, one: Basket) -> Bool { @unsold.has(one.serial) }
+
+pub fn Errand.sell(edit self, one: Basket) {
+  proved require @unsold.has(one.serial)
   claim identical(self, Errand { ..old self, sold: @sold, unsold: @unsold })
-  claim @sold == old @sold + [load] and @unsold.size < old @unsold.size
-  claim every other in 0..11 {
-    @unsold.has(other) == (old @unsold).has(if other < id { other } else { other + 1 })
+  claim @sold == old @sold + [one.load] and @unsold.size < old @unsold.size
+  claim every serial: Int {
+    @unsold.has(serial) == ((old @unsold).has(serial) and serial != one.serial)
   }
 
-  @sold.push(load)
-  @unsold =
-    @unsold.filter(other => other != id).map(other => if other > id { other - 1 } else { other })
+  @sold.push(one.load)
+  @unsold = @unsold.filter(serial => serial != one.serial)
 }
 
 pub fn Errand.seconds_left(self) -> Int { (time_allowed - @ticks).ceil_div(ticks_a_second) }

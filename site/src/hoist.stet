@@ -153,7 +153,7 @@ fn beside(head: Body) -> Vector { head.position + vec2(1.0, 0.0) }
 fn Yard.unload(edit self, id: Size, trip: Errand) {
   proved require @hoist.slung == id
 
-  is_his = trip.unsold.has(id)
+  is_his = trip.may_sell(@baskets[id])
   rest = if is_his { trip.bed() } else { @free_roadside(trip) }
   if not is_his and @may_unhook(id, rest) {
     @unhook(id)

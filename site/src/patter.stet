@@ -59,7 +59,7 @@ pub type Patter {
   is_verdict: Bool = false,
   // What he makes of the last errand, until he has the breath to say so.
   unspoken_verdict: Text? = none,
-  // The baskets that he's answerable for: they've been stacked, and nobody has lifted them off.
+  // The serials of the baskets that he's answerable for, which were stacked and not lifted off.
   entrusted: Set<Int> = Set(),
   is_wobbling: Bool = false,
   // Whether he has spilled anything in this wobble, and whether he has since he was last provoked.
@@ -109,8 +109,8 @@ fn Patter.catch_up(edit self) {
 
 // This has to be called after every tick, since a basket may be on his tower for only one.
 pub fn Patter.follow(edit self, scene: Yard, weakest: Joint?, seconds: F64) {
-  claim every id in 0..scene.baskets.size {
-    @entrusted.has(id) == stays_his((old self).answers_for(scene, id), scene, id)
+  claim every id, one in scene.baskets {
+    @entrusted.has(one.serial) == stays_his((old self).answers_for(scene, id), scene, id)
   }
 
   // A spill ends his run of saves and earns none, and nothing else costs him one.
@@ -144,7 +144,7 @@ spec fn Patter.answers_for(self, scene: Yard, id: Int) -> Bool {
   is_picked_up = scene.hand is some(hold)
     and @seen.in_hand != hold.id
     and places.bears_on(basket.footings_of(scene.baskets), id, hold.id)
-  @entrusted.has(id) and not is_picked_up
+  @entrusted.has(scene.baskets[id].serial) and not is_picked_up
 }
 
 // A wobble isn't over while anything is falling, or one of his own rides on the person's finger.
@@ -153,8 +153,8 @@ fn Patter.has_any_adrift(self, scene: Yard) -> Bool {
 }
 
 fn Patter.mind_meddling(edit self, scene: Yard) {
-  claim every id in 0..scene.baskets.size {
-    @entrusted.has(id) == (old self).answers_for(scene, id)
+  claim every id, one in scene.baskets {
+    @entrusted.has(one.serial) == (old self).answers_for(scene, id)
   }
 
   claim @saves == old @saves and @seen == Seen(scene)
@@ -165,7 +165,7 @@ fn Patter.mind_meddling(edit self, scene: Yard) {
   // He's let off just the pile that's picked up. A basket that falls onto it later is still his.
   if scene.hand is some(hold) and @seen.in_hand != hold.id {
     pile = joints.resting_on(scene.baskets, hold.id)
-    @entrusted.retain(id => not pile.any(lifted => lifted == id))
+    @entrusted.retain(serial => not pile.any(id => scene.baskets[id].serial == serial))
   }
 
   @seen = Seen(scene)
@@ -177,8 +177,8 @@ fn Patter.is_provoked(self, scene: Yard) -> Bool {
 }
 
 fn Patter.mind_baskets(edit self, scene: Yard) {
-  claim every id in 0..scene.baskets.size {
-    @entrusted.has(id) == stays_his((old @entrusted).has(id), scene, id)
+  claim every id, one in scene.baskets {
+    @entrusted.has(one.serial) == stays_his((old @entrusted).has(one.serial), scene, id)
   }
 
   claim @seen == old @seen
@@ -189,12 +189,12 @@ fn Patter.mind_baskets(edit self, scene: Yard) {
   }
 
   for id, place in scene.places() {
-    invariant every at in 0..scene.baskets.size {
-      @entrusted.has(at)
+    invariant every at, one in scene.baskets {
+      @entrusted.has(one.serial)
         == if at < id {
-          stays_his((old @entrusted).has(at), scene, at)
+          stays_his((old @entrusted).has(one.serial), scene, at)
         } else {
-          (old @entrusted).has(at)
+          (old @entrusted).has(one.serial)
         }
     }
 
@@ -204,13 +204,14 @@ fn Patter.mind_baskets(edit self, scene: Yard) {
       (@saves, @is_disgraced) == old (@saves, @is_disgraced)
     }
 
-    if place == :stacked and not @entrusted.has(id) {
-      @entrusted.add(id)
+    serial = scene.baskets[id].serial
+    if place == :stacked and not @entrusted.has(serial) {
+      @entrusted.add(serial)
       if scene.count(:stacked) == yard.most_baskets { @say("Eleven baskets high!") }
     }
 
-    if place == :grounded and @entrusted.has(id) { @spill(scene.baskets[id].load) }
-    if place == :grounded or scene.hoist.slung == id { @entrusted.swap_remove(id) }
+    if place == :grounded and @entrusted.has(serial) { @spill(scene.baskets[id].load) }
+    if place == :grounded or scene.hoist.slung == id { @entrusted.swap_remove(serial) }
   }
 }
 
@@ -222,25 +223,15 @@ spec fn stays_his(was_his: Bool, scene: Yard, id: Int) -> Bool {
 
 // One of the first `count` baskets is his, and is on the ground.
 spec fn Patter.has_dropped(self, scene: Yard, count: Int) -> Bool {
-  any id in 0..count { scene.places()[id] == :grounded and @entrusted.has(id) }
+  any id in 0..count {
+    scene.places()[id] == :grounded and @entrusted.has(scene.baskets[id].serial)
+  }
 }
 
 // Of the baskets that come down together, he laments only the first.
 fn Patter.spill(edit self, load: Load) {
   if not (@has_spilled and @is_disgraced) { @unlamented = load }
   (@saves, @is_wobbling, @has_spilled, @is_disgraced) = (0, true, true, true)
-}
-
-// The ids of later baskets go down by one when this one is sold.
-pub fn Patter.forget(edit self, sold: Size) {
-  var kept = Set<Int>()
-  for id in @entrusted {
-    if id != sold {
-      kept.add(if id > sold { id - 1 } else { id })
-    }
-  }
-
-  @entrusted = kept
 }
 
 fn Patter.settle(edit self, deserves_credit: Bool) {

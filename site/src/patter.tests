@@ -2,7 +2,7 @@ import vectors { vec2 }
 import ./errand { Ending, Errand }
 import ./finger { Direction, Strength }
 import ./helpers {
-  mixed_loads, opening_loads, rocking_tower, run, run_until, settled, shoved_six_times,
+  mixed_loads, opening_loads, pile_up, rocking_tower, run, run_until, settled, shoved_six_times,
 }
 
 // Returns what he says in that time.
@@ -216,7 +216,6 @@ test "a basket that was already on the ground is no spill when a sale changes it
   run(edit scene, 1.0)
   scene.send(:breeze)
   while scene.is_on_errand() {
-    if scene.next_sale() is some(sold) { patter.forget(sold) }
     scene.advance()
     patter.follow(scene, joints.weakest(scene.baskets), 1.0 / 240.0)
     expect not patter.has_spilled
@@ -224,9 +223,30 @@ test "a basket that was already on the ground is no spill when a sale changes it
 }
 
 test "he stays answerable for the other baskets when one is sold" {
-  var patter = Patter { entrusted: Set.of([0, 2, 4]) }
-  patter.forget(2)
-  expect patter.entrusted == Set.of([0, 3])
+  var patter = Patter(), scene = Yard([])
+
+  // The feathers go on top. Before and after them come one that he carries and one that he doesn't.
+  scene.order(:melons)
+  run(edit scene, 2.0)
+  expect pile_up(edit scene, [:bread], -2.0)
+  expect scene.pick_up_new(:feathers, vec2(-3.0, 3.0))
+  expect pile_up(edit scene, [:bread], -4.0)
+  scene.pick_up(2)
+  scene.order(:melons)
+  run(edit scene, 2.0)
+  scene.move_hand(vec2(0.0, 2.32))
+  run(edit scene, 2.0)
+  scene.let_go()
+  run(edit scene, 2.0)
+  expect scene.tower() == [0, 4, 2]
+  scene.send(:breeze)
+  while scene.baskets.size == 5 {
+    scene.advance()
+    patter.follow(scene, joints.weakest(scene.baskets), 1.0 / 240.0)
+  }
+
+  expect scene.tower() == [0, 3]
+  expect patter.entrusted == Set.of([scene.baskets[0].serial, scene.baskets[3].serial])
 }
 
 fn outcome(ending: Ending, sold: Size) -> Outcome {

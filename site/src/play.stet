@@ -177,15 +177,10 @@ task animate {
 }
 
 fn advance(ticks: Int) {
-  var before = copy @scene.baskets
+  before = copy @scene.baskets
   (watched, was_on_errand) = (@weakest, @scene.is_on_errand())
   if edit @press is some(press) { press.act(edit @scene, @lens, @strength) }
   for _ in 0..ticks {
-    if @scene.next_sale() is some(sold) {
-      _ = before.remove(sold)
-      @talk.forget(sold)
-    }
-
     @scene.advance()
     @limbs.follow(@scene.porter, watched, tick)
     @talk.follow(@scene, watched, tick)

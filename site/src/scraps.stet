@@ -24,10 +24,11 @@ pub data Litter { scraps: List<Scrap> = [], made: Int = 0 }
 
 pub fn knocks_between(before: [Basket], after: [Basket]) -> List<Knock> {
   var knocks = List<Knock>()
-  for id in 0..min(before.size, after.size) {
-    speed = (after[id].body.velocity - before[id].body.velocity).length()
-    if speed > softest_knock and after[id].footing.on is not :air | :grip {
-      knocks.push(Knock { load: after[id].load, position: after[id].body.position, speed })
+  for one in after {
+    was = before.first_where(other => other.serial == one.serial) else continue
+    speed = (one.body.velocity - was.body.velocity).length()
+    if speed > softest_knock and one.footing.on is not :air | :grip {
+      knocks.push(Knock { load: one.load, position: one.body.position, speed })
     }
   }
 

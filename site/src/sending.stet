@@ -15,7 +15,7 @@ pub fn Yard.send(edit self, weather: Weather) {
       weather,
       cart: @porter.x + 10.0,
       cargo: @tower_loads(),
-      unsold: @tower(),
+      unsold: @tower_serials(),
     }))
   } else {
     identical(self, old self)
@@ -24,7 +24,7 @@ pub fn Yard.send(edit self, weather: Weather) {
   if not @can_send() { return }
   proof if @hand is some(hold) { each_place_is_earned(self, hold.id) }
   proof if @hoist.slung is some(id) { each_place_is_earned(self, id) }
-  trip = Errand(weather, @porter, @tower_loads(), @tower())
+  trip = Errand(weather, @porter, @tower_loads(), @tower_serials())
   @porter.set_off_for(trip.cart)
   (@errand, @outcome) = (trip, none)
 }

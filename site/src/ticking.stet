@@ -2,10 +2,11 @@
 part of yard
 
 pub fn Yard.advance(edit self) {
-  // A tick begins with any sale. After that no basket vanishes, changes its load or is paid for.
+  // A tick begins with any sale. After that no basket vanishes, becomes another or is paid for.
   spec start = after_sale(old self)
   claim @baskets.size >= start.baskets.size
   claim every id, one in start.baskets { @baskets[id].load == one.load }
+  claim every id, one in start.baskets { @baskets[id].serial == one.serial }
   claim @sales() == start.sales()
 
   claim if start.errand is some(trip) {

@@ -31,10 +31,18 @@ pub type Yard {
   pub readonly provocations: Int = 0,
   pub readonly is_porter_frozen: Bool = false,
   contacts: List<Contact> = [],
+  next_serial: Int = 0,
 }
   claim @baskets.size <= 11
   // There's room for every new basket that's on order, so the limit never cuts a tower short.
   claim @baskets.size + @hoist.fresh_orders() <= 11
+  // No two baskets have the same serial, and none ever gets another.
+  claim every id, one in @baskets {
+    one.serial < @next_serial and every earlier in 0..id { @baskets[earlier].serial < one.serial }
+  }
+  claim every method except [advance, sell, clear] {
+    every id, one in old @baskets { @baskets.get(id)?.serial == one.serial }
+  }
   // The hand and the rope never both have the same basket.
   claim if @hand is some(hold) { hold.id < @baskets.size and @hoist.slung != hold.id }
   // Every basket is solid, apart from the one on the rope.
@@ -87,13 +95,14 @@ pub fn Yard.new(loads: [Load]) -> Yard {
 }
 
 // Returns the new basket's id, or none if there are too many.
-fn Yard.add(edit self, take new: Basket) -> Size? {
+fn Yard.add(edit self, new: Basket) -> Size? {
   proved require new.body.is_solid and new.footing.on == :air and new.is_true_to_load()
   proved require @room() > 0 or @hoist.orders.is_empty()
   claim (result is none) == (old @baskets.size == 11)
 
   if @baskets.size >= most_baskets { return none }
-  @baskets.push(new)
+  @baskets.push(Basket { ..new, serial: @next_serial })
+  @next_serial += 1
   @baskets.size - 1
 }
 
@@ -152,6 +161,13 @@ pub fn Yard.tower_loads(self) -> List<Load> {
   @tower().map(id => @baskets[id].load)
 }
 
+fn Yard.tower_serials(self) -> List<Int> {
+  claim result.size == @count(:stacked)
+  claim every level, id in @tower() { result[level] == @baskets[id].serial }
+
+  @tower().map(id => @baskets[id].serial)
+}
+
 // How many more baskets can be loaded, allowing for those that are on order.
 pub fn Yard.room(self) -> Int { most_baskets - @baskets.size - @hoist.fresh_orders() }
 
@@ -175,7 +191,12 @@ pub fn Yard.clear(edit self) {
   }
 
   @end_errand(:called_off)
-  self = Yard { porter: @porter, outcome: @outcome, is_porter_frozen: @is_porter_frozen }
+  self = Yard {
+    porter: @porter,
+    outcome: @outcome,
+    is_porter_frozen: @is_porter_frozen,
+    next_serial: @next_serial,
+  }
 }
 
 // The nearest basket, if it's within `reach` of the point. One that's on the rope doesn't count.
