@@ -2,7 +2,10 @@ import vectors { vec2 }
 import ./basket { Load }
 import ./body { Body, Vector }
 import ./errand { Weather }
+import ./joints
+import ./patter { Patter }
 import ./physics
+import ./saves { Saves }
 import ./yard { Yard }
 
 pub const mixed_loads: List<Load> = [
@@ -73,6 +76,27 @@ pub fn rocking_tower() -> Yard {
   expect scene.pick_up_new(:bread, vec2(scene.porter.x + 0.23, 2.91))
   scene.let_go()
   scene
+}
+
+// The porter's count of saves and his talk, joined as the page joins them.
+pub data Mind { saves: Saves = Saves(), patter: Patter = Patter() }
+
+pub fn Mind.follow(edit self, scene: Yard, seconds: F64) {
+  news = @saves.follow(scene, joints.weakest(scene.baskets), seconds)
+  @patter.follow(scene, news, seconds)
+}
+
+// Runs the yard for that many seconds, and returns what he says meanwhile.
+pub fn Mind.listen(edit self, edit scene: Yard, seconds: Int) -> List<Text> {
+  var said = List<Text>()
+  for _ in 0..seconds * 20 {
+    before = @patter.line()
+    run(edit scene, 0.05)
+    @follow(scene, 0.05)
+    if @patter.line() is some(line) and before != line { said.push(line) }
+  }
+
+  said
 }
 
 // The shortest way from one body to the other, or 0 if they overlap. This is the slow model that

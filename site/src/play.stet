@@ -11,6 +11,7 @@ import ./joints
 import ./patter { Patter }
 import ./physics { tick }
 import ./records
+import ./saves { Saves }
 import ./scraps { Litter, knocks_between }
 import ./seam { Seam }
 import ./sound
@@ -24,6 +25,7 @@ const key_step = 0.04
 pub var scene = Yard(first_loads)
 pub var lens = Camera { width: 1280.0, height: 800.0, ceiling: ceiling_for(first_loads.size) }
 pub var limbs = Figure()
+pub var streak = Saves()
 pub var talk = Patter()
 pub var litter = Litter {}
 pub var strength = Strength.shove
@@ -85,7 +87,7 @@ pub fn clear() {
   was_on_errand = @scene.is_on_errand()
   cancel_press()
   @scene.clear()
-  @talk = Patter.after_clearing()
+  (@streak, @talk) = (Saves(), Patter.after_clearing())
   if was_on_errand { mind_outcome() }
 }
 
@@ -183,7 +185,8 @@ fn advance(ticks: Int) {
   for _ in 0..ticks {
     @scene.advance()
     @limbs.follow(@scene.porter, watched, tick)
-    @talk.follow(@scene, watched, tick)
+    news = @streak.follow(@scene, watched, tick)
+    @talk.follow(@scene, news, tick)
   }
 
   seconds = F64(ticks) * tick

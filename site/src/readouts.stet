@@ -69,7 +69,7 @@ pub view Panel() {
         reading="{@man.speed.abs().to_fixed(1)} m/s"
       />
     </dl>
-    <p class="saves">"{play.talk.saves.with_noun("save", "saves")} in a row"</p>
+    <p class="saves">"{play.streak.count.with_noun("save", "saves")} in a row"</p>
   </aside>
 }
 
