@@ -1,16 +1,45 @@
 # Eleven Baskets High
 
-A porter carries up to eleven loose baskets on his head. Prod them, and he leans, bends his knees
-and runs to keep them there. None of it is scripted: the baskets are rigid bodies that slide and
-rock, and he really can lose them.
+This is a desk toy for people who can't resist nudging a stack. A porter carries up to eleven loose
+baskets on his head. You prod them, and he leans, bends his knees and runs to keep them there. None
+of it is scripted, so he really can lose them. You can also send him through the wind to sell his
+tower at a cart.
 
-It's a web page of HTML and SVG, written in Stet. Stet's pages are experimental.
+## Your first game
 
-    stet run --watch    # serves the page, with Node 22.15 or later
-    stet test           # some of the tests need Chromium
-    stet prove
+It's a web page of HTML and SVG, written in Stet, whose pages are experimental. To run it, you need
+Stet and Node 22.15 or later.
 
-## Using it
+1. Run `stet run` in this folder, and open http://127.0.0.1:8080. The porter stands under seven
+   baskets, and says "Go on. Give it a prod."
+2. Press the right arrow key once. A finger shoves the tower, and he cries "Whoa!" and runs to get
+   under it.
+3. Wait about three seconds. He says "Ha! Not a crumb.", and the page shows "1 save in a row".
+4. Press the Send button, and touch nothing else. He carries the tower through a Breeze to a cart,
+   where a rope takes the baskets off one at a time.
+5. Wait about 25 seconds. The page shows "Delivered: 7 of 7 sold", "14 coins" and "New best!", and
+   he says "My best day yet!"
+
+## What's proved, and what's only tested
+
+The proofs are about the simulated yard, and they hold whatever you do in it.
+
+- Every basket is in exactly one place: stacked, held, falling or grounded.
+- Unless you freeze him, the porter answers the joint that's judged nearest to tipping, from all the
+  weight above it.
+- He moves the baskets only through contact, and nothing glues them together.
+- He never runs for more than 15 seconds on end.
+- A spill ends his run of saves, and nothing else but Clear does.
+- He's paid only for baskets that he set off with, and only once for each.
+- Same again orders the whole of the last errand's tower, or nothing.
+- Recording an errand never lowers a best.
+
+The rest is only tested. That includes the page itself, finding where things touch, and how true to
+life the physics is. It's also only tested that his moves do save towers, that the rope brings
+what's ordered, that he says the right thing, and that the bests are stored.
+[The rules](#the-rules) say just where each proof stops.
+
+## More to try
 
 - **Prod.** Tap one side of a basket, or press in the air and drag your finger into the tower. He
   usually saves a nudge or a shove, and a wallop is anyone's guess. The arrow keys aim and prod too.
@@ -26,16 +55,24 @@ It's a web page of HTML and SVG, written in Stet. Stet's pages are experimental.
 - **Find.** A marker at the window's edge gives the distance to a cart that's out of view, to the
   nearest meter. Another counts the grounded baskets that lie out of view that way.
 
-## Limits
+## Known limits
 
-- The page fits any window of at least 320×450, or at least 568×320, with text of the normal size.
-  That's only tested, at 68 sizes, with a touch screen and without.
-- A tall pile right beside him can keep the rope waiting, even at Restack, until it's prodded over
-  or cleared.
-- Clicking a load lets go of what the keys carry.
-- He may go on rocking gently under an overhang.
-
-REVIEWS.md has the reviews' other findings, which the owner has let stand.
+- **Small windows.** The page fits any window of at least 320×450, or at least 568×320, with text of
+  the normal size. That's only tested, at 68 sizes, with a touch screen and without.
+- **A false "Tipping!"** Melons that bridge two baskets of feathers can read "Tipping!" while they
+  stand still, since their weight is counted on just one of those.
+- **An overhang can make him late.** With an off-center tower he can stop a meter or more short of
+  home, or creep so slowly on an errand that he's too late.
+- **He may never be still.** He may go on rocking gently under an overhang.
+- **The rope can be kept waiting.** A tall pile right beside him can block it, even at Restack,
+  until that's prodded over or cleared.
+- **A click drops what the keys carry.** Clicking Bread, Melons or Feathers lets go of it, though
+  pressing B, M or F doesn't.
+- **An errand can end mid-topple.** A toppling pile counts as grounded, so he may still catch a
+  basket once the errand has ended.
+- **The last sale never shows in the cart.** The cart goes as soon as that's made.
+- **Two tabs can lose a best.** If they save within a few milliseconds of each other, one's best can
+  be missing from the storage until that tab's next errand ends.
 
 ## The rules
 
@@ -69,8 +106,7 @@ Clear.
 
 **The porter answers the joint that's nearest to tipping, judged from all the weight above it.**
 That's the joint whose weight could lean the fewest degrees more, allowing for its swing. A basket
-that lies across two others counts wholly on the one that's under its middle. That's a known
-limit: melons that bridge two baskets of feathers can read "Tipping!" while they stand still.
+that lies across two others counts wholly on the one that's under its middle.
 
 - Proved: there's a joint under every stacked basket and no other, where that basket touches its
   support. It's judged by the formulas in tipping.stet, from the weight, position, speed and spin of
@@ -98,8 +134,7 @@ On an errand, though, the cart is his home wherever he pulls up.
 
 - Proved: off an errand, home moves then and only then, to where he is, and Clear doesn't move it.
   All through an errand it's the cart, and as that ends it's where he is.
-- Only tested: that he strolls home and stays there. With an off-center tower he can stop a meter
-  or more short of home, or creep so slowly on an errand that he's too late.
+- Only tested: that he strolls home and stays there, under a straight tower.
 
 **He influences the baskets only through contact, and they rest by friction alone.**
 
@@ -139,9 +174,9 @@ the wobble that he spilled in. Same again counts as loading, and a drag is one p
 
 - Proved: a basket is his from when it's stacked until it's grounded, taken by the rope, or in the
   pile that you pick up. If one of his is grounded, his saves are 0, and they stay so until he's
-  provoked. Nothing else but Clear lowers them.
-- Only tested: which of your doings provoke him, his lament, when a wobble earns a save, and that
-  he keeps track of his baskets through a sale.
+  provoked. Nothing else but Clear lowers them. He knows each basket by a number that no other has,
+  and that no sale changes.
+- Only tested: which of your doings provoke him, his lament, and when a wobble earns a save.
 
 ### Errands
 
@@ -161,20 +196,16 @@ don't push him, and there are none once he has arrived. Leaves blow from a secon
   There's none at any other time, and it has no part in how he moves, except through the baskets.
 - Only tested: the leaves, and which towers come through.
 
-**Every coin is for a basket that the rope took from his tower at the cart, and none is paid for
-twice.** He has arrived once he's within 1.5 m of the cart and under 0.1 m/s. The rope then takes
-the stacked baskets one at a time, from the top. Each of his own is held until it reaches the cart,
-and is then sold and leaves the yard. Melons earn 1 coin, bread 2 and feathers 3. Apart from Clear,
-only a sale removes a basket. What's sold lies heaped in the cart, which goes before the last sale
-can show.
+**Every coin is for a basket that he set off with, which the rope took from his tower at the cart,
+and none is paid for twice.** He has arrived once he's within 1.5 m of the cart and under 0.1 m/s.
+The rope then takes the stacked baskets one at a time, from the top, even if they're overturned. It
+waits while he's over 1.5 m from the cart, however long that takes. The clock has stopped by then,
+so if you freeze him out there, the errand lasts until you unfreeze him or press Clear.
 
-**An errand sells only baskets that he set off with, so never more than that many.** One that he
-drops and catches is still his. The rope sets any other on the ground behind the cart, and it earns
-nothing. If he's left with no basket and has sold none of his own, the ending is "All spilled".
-
-**The rope waits while he's over 1.5 m from the cart, however long that takes.** The clock has
-stopped by then, so if you freeze him out there, the errand lasts until you unfreeze him or press
-Clear. **An overturned basket on his tower is sold** like any other.
+Each of his own baskets, including one that he dropped and caught, is held until it reaches the
+cart. It's then sold, leaves the yard and lies heaped in the cart. Melons earn 1 coin, bread 2 and
+feathers 3. The rope sets any other basket on the ground behind the cart, and it earns nothing.
+Apart from Clear, only a sale removes a basket.
 
 - Proved: he arrives at that distance and speed, and not before. On an errand, the rope takes only
   the highest stacked basket, and only after he has arrived and while he's within 1.5 m of the cart.
@@ -187,11 +218,11 @@ Clear. **An overturned basket on his tower is sold** like any other.
 
 **An errand ends when no basket is stacked, held or falling, at Clear, or if he hasn't arrived 60
 seconds after Send.** It earns just what was sold, so a basket that's still on the rope at Clear
-earns nothing. The cart goes, and his home is where he is. How it ended shows until the next Send,
-even through Clear, and he remarks on it.
+earns nothing. If he's left with no basket and has sold none of his own, the ending is "All
+spilled". The cart goes, and his home is where he is. How it ended shows until the next Send, even
+through Clear, and he remarks on it.
 
-- Proved: it ends then and only then, with what was sold, and nothing is added afterward. Since a
-  toppling pile counts as grounded, he may still catch a basket once it has ended.
+- Proved: it ends then and only then, with what was sold, and nothing is added afterward.
 - Only tested: which ending is reported, the seconds that are shown, and his remark. The remark
   waits if he's out of breath, and takes the place of a lament.
 
@@ -202,20 +233,16 @@ last until the page is closed, and if what's stored is unreadable, they start fr
 
 - Proved: recording an errand raises its weather's best if it beats it, and changes no other.
   Neither recording nor merging in the stored bests ever lowers one.
-- Only tested: that the page records each finished errand, and the saving and loading. Two tabs
-  that save within a few milliseconds can lose one's best from the storage, until that tab's next
-  errand ends.
+- Only tested: that the page records each finished errand, and the saving and loading.
 
 ### Same again
 
 **Left alone, Same again gives the whole tower that he last set off with, in its order, or does
 nothing.** That's the loads that were stacked at Send, from the bottom up, however the errand ended.
-The rope drops them as it drops any load, so an overhang isn't copied. Clear cancels any that
-haven't come.
-
-**It fetches grounded baskets when there's no room for new ones.** There are never over eleven, so
-the rope fetches just enough of the right loads, and the rest stay where they lie. If even that
-won't make the whole tower, Same again is disabled until you press Clear.
+They're remembered until the next errand begins, which outlasts Clear but not a reload. The rope
+drops them as it drops any load, so an overhang isn't copied, and Clear cancels any that haven't
+come. There are never over eleven baskets, so when there's no room for new ones, the rope fetches
+just enough grounded ones of the right loads. The rest stay where they lie.
 
 - Proved: what's ordered, but not what arrives. Send remembers every stacked load from the bottom
   up, and nothing else changes that. Same again orders exactly those loads in that order, or changes
@@ -224,13 +251,14 @@ won't make the whole tower, Same again is disabled until you press Clear.
 - Only tested: that the rope then brings each in turn, that each lands and stays on him, and which
   grounded baskets are chosen.
 
-**It needs an errand to have ended, none under way, a bare head, and nothing held, falling or on
-order.** The tower is remembered until the next errand begins, which outlasts Clear but not a
-reload.
+**It's enabled just when all of these hold.**
 
-**It's disabled while a pile looms over him.** That's while any basket whose middle is over 1.36 m
-up, as a pile's sixth is, stands within 4 m to either side of him or of his home. After a spill
-that's usually over in a second. If a pile is left standing, prod it over or press Clear.
+1. An errand has ended, and none is under way.
+2. His head is bare, and nothing is held, falling or on order.
+3. New baskets and grounded ones can make up the whole tower. If they can't, press Clear.
+4. No pile looms over him. One does while any basket whose middle is over 1.36 m up, as a pile's
+   sixth is, stands within 4 m to either side of him or of his home. After a spill that's usually
+   over in a second. If a pile is left standing, prod it over or press Clear.
 
 - Proved: it orders the tower whenever all those conditions hold, and never otherwise.
 - Only tested: finding the baskets that loom, and that no other can spoil the tower.
@@ -254,16 +282,24 @@ it falls.
 
 ## The code
 
+    stet run --watch    # serves the page, and rebuilds it after each change
+    stet test           # some of the tests need Chromium
+    stet prove --thorough
+
 It's all in site/src. The rules have no vars or views.
 
 | Job | Files |
 |-|-|
 | Physics | body, touch, physics |
-| The rules | places, bearing, basket, joints, reflex, porter, finger, hand, hoist, errand, again, bests, and yard, which joins them |
-| What the claims compare them with, which never runs | laws, tipping |
+| The rules | places, bearing, basket, joints, reflex, porter, finger, errand, saves, bests, and yard, which has the state of play and what's always true of it |
+| The rules that are parts of yard | hand, hoist (the rope), prodding, sending, sale, again (Same again), ticking |
+| What the claims compare the rules with, which never runs | laws, tipping, and ticking_laws, which is a part of yard |
 | Presentation | camera, gesture, figure, patter, bubble, seam, scraps, drawing |
 | State | play, commands, records, sound |
 | Views | app, stage, scenery, basket_view, porter_view, cart_view, leaves, markers, readouts, controls, errand_view, heading |
+
+A file's tests are beside it, and those of yard's parts run together. The tests share the helpers in
+helpers.tests, which run a yard, and in screen.tests, which work the page and read it back.
 
 The page uses Stet's look, icons, dialog, tooltips and shortcuts. It leaves out extra/gestures,
 which is for panning and zooming, and extra/sortable, since the baskets are moved by forces and not

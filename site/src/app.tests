@@ -1,7 +1,8 @@
 import test_tabs { BrowserTab, becomes_true, css, open_blank_tab, wait }
 import vectors { vec2 }
 import ./screen {
-  basket, drag, draw_slowly, load_afresh, news, open_page, open_slowly, press_keys, report, spot,
+  basket, bests, drag, draw_slowly, load_afresh, news, open_page, open_slowly, press_keys, report,
+  saves, spot, tally,
 }
 
 with test_tabs
@@ -23,6 +24,22 @@ test "the porter's head is drawn under the lowest basket" {
   wait(2s)
   offset = spot(tab, basket(0)) - spot(tab, ".head")
   expect offset.x.abs() < 0.3 and offset.y.is_near(13.5 + 4.0, 0.3)
+}
+
+test "README.md's first game goes as it says, for a player who's quick or slow" {
+  set_time_limit(300s)
+  (first_pause, second_pause) = each((1s, 0s), (6s, 10s))
+  tab = open_page()
+  wait(first_pause)
+  expect tally(tab) == [7, 0, 0, 0] and tab.texts(css(".speech")) == ["Go on. Give it a prod."]
+  tab.press("right")
+  expect becomes_true(1s, () => tab.texts(css(".speech")) == ["Whoa!"])
+  expect becomes_true(3s, () => tab.texts(css(".speech")) == ["Ha! Not a crumb."])
+  expect saves(tab) == "1 save in a row"
+  wait(second_pause)
+  tab.click("Send")
+  expect becomes_true(30s, () => news(tab) == "Delivered: 7 of 7 sold 14 coins New best!")
+  expect tab.texts(css(".speech")) == ["My best day yet!"] and bests(tab) == [14, 0, 0]
 }
 
 fn expect_all_to_fit(tab: BrowserTab, width: Int, height: Int) {
